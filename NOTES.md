@@ -1,0 +1,64 @@
+# Notes
+
+## Open questions for the owner
+- **Do the five include the asker?** We took "five enrolled employees" to include them, so four
+  colleagues are enough.
+- **Should an employee see a count that's under five?** They do, since the brief has them see how
+  many fit. So by changing their own profile, an employee can learn how many people have any set of
+  details, though never who.
+- **Can someone in the personnel office ask a question?** Not from an adviser's or an
+  administrator's account. The office could rule its own people out of a crowd, so they aren't
+  enrolled.
+- **Should asking wait until five people are enrolled?** It doesn't, since the brief only limits
+  details. The form warns the employee.
+- **Should a colleague count if they enrolled after the question was asked?** They do, as the brief
+  says. An office that knows who has just been hired could rule them out.
+
+## Rules that must always hold
+
+### Who may see and do what
+Each account has one role, and no role includes another.
+
+| Who | May | May not |
+|-|-|-|
+| A visitor | Sign in, accept an invitation, reset a password | Join uninvited, or see anything |
+| An employee | Keep a profile, ask, follow up, share or decline a requested detail, close or reopen their own question, and see how many people fit their details | See anyone else's profile or questions, or any desk note |
+| An adviser | Read every question, reply, ask for a detail, keep desk notes, take a question, close or reopen it | See the list of people, or the size of any crowd |
+| An administrator | Invite people, give roles, disable accounts, and list the departments and sites | Read questions, or see who has enrolled or asked |
+
+### Anonymity
+- No adviser or administrator sees who asked a question, or which questions share an author.
+- Nobody sees an employee's profile but that employee.
+- An adviser can't tell a detail that was blocked from one that the asker chose not to share.
+- The desk sees the day on which something was written, and never the time.
+- The server's log doesn't say who asked or wrote anything, and no mail is sent about a question.
+
+### Details
+- A detail is released only if at least five enrolled employees match it together with every detail
+  already released on that question.
+- Only the asker releases a detail, only when an adviser has asked for it, and only as it stands in
+  their profile.
+- A released detail is never changed or taken back.
+- Only an employee whose account is active is enrolled, and only they can write their profile.
+
+### Conversations
+- Nobody can make someone else's question their own.
+- Only the asker and the advisers write in a conversation, and neither can write as the other.
+- What has been said is never changed or removed, and nor is a desk note.
+- Nothing is said or released on a closed question until it's reopened.
+- Only advisers write or read desk notes.
+- Only an administrator changes the lists of departments and sites.
+
+## Other rules that a user would notice
+- An employee is enrolled once they've saved a profile, and has to be enrolled to ask or to share.
+- Disabling an account, or making it an adviser's or an administrator's, erases its profile. Its
+  questions stay on the desk, and the person gets them back if they become an employee again.
+- An employee can erase their profile, and can still follow the questions that they've asked.
+- A profile has the month that the employee started in. Only a band is released, such as
+  "3–5 years". It's matched against who was in that band in the month of its release.
+- A crowd is counted at the moment of release. If it shrinks later, the asker is warned.
+- Removing a department or a site from its list leaves it in the profiles that have it.
+- An adviser may ask again for a detail that wasn't shared. Closing a question ends its requests.
+- An employee can ask ten new questions a day, since nobody could trace a flood of them.
+- The first adviser to write on a question takes it. Any other can still write, or take it over.
+- Days follow the server's time zone.
