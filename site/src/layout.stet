@@ -1,18 +1,60 @@
 // What the screens share.
+import icons { Icon }
+import router
+import widgets/dialog
+import widgets/menus
+import widgets/toasts
+import ../../src/account
 import ./sign_in { SignInAgain }
 
-// Goes around every screen.
+// Goes around every screen, including the sign-in form.
 pub view Layout(children: view()) {
   <title>"Ask Without Standing Out"</title>
   if Server.session_ended { <SignInAgain/> }
 
-  // Put any header in here too. An invisible screen keeps its typing and its scroll position.
-  <div class.signed-out={Server.session_ended}>
-    <main class="flow narrow">children()</main>
-  </div>
+  // People use this on their employer's computers, so what they type isn't stored there.
+  <div class.signed-out={Server.session_ended} data-never-store="">children()</div>
+  <dialog.ConfirmDialog/>
+  <toasts.ToastList/>
+}
 
-  // The last title wins, and the screen's may be private.
-  if Server.session_ended { <title>"Sign in again"</title> }
+// Goes around the screens that need an account.
+pub view Shell(children: view()) in Layout {
+  live me = await Server.account.me()
+
+  task live { await Server.follow_changes() }
+
+  <div class="shell">
+    <header>
+      <Brand/>
+      <nav>
+        if @me.role is :admin {
+          <NavLink section="people"><Icon name={icons.contact}/>"People"</NavLink>
+        }
+      </nav>
+      <div class="row">
+        <menus.Menu class="ghost" aria-label="Your account">
+          view label() {
+            <Icon name={icons.circle_user}/>
+            <span class="wide-only">{@me.name}</span>
+          }
+          <menus.MenuLink href="/account">"Your password"</menus.MenuLink>
+          <menus.MenuItem on.click={Server.sign_out("/")}>"Sign out"</menus.MenuItem>
+        </menus.Menu>
+      </div>
+    </header>
+    children()
+  </div>
+}
+
+view NavLink(section: Str, children: view()) {
+  <a href="/{section}" aria-current={if router.segments().first() == section { "page" }}>
+    children()
+  </a>
+}
+
+pub view Brand() {
+  <a class="brand" href="/"><Icon name={icons.users_round}/>"Ask Without Standing Out"</a>
 }
 
 // An input and its label. If what's typed is refused, Stet puts the reason after the label, inside

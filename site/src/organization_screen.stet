@@ -1,14 +1,11 @@
 // The lists of departments and sites.
 import ../../src/organization
-import ./layout { Layout }
+import ./layout { Shell }
 
-view OrganizationScreen() at "/" in Layout {
+view OrganizationScreen() at "/" in Shell {
   live choices = await Server.organization.choices()
 
-  <header>
-    <h1>"Departments and sites"</h1>
-    <button on.click={Server.sign_out("/")}>"Sign out"</button>
-  </header>
+  <h1>"Departments and sites"</h1>
   <ul class="list">
     for name in @choices.departments { <li>{name}</li> }
   </ul>
