@@ -9,10 +9,7 @@ import ./people { invited }
 // if anyone can use what's meant for another role.
 test "each route keeps users apart" with scenarios {
   set_time_limit(5m)
-  access_test.run(play, set_up_users, [
-    :shared("/_calls/reset/*"),
-    :shared("/_calls/organization/choices"),
-  ])
+  access_test.run(play, set_up_users, [:shared("/_calls/reset/*")])
 }
 
 test "only an administrator can tell what someone's email address is" with scenarios {
@@ -28,6 +25,8 @@ test "only an administrator can tell what someone's email address is" with scena
   })
 }
 
+const only_for_admins = "/_calls/people/* /_calls/organization/*"
+
 // This is called for each of two users, on one server. If the test can't make an export work, it
 // prints a line to add here, and a release waits for that.
 fn set_up_users(name: Str) -> Customer {
@@ -38,8 +37,8 @@ fn set_up_users(name: Str) -> Customer {
   Customer {
     people: [user],
     staff: [copy admin, copy adviser],  // They may see every user's data.
-    staff_only: ["/_calls/people/*"],
-    refused: [(signed_out, "/_calls/account/me"), (adviser, "/_calls/people/*")],
+    staff_only: [only_for_admins],
+    refused: [(signed_out, "/_calls/account/me"), (adviser, only_for_admins)],
     leavers: [(leaver, admin.new_call(Server.people.set_disabled(leaver_id, true)))],
   }
 }

@@ -1,15 +1,37 @@
 // The departments and sites. Employees choose from these lists, so that two people in the same
 // department are never counted apart over how they spelled it.
-import server/backend { User }
+import calls
+import unicode
+import server/backend { Staff }
 import ./state { State }
 
+pub type ChoiceName = state.ChoiceName
 pub type ChoiceList = departments | sites
-pub data Choices { departments: List<Text>, sites: List<Text> }
+pub data Choices { departments: List<ChoiceName>, sites: List<ChoiceName> }
 
-export query choices(_user: User, db: State) -> Choices {
+export query choices(_: Staff, db: State) -> Choices { all_choices(db) }
+
+pub fn all_choices(db: State) -> Choices {
   Choices { departments: listed(db, :departments), sites: listed(db, :sites) }
 }
 
-fn listed(db: State, list: ChoiceList) -> List<Text> {
-  db.choices.all().under(list.name).map(row => Text(row.value()))
+export mutation add(_: Staff, edit db: State, list: ChoiceList, name: ChoiceName) {
+  trimmed =
+    ChoiceName.of(unicode.trim(name)) else fail calls.invalid("Enter a name.", field: "name")
+  if db.choices.get(key_of(list, name)) is some(existing) {
+    fail calls.invalid("{existing} is already listed.", field: "name")
+  }
+
+  db.choices.insert(key_of(list, name), trimmed)
+}
+
+// Profiles keep what they chose. A refusal would tell the administrator that someone had chosen it.
+export mutation remove(_: Staff, edit db: State, list: ChoiceList, name: ChoiceName) {
+  db.choices.remove(key_of(list, name))
+}
+
+fn key_of(list: ChoiceList, name: Str) -> (Text, Text) { (list.name, unicode.name_key(name)) }
+
+fn listed(db: State, list: ChoiceList) -> List<ChoiceName> {
+  db.choices.all().under(list.name).values()
 }

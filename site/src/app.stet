@@ -1,14 +1,27 @@
 // The page. Each screen is a view with an address, in one of the files that's imported here.
 import calls { CallError }
+import router
 import site
-import ./layout { Brand, Layout }
+import ./layout { Brand, Layout, Shell }
 import ./account_screen
 import ./organization_screen
 import ./people_screen
 import ./reset_screens
 import ./sign_in { Welcome }
+import ../../src/account
 
 const config = site.Config {}
+
+// Each role has a first screen of its own.
+view Start() at "/" in Shell {
+  live me = await Server.account.me()
+
+  task move_on {
+    if @me.role is :admin { router.replace("/people") }
+  }
+
+  <main></main>
+}
 
 // This takes a screen's place if there's no such address, or if a query that the screen awaits is
 // refused.

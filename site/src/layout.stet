@@ -30,6 +30,9 @@ pub view Shell(children: view()) in Layout {
       <nav>
         if @me.role is :admin {
           <NavLink section="people"><Icon name={icons.contact}/>"People"</NavLink>
+          <NavLink section="organization">
+            <Icon name={icons.building_2}/>"Departments and sites"
+          </NavLink>
         }
       </nav>
       <div class="row">
