@@ -1,0 +1,73 @@
+// Profiles, and how many of them fit a set of details.
+import time { YearMonth }
+import server/private_rows { Private }
+import server/store
+import ../share/details { Band, Detail, DetailKind }
+
+pub data Profile { department: Text, site: Text, started: YearMonth }
+
+// By account id. To be enrolled is to have a row here.
+pub type Profiles = store.Table<Text, Private<Profile>>
+
+// How many enrolled employees fit all of `details`. This looks inside everyone's profile, and gives
+// out nothing but the count.
+pub fn size(profiles: Profiles, details: [Detail]) -> Int {
+  claim result == profiles.all().values().count(stored => {
+    stored.read(private_rows.read_as(stored.owner)) is some(profile)
+      and every detail in details { profile.fits(detail) }
+  })
+
+  profiles.all().values().count(stored => {
+    stored.read(private_rows.read_as(stored.owner)) is some(profile) and profile.fits_all(details)
+  })
+}
+
+// What this person would reveal in `month`.
+pub fn Profile.detail(self, kind: DetailKind, month: YearMonth) -> Detail {
+  claim result.kind() == kind and @fits(result)
+
+  match kind {
+    :department => :department(@department)
+    :site => :site(@site)
+    :service => match @band_in(month) {
+      some(band) => :service(band, month)
+      none => :service(:under_one, @started)  // The server's clock has been set back.
+    }
+  }
+}
+
+pub fn Profile.fits_all(self, details: [Detail]) -> Bool { details.all(detail => @fits(detail)) }
+
+pub fn Profile.fits(self, detail: Detail) -> Bool {
+  match detail {
+    :department(name) => name == @department
+    :site(name) => name == @site
+    :service(band, as_of) => @band_in(as_of) == band
+  }
+}
+
+// This is none if they hadn't started yet.
+fn Profile.band_in(self, month: YearMonth) -> Band? {
+  months = (month.year - @started.year) * 12 + month.month - @started.month
+  if months < 0 { none } else { band_after(months / 12) }
+}
+
+table band_after(whole_years: Int) -> Band {
+  0     => :under_one
+  1..=2 => :one_to_two
+  3..=5 => :three_to_five
+  6..=9 => :six_to_nine
+  else  => :ten_or_more
+}
+
+// Nobody is counted as cover for an asker if they'd have given the adviser a different answer.
+pub proof fn only_lookalikes_count(
+  asker: Profile,
+  other: Profile,
+  kind: DetailKind,
+  month: YearMonth,
+) {
+  claim if other.fits(asker.detail(kind, month)) and asker.band_in(month) is not none {
+    other.detail(kind, month) == asker.detail(kind, month)
+  }
+}
