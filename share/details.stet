@@ -10,16 +10,16 @@ pub table DetailKind | label: Str          | noun: Str {
   service            | "Length of service" | "length of service"
 }
 
-pub table Band | label: Str {
-  under_one    | "Under 1 year"
-  one_to_two   | "1–2 years"
+pub table Band  | label: Str {
+  under_one     | "Under 1 year"
+  one_to_two    | "1–2 years"
   three_to_five | "3–5 years"
-  six_to_nine  | "6–9 years"
-  ten_or_more  | "10 years or more"
+  six_to_nine   | "6–9 years"
+  ten_or_more   | "10 years or more"
 }
 
-// People move between bands, and an adviser knows when one was released. So the people whom it could
-// describe are those who were in it that month.
+// People move between bands, and an adviser knows when one was released. So the people whom it
+// could describe are those who were in it that month.
 pub type Detail = department(Text) | site(Text) | service(band: Band, as_of: time.YearMonth)
 
 pub fn Detail.kind(self) -> DetailKind {

@@ -1,8 +1,11 @@
 // Who may see and do what. Queries and mutations get their rows from these functions, and don't
 // test the user themselves.
 import calls
-import server/backend { User }
+import server/backend { Tx, User }
+import server/private_rows { Private }
+import ./crowd { Profile }
 import ./roles { Role }
+import ./state { State }
 
 pub fn check_role(user: User, role: Role) {
   claim succeeds == (user.role == role.rank())
@@ -14,4 +17,27 @@ table only_for(role: Role) -> Str {
   :employee => "That's only for employees. The personnel office's accounts can't enroll or ask."
   :adviser  => "Only advisers can use the desk."
   :admin    => "Only an administrator can do that."
+}
+
+// Returns none if the row is someone else's.
+pub fn own<T>(user: User, stored: Private<T>) -> read T? {
+  from stored
+
+  claim (result is not none) == (stored.owner == user.id)
+
+  stored.read(private_rows.read_as(user.id))
+}
+
+// ## Profiles
+
+pub fn own_profile(db: State, user: User) -> Profile? {
+  check_role(user, :employee)
+  stored = try db.profiles.get(user.id)
+  own(user, stored)
+}
+
+// This looks at the account as it is in the change, in case they've been given another role since
+// their request arrived.
+pub fn check_may_enroll(user: User, tx: Tx) {
+  if not state.is_active_employee(tx, user.id) { fail calls.forbidden(only_for(:employee)) }
 }

@@ -3,6 +3,7 @@
 import server/members
 import server/saved_state
 import server/store
+import ./crowd
 import ./roles { Role }
 
 // A form shows the message that follows each `where`.
@@ -17,6 +18,8 @@ pub type State {
 
   // What a profile can choose from. The key is the list's name, and the choice's in lower case.
   pub choices: store.Table<(Text, Text), ChoiceName> = store.Table(),
+
+  pub profiles: crowd.Profiles = store.Table(),
 }
 
 pub State is store.Tables
@@ -39,19 +42,37 @@ pub State is saved_state.Stored {
   keeps_jobs = true
   staff_role = Role.admin.rank()  // The lowest rank for an export that takes `Staff`.
 
-  // This runs after every change, whichever mutation, job or sign-up made it. If a rule is broken,
-  // nothing is saved. To add a rule, copy one of these, and test it in state.tests.
+  // These run after every change, which isn't saved if one is broken. Each `proved require` also
+  // has the prover show that no mutation can break that rule.
   fn rules(before: State, after: State, edit tx: saved_state.Tx) {
-    // A new table won't compile until it's listed here. Give it a rule, or write `name: _`.
-    State { names, choices } = after
+    State { names, choices, profiles } = after
+    is_admin = tx.role >= Role.admin.rank()
 
-    only_own_name = names.all_changes(before.names, (member_id, _, _) => member_id == tx.user_id)
-    tx.guard_rule(
-      "only an administrator can set someone else's name",
-      only_own_name or tx.role >= Role.admin.rank(),
-    )
+    only_own_name = names.all_changes(before.names, (id, _, _) => id == tx.user_id or is_admin)
+    tx.guard_rule("only an administrator can set someone else's name", only_own_name)
 
-    only_admin = choices.all_changes(before.choices, (_, _, _) => tx.role >= Role.admin.rank())
-    tx.guard_rule("only an administrator changes the departments and sites", only_admin)
+    only_admin = choices.all_changes(before.choices, (_, _, _) => is_admin)
+    kept_choices =
+      tx.keeps_rule("only an administrator changes the departments and sites", only_admin)
+    proved require kept_choices
+
+    only_own_profile = profiles.all_changes(before.profiles, (id, _, stored) => match stored {
+      some(row) => id == tx.user_id and row.owner == id
+      none => id == tx.user_id or is_admin
+    })
+
+    kept_profiles = tx.keeps_rule("nobody writes someone else's profile", only_own_profile)
+    proved require kept_profiles
+
+    only_employees = profiles.all_changes(before.profiles, (id, _, stored) => {
+      stored is none or is_active_employee(tx, id)
+    })
+
+    kept_enrollment = tx.keeps_rule("only an active employee enrolls", only_employees)
+    proved require kept_enrollment
   }
+}
+
+pub fn is_active_employee(tx: saved_state.Tx, id: Str) -> Bool {
+  tx.members.get(id) is some(member) and member.role == Role.employee.rank() and not member.disabled
 }

@@ -1,0 +1,97 @@
+// An employee's own profile. Saving one enrolls them.
+import calls { Edit }
+import time { YearMonth }
+import server/backend { Now, ServerZone, Tx, User }
+import server/private_rows { Private }
+import ../share/details { Detail, DetailKind }
+import ./access
+import ./crowd { Profile }
+import ./organization { Choices }
+import ./state { State }
+
+pub type StartMonth = Int where 1 <= it <= 12, "Choose a month."
+pub type StartYear = Int where 1900 <= it <= 9999, "Enter a year, such as 2019."
+
+pub data Answers { department: Text, site: Text, start_month: StartMonth, start_year: StartYear }
+
+// How many enrolled employees fit all of these details.
+pub data Crowd { details: List<Detail>, size: Int }
+
+// `answers` is none, and `crowds` is empty, until they've enrolled.
+pub data Enrollment { answers: Answers?, choices: Choices, enrolled: Int, crowds: List<Crowd> }
+
+const combinations: List<List<DetailKind>> = [
+  [:department],
+  [:site],
+  [:service],
+  [:department, :site],
+  [:department, :service],
+  [:site, :service],
+  [:department, :site, :service],
+]
+
+export query mine(user: User, db: State, now: Now, zone: ServerZone) -> Enrollment {
+  saved = access.own_profile(db, user)
+  month = zone.to_local(now).date.year_month()
+  Enrollment {
+    answers: saved.map(answers_of),
+    choices: organization.all_choices(db),
+    enrolled: db.profiles.size(),
+    crowds: saved.map(profile => crowds_around(db, profile, month)) else [],
+  }
+}
+
+fn crowds_around(db: State, profile: Profile, month: YearMonth) -> List<Crowd> {
+  combinations.map(kinds => {
+    revealed = kinds.map(kind => profile.detail(kind, month))
+    Crowd { details: revealed, size: crowd.size(db.profiles, revealed) }
+  })
+}
+
+export mutation save(
+  user: User,
+  edit db: State,
+  edit tx: Tx,
+  zone: ServerZone,
+  change: Edit<Answers?>,
+) -> Answers? {
+  access.check_may_enroll(user, tx)
+  saved = access.own_profile(db, user)
+  answers =
+    change.over(saved.map(answers_of)) else fail calls.invalid("Fill in your profile first.")
+  profile = Profile {
+    department: answers.department,
+    site: answers.site,
+    started: YearMonth { year: answers.start_year, month: answers.start_month },
+  }
+
+  check_listed(profile, saved, organization.all_choices(db))
+  if profile.started > zone.to_local(tx.now).date.year_month() {
+    fail calls.invalid("That month hasn't come yet.", field: "start_year")
+  }
+
+  db.profiles.put(user.id, Private(user.id, profile))
+  answers
+}
+
+export mutation erase(user: User, edit db: State) {
+  access.check_role(user, :employee)
+  db.profiles.remove(user.id)
+}
+
+// Someone may keep a department or a site that has been removed since they chose it.
+fn check_listed(profile: Profile, saved: Profile?, choices: Choices) {
+  if not choices.departments.any(name => name == profile.department)
+      and saved?.department != profile.department {
+    fail calls.invalid("Choose a department from the list.", field: "department")
+  }
+
+  if not choices.sites.any(name => name == profile.site) and saved?.site != profile.site {
+    fail calls.invalid("Choose a site from the list.", field: "site")
+  }
+}
+
+fn answers_of(profile: Profile) -> Answers {
+  Profile { department, site, started } = profile
+  Answers { department, site, start_month: started.month, start_year: started.year }
+}

@@ -1,0 +1,99 @@
+import server/scenarios { TestClient, wait }
+import ./account { signed_in }
+import ./main { play }
+import ./people { invited }
+import ./roles { Role }
+
+with scenarios
+
+// Plays a scene on a server that has two departments and two sites.
+pub fn play_with_lists(scene: fn()) {
+  play(() => {
+    admin = signed_in("admin")
+    for name in ["Finance", "Sales"] { admin.send(Server.organization.add(:departments, name)) }
+    for name in ["Leeds", "York"] { admin.send(Server.organization.add(:sites, name)) }
+    scene()
+  })
+}
+
+// Scenes start in March 2027, and these people all started in an April.
+pub fn enrolled(
+  name: Str,
+  department: Str = "Sales",
+  site: Str = "Leeds",
+  year: StartYear = 2023,
+) -> TestClient {
+  (employee, _) = invited(name)
+  set_profile(employee, department, site, year)
+  employee
+}
+
+pub fn set_profile(employee: TestClient, department: Str, site: Str, year: StartYear) {
+  answers = Answers { department, site, start_month: 4, start_year: year }
+  saved = employee.send(Server.profile.mine()).answers
+  _ = employee.send(Server.profile.save(Edit.of(saved, some(answers))))
+}
+
+fn crowd_sizes(employee: TestClient) -> List<Int> {
+  employee.send(Server.profile.mine()).crowds.map(it => it.size)
+}
+
+test "a profile has to have a listed department and site, and a start that has come" {
+  play_with_lists(() => {
+    (ann, _) = invited("ann")
+    expect set_profile(ann, "Leeds", "Leeds", 2020) fails e
+      and e.message == "Choose a department from the list."
+    expect set_profile(ann, "Sales", "leeds", 2020) fails e
+      and e.message == "Choose a site from the list."
+    expect set_profile(ann, "Sales", "Leeds", 2027) fails e
+      and e.message == "That month hasn't come yet."
+    expect ann.send(Server.profile.mine()).enrolled == 0
+  })
+}
+
+test "a removed department stays with those who chose it, and nobody else can choose it" {
+  play_with_lists(() => {
+    ann = enrolled("ann", "Sales")
+    signed_in("admin").send(Server.organization.remove(:departments, "Sales"))
+    set_profile(ann, "Sales", "York", 2023)
+    expect enrolled("bo", "Sales") fails e and e.kind is :invalid
+  })
+}
+
+test "length of service moves on by itself" {
+  play_with_lists(() => {
+    (ann, _) = (enrolled("ann", year: 2024), enrolled("bo", year: 2023))
+    expect crowd_sizes(ann) == [2, 2, 1, 2, 1, 1, 1]
+    wait(24h * 31)
+    expect crowd_sizes(signed_in("ann")) == [2, 2, 2, 2, 2, 2, 2]
+  })
+}
+
+type Departure = erased | disabled | promoted(Role)
+
+test "someone stops counting once they erase their profile, leave, or join the personnel office" {
+  play_with_lists(() => {
+    (admin, ann, (bo, bo_id)) = (signed_in("admin"), enrolled("ann"), invited("bo"))
+    set_profile(bo, "Sales", "Leeds", 2023)
+    admin.send(Server.people.set_role(bo_id, :employee))
+    admin.send(Server.people.set_disabled(bo_id, false))
+    expect crowd_sizes(ann)[0] == 2
+
+    match each(Departure.erased, :disabled, :promoted(:adviser), :promoted(:admin)) {
+      :erased => bo.send(Server.profile.erase())
+      :disabled => admin.send(Server.people.set_disabled(bo_id, true))
+      :promoted(role) => admin.send(Server.people.set_role(bo_id, role))
+    }
+
+    expect crowd_sizes(ann)[0] == 1
+  })
+}
+
+test "the personnel office can't enroll" {
+  play_with_lists(() => {
+    (ann, _) = invited("ann", each(Role.adviser, Role.admin))
+    answers = Answers { department: "Sales", site: "Leeds", start_month: 4, start_year: 2020 }
+    expect ann.send(Server.profile.save(Edit.of(none, some(answers)))) fails e
+      and e.kind is :forbidden
+  })
+}
