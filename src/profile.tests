@@ -1,3 +1,4 @@
+import test_tabs { css }
 import server/scenarios { TestClient, wait }
 import ./account { signed_in }
 import ./main { play }
@@ -95,5 +96,49 @@ test "the personnel office can't enroll" {
     answers = Answers { department: "Sales", site: "Leeds", start_month: 4, start_year: 2020 }
     expect ann.send(Server.profile.save(Edit.of(none, some(answers)))) fails e
       and e.kind is :forbidden
+  })
+}
+
+// ## Through the page
+
+test "an employee enrolls, sees each of their crowds, and erases their profile" with test_tabs {
+  play_with_lists(() => {
+    _ = (enrolled("bo"), enrolled("cy", year: 2010), enrolled("di", site: "York"))
+    _ = (enrolled("ed", site: "York"), enrolled("flo", site: "York", year: 2010))
+    _ = enrolled("gus", "Finance", "York")
+    tab = invited("ann").0.open_tab("/profile")
+    expect tab.texts(css(".caption")) == ["Everyone enrolled 6 people"]
+    tab.type("Department", "Sales")
+    tab.type("Site", "Leeds")
+    tab.type("Month you started", "March")
+    tab.type("Year", "24")
+    tab.click("Enroll")
+    expect tab.is_visible("Enter a year, such as 2019.")
+    tab.type("Year", "2024")
+    tab.click("Enroll")
+    expect tab.texts(css(".caption")) == [
+      "Everyone enrolled 7 people",
+      "Sales 6 people",
+      "Leeds 3 people",
+      "3–5 years 5 people",
+      "Sales + Leeds 3 people",
+      "Sales + 3–5 years 4 people",
+      "Leeds + 3–5 years 2 people",
+      "Sales + Leeds + 3–5 years 2 people",
+    ]
+    expect tab.count(css(".too-small")) == 5
+    expect tab.count(css(".person")) == 32 and tab.count(css(".vacancy")) == 11
+
+    tab.click("Erase my profile")
+    tab.click("Erase")
+    expect tab.texts(css(".caption")) == ["Everyone enrolled 6 people"]
+    expect tab.value("Department") == "" and tab.is_visible("Enroll")
+  })
+}
+
+test "an employee is told if there's nothing to choose from yet" with test_tabs {
+  play(() => {
+    tab = invited("ann").0.open_tab("/profile")
+    expect tab.has_text(css("main"), "You can enroll once an administrator has listed")
   })
 }

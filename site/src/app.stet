@@ -6,6 +6,7 @@ import ./layout { Brand, Layout, Shell }
 import ./account_screen
 import ./organization_screen
 import ./people_screen
+import ./profile_screen
 import ./reset_screens
 import ./sign_in { Welcome }
 import ../../src/account
@@ -18,6 +19,7 @@ view Start() at "/" in Shell {
 
   task move_on {
     if @me.role is :admin { router.replace("/people") }
+    if @me.role is :employee { router.replace("/profile") }
   }
 
   <main></main>

@@ -28,6 +28,9 @@ pub view Shell(children: view()) in Layout {
     <header>
       <Brand/>
       <nav>
+        if @me.role is :employee {
+          <NavLink section="profile"><Icon name={icons.id_card}/>"Your profile"</NavLink>
+        }
         if @me.role is :admin {
           <NavLink section="people"><Icon name={icons.contact}/>"People"</NavLink>
           <NavLink section="organization">
