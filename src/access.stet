@@ -5,7 +5,7 @@ import server/backend { Tx, User }
 import server/private_rows { Private }
 import ./crowd { Profile }
 import ./roles { Role }
-import ./state { State }
+import ./state { Asked, Question, State }
 
 pub fn check_role(user: User, role: Role) {
   claim succeeds == (user.role == role.rank())
@@ -36,8 +36,33 @@ pub fn own_profile(db: State, user: User) -> Profile? {
   own(user, stored)
 }
 
+pub fn enrolled_profile(db: State, user: User) -> Profile {
+  own_profile(db, user) else fail calls.invalid("Fill in your profile first.")
+}
+
 // This looks at the account as it is in the change, in case they've been given another role since
 // their request arrived.
 pub fn check_may_enroll(user: User, tx: Tx) {
   if not state.is_active_employee(tx, user.id) { fail calls.forbidden(only_for(:employee)) }
+}
+
+// ## An employee's questions
+
+pub fn own_questions(db: State, user: User) -> Asked {
+  check_role(user, :employee)
+  stored = db.asked.get(user.id) else return Asked {}
+  own(user, stored) else panic("a row's key is its owner")
+}
+
+// Their first question is number 1.
+pub fn own_question(db: State, user: User, number: Int) -> Question {
+  ids = own_questions(db, user).ids
+  if not 1 <= number <= ids.size { fail calls.not_found("You have no such question.") }
+  question_with_id(db, ids[number - 1])
+}
+
+fn question_with_id(db: State, id: Str) -> Question {
+  question = db.questions.get(id) else fail calls.not_found("There's no such question.")
+  if question.id != id { panic("a question's key is its id") }
+  question
 }

@@ -1,8 +1,12 @@
 // What the server saves, and the rules that it follows. Rows are held in memory, and each change is
 // synced to a log on disk before the reply is sent.
+import time { Date }
 import server/members
+import server/private_rows { Private }
 import server/saved_state
 import server/store
+import ../share/conversations { Event, Request, Status, Subject, Topic }
+import ../share/details { Detail }
 import ./crowd
 import ./roles { Role }
 
@@ -13,6 +17,27 @@ pub type UserName = Text
 pub type ChoiceName = Text
   where not it.is_blank() and it.char_count() <= 60, "Enter a name of up to 60 characters."
 
+// Neither a question nor its entries say who asked it. `adviser_id` is whoever has taken it, and
+// `requests` are those that the asker has yet to answer.
+pub data Question {
+  id: Text,
+  topic: Topic,
+  subject: Subject,
+  asked_on: Date,
+  active_on: Date,
+  status: Status = :with_desk,
+  adviser_id: Text? = none,
+  requests: List<Request> = [],
+  released: List<Detail> = [],
+  entry_count: Int = 0,
+}
+
+// One step in a conversation. `adviser_id` is none if it was the asker's.
+pub data Entry { day: Date, adviser_id: Text?, event: Event }
+
+// The only link between a person and their questions. The oldest is first.
+pub data Asked { ids: List<Text> = [], entries_read: Map<Text, Int> = Map() }
+
 pub type State {
   pub names: store.Table<Text, UserName> = store.Table(),  // by account id
 
@@ -20,6 +45,10 @@ pub type State {
   pub choices: store.Table<(Text, Text), ChoiceName> = store.Table(),
 
   pub profiles: crowd.Profiles = store.Table(),
+  pub asked: store.Table<Text, Private<Asked>> = store.Table(),  // by account id
+
+  pub questions: store.Table<Text, Question> = store.Table(),    // by id
+  pub entries: store.Table<(Text, Int), Entry> = store.Table(),  // by question and position
 }
 
 pub State is store.Tables
@@ -45,7 +74,7 @@ pub State is saved_state.Stored {
   // These run after every change, which isn't saved if one is broken. Each `proved require` also
   // has the prover show that no mutation can break that rule.
   fn rules(before: State, after: State, edit tx: saved_state.Tx) {
-    State { names, choices, profiles } = after
+    State { names, choices, profiles, asked: _, questions: _, entries: _ } = after
     is_admin = tx.role >= Role.admin.rank()
 
     only_own_name = names.all_changes(before.names, (id, _, _) => id == tx.user_id or is_admin)

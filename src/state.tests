@@ -1,7 +1,6 @@
 // These tests break each rule in `State.rules` on purpose. The mutations never do, so nothing else
 // would notice if a rule were weakened or removed.
 import time { YearMonth }
-import server/private_rows { Private }
 import ./crowd { Profile }
 
 fn enroll(edit db: State, id: Str, department: Str, site: Str) {

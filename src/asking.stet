@@ -1,0 +1,154 @@
+// An employee's own questions. They know each by its number in their own list, and never get the
+// desk's id for it. So nothing in their browser's history or a proxy's log matches the desk's.
+import calls { Seen }
+import codec
+import time { Date }
+import server/backend { ServerZone, Tx, User }
+import server/private_rows { Private }
+import ../share/conversations { Conversation, Event, Message, Status, Subject, Topic }
+import ../share/details { Detail }
+import ./access
+import ./conversation { today }
+import ./state { Entry, Question, State }
+
+const max_questions_a_day = 10
+
+pub data NewQuestion { topic: Topic, subject: Subject, message: Message }
+
+pub data Summary {
+  key number: Int,
+  topic: Topic,
+  subject: Text,
+  active_on: Date,
+  status: Status,
+  released: List<Detail>,
+  has_request: Bool,
+  has_news: Bool,
+}
+
+pub data OwnQuestion { conversation: Conversation, has_news: Bool }
+
+// Those that are open or have news come first, and then the most recently active.
+export query mine(user: User, db: State) -> List<Summary> {
+  asked = access.own_questions(db, user)
+  var summaries = List<Summary>()
+  for number in 1..=asked.ids.size {
+    question = access.own_question(db, user, number)
+    Question { topic, subject, active_on, status, released, requests, .. } = question
+    summaries.push(Summary {
+      number,
+      topic,
+      subject,
+      active_on,
+      status,
+      released,
+      has_request: not requests.is_empty(),
+      has_news: is_unread(db, asked, question),
+    })
+  }
+
+  summaries.sorted_by(it => (it.status is not :closed or it.has_news, it.active_on)).reversed()
+}
+
+export query one(user: User, db: State, number: Int) -> OwnQuestion {
+  question = access.own_question(db, user, number)
+  OwnQuestion {
+    conversation: conversation.shown(db, question),
+    has_news: is_unread(db, access.own_questions(db, user), question),
+  }
+}
+
+// Whether an adviser has done something since the asker last looked.
+fn is_unread(db: State, asked: state.Asked, question: Question) -> Bool {
+  for position in (asked.entries_read.get(question.id) else 0)..question.entry_count {
+    if db.entries.get((question.id, position))?.adviser_id is not none { return true }
+  }
+
+  false
+}
+
+// Returns the question's number.
+export mutation ask(
+  user: User,
+  edit db: State,
+  edit tx: Tx,
+  zone: ServerZone,
+  new: NewQuestion,
+) -> Int {
+  _ = access.enrolled_profile(db, user)
+  var asked = access.own_questions(db, user)
+  day = today(zone, tx.now)
+  if asked.ids.count(id => db.questions.get(id)?.asked_on == day) >= max_questions_a_day {
+    fail calls.invalid(
+      "You've asked {max_questions_a_day} questions today. Add to one of those, or ask tomorrow."
+    )
+  }
+
+  question = Question {
+    id: unused_id(db),
+    topic: new.topic,
+    subject: new.subject,
+    asked_on: day,
+    active_on: day,
+  }
+
+  asked.ids.push(question.id)
+  db.asked.put(user.id, Private(user.id, asked))
+  conversation.record(edit db, question, by_asker(zone, tx, :wrote(new.message)))
+  asked.ids.size
+}
+
+// An id from `tx.new_id` would show the desk when the question was asked.
+fn unused_id(db: State) -> Text {
+  claim not db.questions.has(result)
+
+  loop {
+    id = "{codec.hex(Random.bytes(2))}-{codec.hex(Random.bytes(2))}".upper_ascii()
+    if not db.questions.has(id) { return id }
+  }
+}
+
+export mutation write(
+  user: User,
+  edit db: State,
+  edit tx: Tx,
+  zone: ServerZone,
+  number: Int,
+  message: Message,
+) {
+  question = access.own_question(db, user, number)
+  conversation.record(edit db, question, by_asker(zone, tx, :wrote(message)))
+}
+
+// `seen` is how many lines the conversation had, so nobody closes it over a reply that they've
+// missed.
+export mutation set_closed(
+  user: User,
+  edit db: State,
+  edit tx: Tx,
+  zone: ServerZone,
+  number: Int,
+  seen: Seen<Int>,
+  is_closed: Bool,
+) {
+  question = access.own_question(db, user, number)
+  seen.check_unchanged(question.entry_count)
+  conversation.record(
+    edit db,
+    question,
+    by_asker(zone, tx, if is_closed { :closed } else { :reopened }),
+  )
+}
+
+// This is saved in the asker's private row, so the desk doesn't learn when they read a reply.
+export mutation mark_read(user: User, edit db: State, number: Int, line_count: Int) {
+  question = access.own_question(db, user, number)
+  var asked = access.own_questions(db, user)
+  read_before = asked.entries_read.get(question.id) else 0
+  asked.entries_read[question.id] = max(read_before, min(line_count, question.entry_count))
+  db.asked.put(user.id, Private(user.id, asked))
+}
+
+pub fn by_asker(zone: ServerZone, tx: Tx, take event: Event) -> Entry {
+  Entry { day: today(zone, tx.now), adviser_id: none, event }
+}

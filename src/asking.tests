@@ -1,0 +1,74 @@
+import server/scenarios { TestClient, wait }
+import ./people { invited }
+import ./profile { enrolled, play_with_lists }
+
+with scenarios
+
+pub fn ask_about(employee: TestClient, subject: Subject, topic: Topic = :pay) -> Int {
+  employee.send(Server.asking.ask(NewQuestion { topic, subject, message: "How does it work?" }))
+}
+
+pub fn events_of(employee: TestClient, number: Int = 1) -> List<Event> {
+  employee.send(Server.asking.one(number)).conversation.lines.map(line => line.event)
+}
+
+test "an employee has to enroll to ask, but keeps their questions if they erase their profile" {
+  play_with_lists(() => {
+    expect ask_about(invited("bo").0, "Overtime") fails e and e.message.contains("profile first")
+    ann = enrolled("ann")
+    number = ask_about(ann, "Overtime")
+    ann.send(Server.profile.erase())
+    ann.send(Server.asking.write(number, "On Sundays, I mean."))
+    expect events_of(ann) == [:wrote("How does it work?"), :wrote("On Sundays, I mean.")]
+  })
+}
+
+test "a number only ever leads to the caller's own question" {
+  play_with_lists(() => {
+    (ann, bo) = (enrolled("ann"), enrolled("bo"))
+    expect (ask_about(ann, "Overtime"), ask_about(ann, "Pension"), ask_about(bo, "Bonus"))
+      == (1, 2, 1)
+    expect bo.send(Server.asking.one(1)).conversation.subject == "Bonus"
+    for number in [Int.min_value(), -1, 0, 2, Int.max_value()] {
+      expect bo.send(Server.asking.one(number)) fails e and e.kind is :not_found
+      expect bo.send(Server.asking.write(number, "Hello")) fails e and e.kind is :not_found
+    }
+  })
+}
+
+test "a closed question takes no messages until it's reopened" {
+  play_with_lists(() => {
+    ann = enrolled("ann")
+    number = ask_about(ann, "Overtime")
+    expect ann.send(Server.asking.set_closed(number, Seen.of(1), false)) fails e
+      and e.message == "This question is already open."
+    ann.send(Server.asking.set_closed(number, Seen.of(1), true))
+    expect ann.send(Server.asking.write(number, "Also…")) fails e and e.message.contains("closed")
+    ann.send(Server.asking.set_closed(number, Seen.of(2), false))
+    ann.send(Server.asking.write(number, "Also…"))
+    expect events_of(ann)[1..] == [:closed, :reopened, :wrote("Also…")]
+  })
+}
+
+test "each employee can ask ten questions a day" {
+  play_with_lists(() => {
+    ann = enrolled("ann")
+    for _ in 0..10 { _ = ask_about(ann, "Overtime") }
+    expect ask_about(ann, "Overtime") fails e and e.message.contains("10 questions today")
+    expect ask_about(enrolled("bo"), "Bonus") == 1
+    wait(15h)
+    expect ask_about(ann, "Overtime") == 11
+  })
+}
+
+test "a question is saved once, even if the server crashes or its disk fails" {
+  play_with_lists(() => {
+    ann = enrolled("ann")
+    same_call = ann.with_header("idempotency-key", "first-question")
+    call =
+      Server.asking.ask(NewQuestion { topic: :pay, subject: "Overtime", message: "Is it paid?" })
+    _ = simulate(() => same_call.post_call(call))
+    expect same_call.send(call) == 1
+    expect ann.send(Server.asking.mine()).size == 1 and events_of(ann) == [:wrote("Is it paid?")]
+  })
+}

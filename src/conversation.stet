@@ -1,0 +1,51 @@
+// Reading a conversation and adding to it, which work the same way for the asker and the desk. The
+// caller has already got the question from access.stet.
+import calls
+import time { Date }
+import server/backend { ServerZone }
+import ../share/conversations { Conversation, Event, Line }
+import ./account
+import ./state { Entry, Question, State }
+
+pub fn shown(db: State, question: Question) -> Conversation {
+  lines = db.entries.all().under(question.id).to_list().map(((key, entry)) => Line {
+    position: key.1,
+    day: entry.day,
+    adviser: entry.adviser_id.map(id => account.name_of(db, id)),
+    event: entry.event,
+  })
+
+  Question { topic, subject, asked_on, status, released, .. } = question
+  Conversation { topic, subject, asked_on, status, released, lines }
+}
+
+// Only the day is saved. The time could show who was at their computer, or that two questions were
+// written together.
+pub fn today(zone: ServerZone, now: Moment) -> Date { zone.to_local(now).date }
+
+// Adds to the conversation, and saves the question as that leaves it.
+pub fn record(edit db: State, take question: Question, entry: Entry) {
+  check_status(question, entry.event)
+  db.entries.insert((question.id, question.entry_count), entry)
+  apply(edit question, entry)
+  db.questions.put(question.id, question)
+}
+
+fn check_status(question: Question, event: Event) {
+  if event is :reopened {
+    if question.status is not :closed { fail calls.invalid("This question is already open.") }
+  } else if question.status is :closed {
+    fail calls.invalid("This question has been closed. Reopen it to go on.")
+  }
+}
+
+fn apply(edit question: Question, entry: Entry) {
+  question.entry_count += 1
+  question.active_on = entry.day
+  question.status = if entry.adviser_id is none { :with_desk } else { :with_asker }
+  match entry.event {
+    :closed => question.status = :closed
+    :reopened => question.status = :with_desk
+    else => {}
+  }
+}
