@@ -25,6 +25,11 @@ pub type Reason = Text
 // An open question's status says whose turn it is.
 pub type Status = with_desk | with_asker | closed
 
+// The desk sees first whoever has waited longest, or whatever was closed last.
+pub fn Status.default_sort(self) -> Str {
+  if self is :closed { "-active_on" } else { "asked_on" }
+}
+
 pub data Request { key kind: DetailKind, reason: Reason }
 
 pub type Event =

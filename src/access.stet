@@ -61,6 +61,18 @@ pub fn own_question(db: State, user: User, number: Int) -> Question {
   question_with_id(db, ids[number - 1])
 }
 
+// ## The desk
+
+pub fn desk_questions(db: State, user: User) -> List<Question> {
+  check_role(user, :adviser)
+  db.questions.all().values()
+}
+
+pub fn desk_question(db: State, user: User, id: Str) -> Question {
+  check_role(user, :adviser)
+  question_with_id(db, id)
+}
+
 fn question_with_id(db: State, id: Str) -> Question {
   question = db.questions.get(id) else fail calls.not_found("There's no such question.")
   if question.id != id { panic("a question's key is its id") }

@@ -1,7 +1,10 @@
+import calls { Seen }
 import server/access_test { Customer }
-import server/scenarios { anonymous }
+import server/scenarios { TestClient, anonymous }
 import server/two_worlds
 import ./account { signed_in }
+import ./asking { ask_about }
+import ./desk { adviser, id_of }
 import ./main { play }
 import ./people { invited }
 import ./profile { enrolled, play_with_lists }
@@ -32,19 +35,31 @@ test "only an administrator can tell what someone's email address is" with scena
 }
 
 const only_for_admins = "/_calls/people/* /_calls/organization/*"
+const only_for_advisers = "/_calls/desk/* /_calls/queue/*"
+const for_everyone = "/_calls/account/* /_calls/reset/* /_calls/session /_calls/sign_out"
 
-// This is called for each of two users, on one server. If the test can't make an export work, it
-// prints a line to add here, and a release waits for that.
+// This is called for each of two employees, on one server.
 fn set_up_users(name: Str) -> Customer {
-  (user, signed_out, admin) = (enrolled(name), invited("old-{name}").0, signed_in("admin"))
+  (employee, admin, pat) = (enrolled(name), signed_in("admin"), adviser("adviser-{name}"))
+  ((signed_out, _), (leaver, leaver_id)) = (invited("old-{name}"), invited("left-{name}", :adviser))
   expect signed_out.post("/_calls/sign_out", "").status() == 204
-  ((adviser, _), (leaver, leaver_id)) =
-    (invited("adviser-{name}", :adviser), invited("left-{name}", :admin))
+  hold_conversation(name, employee, pat)
   Customer {
-    people: [user],
-    staff: [copy admin, copy adviser],  // They may see every user's data.
-    staff_only: [only_for_admins],
-    refused: [(signed_out, "/_calls/account/me"), (adviser, only_for_admins)],
+    people: [employee],
+    staff: [copy admin, copy pat],
+    staff_only: [only_for_admins, only_for_advisers],
+    refused: [
+      (signed_out, "/_calls/account/me"),
+      (pat, "/_calls/* except {for_everyone} {only_for_advisers}"),
+      (copy admin, "/_calls/* except {for_everyone} {only_for_admins}"),
+    ],
     leavers: [(leaver, admin.new_call(Server.people.set_disabled(leaver_id, true)))],
   }
+}
+
+// Makes the calls that the test can't work out by itself.
+fn hold_conversation(name: Str, employee: TestClient, pat: TestClient) {
+  (number, id) = (ask_about(employee, name), id_of(pat, name))
+  employee.send(Server.asking.set_closed(number, Seen.of(1), true))
+  pat.send(Server.desk.set_closed(id, Seen.of(2), false))
 }

@@ -133,11 +133,8 @@ export mutation set_closed(
 ) {
   question = access.own_question(db, user, number)
   seen.check_unchanged(question.entry_count)
-  conversation.record(
-    edit db,
-    question,
-    by_asker(zone, tx, if is_closed { :closed } else { :reopened }),
-  )
+  event: Event = if is_closed { :closed } else { :reopened }
+  conversation.record(edit db, question, by_asker(zone, tx, event))
 }
 
 // This is saved in the asker's private row, so the desk doesn't learn when they read a reply.

@@ -42,6 +42,7 @@ fn check_status(question: Question, event: Event) {
 fn apply(edit question: Question, entry: Entry) {
   question.entry_count += 1
   question.active_on = entry.day
+  if question.adviser_id is none { question.adviser_id = entry.adviser_id }
   question.status = if entry.adviser_id is none { :with_desk } else { :with_asker }
   match entry.event {
     :closed => question.status = :closed

@@ -4,9 +4,11 @@ import server/http
 import ./account
 import ./account_mail
 import ./asking
+import ./desk
 import ./organization
 import ./people
 import ./profile
+import ./queue
 import ./reset
 import ./state { database }
 
@@ -21,9 +23,11 @@ pub fn config() -> http.Config {
 pub fn add(edit router: backend.Router) {
   account.add_routes(edit router)
   asking.add_routes(edit router)
+  desk.add_routes(edit router)
   organization.add_routes(edit router)
   people.add_routes(edit router)
   profile.add_routes(edit router)
+  queue.add_routes(edit router)
   reset.add_routes(edit router)
   backend.add_sign_out(edit router, database)
   router.background(() => account_mail.send_codes(database))

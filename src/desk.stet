@@ -1,0 +1,72 @@
+// What an adviser does with one question. Nothing here reads a profile, or who asked.
+import calls { Seen }
+import server/backend { ServerZone, Tx, User }
+import ../share/conversations { Conversation, Event, Message }
+import ./access
+import ./account
+import ./conversation { today }
+import ./state { Entry, Question, State }
+
+// Who has taken a question.
+pub type Handler = nobody | me | colleague(name: Text)
+
+pub data DeskQuestion { conversation: Conversation, handler: Handler }
+
+export query one(user: User, db: State, id: Text) -> DeskQuestion {
+  question = access.desk_question(db, user, id)
+  DeskQuestion {
+    conversation: conversation.shown(db, question),
+    handler: handler_of(db, user, question),
+  }
+}
+
+export mutation reply(
+  user: User,
+  edit db: State,
+  edit tx: Tx,
+  zone: ServerZone,
+  id: Text,
+  message: Message,
+) {
+  question = access.desk_question(db, user, id)
+  conversation.record(edit db, question, by_adviser(zone, tx, :wrote(message)))
+}
+
+// `seen` is how many lines the conversation had, so nobody closes it over one that they've missed.
+export mutation set_closed(
+  user: User,
+  edit db: State,
+  edit tx: Tx,
+  zone: ServerZone,
+  id: Text,
+  seen: Seen<Int>,
+  is_closed: Bool,
+) {
+  question = access.desk_question(db, user, id)
+  seen.check_unchanged(question.entry_count)
+  event: Event = if is_closed { :closed } else { :reopened }
+  conversation.record(edit db, question, by_adviser(zone, tx, event))
+}
+
+// Takes a question, even from a colleague, or hands it back for anyone to take.
+export mutation set_taken(
+  user: User,
+  edit db: State,
+  id: Text,
+  seen: Seen<Handler>,
+  is_taken: Bool,
+) {
+  var question = access.desk_question(db, user, id)
+  seen.check_unchanged(handler_of(db, user, question))
+  question.adviser_id = if is_taken { user.id } else { none }
+  db.questions.put(id, question)
+}
+
+fn handler_of(db: State, user: User, question: Question) -> Handler {
+  adviser_id = question.adviser_id else return :nobody
+  if adviser_id == user.id { :me } else { :colleague(account.name_of(db, adviser_id)) }
+}
+
+fn by_adviser(zone: ServerZone, tx: Tx, take event: Event) -> Entry {
+  Entry { day: today(zone, tx.now), adviser_id: tx.user_id, event }
+}
