@@ -18,8 +18,8 @@ import ./people
 import ./routes
 import ./state { database }
 
-// A private row is only opened for its owner, or to be counted.
-claim never uses private_rows.read_as except [access.own, crowd.size]
+// A private row is only opened for its owner, to be counted, or to check its owner's change.
+claim never uses private_rows.read_as except [access.own, crowd.size, state.State.rules]
 
 fn main() {
   system.private_file_modes()  // so that this machine's other users can't read what it saves

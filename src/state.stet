@@ -9,6 +9,7 @@ import ../share/conversations { Event, Request, Status, Subject, Topic }
 import ../share/details { Detail }
 import ./crowd
 import ./roles { Role }
+import ./rules
 
 // A form shows the message that follows each `where`.
 pub type UserName = Text
@@ -74,8 +75,9 @@ pub State is saved_state.Stored {
   // These run after every change, which isn't saved if one is broken. Each `proved require` also
   // has the prover show that no mutation can break that rule.
   fn rules(before: State, after: State, edit tx: saved_state.Tx) {
-    State { names, choices, profiles, asked: _, questions: _, entries: _ } = after
-    is_admin = tx.role >= Role.admin.rank()
+    State { names, choices, profiles, asked: _, questions: _, entries } = after
+    (is_adviser, is_admin) = (tx.role == Role.adviser.rank(), tx.role >= Role.admin.rank())
+    caller = private_rows.read_as(tx.user_id)
 
     only_own_name = names.all_changes(before.names, (id, _, _) => id == tx.user_id or is_admin)
     tx.guard_rule("only an administrator can set someone else's name", only_own_name)
@@ -99,6 +101,30 @@ pub State is saved_state.Stored {
 
     kept_enrollment = tx.keeps_rule("only an active employee enrolls", only_employees)
     proved require kept_enrollment
+
+    kept_authors = tx.keeps_rule(
+      "nobody makes someone else's question their own",
+      rules.authors_are_fixed(before, after, caller),
+    )
+    proved require kept_authors
+
+    kept_speakers = tx.keeps_rule(
+      "only the asker and the advisers write, each as themselves",
+      rules.speakers_are_genuine(before, after, caller, is_adviser),
+    )
+    proved require kept_speakers
+
+    kept_entries = tx.keeps_rule(
+      "what has been said is never changed",
+      entries.all_old_rows(before.entries, _ => false),
+    )
+    proved require kept_entries
+
+    kept_closed = tx.keeps_rule(
+      "nothing is said on a closed question",
+      rules.closed_questions_are_quiet(before, after),
+    )
+    proved require kept_closed
   }
 }
 

@@ -8,12 +8,35 @@ fn enroll(edit db: State, id: Str, department: Str, site: Str) {
   db.profiles.put(id, Private(id, Profile { department, site, started }))
 }
 
-// Five people are in Sales and five are in Leeds, but only four are in both.
+const day = Date { year: 2027, month: 3, day: 1 }
+
+fn set_asked(edit db: State, user_id: Str, take ids: List<Text>) {
+  db.asked.put(user_id, Private(user_id, Asked { ids }))
+}
+
+fn add_question(edit db: State, id: Str, status: Status = :with_desk) {
+  db.questions.put(id, Question {
+    id,
+    topic: :pay,
+    subject: "Pay",
+    asked_on: day,
+    active_on: day,
+    status,
+  })
+}
+
+fn hello_from(take adviser_id: Text?) -> Entry { Entry { day, adviser_id, event: :wrote("Hello") } }
+
+// Five people are in Sales and five are in Leeds, but only four are in both. Ann has two questions.
 fn sample_state() -> State {
   var db = State {}
   for id in ["ann", "bo", "cy", "di"] { enroll(edit db, id, "Sales", "Leeds") }
   enroll(edit db, "ed", "Sales", "York")
   enroll(edit db, "flo", "Finance", "Leeds")
+  add_question(edit db, "open")
+  add_question(edit db, "closed", :closed)
+  set_asked(edit db, "ann", ["open", "closed"])
+  db.entries.put(("open", 0), hello_from(none))
   db
 }
 
@@ -54,4 +77,38 @@ test "nobody writes someone else's profile" {
 test "only an active employee enrolls" {
   expect broken_by("stranger", db => enroll(edit db, "stranger", "Sales", "York"))
     == "only an active employee enrolls"
+}
+
+test "nobody makes someone else's question their own" {
+  rule = "nobody makes someone else's question their own"
+  expect broken_by("bo", db => set_asked(edit db, "bo", [each("open", "yet-to-come")])) == rule
+  expect broken_by(each("ann", "admin"), db => db.asked.remove("ann")) == rule
+  author = each("bo", "cy")
+  broken = broken_by("bo", db => {
+    add_question(edit db, "new")
+    set_asked(edit db, author, ["new"])
+  })
+
+  expect (broken is none) == (author == "bo")
+}
+
+test "only the asker and the advisers write, each as themselves" {
+  user_id = each("ann", "bo", "adviser", "admin")
+  as_asker = broken_by(user_id, db => db.entries.put(("open", 1), hello_from(none)))
+  expect (as_asker is none) == (user_id == "ann")
+  as_adviser = broken_by(user_id, db => db.entries.put(("open", 1), hello_from(user_id)))
+  expect (as_adviser is none) == (user_id == "adviser")
+  expect broken_by(user_id, db => db.entries.put(("open", 1), hello_from("other"))) is not none
+}
+
+test "what has been said is never changed" {
+  rule = "what has been said is never changed"
+  expect broken_by("ann", db => db.entries.remove(("open", 0))) == rule
+  expect broken_by("adviser", db => db.entries.put(("open", 0), hello_from("adviser"))) == rule
+}
+
+test "nothing is said on a closed question" {
+  expect broken_by("ann", db => db.entries.put(("closed", 0), hello_from(none))) is not none
+  reopening = Entry { day, adviser_id: none, event: :reopened }
+  expect broken_by("ann", db => db.entries.put(("closed", 0), reopening)) is none
 }
