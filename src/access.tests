@@ -5,6 +5,7 @@ import server/two_worlds
 import ./account { signed_in }
 import ./asking { ask_about }
 import ./desk { adviser, id_of }
+import ./disclosure { agree, offered }
 import ./main { play }
 import ./people { invited }
 import ./profile { enrolled, play_with_lists }
@@ -13,7 +14,7 @@ import ./profile { enrolled, play_with_lists }
 // if anyone can use what's meant for another role.
 test "each route keeps users apart" with scenarios {
   set_time_limit(5m)
-  access_test.run(play_with_lists, set_up_users, [
+  access_test.run(play_with_crowd, set_up_users, [
     :shared("/_calls/reset/*"),
 
     // These count the caller's colleagues.
@@ -38,11 +39,19 @@ const only_for_admins = "/_calls/people/* /_calls/organization/*"
 const only_for_advisers = "/_calls/desk/* /_calls/queue/*"
 const for_everyone = "/_calls/account/* /_calls/reset/* /_calls/session /_calls/sign_out"
 
+fn play_with_crowd(scene: fn()) {
+  play_with_lists(() => {
+    for name in ["bo", "cy", "di", "ed"] { _ = enrolled(name) }
+    scene()
+  })
+}
+
 // This is called for each of two employees, on one server.
 fn set_up_users(name: Str) -> Customer {
-  (employee, admin, pat) = (enrolled(name), signed_in("admin"), adviser("adviser-{name}"))
+  (admin, pat) = (signed_in("admin"), adviser("adviser-{name}"))
   ((signed_out, _), (leaver, leaver_id)) = (invited("old-{name}"), invited("left-{name}", :adviser))
   expect signed_out.post("/_calls/sign_out", "").status() == 204
+  employee = enrolled(name)
   hold_conversation(name, employee, pat)
   Customer {
     people: [employee],
@@ -60,6 +69,10 @@ fn set_up_users(name: Str) -> Customer {
 // Makes the calls that the test can't work out by itself.
 fn hold_conversation(name: Str, employee: TestClient, pat: TestClient) {
   (number, id) = (ask_about(employee, name), id_of(pat, name))
-  employee.send(Server.asking.set_closed(number, Seen.of(1), true))
-  pat.send(Server.desk.set_closed(id, Seen.of(2), false))
+  pat.send(Server.desk.request_detail(id, :department, "For {name}"))
+  employee.send(Server.disclosure.decline(number, :department))
+  pat.send(Server.desk.request_detail(id, :site, "For {name}"))
+  agree(employee, offered(employee, :site))
+  employee.send(Server.asking.set_closed(number, Seen.of(5), true))
+  pat.send(Server.desk.set_closed(id, Seen.of(6), false))
 }

@@ -3,12 +3,14 @@
 import calls { Seen }
 import codec
 import time { Date }
-import server/backend { ServerZone, Tx, User }
+import server/backend { Now, ServerZone, Tx, User }
 import server/private_rows { Private }
 import ../share/conversations { Conversation, Event, Message, Status, Subject, Topic }
-import ../share/details { Detail }
+import ../share/details { Detail, DetailKind }
 import ./access
 import ./conversation { today }
+import ./crowd
+import ./disclosure { Offer }
 import ./state { Entry, Question, State }
 
 const max_questions_a_day = 10
@@ -26,7 +28,16 @@ pub data Summary {
   has_news: Bool,
 }
 
-pub data OwnQuestion { conversation: Conversation, has_news: Bool }
+// `offer` is none while the asker has no profile.
+pub data OpenRequest { key kind: DetailKind, reason: Text, offer: Offer? }
+
+// `crowd` is how many enrolled employees fit all that has been released so far.
+pub data OwnQuestion {
+  conversation: Conversation,
+  crowd: Int,
+  requests: List<OpenRequest>,
+  has_news: Bool,
+}
 
 // Those that are open or have news come first, and then the most recently active.
 export query mine(user: User, db: State) -> List<Summary> {
@@ -50,10 +61,19 @@ export query mine(user: User, db: State) -> List<Summary> {
   summaries.sorted_by(it => (it.status is not :closed or it.has_news, it.active_on)).reversed()
 }
 
-export query one(user: User, db: State, number: Int) -> OwnQuestion {
-  question = access.own_question(db, user, number)
+export query one(user: User, db: State, now: Now, zone: ServerZone, number: Int) -> OwnQuestion {
+  (question, profile) = (access.own_question(db, user, number), access.own_profile(db, user))
+  month = today(zone, now).year_month()
+  requests = question.requests.map(request => OpenRequest {
+    kind: request.kind,
+    reason: request.reason,
+    offer: profile.map(asker => disclosure.offer(db, question, asker, request.kind, month)),
+  })
+
   OwnQuestion {
     conversation: conversation.shown(db, question),
+    crowd: crowd.size(db.profiles, question.released),
+    requests,
     has_news: is_unread(db, access.own_questions(db, user), question),
   }
 }

@@ -45,8 +45,17 @@ fn apply(edit question: Question, entry: Entry) {
   if question.adviser_id is none { question.adviser_id = entry.adviser_id }
   question.status = if entry.adviser_id is none { :with_desk } else { :with_asker }
   match entry.event {
-    :closed => question.status = :closed
+    :wrote(_) => {}
+    :requested(request) => question.requests.push(request)
+    :declined(kind) => question.requests.retain(it => it.kind != kind)
+    :released(detail) => {
+      question.requests.retain(it => it.kind != detail.kind())
+      question.released.push(detail)
+    }
+    :closed => {
+      question.requests.clear()
+      question.status = :closed
+    }
     :reopened => question.status = :with_desk
-    else => {}
   }
 }

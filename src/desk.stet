@@ -1,7 +1,8 @@
 // What an adviser does with one question. Nothing here reads a profile, or who asked.
 import calls { Seen }
 import server/backend { ServerZone, Tx, User }
-import ../share/conversations { Conversation, Event, Message }
+import ../share/conversations { Conversation, Event, Message, Reason, Request }
+import ../share/details { DetailKind }
 import ./access
 import ./account
 import ./conversation { today }
@@ -30,6 +31,28 @@ export mutation reply(
 ) {
   question = access.desk_question(db, user, id)
   conversation.record(edit db, question, by_adviser(zone, tx, :wrote(message)))
+}
+
+// This works even if the detail would be blocked. A refusal would show that the asker stands out.
+export mutation request_detail(
+  user: User,
+  edit db: State,
+  edit tx: Tx,
+  zone: ServerZone,
+  id: Text,
+  kind: DetailKind,
+  reason: Reason,
+) {
+  question = access.desk_question(db, user, id)
+  if question.is_released(kind) {
+    fail calls.invalid("They've already shared their {kind.noun}.")
+  }
+
+  if question.is_requested(kind) {
+    fail calls.invalid("They've already been asked for their {kind.noun}.")
+  }
+
+  conversation.record(edit db, question, by_adviser(zone, tx, :requested(Request { kind, reason })))
 }
 
 // `seen` is how many lines the conversation had, so nobody closes it over one that they've missed.

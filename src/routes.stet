@@ -5,6 +5,7 @@ import ./account
 import ./account_mail
 import ./asking
 import ./desk
+import ./disclosure
 import ./organization
 import ./people
 import ./profile
@@ -24,6 +25,7 @@ pub fn add(edit router: backend.Router) {
   account.add_routes(edit router)
   asking.add_routes(edit router)
   desk.add_routes(edit router)
+  disclosure.add_routes(edit router)
   organization.add_routes(edit router)
   people.add_routes(edit router)
   profile.add_routes(edit router)

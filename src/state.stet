@@ -6,7 +6,7 @@ import server/private_rows { Private }
 import server/saved_state
 import server/store
 import ../share/conversations { Event, Request, Status, Subject, Topic }
-import ../share/details { Detail }
+import ../share/details { Detail, DetailKind }
 import ./crowd
 import ./roles { Role }
 import ./rules
@@ -31,6 +31,14 @@ pub data Question {
   requests: List<Request> = [],
   released: List<Detail> = [],
   entry_count: Int = 0,
+}
+
+pub fn Question.is_requested(self, kind: DetailKind) -> Bool {
+  @requests.any(it => it.kind == kind)
+}
+
+pub fn Question.is_released(self, kind: DetailKind) -> Bool {
+  @released.any(it => it.kind() == kind)
 }
 
 // One step in a conversation. `adviser_id` is none if it was the asker's.
