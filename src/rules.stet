@@ -1,6 +1,8 @@
 // What each of the rules in `State.rules` tests. `caller` opens the private rows of whoever is
 // making the change, and nobody else's.
 import server/private_rows { Reader }
+import ../share/details { Detail }
+import ./crowd
 import ./state { State }
 
 // A person's list gains only questions that are new in this change, and loses none.
@@ -27,6 +29,49 @@ pub fn closed_questions_are_quiet(before: State, after: State) -> Bool {
     before.questions.get(key.0)?.status is not some(:closed) or entry?.event is some(:reopened)
   })
 }
+
+// The five is the brief's. It doesn't come from `min_crowd`, so that a slip there is caught here.
+pub fn releases_leave_a_crowd(before: State, after: State) -> Bool {
+  after.questions.all_new_values(
+    before.questions,
+    question => question.released,
+    released => released.is_empty() or crowd.size(after.profiles, released) >= 5,
+  )
+}
+
+pub fn releases_are_final(before: State, after: State) -> Bool {
+  after.questions.all_changes(before.questions, (id, _, _) => {
+    released_on(before, id).all(detail => released_on(after, id).has(detail))
+  })
+}
+
+pub fn releases_are_the_askers(before: State, after: State, caller: Reader) -> Bool {
+  after.questions.all_changes(before.questions, (id, _, _) => {
+    released_on(after, id).all(detail => {
+      released_on(before, id).has(detail) or may_release(before, caller, id, detail)
+    })
+  })
+}
+
+// The rules above are about a question's list of details, and the desk also sees its entries.
+pub fn releases_are_all_listed(before: State, after: State) -> Bool {
+  after.entries.all_changes(before.entries, (key, _, entry) => match entry?.event {
+    some(:released(detail)) => released_on(after, key.0).has(detail)
+    else => true
+  })
+}
+
+fn may_release(db: State, caller: Reader, id: Str, detail: Detail) -> Bool {
+  question = db.questions.get(id) else return false
+  stored = db.profiles.get(caller.owner) else return false
+  profile = stored.read(caller) else return false
+  asked_by(db, caller).has(id)
+    and question.status is not :closed
+    and question.is_requested(detail.kind())
+    and profile.fits(detail)
+}
+
+fn released_on(db: State, id: Str) -> List<Detail> { db.questions.get(id)?.released else [] }
 
 fn asked_by(db: State, caller: Reader) -> List<Text> {
   stored = db.asked.get(caller.owner) else return []

@@ -133,6 +133,28 @@ pub State is saved_state.Stored {
       rules.closed_questions_are_quiet(before, after),
     )
     proved require kept_closed
+
+    kept_crowds = tx.keeps_rule(
+      "a release leaves a crowd of at least five",
+      rules.releases_leave_a_crowd(before, after),
+    )
+    proved require kept_crowds
+
+    kept_releases =
+      tx.keeps_rule("a released detail is never changed", rules.releases_are_final(before, after))
+    proved require kept_releases
+
+    kept_consent = tx.keeps_rule(
+      "only the asker releases a detail, on request and from their profile",
+      rules.releases_are_the_askers(before, after, caller),
+    )
+    proved require kept_consent
+
+    kept_listing = tx.keeps_rule(
+      "a conversation shows only the details that were released",
+      rules.releases_are_all_listed(before, after),
+    )
+    proved require kept_listing
   }
 }
 

@@ -28,6 +28,8 @@ fn add_question(edit db: State, id: Str, status: Status = :with_desk) {
 fn hello_from(take adviser_id: Text?) -> Entry { Entry { day, adviser_id, event: :wrote("Hello") } }
 
 // Five people are in Sales and five are in Leeds, but only four are in both. Ann has two questions.
+// On the open one, she has released her length of service, and been asked for the other two
+// details.
 fn sample_state() -> State {
   var db = State {}
   for id in ["ann", "bo", "cy", "di"] { enroll(edit db, id, "Sales", "Leeds") }
@@ -37,7 +39,16 @@ fn sample_state() -> State {
   add_question(edit db, "closed", :closed)
   set_asked(edit db, "ann", ["open", "closed"])
   db.entries.put(("open", 0), hello_from(none))
+  release(edit db, :service(:six_to_nine, day.year_month()))
+  _ = db.questions.update("open", question => {
+    question.requests = [DetailKind.department, :site].map(kind => Request { kind, reason: "Why" })
+  })
+
   db
+}
+
+fn release(edit db: State, detail: Detail) {
+  _ = db.questions.update("open", question => question.released.push(detail))
 }
 
 table role_of(user_id: Str) -> Role {
@@ -47,8 +58,7 @@ table role_of(user_id: Str) -> Role {
 }
 
 // Returns the name of the first rule that this edit breaks.
-fn broken_by(user_id: Str, make_edit: fn(edit State)) -> Text? {
-  before = sample_state()
+fn broken_by(user_id: Str, before: State = sample_state(), make_edit: fn(edit State)) -> Text? {
   var after = copy before
   var tx = saved_state.fake_tx(user_id, Moment.epoch(), role_of(user_id).rank())
   make_edit(edit after)
@@ -111,4 +121,38 @@ test "nothing is said on a closed question" {
   expect broken_by("ann", db => db.entries.put(("closed", 0), hello_from(none))) is not none
   reopening = Entry { day, adviser_id: none, event: :reopened }
   expect broken_by("ann", db => db.entries.put(("closed", 0), reopening)) is none
+}
+
+test "a release leaves a crowd of at least five" {
+  expect broken_by("ann", db => release(edit db, each(Detail.site("Leeds"), :department("Sales"))))
+    is none
+  both = broken_by("ann", db => {
+    release(edit db, :site("Leeds"))
+    release(edit db, :department("Sales"))
+  })
+
+  expect both == "a release leaves a crowd of at least five"
+}
+
+test "a released detail is never changed" {
+  expect broken_by("ann", db => add_question(edit db, "open"))
+    == "a released detail is never changed"
+}
+
+test "only the asker releases a detail, on request and from their profile" {
+  rule = "only the asker releases a detail, on request and from their profile"
+  expect broken_by(each("bo", "adviser", "admin"), db => release(edit db, :site("Leeds"))) == rule
+  not_requested = Detail.service(:under_one, YearMonth { year: 2020, month: 1 })
+  expect broken_by("ann", db => release(edit db, not_requested)) == rule
+
+  var moved = sample_state()
+  enroll(edit moved, "ann", "Sales", "York")
+  enroll(edit moved, "gus", "Sales", "Leeds")
+  expect broken_by("ann", before: moved, db => release(edit db, :site("Leeds"))) == rule
+}
+
+test "a conversation shows only the details that were released" {
+  entry = Entry { day, adviser_id: none, event: :released(:site("Leeds")) }
+  expect broken_by("ann", db => db.entries.put(("open", 1), entry))
+    == "a conversation shows only the details that were released"
 }
