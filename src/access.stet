@@ -5,7 +5,7 @@ import server/backend { Tx, User }
 import server/private_rows { Private }
 import ./crowd { Profile }
 import ./roles { Role }
-import ./state { Asked, Question, State }
+import ./state { Asked, DeskNote, Question, State }
 
 pub fn check_role(user: User, role: Role) {
   claim succeeds == (user.role == role.rank())
@@ -71,6 +71,11 @@ pub fn desk_questions(db: State, user: User) -> List<Question> {
 pub fn desk_question(db: State, user: User, id: Str) -> Question {
   check_role(user, :adviser)
   question_with_id(db, id)
+}
+
+pub fn desk_notes(db: State, user: User, id: Str) -> List<DeskNote> {
+  check_role(user, :adviser)
+  db.notes.all().under(id).values()
 }
 
 fn question_with_id(db: State, id: Str) -> Question {

@@ -1,23 +1,30 @@
 // What an adviser does with one question. Nothing here reads a profile, or who asked.
 import calls { Seen }
+import time { Date }
 import server/backend { ServerZone, Tx, User }
 import ../share/conversations { Conversation, Event, Message, Reason, Request }
 import ../share/details { DetailKind }
 import ./access
 import ./account
 import ./conversation { today }
-import ./state { Entry, Question, State }
+import ./state { DeskNote, Entry, Question, State }
 
 // Who has taken a question.
 pub type Handler = nobody | me | colleague(name: Text)
 
-pub data DeskQuestion { conversation: Conversation, handler: Handler }
+pub data Note { day: Date, adviser: Text, text: Text }
+pub data DeskQuestion { conversation: Conversation, handler: Handler, notes: List<Note> }
 
 export query one(user: User, db: State, id: Text) -> DeskQuestion {
   question = access.desk_question(db, user, id)
   DeskQuestion {
     conversation: conversation.shown(db, question),
     handler: handler_of(db, user, question),
+    notes: access.desk_notes(db, user, id).map(note => Note {
+      day: note.day,
+      adviser: account.name_of(db, note.adviser_id),
+      text: note.text,
+    }),
   }
 }
 
@@ -69,6 +76,20 @@ export mutation set_closed(
   seen.check_unchanged(question.entry_count)
   event: Event = if is_closed { :closed } else { :reopened }
   conversation.record(edit db, question, by_adviser(zone, tx, event))
+}
+
+// This leaves the question as it was, so the asker can't tell that there's a note.
+export mutation add_note(
+  user: User,
+  edit db: State,
+  edit tx: Tx,
+  zone: ServerZone,
+  id: Text,
+  text: Message,
+) {
+  question = access.desk_question(db, user, id)
+  note = DeskNote { day: today(zone, tx.now), adviser_id: user.id, text }
+  db.notes.insert((question.id, tx.new_id()), note)
 }
 
 // Takes a question, even from a colleague, or hands it back for anyone to take.

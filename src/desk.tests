@@ -62,6 +62,20 @@ test "of three advisers who take a question at once, one gets it" {
   })
 }
 
+test "advisers share each question's desk notes, even once it's closed" {
+  play_with_lists(() => {
+    (ann, pat, raj) = (enrolled("ann"), adviser("pat"), adviser("raj"))
+    _ = (ask_about(ann, "Overtime"), ask_about(ann, "Pension"))
+    id = id_of(pat, "Overtime")
+    pat.send(Server.desk.add_note(id, "Ask payroll."))
+    pat.send(Server.desk.set_closed(id, Seen.of(1), true))
+    raj.send(Server.desk.add_note(id, "They agree."))
+    expect pat.send(Server.desk.one(id)).notes.map(note => "{note.adviser}: {note.text}")
+      == ["pat: Ask payroll.", "raj: They agree."]
+    expect pat.send(Server.desk.one(id_of(pat, "Pension"))).notes.is_empty()
+  })
+}
+
 test "neither an administrator nor the asker can use the desk" {
   play_with_lists(() => {
     _ = ask_about(enrolled("ann"), "Overtime")
@@ -70,6 +84,8 @@ test "neither an administrator nor the asker can use the desk" {
     expect caller.send(Server.desk.one(id)) fails e and e.kind is :forbidden
     for call in [
       Server.desk.reply(id, "Hello"),
+      Server.desk.request_detail(id, :site, "Why not?"),
+      Server.desk.add_note(id, "Hello"),
       Server.desk.set_closed(id, Seen.of(1), true),
       Server.desk.set_taken(id, Seen.of(Handler.nobody), true),
     ] {

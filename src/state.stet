@@ -5,7 +5,7 @@ import server/members
 import server/private_rows { Private }
 import server/saved_state
 import server/store
-import ../share/conversations { Event, Request, Status, Subject, Topic }
+import ../share/conversations { Event, Message, Request, Status, Subject, Topic }
 import ../share/details { Detail, DetailKind }
 import ./crowd
 import ./roles { Role }
@@ -44,6 +44,8 @@ pub fn Question.is_released(self, kind: DetailKind) -> Bool {
 // One step in a conversation. `adviser_id` is none if it was the asker's.
 pub data Entry { day: Date, adviser_id: Text?, event: Event }
 
+pub data DeskNote { day: Date, adviser_id: Text, text: Message }
+
 // The only link between a person and their questions. The oldest is first.
 pub data Asked { ids: List<Text> = [], entries_read: Map<Text, Int> = Map() }
 
@@ -56,8 +58,9 @@ pub type State {
   pub profiles: crowd.Profiles = store.Table(),
   pub asked: store.Table<Text, Private<Asked>> = store.Table(),  // by account id
 
-  pub questions: store.Table<Text, Question> = store.Table(),    // by id
-  pub entries: store.Table<(Text, Int), Entry> = store.Table(),  // by question and position
+  pub questions: store.Table<Text, Question> = store.Table(),      // by id
+  pub entries: store.Table<(Text, Int), Entry> = store.Table(),    // by question and position
+  pub notes: store.Table<(Text, Text), DeskNote> = store.Table(),  // by question and id
 }
 
 pub State is store.Tables
@@ -83,7 +86,7 @@ pub State is saved_state.Stored {
   // These run after every change, which isn't saved if one is broken. Each `proved require` also
   // has the prover show that no mutation can break that rule.
   fn rules(before: State, after: State, edit tx: saved_state.Tx) {
-    State { names, choices, profiles, asked: _, questions: _, entries } = after
+    State { names, choices, profiles, asked: _, questions: _, entries, notes } = after
     (is_adviser, is_admin) = (tx.role == Role.adviser.rank(), tx.role >= Role.admin.rank())
     caller = private_rows.read_as(tx.user_id)
 
@@ -155,6 +158,13 @@ pub State is saved_state.Stored {
       rules.releases_are_all_listed(before, after),
     )
     proved require kept_listing
+
+    only_added = notes.all_changes(before.notes, (_, old_note, note) => {
+      old_note is none and is_adviser and note?.adviser_id == tx.user_id
+    })
+
+    kept_notes = tx.keeps_rule("advisers add desk notes, and nobody changes one", only_added)
+    proved require kept_notes
   }
 }
 

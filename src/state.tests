@@ -156,3 +156,14 @@ test "a conversation shows only the details that were released" {
   expect broken_by("ann", db => db.entries.put(("open", 1), entry))
     == "a conversation shows only the details that were released"
 }
+
+test "advisers add desk notes, and nobody changes one" {
+  user_id = each("ann", "adviser", "admin")
+  note = DeskNote { day, adviser_id: each(user_id, "other"), text: "Ask payroll." }
+  broken = broken_by(user_id, db => db.notes.put(("open", "1"), note))
+  expect (broken is none) == (note.adviser_id == "adviser")
+
+  var noted = sample_state()
+  noted.notes.put(("open", "1"), note)
+  expect broken_by(user_id, before: noted, db => db.notes.remove(("open", "1"))) is not none
+}
