@@ -15,6 +15,7 @@ import server/saved_state
 import ./access
 import ./crowd
 import ./people
+import ./privacy  // for its proofs
 import ./routes
 import ./state { database }
 

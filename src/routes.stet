@@ -13,12 +13,8 @@ import ./queue
 import ./reset
 import ./state { database }
 
-// To keep one user from filling the server, add `calls_per_tenant` (`stet doc OVERLOAD`).
-pub fn config() -> http.Config {
-  http.Config {
-    logged_params: ["id"],  // The log shows each mutation's id, so it mustn't be a secret.
-  }
-}
+// By default, each mutation is logged with its caller, which would show who asked each question.
+pub fn config() -> http.Config { http.Config { audit_before_write: false } }
 
 // A file's add_routes serves its queries and mutations.
 pub fn add(edit router: backend.Router) {

@@ -1,0 +1,75 @@
+// Proofs that replies give nothing away. Nothing calls these functions. Each makes a query,
+// replaces the secret tables with any others at all, and makes it again. The answers, or the
+// refusals, are proved to be identical.
+import extra/data_table { Query }
+import server/backend { Now, ServerZone, User }
+import ../share/conversations { Status }
+import ./asking
+import ./desk
+import ./queue
+import ./state { State }
+
+// ## The desk can't tell who asked, or what's in any profile
+
+pub fn queue_hides_people(
+  edit db: State,
+  other: State,
+  user: User,
+  status: Status,
+  query: Query,
+) -> ProofOnly<Bool> fails nothing {
+  claim result
+
+  before = outcome(() => queue.list(user, db, status, query))
+  replace_people(edit db, other)
+  after = outcome(() => queue.list(user, db, status, query))
+  proof_only(identical(before, after))
+}
+
+pub fn desk_hides_people(edit db: State, other: State, user: User, id: Text) -> ProofOnly<Bool>
+    fails nothing {
+  claim result
+
+  before = outcome(() => desk.one(user, db, id))
+  replace_people(edit db, other)
+  after = outcome(() => desk.one(user, db, id))
+  proof_only(identical(before, after))
+}
+
+fn replace_people(edit db: State, other: State) {
+  db.profiles = copy other.profiles
+  db.asked = copy other.asked
+}
+
+// ## An asker can't tell what's in the desk notes
+
+pub fn question_hides_notes(
+  edit db: State,
+  other: State,
+  user: User,
+  now: Now,
+  zone: ServerZone,
+  number: Int,
+) -> ProofOnly<Bool> fails nothing {
+  claim result
+
+  before = outcome(() => asking.one(user, db, now, zone, number))
+  db.notes = copy other.notes
+  after = outcome(() => asking.one(user, db, now, zone, number))
+  proof_only(identical(before, after))
+}
+
+pub fn list_hides_notes(edit db: State, other: State, user: User) -> ProofOnly<Bool> fails nothing {
+  claim result
+
+  before = outcome(() => asking.mine(user, db))
+  db.notes = copy other.notes
+  after = outcome(() => asking.mine(user, db))
+  proof_only(identical(before, after))
+}
+
+type Outcome<T, E> = answered(T) | refused(E)
+
+fn outcome<T, E>(query: fn() -> T fails E) -> Outcome<T, E> {
+  :answered(query() catch failure { return :refused(failure) })
+}

@@ -1,0 +1,126 @@
+// Most of these play a scene twice, changing only a secret. They fail if any route, including one
+// that's added later, then sends an outsider something different.
+import calls { Edit, Seen }
+import server/scenarios { Reply, TestClient, anonymous, checkpoint }
+import server/two_worlds
+import ./account { signed_in }
+import ./asking { NewQuestion, ask_about }
+import ./desk { Handler, adviser, id_of }
+import ./disclosure { agree, offered, open_office }
+import ./people { invited }
+import ./profile { Answers, enrolled, play_with_lists, set_profile }
+
+with scenarios
+
+fn post_profile(
+  employee: TestClient,
+  department: Str,
+  site: Str,
+  start_year: profile.StartYear,
+) -> Reply {
+  saved = employee.send(Server.profile.mine()).answers
+  answers = Answers { department, site, start_month: 1, start_year }
+  employee.post_call(Server.profile.save(Edit.of(saved, some(answers))))
+}
+
+// The test can't make up calls whose arguments have to agree with what's saved.
+fn take_and_close(pat: TestClient, id: Str) {
+  seen = pat.send(Server.desk.one(id))
+  pat.send(Server.desk.set_taken(id, Seen.of(seen.handler), true))
+  pat.send(Server.desk.set_closed(id, Seen.of(Int(seen.conversation.lines.size)), true))
+}
+
+test "the office can't tell who asked a question, or whether two share an author" {
+  set_time_limit(5m)
+  two_worlds.run(play_with_lists, worlds => {
+    (ann, bo, pat) = (enrolled("ann"), enrolled("bo", "Finance", "York", 2010), adviser("pat"))
+    _ = ask_about(ann, "Overtime")
+    call = Server.asking.ask(NewQuestion { topic: :pay, subject: "Pension", message: "When?" })
+    _ = worlds.secretly_either(
+      owner: ann,
+      outsiders: [copy pat, signed_in("admin"), anonymous()],
+      () => ann.post_call(call),
+      () => bo.post_call(call),
+    )
+    take_and_close(pat, id_of(pat, "Pension"))
+  })
+}
+
+test "the office can't tell what's in a profile, or a blocked detail from one that's declined" {
+  set_time_limit(5m)
+  two_worlds.run(play_with_lists, worlds => {
+    office = open_office()
+    _ = worlds.secretly_either(
+      owner: office.ann,
+      outsiders: [copy office.pat, signed_in("admin")],
+      () => post_profile(office.ann, "Sales", "Leeds", 2023),
+      () => post_profile(office.ann, "Finance", "Leeds", 2026),
+    )
+
+    // Her length of service fits six people in the first world, and only her in the second.
+    office.request([:site, :service])
+    agree(office.ann, offered(office.ann, :site))
+    office.ann.send(Server.disclosure.decline(1, :service))
+    take_and_close(office.pat, office.id)
+  })
+}
+
+test "the office can't tell whether someone has enrolled" {
+  set_time_limit(5m)
+  two_worlds.run(play_with_lists, worlds => {
+    (ann, _) = invited("ann")
+    outsiders = [adviser("pat"), signed_in("admin")]
+    _ = worlds.secretly(
+      owner: ann,
+      outsiders: outsiders,
+      () => post_profile(ann, "Sales", "Leeds", 2023),
+    )
+  })
+}
+
+test "the office can't tell whether a reply has been read" {
+  set_time_limit(5m)
+  two_worlds.run(play_with_lists, worlds => {
+    (ann, pat) = (enrolled("ann"), adviser("pat"))
+    (number, id) = (ask_about(ann, "Overtime"), id_of(pat, "Overtime"))
+    pat.send(Server.desk.reply(id, "It's paid monthly."))
+    _ = worlds.secretly(
+      owner: ann,
+      outsiders: [copy pat],
+      () => ann.post_call(Server.asking.mark_read(number, 2)),
+    )
+    pat.send(Server.desk.set_taken(id, Seen.of(Handler.me), false))
+  })
+}
+
+test "only advisers can tell that there's a desk note" {
+  set_time_limit(5m)
+  two_worlds.run(play_with_lists, worlds => {
+    office = open_office()
+    _ = worlds.secretly(
+      owner: office.pat,
+      outsiders: [copy office.ann, signed_in("admin")],
+      () => office.pat.post_call(Server.desk.add_note(office.id, "Ask payroll.")),
+    )
+    office.request([:site])
+    agree(office.ann, offered(office.ann, :site))
+    office.ann.send(Server.asking.set_closed(1, Seen.of(3), true))
+    set_profile(office.ann, "Sales", "York", 2023)
+  })
+}
+
+test "an employee's questions leave nothing in the log, and nobody is mailed about them" {
+  play_with_lists(() => {
+    (office, (ivy, ivy_id)) = (open_office(), invited("ivy"))
+    since = checkpoint()
+    set_profile(ivy, "Finance", "Leeds", 2023)
+    (number, id) = (ask_about(ivy, "Pension"), id_of(office.pat, "Pension"))
+    disclosure.Office { ..office, id }.request([:site, :department])
+    agree(ivy, offered(ivy, :site))
+    expect agree(ivy, offered(ivy, :department)) fails _
+    ivy.send(Server.asking.write(number, "I'd rather not say."))
+    scenarios.wait(5m)
+    expect since.log_lines().filter(line => line.contains(ivy_id) or line.contains(id)) == []
+    expect since.outgoing_calls("MAIL ivy@example.com").is_empty()
+  })
+}
