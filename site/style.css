@@ -19,6 +19,15 @@
 .pair { gap: 1rem }
 .halves { gap: 2rem 3rem }
 
+/* A conversation or a form, with cards beside it. */
+.with-aside { display: grid; grid-template-columns: minmax(0, 1fr) 21rem; gap: 2rem 2.5rem; align-items: start }
+.with-aside > div { display: grid; grid-template-columns: minmax(0, 1fr); gap: 1.5rem }
+
+.back { display: inline-flex; gap: 0.35rem; align-items: center; margin-bottom: 0.5rem; text-decoration: none }
+.prose { white-space: pre-wrap; overflow-wrap: anywhere }
+h1 { overflow-wrap: anywhere }
+textarea.tall { min-height: 11rem }
+
 @media (max-width: 52rem) {
-  .halves { grid-template-columns: minmax(0, 1fr) }
+  .halves, .with-aside { grid-template-columns: minmax(0, 1fr) }
 }

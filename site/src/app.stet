@@ -4,9 +4,12 @@ import router
 import site
 import ./layout { Brand, Layout, Shell }
 import ./account_screen
+import ./ask_screen
 import ./organization_screen
 import ./people_screen
 import ./profile_screen
+import ./question_screen
+import ./questions_screen
 import ./reset_screens
 import ./sign_in { Welcome }
 import ../../src/account
@@ -19,7 +22,7 @@ view Start() at "/" in Shell {
 
   task move_on {
     if @me.role is :admin { router.replace("/people") }
-    if @me.role is :employee { router.replace("/profile") }
+    if @me.role is :employee { router.replace("/questions") }
   }
 
   <main></main>

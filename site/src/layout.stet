@@ -29,7 +29,8 @@ pub view Shell(children: view()) in Layout {
       <Brand/>
       <nav>
         if @me.role is :employee {
-          <NavLink section="profile"><Icon name={icons.id_card}/>"Your profile"</NavLink>
+          <NavLink section="questions"><Icon name={icons.messages_square}/>"Questions"</NavLink>
+          <NavLink section="profile"><Icon name={icons.id_card}/>"Profile"</NavLink>
         }
         if @me.role is :admin {
           <NavLink section="people"><Icon name={icons.contact}/>"People"</NavLink>
@@ -57,6 +58,10 @@ view NavLink(section: Str, children: view()) {
   <a href="/{section}" aria-current={if router.segments().first() == section { "page" }}>
     children()
   </a>
+}
+
+pub view BackLink(section: Str, children: view()) {
+  <a class="back" href="/{section}"><Icon name={icons.arrow_left}/>children()</a>
 }
 
 pub view Brand() {

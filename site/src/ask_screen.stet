@@ -1,0 +1,80 @@
+// The form for a new question.
+import editing { Draft }
+import icons { Icon }
+import router
+import ../../share/conversations { Topic }
+import ../../share/details { min_crowd }
+import ../../src/asking { NewQuestion }
+import ../../src/profile
+import ./crowd_picture { CrowdPicture, describe }
+import ./layout { BackLink, Field, Shell }
+import ./questions_screen { EnrollFirst }
+
+view AskScreen() at "/questions/new" in Shell {
+  live enrollment = await Server.profile.mine()
+
+  <main class="flow">
+    <hgroup>
+      <BackLink section="questions">"Your questions"</BackLink>
+      <h1>"Ask a question"</h1>
+    </hgroup>
+    if @enrollment.answers is none {
+      <EnrollFirst/>
+    } else {
+      <div class="with-aside">
+        <AskForm/>
+        <WhatIsSent enrolled={@enrollment.enrolled}/>
+      </div>
+    }
+  </main>
+}
+
+view AskForm() {
+  var draft = Draft<NewQuestion>.blank()
+
+  <form
+    edits={edit @draft}
+    key={1}
+    on.submit={
+      number = await Server.asking.ask(form)
+      router.replace("/questions/{number}")
+    }
+  >
+    <div>
+      <label>
+        "Topic"
+        <select value={edit @draft.topic} required>
+          <option value="">"Choose…"</option>
+          for topic in Topic.all { <option value={topic.name}>{topic.label}</option> }
+        </select>
+      </label>
+    </div>
+    <Field label="Subject" value={edit @draft.subject} required autocomplete="off"/>
+    <div>
+      <label>
+        "Your question" <textarea class="tall" value={edit @draft.message} required></textarea>
+      </label>
+    </div>
+    <footer>
+      <button class="primary"><Icon name={icons.send}/>"Send without my name"</button>
+    </footer>
+  </form>
+}
+
+view WhatIsSent(enrolled: Int) {
+  <aside class="card stack">
+    <h2>"What the advisers get"</h2>
+    <p>
+      "Your topic, your words and today's date. They don't get your name, your profile or the time."
+    </p>
+    <CrowdPicture label={describe([])} size={enrolled}/>
+    if enrolled < min_crowd {
+      <p class="alert warning">
+        "So few people have enrolled that the office might guess who is asking."
+      </p>
+    }
+    <small class="muted">
+      "Come back here for the reply. We never email you about a question, since that would show that you'd asked one."
+    </small>
+  </aside>
+}

@@ -1,0 +1,88 @@
+// One of an employee's own questions. It has no title, so its subject stays out of their history.
+import calls
+import editing { Draft }
+import icons { Icon }
+import locale
+import ../../share/conversations { Conversation, Message }
+import ../../share/details { Detail, min_crowd }
+import ../../src/asking
+import ./crowd_picture { CrowdPicture, describe }
+import ./layout { BackLink, Shell }
+import ./questions_screen { StatusBadge }
+import ./transcript { ClosedNotice, KnownDetails, Transcript }
+
+view QuestionScreen(number: Int) at "/questions/{number}" in Shell {
+  live question = await Server.asking.one(number)
+  live conversation = @question.conversation
+  live line_count = @conversation.lines.size
+
+  task mark_read {
+    restart on @line_count
+
+    // If this is lost, the question just stays marked as new.
+    if @question.has_news {
+      await Server.asking.mark_read(number, @line_count) catch _ {}
+    }
+  }
+
+  <main class="flow">
+    <header>
+      <hgroup>
+        <BackLink section="questions">"Your questions"</BackLink>
+        <h1>{@conversation.subject}</h1>
+        <p>"{@conversation.topic.label} · Asked {locale.date(@conversation.asked_on)}"</p>
+      </hgroup>
+      <StatusBadge status={@conversation.status} has_request={not @question.requests.is_empty()}/>
+    </header>
+    <div class="with-aside">
+      <div>
+        <Transcript lines={@conversation.lines} side={:asker}/>
+        <FollowUp number={number} conversation={@conversation}/>
+      </div>
+      <WhatIsKnown released={@conversation.released} crowd={@question.crowd}/>
+    </div>
+  </main>
+}
+
+view FollowUp(number: Int, conversation: Conversation) {
+  var draft = Draft<Message>.blank()
+  live seen = calls.Seen.of(Int(conversation.lines.size))
+  live is_closed = conversation.status is :closed
+
+  if @is_closed { <ClosedNotice on.reopen={await Server.asking.set_closed(number, @seen, false)}/> }
+
+  // If the question is closed while they're typing, their words stay.
+  <form
+    hidden={@is_closed and @draft.text().is_empty()}
+    edits={edit @draft}
+    key={number}
+    on.submit={
+      await Server.asking.write(number, form)
+      form.reset()
+    }
+  >
+    <div><label>"Add a message" <textarea value={edit @draft} required></textarea></label></div>
+    <footer hidden={@is_closed}>
+      <button type="button" class="ghost" on.click={await Server.asking.set_closed(number, @seen, true)}>"Close question"</button>
+      <button class="primary"><Icon name={icons.send}/>"Send"</button>
+    </footer>
+  </form>
+}
+
+view WhatIsKnown(released: [Detail], crowd: Int) {
+  <aside class="card stack">
+    <h2>"What the advisers know"</h2>
+    <KnownDetails released={released}/>
+    <hr/>
+    <h2>"Who you could be"</h2>
+    <CrowdPicture label={describe(released)} size={crowd}/>
+    if crowd < min_crowd and not released.is_empty() {
+      <p class="alert warning">
+        "At least five people fitted when you shared this, but some have left or changed their profiles since."
+      </p>
+    }
+    <small class="muted">
+      "Only you see this count. Advisers can't link this question to any of your others."
+    </small>
+  </aside>
+}

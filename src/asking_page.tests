@@ -1,0 +1,101 @@
+// An employee's screens, against the real server.
+import calls { Seen }
+import test_tabs { BrowserTab, css }
+import server/scenarios { becomes_true, wait }
+import ./asking { ask_about, events_of }
+import ./desk { adviser, id_of }
+import ./people { invited }
+import ./profile { enrolled, play_with_lists }
+
+with scenarios, test_tabs
+
+fn fill_in_question(tab: BrowserTab) {
+  tab.click("Ask a question")
+  tab.type("Topic", "Leave and hours")
+  tab.type("Subject", "Sabbaticals")
+  tab.type("Your question", "Can I take one?")
+}
+
+test "a newcomer is sent to enroll before they can ask" {
+  play_with_lists(() => {
+    tab = invited("ann").0.open_tab(each("/", "/questions/new"))
+    expect tab.count(css("form")) == 0
+    tab.click("Fill in your profile")
+    expect tab.address() == "/profile"
+  })
+}
+
+test "an employee asks, sees the reply arrive, follows up, closes and reopens" {
+  play_with_lists(() => {
+    (tab, pat, _) = (enrolled("ann").open_tab("/"), adviser("pat"), enrolled("bo"))
+    expect tab.is_visible("You haven't asked anything yet")
+    fill_in_question(tab)
+    expect tab.texts(css(".caption")) == ["Everyone enrolled 2 people"]
+    expect tab.has_text(css(".alert"), "might guess who is asking")
+    tab.click("Send without my name")
+    expect tab.address() == "/questions/1" and tab.is_visible("Waiting for an adviser")
+
+    pat.send(Server.desk.reply(id_of(pat, "Sabbaticals"), "After five years."))
+    expect becomes_true(15s, () => tab.is_visible("Answered"))
+    tab.type("Add a message", "Thank you.")
+    tab.click("Send")
+    expect tab.value("Add a message") == ""
+    tab.click("Close question")
+    tab.click("Reopen")
+    expect tab.texts(css(".byline strong")) == ["You", "pat", "You"]
+    expect tab.texts(css(".said")) == [
+      "Can I take one?",
+      "After five years.",
+      "Thank you.",
+      "You closed the question",
+      "You reopened the question",
+    ]
+  })
+}
+
+test "a question is sent once, whatever the network does" {
+  play_with_lists(() => {
+    ann = enrolled("ann")
+    tab = ann.open_tab("/")
+    fill_in_question(tab)
+    tab.set_network(each(:lost_request(1), :lost_reply(1), :repeat(5s)))
+    tab.click("Send without my name")
+    wait(45s)
+    expect ann.send(Server.asking.mine()).size == 1 and tab.address() == "/questions/1"
+  })
+}
+
+test "the list has open and unread questions first, and marks each until it's read" {
+  play_with_lists(() => {
+    (ann, pat) = (enrolled("ann"), adviser("pat"))
+    _ = (ask_about(ann, "Overtime"), ask_about(ann, "Pension"), ask_about(ann, "Stress", :health))
+    _ = ask_about(enrolled("bo"), "Bonus")
+    wait(24h)
+    pat.send(Server.desk.request_detail(id_of(pat, "Overtime"), :site, "It varies."))
+    wait(24h)
+    pat.send(Server.desk.set_closed(id_of(pat, "Pension"), Seen.of(1), true))
+
+    tab = ann.open_tab("/")
+    expect tab.texts(css("li strong")) == ["Pension", "Overtime", "Stress"]
+    expect tab.texts(css("li .badge"))
+      == ["New", "Closed", "New", "Detail requested", "Waiting for an adviser"]
+    expect tab.texts(css("li small"))[1] == "Pay and benefits · Mar 2, 2027 · No details shared"
+    tab.click(css("li strong", text: "Pension"))
+    tab.back()
+    expect tab.texts(css("li strong")) == ["Overtime", "Stress", "Pension"]
+    expect tab.count(css(".news")) == 1
+  })
+}
+
+test "a message that's being typed isn't lost when the adviser closes the question" {
+  play_with_lists(() => {
+    (ann, pat) = (enrolled("ann"), adviser("pat"))
+    tab = ann.open_tab("/questions/{ask_about(ann, "Overtime")}")
+    tab.type("Add a message", "One more thing.")
+    pat.send(Server.desk.set_closed(id_of(pat, "Overtime"), Seen.of(1), true))
+    expect becomes_true(15s, () => tab.is_visible("Reopen"))
+    tab.click("Reopen")
+    tab.click("Send")
+    expect events_of(ann).last() is some(:wrote("One more thing."))
+  })
+}
