@@ -2,8 +2,10 @@
 import calls { Seen }
 import test_tabs { BrowserTab, css }
 import server/scenarios { becomes_true, wait }
+import ./account { signed_in }
 import ./asking { ask_about, events_of }
 import ./desk { adviser, id_of }
+import ./disclosure { open_office }
 import ./people { invited }
 import ./profile { enrolled, play_with_lists }
 
@@ -97,5 +99,78 @@ test "a message that's being typed isn't lost when the adviser closes the questi
     tab.click("Reopen")
     tab.click("Send")
     expect events_of(ann).last() is some(:wrote("One more thing."))
+  })
+}
+
+// ## Requests for details
+
+test "an employee sees each crowd before agreeing, and a share that's too narrow is blocked" {
+  play_with_lists(() => {
+    office = open_office()
+    office.request([:department, :site])
+    tab = office.ann.open_tab("/questions/1")
+    expect tab.texts(css("#request-department .caption"))
+      == ["Everyone enrolled 8 people", "Sales 5 people"]
+    expect tab.texts(css("#request-site .caption"))
+      == ["Everyone enrolled 8 people", "Leeds 6 people"]
+
+    tab.click("Share “Sales”")
+    expect tab.texts(css("#request-site .caption")) == ["Sales 5 people", "Sales + Leeds 4 people"]
+    expect tab.count(css("#request-site .person")) == 9 and tab.count(css(".vacancy")) == 1
+    expect tab.has_text(css(".alert"), "blocked, because 4 people would fit")
+    expect not tab.is_visible("Share “Leeds”")
+
+    tab.click("Don't share my site")
+    expect tab.count(css(".request")) == 0
+    expect tab.texts(css(".said"))[3..]
+      == ["You shared your department: Sales", "You didn't share your site"]
+    expect tab.texts(css("aside dd")) == ["Sales", "Not shared", "Not shared"]
+    expect tab.texts(css("aside .caption")) == ["Sales 5 people"] and office.known() == ["Sales"]
+
+    signed_in("bo").send(Server.profile.erase())
+    expect becomes_true(15s, () => tab.texts(css("aside .caption")) == ["Sales 4 people"])
+    expect tab.has_text(css(".alert"), "some have left")
+  })
+}
+
+test "if a colleague leaves while the answer is on its way, nothing is shared" {
+  play_with_lists(() => {
+    (office, bo) = (open_office(), signed_in("bo"))
+    office.request([:department])
+    tab = office.ann.open_tab("/questions/1")
+    tab.set_network(:late_request(2s))
+    tab.click("Share “Sales”")
+    bo.send(Server.profile.erase())
+    expect becomes_true(
+      15s,
+      () => tab.is_visible("That wasn't shared, since fewer than five people would fit."),
+    )
+    expect office.known().is_empty()
+  })
+}
+
+test "if the crowd changes on the screen, the employee has to press again" {
+  play_with_lists(() => {
+    office = open_office()
+    office.request([:site])
+    tab = office.ann.open_tab("/questions/1")
+    signed_in("bo").send(Server.profile.erase())
+    expect becomes_true(15s, () => tab.texts(css(".caption")).has("Leeds 5 people"))
+    tab.click("Share “Leeds”")
+    expect office.known().is_empty()
+    tab.click("Share “Leeds”")
+    expect office.known() == ["Leeds"]
+  })
+}
+
+test "someone who has erased their profile can only decline" {
+  play_with_lists(() => {
+    office = open_office()
+    office.request([:site])
+    office.ann.send(Server.profile.erase())
+    tab = office.ann.open_tab("/questions/1")
+    expect tab.texts(css(".request button")) == ["Don't share"]
+    tab.click("Don't share my site")
+    expect events_of(office.ann).last() is some(:declined(:site))
   })
 }

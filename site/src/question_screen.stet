@@ -9,6 +9,7 @@ import ../../src/asking
 import ./crowd_picture { CrowdPicture, describe }
 import ./layout { BackLink, Shell }
 import ./questions_screen { StatusBadge }
+import ./request_card { RequestCard }
 import ./transcript { ClosedNotice, KnownDetails, Transcript }
 
 view QuestionScreen(number: Int) at "/questions/{number}" in Shell {
@@ -37,6 +38,9 @@ view QuestionScreen(number: Int) at "/questions/{number}" in Shell {
     <div class="with-aside">
       <div>
         <Transcript lines={@conversation.lines} side={:asker}/>
+        for request in @question.requests {
+          <RequestCard number={number} request={request} crowd_so_far={@question.crowd}/>
+        }
         <FollowUp number={number} conversation={@conversation}/>
       </div>
       <WhatIsKnown released={@conversation.released} crowd={@question.crowd}/>
@@ -49,7 +53,9 @@ view FollowUp(number: Int, conversation: Conversation) {
   live seen = calls.Seen.of(Int(conversation.lines.size))
   live is_closed = conversation.status is :closed
 
-  if @is_closed { <ClosedNotice on.reopen={await Server.asking.set_closed(number, @seen, false)}/> }
+  if @is_closed {
+    <ClosedNotice on.reopen={await Server.asking.set_closed(number, @seen, false)}/>
+  }
 
   // If the question is closed while they're typing, their words stay.
   <form
@@ -63,7 +69,13 @@ view FollowUp(number: Int, conversation: Conversation) {
   >
     <div><label>"Add a message" <textarea value={edit @draft} required></textarea></label></div>
     <footer hidden={@is_closed}>
-      <button type="button" class="ghost" on.click={await Server.asking.set_closed(number, @seen, true)}>"Close question"</button>
+      <button
+        type="button"
+        class="ghost"
+        on.click={await Server.asking.set_closed(number, @seen, true)}
+      >
+        "Close question"
+      </button>
       <button class="primary"><Icon name={icons.send}/>"Send"</button>
     </footer>
   </form>
