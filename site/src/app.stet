@@ -10,6 +10,7 @@ import ./people_screen
 import ./profile_screen
 import ./question_screen
 import ./questions_screen
+import ./queue_screen
 import ./reset_screens
 import ./sign_in { Welcome }
 import ../../src/account
@@ -21,8 +22,11 @@ view Start() at "/" in Shell {
   live me = await Server.account.me()
 
   task move_on {
-    if @me.role is :admin { router.replace("/people") }
-    if @me.role is :employee { router.replace("/questions") }
+    match @me.role {
+      :employee => router.replace("/questions")
+      :adviser => router.replace("/desk")
+      :admin => router.replace("/people")
+    }
   }
 
   <main></main>

@@ -32,6 +32,9 @@ pub view Shell(children: view()) in Layout {
           <NavLink section="questions"><Icon name={icons.messages_square}/>"Questions"</NavLink>
           <NavLink section="profile"><Icon name={icons.id_card}/>"Profile"</NavLink>
         }
+        if @me.role is :adviser {
+          <NavLink section="desk"><Icon name={icons.inbox}/>"The desk"</NavLink>
+        }
         if @me.role is :admin {
           <NavLink section="people"><Icon name={icons.contact}/>"People"</NavLink>
           <NavLink section="organization">

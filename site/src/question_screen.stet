@@ -50,6 +50,8 @@ view QuestionScreen(number: Int) at "/questions/{number}" in Shell {
 
 view FollowUp(number: Int, conversation: Conversation) {
   var draft = Draft<Message>.blank()
+
+  // allow(unchecked-edit): A conversation is meant to grow as they watch.
   live seen = calls.Seen.of(Int(conversation.lines.size))
   live is_closed = conversation.status is :closed
 
