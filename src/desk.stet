@@ -13,12 +13,19 @@ import ./state { DeskNote, Entry, Question, State }
 pub type Handler = nobody | me | colleague(name: Text)
 
 pub data Note { day: Date, adviser: Text, text: Text }
-pub data DeskQuestion { conversation: Conversation, handler: Handler, notes: List<Note> }
+
+pub data DeskQuestion {
+  conversation: Conversation,
+  requested: List<DetailKind>,
+  handler: Handler,
+  notes: List<Note>,
+}
 
 export query one(user: User, db: State, id: Text) -> DeskQuestion {
   question = access.desk_question(db, user, id)
   DeskQuestion {
     conversation: conversation.shown(db, question),
+    requested: question.requests.map(request => request.kind),
     handler: handler_of(db, user, question),
     notes: access.desk_notes(db, user, id).map(note => Note {
       day: note.day,

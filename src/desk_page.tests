@@ -1,7 +1,7 @@
 // An adviser's screens, against the real server.
 import calls { Seen }
 import test_tabs { BrowserTab, css }
-import server/scenarios { wait }
+import server/scenarios { becomes_true, wait }
 import ./account { signed_in }
 import ./asking { ask_about }
 import ./desk { Handler, adviser, id_of }
@@ -56,5 +56,71 @@ test "the desk counts, sorts, filters, searches and pages its questions" {
       tab.visit("/desk?" + query)
       expect (query, subjects(tab).join(" ")) == (query, expected)
     }
+  })
+}
+
+fn ask_for(tab: BrowserTab, noun: Str) {
+  tab.click("Ask for their {noun}")
+  tab.type("Why would it help?", "It varies.")
+  tab.click("Send request")
+}
+
+test "an adviser asks for details, keeps a note, replies and closes" {
+  play_with_lists(() => {
+    office = open_office()
+    tab = office.pat.open_tab("/")
+    tab.click("Overtime")
+    ask_for(tab, "site")
+    ask_for(tab, "department")
+    expect tab.texts(css("dd")) == ["Requested", "Requested", "Ask"]
+
+    agree(office.ann, offered(office.ann, :site))
+    office.ann.send(Server.disclosure.decline(1, :department))
+    expect becomes_true(15s, () => tab.texts(css("dd")) == ["Ask", "Leeds", "Ask"])
+    tab.type("New note", "Ask payroll.")
+    tab.click("Add note")
+    tab.type("Your reply", "It's paid monthly.")
+    tab.click("Send reply")
+    tab.click("Close question")
+    expect tab.texts(css(".said")) == [
+      "How does it work?",
+      "pat asked for their site: “It varies.”",
+      "pat asked for their department: “It varies.”",
+      "The asker shared their site: Leeds",
+      "The asker didn't share their department",
+      "It's paid monthly.",
+      "pat closed the question",
+    ]
+    expect tab.texts(css(".note > *")) == ["Ask payroll.", "pat · Mar 1, 2027"]
+    expect tab.texts(css("dd")) == ["Not shared", "Leeds", "Not shared"]
+    expect not tab.is_visible("Send reply")
+    tab.click("Reopen")
+    tab.click("All questions")
+    expect subjects(tab) == ["Overtime"]
+  })
+}
+
+test "two advisers see each other take a question and hand it back" {
+  play_with_lists(() => {
+    office = open_office()
+    (pat, raj) =
+      (office.pat.open_tab("/desk/{office.id}"), adviser("raj").open_tab("/desk/{office.id}"))
+    pat.click("Take it")
+    expect becomes_true(15s, () => raj.is_visible("pat has taken this"))
+
+    // Raj's button has just changed from "Take it", so his first press only tells him that.
+    raj.click("Take over")
+    expect raj.has_text(css("body"), "has changed since") and pat.is_visible("You've taken this")
+    raj.click("Take over")
+    expect becomes_true(15s, () => pat.is_visible("raj has taken this"))
+    raj.click("Hand back")
+    expect becomes_true(15s, () => pat.is_visible("Nobody has taken this"))
+  })
+}
+
+test "anyone else who opens the desk is told that it's for advisers" {
+  play_with_lists(() => {
+    tab = signed_in("admin").open_tab("/desk")
+    expect tab.is_visible("Only advisers can use the desk.")
   })
 }

@@ -5,6 +5,7 @@ import site
 import ./layout { Brand, Layout, Shell }
 import ./account_screen
 import ./ask_screen
+import ./desk_screen
 import ./organization_screen
 import ./people_screen
 import ./profile_screen

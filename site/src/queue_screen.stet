@@ -1,6 +1,6 @@
 // The advisers' list of questions.
-import extra/data_table { FilterOption, Query }
 import locale
+import extra/data_table { FilterOption, Query }
 import widgets/tabs
 import ../../share/conversations { Status, Topic }
 import ../../src/queue { Row }

@@ -3,7 +3,7 @@ import avatar { Avatar }
 import icons { Icon }
 import locale
 import ../../share/conversations { Line }
-import ../../share/details { Detail }
+import ../../share/details { Detail, DetailKind }
 
 pub type Side = asker | desk
 
@@ -68,16 +68,19 @@ pub view ClosedNotice(on.reopen) {
   </div>
 }
 
-// Each of the three details, with its value if that has been released.
-pub view KnownDetails(released: [Detail]) {
+// Each of the three details, with its value if that has been released. `unknown` draws the others.
+pub view KnownDetails(
+  released: [Detail],
+  unknown: view(DetailKind) = view(_kind) { "Not shared" },
+) {
   <dl class="known">
-    for kind in details.DetailKind.all {
+    for kind in DetailKind.all {
       <div>
         <dt>{kind.label}</dt>
         if released.first_where(it => it.kind() == kind) is some(detail) {
           <dd><strong>{detail.text()}</strong></dd>
         } else {
-          <dd class="muted">"Not shared"</dd>
+          <dd class="muted">unknown(kind)</dd>
         }
       </div>
     }

@@ -1,0 +1,107 @@
+// What's beside a conversation on the desk.
+import calls
+import icons { Icon }
+import locale
+import widgets/dialog
+import ../../share/details { DetailKind }
+import ../../src/desk { DeskQuestion, Handler, Note }
+import ./transcript { KnownDetails }
+
+pub view TakenBy(id: Str, handler: Handler) {
+  live decision = calls.deciding_on(handler)
+
+  (words, verb) = match handler {
+    :nobody => ("Nobody has taken this", "Take it")
+    :me => ("You've taken this", "Hand back")
+    :colleague(name) => ("{name} has taken this", "Take over")
+  }
+
+  <div class="row">
+    <span class="muted">{words}</span>
+    <button on.click={await Server.desk.set_taken(id, @decision.seen, handler is not :me)}>
+      {verb}
+    </button>
+  </div>
+}
+
+pub view AskerCard(id: Str, question: DeskQuestion) {
+  var asking_for: DetailKind? = none
+
+  <aside class="card stack">
+    <h2>"About the asker"</h2>
+    <KnownDetails released={question.conversation.released}>
+      view unknown(kind) {
+        if question.requested.has(kind) {
+          <span class="badge">"Requested"</span>
+        } else if question.conversation.status is :closed {
+          "Not shared"
+        } else {
+          <button
+            class="small"
+            aria-label="Ask for their {kind.noun}"
+            on.click={@asking_for = kind}
+          >
+            "Ask"
+          </button>
+        }
+      }
+    </KnownDetails>
+    <small class="muted">
+      "Ask only for what changes your answer. Each detail makes the next less likely to be allowed."
+    </small>
+  </aside>
+  if @asking_for is some(kind) {
+    <RequestDialog id={id} kind={kind} on.close={@asking_for = none}/>
+  }
+}
+
+view RequestDialog(id: Str, kind: DetailKind, on.close) {
+  <dialog.Dialog aria-label="Ask for a detail" on.close={on.close()}>
+    <form
+      on.submit={
+        await Server.desk.request_detail(id, kind, form)
+        on.close()
+      }
+    >
+      <hgroup>
+        <h2>"Ask for their {kind.noun}"</h2>
+        <p>
+          "They may say no, or it may be blocked because too few people fit. You won't be told which."
+        </p>
+      </hgroup>
+      <div>
+        <label>"Why would it help?" <textarea name="reason" required autofocus></textarea></label>
+      </div>
+      <footer>
+        <button type="button" on.click={on.close()}>"Cancel"</button>
+        <button class="primary">"Send request"</button>
+      </footer>
+    </form>
+  </dialog.Dialog>
+}
+
+pub view NotesCard(id: Str, notes: [Note]) {
+  <aside class="card stack notes">
+    <hgroup>
+      <h2>"Desk notes"</h2>
+      <p>"Only advisers see these."</p>
+    </hgroup>
+    for i, note in notes key i {
+      <div class="note">
+        <p class="prose">{note.text}</p>
+        <small class="muted">"{note.adviser} · {locale.date(note.day)}"</small>
+      </div>
+    }
+    <form
+      on.submit={
+        await Server.desk.add_note(id, form)
+        form.reset()
+      }
+    >
+      <div>
+        <textarea name="text" aria-label="New note" placeholder="New note" required></textarea>
+      </div>
+      <button><Icon name={icons.sticky_note}/>"Add note"</button>
+    </form>
+  </aside>
+}
