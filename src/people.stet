@@ -3,6 +3,10 @@
 //
 // Nothing here sets a password or an address, since whoever can do that can sign in as anyone, and
 // read what's private to them. People choose their own passwords, by a link that's mailed to them.
+import calls
+import email { Email }
+import fields
+import unicode
 import server/backend { After, Staff, Tx }
 import server/members
 import server/password_reset
@@ -24,15 +28,23 @@ pub fn add_first_admin() {
   )
 }
 
+pub table Standing | label: Str {
+  active           | "Active"
+  invited          | "Invited"
+  disabled         | "Disabled"
+}
+
+// This mustn't say whether they've enrolled, which would narrow down who could have asked.
 pub data Person {
   key id: Text,
   name: Text,
   email: Text,
   role: Role,
-  is_invited: Bool,
-  is_disabled: Bool,
+  standing: Standing,
   may_change: Bool,
 }
+
+pub Person is fields.Fields
 
 export query list(staff: Staff) -> List<Person> {
   database.members().list().items.map(member => Person {
@@ -40,10 +52,13 @@ export query list(staff: Staff) -> List<Person> {
     name: account.name_of(database.state(), member.id),
     email: member.name,
     role: roles.with_rank(member.role),
-    is_invited: member.invited,
-    is_disabled: member.disabled,
+    standing: standing_of(member),
     may_change: member.id != staff.id,
   })
+}
+
+fn standing_of(member: members.Member) -> Standing {
+  if member.disabled { :disabled } else if member.invited { :invited } else { :active }
 }
 
 // Adds a member, and mails them a link. Until they've used it, inviting them again sends a new one.
@@ -62,6 +77,50 @@ Invitation is backend.Change {
     members.set_role(edit tx, member.id, @role.rank(), members.as_staff(staff), database)
     db.names.put(member.id, @name)
   }
+}
+
+// Returns how many were mailed a link. Those who are already invited keep their name and role.
+export mutation invite_employees(_: Staff, emails: List<Text>) -> After<Invitations, Int> {
+  account_mail.check_can_send()
+  if emails.is_empty() {
+    fail calls.invalid("Enter at least one address.", field: "emails")
+  }
+
+  if emails.first_where(address => Email.read(address) is none) is some(wrong) {
+    fail calls.invalid("“{wrong}” isn't an email address, so nobody was invited.", field: "emails")
+  }
+
+  After(Invitations { emails: Set.of(emails.map(address => unicode.lower(address.trim()))) })
+}
+
+data Invitations { emails: Set<Text> }
+
+Invitations is backend.Change {
+  fn save(self, staff: Staff, edit db: State, edit tx: Tx) -> Int {
+    var sent = 0
+    for address in @emails {
+      if tx.members.by_name(address) is some(known) and standing_of(known) is not :invited {
+        continue
+      }
+
+      member = password_reset.invite(edit tx, address, members.as_staff(staff), database)
+      if not db.names.has(member.id) { db.names.put(member.id, name_from(address)) }
+      sent += 1
+    }
+
+    sent
+  }
+}
+
+// Makes "Maria Lopez" from maria.lopez@example.com.
+fn name_from(address: Str) -> UserName {
+  words = address.cut('@').0.replace(".", " ").replace("_", " ")
+  capitalized = unicode.words(words).map(word => {
+    initial = unicode.first_graphemes(word, 1)
+    unicode.upper(initial) + word[initial.size..]
+  })
+
+  UserName.of(capitalized.join(" ")) else "Employee"
 }
 
 // Removes someone who hasn't accepted, which ends their link and frees their address.

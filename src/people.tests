@@ -1,4 +1,4 @@
-import test_tabs { open_tab }
+import test_tabs { css }
 import server/scenarios { TestClient, anonymous, checkpoint }
 import ./account { mailed_code, signed_in }
 import ./main { play }
@@ -22,20 +22,53 @@ fn id_of(staff: TestClient, name: Str) -> Text {
 test "an admin invites someone as an administrator, demotes them, and disables them"
     with scenarios, test_tabs {
   play(() => {
-    (office, since) = (signed_in("admin").open_tab("/account"), checkpoint())
-    office.click("People")
+    (office, since) = (signed_in("admin").open_tab("/"), checkpoint())
+    office.click("Invite to the office")
     office.type("Their name", "ann")
     office.type("Their email", "ann@example.com")
-    office.type("Their role", "admin")
+    office.type("Their role", "Administrator")
     office.click("Invite")
     anonymous().send(Server.reset.set_password(mailed_code("ann", since), "a-password"))
 
     ann = signed_in("ann")
-    expect ann.send(Server.people.list()).size == 2
-    office.click("Make ann@example.com employee")
+    expect ann.send(Server.people.list()).size == 2 and office.count(css(".alert")) == 2
+    for step in ["Manage ann@example.com", "Make adviser", "Change role"] { office.click(step) }
     expect ann.send(Server.people.list()) fails e and e.kind is :forbidden
-    office.click("Disable ann@example.com")
+    expect office.texts(css(".alert"))
+      == ["Nobody can enroll until you list the departments and sites."]
+    for step in ["Manage ann@example.com", "Disable account", "Disable"] { office.click(step) }
     expect ann.send(Server.people.list()) fails e and e.kind is :signed_out
+    expect office.texts(css(".status")) == ["Active", "Disabled"]
+  })
+}
+
+test "an admin pastes in many addresses, and each newcomer is invited once"
+    with scenarios, test_tabs {
+  play(() => {
+    _ = invited("pat", :adviser)
+    office = signed_in("admin").open_tab("/people")
+    office.click("Invite employees")
+    office.type(
+      "Email addresses",
+      "maria.lopez@example.com, Pat@example.com, bo@example.com, BO@example.com",
+    )
+    office.click("Invite")
+    expect office.is_visible("Sent 2 invitations.")
+    for step in ["Manage bo@example.com", "Withdraw invitation"] { office.click(step) }
+    expect office.texts(css("tbody tr > *")).filter(cell => cell != "") == [
+      "Admin", "admin@example.com", "Administrator", "Active",
+      "Maria Lopez", "maria.lopez@example.com", "Employee", "Invited",
+      "pat", "pat@example.com", "Adviser", "Active",
+    ]
+  })
+}
+
+test "if one address is wrong, nobody is invited" with scenarios {
+  play(() => {
+    admin = signed_in("admin")
+    expect admin.send(Server.people.invite_employees(["bo@example.com", "cy"])) fails e
+      and e.message.contains("“cy” isn't an email address")
+    expect admin.send(Server.people.list()).size == 1
   })
 }
 
