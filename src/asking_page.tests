@@ -102,6 +102,23 @@ test "a message that's being typed isn't lost when the adviser closes the questi
   })
 }
 
+test "an employee is warned if they type their name, or a detail that they haven't shared" {
+  play_with_lists(() => {
+    office = open_office()
+    office.request([:site])
+    tab = office.ann.open_tab("/questions/new")
+    tab.type("Subject", "Parking in leeds")
+    expect tab.has_text(css(".alert"), "You've written “Leeds”, which could point to you.")
+    tab.type("Subject", "")
+    expect tab.count(css(".alert")) == 0
+
+    tab.visit("/questions/1")
+    tab.click("Share “Leeds”")
+    tab.type("Add a message", "It's ann, from Sales in Leeds.")
+    expect tab.has_text(css(".alert"), "You've written “ann” and “Sales”, which")
+  })
+}
+
 // ## Requests for details
 
 test "an employee sees each crowd before agreeing, and a share that's too narrow is blocked" {

@@ -7,6 +7,7 @@ import ../../share/details { min_crowd }
 import ../../src/asking { NewQuestion }
 import ../../src/profile
 import ./crowd_picture { CrowdPicture, describe }
+import ./giveaways { GiveawayWarning }
 import ./layout { BackLink, Field, Shell }
 import ./questions_screen { EnrollFirst }
 
@@ -55,6 +56,7 @@ view AskForm() {
         "Your question" <textarea class="tall" value={edit @draft.message} required></textarea>
       </label>
     </div>
+    <GiveawayWarning typed="{@draft.subject.text()} {@draft.message.text()}"/>
     <footer>
       <button class="primary"><Icon name={icons.send}/>"Send without my name"</button>
     </footer>

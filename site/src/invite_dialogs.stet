@@ -12,6 +12,7 @@ pub view InviteEmployees(on.close) {
   <dialog.Dialog aria-label="Invite employees" on.close={on.close()}>
     <form
       on.submit={
+        // allow(unchecked-edit): This form only adds, and starts out empty.
         sent = await Server.people.invite_employees(form)
         toasts.show("Sent {sent.with_noun("invitation", "invitations")}.")
         on.close()

@@ -7,6 +7,7 @@ import ../../share/conversations { Conversation, Message }
 import ../../share/details { Detail, min_crowd }
 import ../../src/asking
 import ./crowd_picture { CrowdPicture, describe }
+import ./giveaways { GiveawayWarning }
 import ./layout { BackLink, Shell }
 import ./questions_screen { StatusBadge }
 import ./request_card { RequestCard }
@@ -70,6 +71,7 @@ view FollowUp(number: Int, conversation: Conversation) {
     }
   >
     <div><label>"Add a message" <textarea value={edit @draft} required></textarea></label></div>
+    <GiveawayWarning typed={@draft.text()} released={conversation.released}/>
     <footer hidden={@is_closed}>
       <button
         type="button"
