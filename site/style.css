@@ -11,7 +11,7 @@
 }
 
 .brand { display: flex; gap: 0.5rem; align-items: center; font-weight: 600; text-decoration: none }
-.brand svg { color: var(--primary-text) }
+.alert { max-width: none }
 .signed-out { visibility: hidden }
 
 /* Two fields side by side, and two parts of a screen that stack on a phone. */

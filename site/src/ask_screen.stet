@@ -15,10 +15,12 @@ view AskScreen() at "/questions/new" in Shell {
   live enrollment = await Server.profile.mine()
 
   <main class="flow">
-    <hgroup>
-      <BackLink section="questions">"Your questions"</BackLink>
-      <h1>"Ask a question"</h1>
-    </hgroup>
+    <header>
+      <hgroup>
+        <BackLink section="questions">"Your questions"</BackLink>
+        <h1>"Ask a question"</h1>
+      </hgroup>
+    </header>
     if @enrollment.answers is none {
       <EnrollFirst/>
     } else {
@@ -67,7 +69,7 @@ view WhatIsSent(enrolled: Int) {
   <aside class="card stack">
     <h2>"What the advisers get"</h2>
     <p>
-      "Your topic, your words and today's date. They don't get your name, your profile or the time."
+      "Your topic, your words and today's date. They don't get your name or your profile. No time is shown, though an adviser who is at the desk may see it arrive."
     </p>
     <CrowdPicture label={describe([])} size={enrolled}/>
     if enrolled < min_crowd {

@@ -9,12 +9,14 @@ view OrganizationScreen() at "/organization" in Shell {
 
   <title>"Departments and sites"</title>
   <main class="flow">
-    <hgroup>
-      <h1>"Departments and sites"</h1>
-      <p>
-        "Employees choose from these when they enroll. Keep them broad, since nobody in a group of under five can ever share it."
-      </p>
-    </hgroup>
+    <header>
+      <hgroup>
+        <h1>"Departments and sites"</h1>
+        <p>
+          "Employees choose from these when they enroll. Keep them broad, since nobody in a group of under five can ever share it."
+        </p>
+      </hgroup>
+    </header>
     <div class="columns">
       <ChoiceCard
         list={:departments}

@@ -27,6 +27,7 @@ view ProfileScreen() at "/profile" in Shell {
           "Only you can see it. By enrolling, you also give your colleagues a larger crowd to be in."
         </p>
       </hgroup>
+      if @is_enrolled { <a class="button" href="/questions/new">"Ask a question"</a> }
     </header>
     <div class="halves">
       if @is_enrolled or not (@choices.departments.is_empty() or @choices.sites.is_empty()) {
@@ -86,12 +87,12 @@ view ProfileForm(saved: Answers?, choices: Choices) {
       "The date is never shared. At most, you'd share a band such as “3–5 years”."
     </small>
     <footer>
-      <button class="primary">
-        if saved is none { "Enroll" } else { "Save" }
-      </button>
       if saved is not none {
         <button type="button" class="ghost" on.click={await erase()}>"Erase my profile"</button>
       }
+      <button class="primary">
+        if saved is none { "Enroll" } else { "Save" }
+      </button>
     </footer>
   </form>
 }

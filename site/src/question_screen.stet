@@ -98,7 +98,7 @@ view WhatIsKnown(released: [Detail], crowd: Int) {
       </p>
     }
     <small class="muted">
-      "Only you see this count. Advisers can't link this question to any of your others."
+      "This counts everyone whose profile fits, including yours. Advisers can't see it, or link this question to any of your others."
     </small>
   </aside>
 }

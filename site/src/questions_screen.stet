@@ -17,7 +17,7 @@ view QuestionsScreen() at "/questions" in Shell {
     <header>
       <hgroup>
         <h1>"Your questions"</h1>
-        <p>"Only you have this list. To the advisers, each question could be from anyone."</p>
+        <p>"Only you have this list. Advisers can't see that these came from the same person."</p>
       </hgroup>
       if @is_enrolled {
         <a class="button primary" href="/questions/new">

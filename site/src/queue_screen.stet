@@ -61,10 +61,12 @@ view QueueScreen(
 
   <title>"The desk"</title>
   <main class="flow">
-    <hgroup>
-      <h1>"The desk"</h1>
-      <p>"You can't see who asked a question, or whether two came from the same person."</p>
-    </hgroup>
+    <header>
+      <hgroup>
+        <h1>"The desk"</h1>
+        <p>"You can't see who asked a question, or whether two came from the same person."</p>
+      </hgroup>
+    </header>
     <tabs.Tabs
       id="statuses"
       aria-label="Status"

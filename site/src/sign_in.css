@@ -10,7 +10,7 @@
 }
 
 .pitch { display: grid; gap: 1.75rem }
-.pitch h1 { font-size: clamp(1.75rem, 4vw, 2.6rem); line-height: 1.15 }
+.pitch h1 { margin: 0; font-size: clamp(1.75rem, 4vw, 2.6rem); line-height: 1.15 }
 .pitch ul { display: grid; gap: 1.1rem; margin: 0; padding: 0; list-style: none }
 .pitch li { display: flex; gap: 0.9rem; color: var(--muted-foreground) }
 .pitch li :global(svg) { flex: none; width: 1.4rem; height: 1.4rem; color: var(--primary-text) }

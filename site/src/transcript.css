@@ -1,6 +1,6 @@
 .transcript { display: grid; gap: 1rem; margin: 0; padding: 0; list-style: none }
 li { display: grid; grid-template-columns: 2rem minmax(0, 1fr); gap: 0.75rem }
-p { margin: 0; overflow-wrap: anywhere }
+p { max-width: none; margin: 0; overflow-wrap: anywhere }
 
 .marker { display: grid; place-items: center; width: 2rem; height: 2rem }
 .nameless { border-radius: 50%; background: var(--muted); color: var(--muted-foreground) }
@@ -25,3 +25,7 @@ p { margin: 0; overflow-wrap: anywhere }
 .known div { display: flex; gap: 1rem; justify-content: space-between; align-items: baseline }
 .known dt { flex: none; color: var(--foreground); font: inherit }
 .known dd { margin: 0; text-align: end; overflow-wrap: anywhere }
+
+@media (max-width: 40rem) {
+  .step .byline { flex-direction: column; gap: 0 }
+}
