@@ -80,7 +80,8 @@ test "an adviser asks for details, keeps a note, replies and closes" {
     tab.type("New note", "Ask payroll.")
     tab.click("Add note")
     tab.type("Your reply", "It's paid monthly.")
-    tab.click("Send reply")
+    expect tab.is_disabled("Close question")
+    tab.click("Send")
     tab.click("Close question")
     expect tab.texts(css(".said")) == [
       "How does it work?",
@@ -93,7 +94,7 @@ test "an adviser asks for details, keeps a note, replies and closes" {
     ]
     expect tab.texts(css(".note > *")) == ["Ask payroll.", "pat · Mar 1, 2027"]
     expect tab.texts(css("dd")) == ["Not shared", "Leeds", "Not shared"]
-    expect not tab.is_visible("Send reply")
+    expect not tab.is_visible("Send")
     tab.click("Reopen")
     tab.click("All questions")
     expect subjects(tab) == ["Overtime"]

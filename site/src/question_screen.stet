@@ -1,22 +1,23 @@
 // One of an employee's own questions. It has no title, so its subject stays out of their history.
 import calls
-import editing { Draft }
-import icons { Icon }
 import locale
-import ../../share/conversations { Conversation, Message }
 import ../../share/details { Detail, min_crowd }
 import ../../src/asking
+import ./composer { Composer }
 import ./crowd_picture { CrowdPicture, describe }
 import ./giveaways { GiveawayWarning }
 import ./layout { BackLink, Shell }
 import ./questions_screen { StatusBadge }
 import ./request_card { RequestCard }
-import ./transcript { ClosedNotice, KnownDetails, Transcript }
+import ./transcript { KnownDetails, Transcript }
 
 view QuestionScreen(number: Int) at "/questions/{number}" in Shell {
   live question = await Server.asking.one(number)
   live conversation = @question.conversation
   live line_count = @conversation.lines.size
+
+  // allow(unchecked-edit): A conversation is meant to grow as they watch.
+  live seen = calls.Seen.of(Int(@line_count))
 
   task mark_read {
     restart on @line_count
@@ -42,47 +43,20 @@ view QuestionScreen(number: Int) at "/questions/{number}" in Shell {
         for request in @question.requests {
           <RequestCard number={number} request={request} crowd_so_far={@question.crowd}/>
         }
-        <FollowUp number={number} conversation={@conversation}/>
+        <Composer
+          label="Add a message"
+          is_closed={@conversation.status is :closed}
+          on.send={await Server.asking.write(number, value)}
+          on.set_closed={await Server.asking.set_closed(number, @seen, value)}
+        >
+          view warning(typed) {
+            <GiveawayWarning typed={typed} released={@conversation.released}/>
+          }
+        </Composer>
       </div>
       <WhatIsKnown released={@conversation.released} crowd={@question.crowd}/>
     </div>
   </main>
-}
-
-view FollowUp(number: Int, conversation: Conversation) {
-  var draft = Draft<Message>.blank()
-
-  // allow(unchecked-edit): A conversation is meant to grow as they watch.
-  live seen = calls.Seen.of(Int(conversation.lines.size))
-  live is_closed = conversation.status is :closed
-
-  if @is_closed {
-    <ClosedNotice on.reopen={await Server.asking.set_closed(number, @seen, false)}/>
-  }
-
-  // If the question is closed while they're typing, their words stay.
-  <form
-    hidden={@is_closed and @draft.text().is_empty()}
-    edits={edit @draft}
-    key={number}
-    on.submit={
-      await Server.asking.write(number, form)
-      form.reset()
-    }
-  >
-    <div><label>"Add a message" <textarea value={edit @draft} required></textarea></label></div>
-    <GiveawayWarning typed={@draft.text()} released={conversation.released}/>
-    <footer hidden={@is_closed}>
-      <button
-        type="button"
-        class="ghost"
-        on.click={await Server.asking.set_closed(number, @seen, true)}
-      >
-        "Close question"
-      </button>
-      <button class="primary"><Icon name={icons.send}/>"Send"</button>
-    </footer>
-  </form>
 }
 
 view WhatIsKnown(released: [Detail], crowd: Int) {

@@ -61,13 +61,6 @@ view Step(line: Line, text: Str, children: view()) {
   </li>
 }
 
-pub view ClosedNotice(on.reopen) {
-  <div class="card row">
-    <p>"This question is closed."</p>
-    <button class="end" on.click={await on.reopen()}>"Reopen"</button>
-  </div>
-}
-
 // Each of the three details, with its value if that has been released. `unknown` draws the others.
 pub view KnownDetails(
   released: [Detail],
