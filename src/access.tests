@@ -18,7 +18,7 @@ test "each route keeps users apart" with scenarios {
     :shared("/_calls/reset/*"),
 
     // These count the caller's colleagues.
-    :shared_reply("/_calls/profile/mine"),
+    :shared_reply("/_calls/profile/mine /_calls/profile/crowds"),
   ])
 }
 

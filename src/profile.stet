@@ -17,8 +17,8 @@ pub data Answers { department: Text, site: Text, start_month: StartMonth, start_
 // How many enrolled employees fit all of these details.
 pub data Crowd { details: List<Detail>, size: Int }
 
-// `answers` is none, and `crowds` is empty, until they've enrolled.
-pub data Enrollment { answers: Answers?, choices: Choices, enrolled: Int, crowds: List<Crowd> }
+// `answers` is none until they've enrolled.
+pub data Enrollment { answers: Answers?, choices: Choices, enrolled: Int }
 
 const combinations: List<List<DetailKind>> = [
   [:department],
@@ -30,18 +30,18 @@ const combinations: List<List<DetailKind>> = [
   [:department, :site, :service],
 ]
 
-export query mine(user: User, db: State, now: Now, zone: ServerZone) -> Enrollment {
-  saved = access.own_profile(db, user)
-  month = zone.to_local(now).date.year_month()
+export query mine(user: User, db: State) -> Enrollment {
   Enrollment {
-    answers: saved.map(answers_of),
+    answers: access.own_profile(db, user).map(answers_of),
     choices: organization.all_choices(db),
     enrolled: db.profiles.size(),
-    crowds: saved.map(profile => crowds_around(db, profile, month)) else [],
   }
 }
 
-fn crowds_around(db: State, profile: Profile, month: YearMonth) -> List<Crowd> {
+// This reads every profile, so it's kept apart from `mine`, which most screens call.
+export query crowds(user: User, db: State, now: Now, zone: ServerZone) -> List<Crowd> {
+  profile = access.own_profile(db, user) else return []
+  month = zone.to_local(now).date.year_month()
   combinations.map(kinds => {
     revealed = kinds.map(kind => profile.detail(kind, month))
     Crowd { details: revealed, size: crowd.size(db.profiles, revealed) }

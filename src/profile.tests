@@ -36,7 +36,7 @@ pub fn set_profile(employee: TestClient, department: Str, site: Str, year: Start
 }
 
 fn crowd_sizes(employee: TestClient) -> List<Int> {
-  employee.send(Server.profile.mine()).crowds.map(it => it.size)
+  employee.send(Server.profile.crowds()).map(it => it.size)
 }
 
 test "a profile has to have a listed department and site, and a start that has come" {

@@ -4,7 +4,7 @@ import icons { Icon }
 import widgets/dialog
 import widgets/toasts
 import ../../src/organization { ChoiceName, Choices }
-import ../../src/profile { Answers, Enrollment }
+import ../../src/profile { Answers, Crowd }
 import ./crowd_picture { CrowdPicture, describe }
 import ./layout { Field, Shell }
 
@@ -15,6 +15,7 @@ const months: List<Text> = [
 
 view ProfileScreen() at "/profile" in Shell {
   live enrollment = await Server.profile.mine()
+  live crowds = await Server.profile.crowds()
   live choices = @enrollment.choices
   live is_enrolled = @enrollment.answers is not none
 
@@ -37,7 +38,7 @@ view ProfileScreen() at "/profile" in Shell {
           "You can enroll once an administrator has listed the departments and sites."
         </p>
       }
-      <Crowds enrollment={@enrollment}/>
+      <Crowds enrolled={@enrollment.enrolled} crowds={@crowds}/>
     </div>
   </main>
 }
@@ -117,7 +118,7 @@ view Options(names: [ChoiceName], saved: Text?) {
   }
 }
 
-view Crowds(enrollment: Enrollment) {
+view Crowds(enrolled: Int, crowds: [Crowd]) {
   <div class="stack">
     <hgroup>
       <h2>"How well you blend in"</h2>
@@ -125,10 +126,10 @@ view Crowds(enrollment: Enrollment) {
         "How many enrolled employees fit your details, counting you. It takes five to share them."
       </p>
     </hgroup>
-    <CrowdPicture label={describe([])} size={enrollment.enrolled}/>
-    for i, crowd in enrollment.crowds key i {
+    <CrowdPicture label={describe([])} size={enrolled}/>
+    for i, crowd in crowds key i {
       <CrowdPicture label={describe(crowd.details)} size={crowd.size}/>
     }
-    if enrollment.crowds.is_empty() { <p class="empty">"Enroll to see your own crowds."</p> }
+    if crowds.is_empty() { <p class="empty">"Enroll to see your own crowds."</p> }
   </div>
 }
