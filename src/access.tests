@@ -1,14 +1,16 @@
 import calls { Seen }
 import server/access_test { Customer }
+import server/request_search
 import server/scenarios { TestClient, anonymous }
 import server/two_worlds
 import ./account { signed_in }
 import ./asking { ask_about }
 import ./desk { adviser, id_of }
-import ./disclosure { agree, offered }
+import ./disclosure { agree, offered, open_office }
 import ./main { play }
 import ./people { invited }
-import ./profile { enrolled, play_with_lists }
+import ./profile { enrolled, play_with_lists, set_profile }
+import ./roles { Role }
 
 // This finds each export by itself, and fails if an employee can see or change what's another's, or
 // if anyone can use what's meant for another role.
@@ -20,6 +22,37 @@ test "each route keeps users apart" with scenarios {
     // These count the caller's colleagues.
     :shared_reply("/_calls/profile/mine /_calls/profile/crowds"),
   ])
+}
+
+test "no request breaks a rule or makes the server fail" (seed: request_search.Seed)
+    with scenarios {
+  set_time_limit(5m)
+  request_search.run(play_with_crowd, seed, set_up_users)
+}
+
+test "someone who joins the office can't reach their questions until they leave it" with scenarios {
+  play_with_lists(() => {
+    (office, admin, (ivy, ivy_id)) = (open_office(), signed_in("admin"), invited("ivy"))
+    set_profile(ivy, "Sales", "Leeds", 2023)
+    (number, id) = (ask_about(ivy, "Pension"), id_of(office.pat, "Pension"))
+    office.pat.send(Server.desk.request_detail(id, :site, "It varies."))
+    site = offered(ivy, :site)
+
+    admin.send(Server.people.set_role(ivy_id, each(Role.adviser, Role.admin)))
+    expect ivy.send(Server.asking.mine()) fails e and e.kind is :forbidden
+    expect ask_about(ivy, "Bonus") fails e and e.kind is :forbidden
+    for call in [
+      Server.asking.write(number, "Hello"),
+      Server.asking.set_closed(number, Seen.of(2), true),
+      Server.disclosure.share(number, Seen.of(site)),
+      Server.disclosure.decline(number, :site),
+    ] {
+      expect ivy.send(call) fails e and e.message.contains("only for employees")
+    }
+
+    admin.send(Server.people.set_role(ivy_id, :employee))
+    expect ivy.send(Server.asking.mine()).map(question => question.subject) == ["Pension"]
+  })
 }
 
 test "only an administrator can tell what someone's email address is" with scenarios {

@@ -56,7 +56,9 @@ test "each employee can ask ten questions a day" {
     for _ in 0..10 { _ = ask_about(ann, "Overtime") }
     expect ask_about(ann, "Overtime") fails e and e.message.contains("10 questions today")
     expect ask_about(enrolled("bo"), "Bonus") == 1
-    wait(15h)
+    wait(13h + 50m)
+    expect ask_about(ann, "Overtime") fails e and e.message.contains("10 questions today")
+    wait(10m)  // It's now midnight in the server's zone, though not in UTC.
     expect ask_about(ann, "Overtime") == 11
   })
 }
