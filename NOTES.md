@@ -13,6 +13,9 @@
   details. The form warns the employee.
 - **Should a colleague count if they enrolled after the question was asked?** They do, as the brief
   says. An office that knows who has just been hired could rule them out.
+- **Who checks that accounts are real?** Only the other administrators. One who invites made-up
+  employees could pad a crowd, or work out a profile from the counts. Stopping that would take a
+  staff directory that the personnel office doesn't control.
 
 ## Rules that must always hold
 
@@ -30,7 +33,7 @@ Each account has one role, and no role includes another.
 - No adviser or administrator sees who asked a question, or which questions share an author.
 - Nobody sees an employee's profile but that employee.
 - An adviser can't tell a detail that was blocked from one that the asker chose not to share.
-- The desk sees the day on which something was written, and never the time.
+- The desk is shown the day on which something was written, and never the time.
 - The server's log doesn't say who asked or wrote anything, and no mail is sent about a question.
 
 ### Details
@@ -60,5 +63,8 @@ Each account has one role, and no role includes another.
 - Removing a department or a site from its list leaves it in the profiles that have it.
 - An adviser may ask again for a detail that wasn't shared. Closing a question ends its requests.
 - An employee can ask ten new questions a day, since nobody could trace a flood of them.
-- The first adviser to write on a question takes it. Any other can still write, or take it over.
+- An adviser who acts on a question that nobody has taken takes it, unless they only add a note.
+  Any other can still write, or take it over.
 - Days follow the server's time zone.
+- An employee's name is made from their email address, as in Maria Lopez for maria.lopez@.
+- What someone is typing isn't stored on their device, so a reload loses it.
