@@ -14,7 +14,7 @@ These need Node 22.15 or later. Sign in as the administrator, list the departmen
 
 | Proved | Only tested |
 |-|-|
-| No mutation releases a detail unless at least five saved profiles fit it together with all that's been released on that question. A profile only counts if its owner would have given the same answer. | That a profile is erased when its owner is disabled or joins the office. Where each band of service begins. That a detail which five people fit does get shared. |
+| No mutation releases a detail unless at least five saved profiles fit it together with all that's been released on that question. A profile only counts if its owner would have given the same answer, provided that the server's clock isn't set back to before the asker started. | That a profile is erased when its owner is disabled or joins the office. Where each band of service begins. That a detail which five people fit does get shared. |
 | Only the asker releases a detail, on an open question, when it's been requested, and only one that their profile fits. It's never taken back. | That requests come only from advisers, and that the asker was shown the same detail and count. |
 | The desk's list and its view of a question are the same whoever asked each question, and whatever is in the profiles. | That nothing an employee does copies their identity into a question. That the office's other calls, the log and the mail give nothing away, including whether a detail was blocked. |
 | An employee's list and their view of a question are the same whatever is in the desk notes. | That their other calls don't reveal a note, and that each role is refused the others' screens. |

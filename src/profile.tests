@@ -142,3 +142,18 @@ test "an employee is told if there's nothing to choose from yet" with test_tabs 
     expect tab.has_text(css("main"), "You can enroll once an administrator has listed")
   })
 }
+
+test "a large crowd is drawn in part, and a removed site is marked" with test_tabs {
+  set_time_limit(2m)
+  play_with_lists(() => {
+    for i in 0..25 { _ = enrolled("colleague{i}") }
+    ann = enrolled("ann", site: "York")
+    signed_in("admin").send(Server.organization.remove(:sites, "York"))
+    tab = ann.open_tab("/profile")
+    expect tab.value("Site") == "York" and tab.texts(css("option")).has("York (no longer listed)")
+
+    tab.click("Ask a question")
+    expect tab.count(css(".person")) == 24 and tab.texts(css(".more")) == ["+2"]
+    expect tab.count(css(".alert")) == 0
+  })
+}
