@@ -72,8 +72,7 @@ pub const store_options: saved_state.Options = saved_state.Options {
   members: members.Options {
     token_transport: :cookie,
     names: :confirmed_emails,
-    // So that an admin who leaves can be removed by another. Any admin can then demote or disable
-    // the rest, so say that in your README.
+    // So that an admin who leaves can be removed by another.
     top_role: Role.admin.rank(),
   },
 }
@@ -89,6 +88,8 @@ pub State is saved_state.Stored {
     State { names, choices, profiles, asked: _, questions: _, entries, notes } = after
     (is_adviser, is_admin) = (tx.role == Role.adviser.rank(), tx.role >= Role.admin.rank())
     caller = private_rows.read_as(tx.user_id)
+
+    // ## Accounts and profiles
 
     only_own_name = names.all_changes(before.names, (id, _, _) => id == tx.user_id or is_admin)
     tx.guard_rule("only an administrator can set someone else's name", only_own_name)
@@ -112,6 +113,8 @@ pub State is saved_state.Stored {
 
     kept_enrollment = tx.keeps_rule("only an active employee enrolls", only_employees)
     proved require kept_enrollment
+
+    // ## Conversations
 
     kept_authors = tx.keeps_rule(
       "nobody makes someone else's question their own",
@@ -137,6 +140,8 @@ pub State is saved_state.Stored {
     )
     proved require kept_closed
 
+    // ## Details
+
     kept_crowds = tx.keeps_rule(
       "a release leaves a crowd of at least five",
       rules.releases_leave_a_crowd(before, after),
@@ -158,6 +163,8 @@ pub State is saved_state.Stored {
       rules.releases_are_all_listed(before, after),
     )
     proved require kept_listing
+
+    // ## Desk notes
 
     only_added = notes.all_changes(before.notes, (_, old_note, note) => {
       old_note is none and is_adviser and note?.adviser_id == tx.user_id
