@@ -41,6 +41,7 @@ Each account has one role, and no role includes another.
   already released on that question.
 - Only the asker releases a detail, only when an adviser has asked for it, and only as it stands in
   their profile.
+- A length of service is released as the band for the month of release. No other month is given.
 - A released detail is never changed or taken back.
 - Only an employee whose account is active is enrolled, and only they can write their profile.
 
@@ -59,6 +60,8 @@ Each account has one role, and no role includes another.
 - An employee can erase their profile, and can still follow the questions that they've asked.
 - A profile has the month that the employee started in. Only a band is released, such as
   "3–5 years". It's matched against who was in that band in the month of its release.
+- If the server's clock is set back to before someone started, they can't share their length of
+  service until it catches up.
 - A crowd is counted at the moment of release. If it shrinks later, the asker is warned.
 - Removing a department or a site from its list leaves it in the profiles that have it.
 - An adviser may ask again for a detail that wasn't shared. Closing a question ends its requests.

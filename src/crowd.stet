@@ -22,17 +22,16 @@ pub fn size(profiles: Profiles, details: [Detail]) -> Int {
   })
 }
 
-// What this person would reveal in `month`.
+// What this person would reveal in `month`. They may not have started by then, if the server's
+// clock or time zone has been set back.
 pub fn Profile.detail(self, kind: DetailKind, month: YearMonth) -> Detail {
-  claim result.kind() == kind and @fits(result)
+  claim result.kind() == kind
+  claim @fits(result) == (kind is not :service or @band_in(month) is not none)
 
   match kind {
     :department => :department(@department)
     :site => :site(@site)
-    :service => match @band_in(month) {
-      some(band) => :service(band, month)
-      none => :service(:under_one, @started)  // The server's clock has been set back.
-    }
+    :service => :service(@band_in(month) else :under_one, month)
   }
 }
 
@@ -67,7 +66,7 @@ pub proof fn only_lookalikes_count(
   kind: DetailKind,
   month: YearMonth,
 ) {
-  claim if other.fits(asker.detail(kind, month)) and asker.band_in(month) is not none {
+  claim if other.fits(asker.detail(kind, month)) {
     other.detail(kind, month) == asker.detail(kind, month)
   }
 }

@@ -39,6 +39,10 @@ export mutation share(
   check_requested(question, kind)
   current = offer(db, question, asker, kind, today(zone, tx.now).year_month())
   check_crowd(current)
+  if not asker.fits(current.detail) {
+    fail calls.invalid("That wasn't shared, since your profile says that you haven't started yet.")
+  }
+
   seen.check_unchanged(
     current,
     message: "What you'd share, or how many people fit it, has changed. Look again before you decide.",

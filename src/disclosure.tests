@@ -1,5 +1,5 @@
 import tasks
-import server/scenarios { TestClient, kill, start, wait }
+import server/scenarios { TestClient, kill, move_clock, start, wait }
 import ./account { signed_in }
 import ./asking { ask_about }
 import ./desk { adviser, id_of }
@@ -143,5 +143,25 @@ test "a request ends when it's answered or the question is closed, and is never 
     office.request([:site])
     agree(office.ann, site)
     expect office.request([:site]) fails e and e.message.contains("already shared")
+  })
+}
+
+test "a clock that's set back doesn't give away the month that the asker started in" {
+  play_with_lists(() => {
+    move_clock(24h * 31)  // It's now April 1, and these five have just started.
+    newcomers = ["ann", "bo", "cy", "di", "ed"].map(name => enrolled(name, year: 2027))
+    for name in ["flo", "gus", "hal", "ivy", "jo"] { _ = enrolled(name, year: 2026) }
+    (ann, pat) = (newcomers[0], adviser("pat"))
+    _ = ask_about(ann, "Overtime")
+    office = Office { id: id_of(pat, "Overtime"), ann, pat }
+    office.request([:service])
+
+    move_clock(-24h)
+    in_march = offered(ann, :service)
+    expect in_march.detail == :service(:under_one, YearMonth { year: 2027, month: 3 })
+    expect agree(ann, in_march) fails e and e.message.contains("haven't started yet")
+    move_clock(24h)
+    agree(ann, offered(ann, :service))
+    expect office.known() == ["Under 1 year"]
   })
 }

@@ -1,5 +1,6 @@
 // What each of the rules in `State.rules` tests. `caller` opens the private rows of whoever is
 // making the change, and nobody else's.
+import time { Date }
 import server/private_rows { Reader }
 import ../share/details { Detail }
 import ./crowd
@@ -30,6 +31,26 @@ pub fn closed_questions_are_quiet(before: State, after: State) -> Bool {
   })
 }
 
+// A question's `active_on` is tested at each release too, since that's what dates a band.
+pub fn days_are_today(before: State, after: State, now: Moment) -> Bool {
+  after.entries.all_new_values(before.entries, entry => entry.day, day => could_be_today(day, now))
+    and after.questions.all_new_values(
+      before.questions,
+      question => question.asked_on,
+      day => could_be_today(day, now),
+    )
+    and after.questions.all_new_values(
+      before.questions,
+      question => (question.active_on, question.released),
+      ((day, _)) => could_be_today(day, now),
+    )
+}
+
+// A rule isn't told the server's time zone.
+fn could_be_today(day: Date, now: Moment) -> Bool {
+  (day.day_number() - time.date(now).day_number()).abs() <= 1
+}
+
 // The five is the brief's. It doesn't come from `min_crowd`, so that a slip there is caught here.
 pub fn releases_leave_a_crowd(before: State, after: State) -> Bool {
   after.questions.all_new_values(
@@ -49,6 +70,17 @@ pub fn releases_are_the_askers(before: State, after: State, caller: Reader) -> B
   after.questions.all_changes(before.questions, (id, _, _) => {
     released_on(after, id).all(detail => {
       released_on(before, id).has(detail) or may_release(before, caller, id, detail)
+    })
+  })
+}
+
+// A band from another month can fit the asker too, and that month could be the one they started in.
+pub fn bands_are_current(before: State, after: State) -> Bool {
+  after.questions.all_changes(before.questions, (id, _, question) => {
+    released_on(after, id).all(detail => match detail {
+      :service(_, as_of) =>
+        released_on(before, id).has(detail) or question?.active_on.year_month() == as_of
+      else => true
     })
   })
 }

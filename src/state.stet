@@ -140,6 +140,8 @@ pub State is saved_state.Stored {
     )
     proved require kept_closed
 
+    tx.guard_rule("what's new is dated today", rules.days_are_today(before, after, tx.now))
+
     // ## Details
 
     kept_crowds = tx.keeps_rule(
@@ -157,6 +159,12 @@ pub State is saved_state.Stored {
       rules.releases_are_the_askers(before, after, caller),
     )
     proved require kept_consent
+
+    kept_bands = tx.keeps_rule(
+      "a band is that of the month of its release",
+      rules.bands_are_current(before, after),
+    )
+    proved require kept_bands
 
     kept_listing = tx.keeps_rule(
       "a conversation shows only the details that were released",

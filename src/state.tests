@@ -60,7 +60,7 @@ table role_of(user_id: Str) -> Role {
 // Returns the name of the first rule that this edit breaks.
 fn broken_by(user_id: Str, before: State = sample_state(), make_edit: fn(edit State)) -> Text? {
   var after = copy before
-  var tx = saved_state.fake_tx(user_id, Moment.epoch(), role_of(user_id).rank())
+  var tx = saved_state.fake_tx(user_id, day.start_of_day(), role_of(user_id).rank())
   make_edit(edit after)
   saved_state.run_rules(before, after, edit tx)
   tx.broken_rule.map(error => "{error.text()}")
@@ -123,6 +123,29 @@ test "nothing is said on a closed question" {
   expect broken_by("ann", db => db.entries.put(("closed", 0), reopening)) is none
 }
 
+test "what's new is dated today" {
+  (days_later, is_allowed) = each((-2, false), (-1, true), (1, true), (2, false))
+  other_day = day.plus_days(days_later) else panic("not a date")
+  expected = if is_allowed { none } else { some("what's new is dated today") }
+  entry = Entry { ..hello_from(none), day: other_day }
+  expect broken_by("ann", db => db.entries.put(("open", 1), entry)) == expected
+
+  (asked_on, active_on) = each((day, other_day), (other_day, day))
+  broken = broken_by("bo", db => {
+    db.questions.put("new", Question {
+      id: "new",
+      topic: :pay,
+      subject: "Pay",
+      asked_on,
+      active_on,
+    })
+
+    set_asked(edit db, "bo", ["new"])
+  })
+
+  expect broken == expected
+}
+
 test "a release leaves a crowd of at least five" {
   expect broken_by("ann", db => release(edit db, each(Detail.site("Leeds"), :department("Sales"))))
     is none
@@ -149,6 +172,26 @@ test "only the asker releases a detail, on request and from their profile" {
   enroll(edit moved, "ann", "Sales", "York")
   enroll(edit moved, "gus", "Sales", "Leeds")
   expect broken_by("ann", before: moved, db => release(edit db, :site("Leeds"))) == rule
+}
+
+test "a band is that of the month of its release" {
+  var before = sample_state()
+  _ = before.questions.update("open", question => {
+    question.released = []
+    question.requests = [Request { kind: :service, reason: "Why" }]
+  })
+
+  // Each of these fits all six people.
+  current = Detail.service(:six_to_nine, day.year_month())
+  started = YearMonth { year: 2020, month: 1 }
+  at_start = Detail.service(:under_one, started)
+  expect broken_by("ann", before: before, db => release(edit db, current)) is none
+  expect broken_by("ann", before: before, db => release(edit db, at_start))
+    == "a band is that of the month of its release"
+
+  _ = before.questions.update("open", question => question.active_on = started.first_day())
+  expect broken_by("ann", before: before, db => release(edit db, at_start))
+    == "what's new is dated today"
 }
 
 test "a conversation shows only the details that were released" {
