@@ -41,6 +41,7 @@ Each account has one role, and no role includes another.
   already released on that question.
 - Only the asker releases a detail, only when an adviser has asked for it, and only as it stands in
   their profile.
+- A request ends when the asker answers it, or the question is closed.
 - A length of service is released as the band for the month of release. No other month is given.
 - A released detail is never changed or taken back.
 - Only an employee whose account is active is enrolled, and only they can write their profile.
@@ -64,7 +65,7 @@ Each account has one role, and no role includes another.
   service until it catches up.
 - A crowd is counted at the moment of release. If it shrinks later, the asker is warned.
 - Removing a department or a site from its list leaves it in the profiles that have it.
-- An adviser may ask again for a detail that wasn't shared. Closing a question ends its requests.
+- An adviser may ask again for a detail that wasn't shared.
 - An employee can ask ten new questions a day, since nobody could trace a flood of them.
 - An adviser who acts on a question that nobody has taken takes it, unless they only add a note.
   Any other can still write, or take it over.

@@ -2,6 +2,7 @@
 // making the change, and nobody else's.
 import time { Date }
 import server/private_rows { Reader }
+import ../share/conversations { Request }
 import ../share/details { Detail }
 import ./crowd
 import ./state { State }
@@ -49,6 +50,30 @@ pub fn days_are_today(before: State, after: State, now: Moment) -> Bool {
 // A rule isn't told the server's time zone.
 fn could_be_today(day: Date, now: Moment) -> Bool {
   (day.day_number() - time.date(now).day_number()).abs() <= 1
+}
+
+pub fn requests_are_the_advisers(before: State, after: State, is_adviser: Bool) -> Bool {
+  after.questions.all_changes(before.questions, (id, _, _) => {
+    is_adviser or requests_on(after, id).all(request => requests_on(before, id).has(request))
+  })
+    and after.entries.all_changes(before.entries, (_, _, entry) => match entry?.event {
+      some(:requested(_)) => is_adviser and entry?.adviser_id is not none
+      some(:released(_)) | some(:declined(_)) => entry?.adviser_id is none
+      else => true
+    })
+}
+
+// A request that stayed open would allow a release that nobody is asking for any more.
+pub fn requests_end(before: State, after: State) -> Bool {
+  after.entries.all_changes(before.entries, (key, _, entry) => {
+    question = after.questions.get(key.0) else return false
+    match entry?.event {
+      some(:released(detail)) => not question.is_requested(detail.kind())
+      some(:declined(kind)) => not question.is_requested(kind)
+      some(:closed) => question.status is :closed and question.requests.is_empty()
+      else => true
+    }
+  })
 }
 
 // The five is the brief's. It doesn't come from `min_crowd`, so that a slip there is caught here.
@@ -104,6 +129,8 @@ fn may_release(db: State, caller: Reader, id: Str, detail: Detail) -> Bool {
 }
 
 fn released_on(db: State, id: Str) -> List<Detail> { db.questions.get(id)?.released else [] }
+
+fn requests_on(db: State, id: Str) -> List<Request> { db.questions.get(id)?.requests else [] }
 
 fn asked_by(db: State, caller: Reader) -> List<Text> {
   stored = db.asked.get(caller.owner) else return []

@@ -172,6 +172,18 @@ pub State is saved_state.Stored {
     )
     proved require kept_listing
 
+    kept_requests = tx.keeps_rule(
+      "only an adviser asks for a detail, and only the asker answers",
+      rules.requests_are_the_advisers(before, after, is_adviser),
+    )
+    proved require kept_requests
+
+    kept_answers = tx.keeps_rule(
+      "a request ends when it's answered or the question is closed",
+      rules.requests_end(before, after),
+    )
+    proved require kept_answers
+
     // ## Desk notes
 
     only_added = notes.all_changes(before.notes, (_, old_note, note) => {

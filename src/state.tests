@@ -40,15 +40,23 @@ fn sample_state() -> State {
   set_asked(edit db, "ann", ["open", "closed"])
   db.entries.put(("open", 0), hello_from(none))
   release(edit db, :service(:six_to_nine, day.year_month()))
-  _ = db.questions.update("open", question => {
+  edit_question(edit db, question => {
     question.requests = [DetailKind.department, :site].map(kind => Request { kind, reason: "Why" })
   })
 
   db
 }
 
+fn edit_question(edit db: State, change: fn(edit Question)) {
+  _ = db.questions.update("open", change)
+}
+
 fn release(edit db: State, detail: Detail) {
-  _ = db.questions.update("open", question => question.released.push(detail))
+  edit_question(edit db, question => question.released.push(detail))
+}
+
+fn add_entry(edit db: State, take adviser_id: Text?, take event: Event) {
+  db.entries.put(("open", 1), Entry { day, adviser_id, event })
 }
 
 table role_of(user_id: Str) -> Role {
@@ -176,7 +184,7 @@ test "only the asker releases a detail, on request and from their profile" {
 
 test "a band is that of the month of its release" {
   var before = sample_state()
-  _ = before.questions.update("open", question => {
+  edit_question(edit before, question => {
     question.released = []
     question.requests = [Request { kind: :service, reason: "Why" }]
   })
@@ -189,7 +197,7 @@ test "a band is that of the month of its release" {
   expect broken_by("ann", before: before, db => release(edit db, at_start))
     == "a band is that of the month of its release"
 
-  _ = before.questions.update("open", question => question.active_on = started.first_day())
+  edit_question(edit before, question => question.active_on = started.first_day())
   expect broken_by("ann", before: before, db => release(edit db, at_start))
     == "what's new is dated today"
 }
@@ -198,6 +206,33 @@ test "a conversation shows only the details that were released" {
   entry = Entry { day, adviser_id: none, event: :released(:site("Leeds")) }
   expect broken_by("ann", db => db.entries.put(("open", 1), entry))
     == "a conversation shows only the details that were released"
+}
+
+test "only an adviser asks for a detail, and only the asker answers" {
+  rule = "only an adviser asks for a detail, and only the asker answers"
+  request = Request { kind: :service, reason: "Why" }
+  user_id = each("ann", "bo", "adviser", "admin")
+  broken = broken_by(user_id, db => edit_question(edit db, it => it.requests.push(request)))
+  expect broken == if user_id == "adviser" { none } else { some(rule) }
+
+  expect broken_by("adviser", db => add_entry(edit db, "adviser", :requested(request))) is none
+  expect broken_by("ann", db => add_entry(edit db, none, :requested(request))) == rule
+  answer = each(Event.declined(:service), :released(:service(:six_to_nine, day.year_month())))
+  expect broken_by("ann", db => add_entry(edit db, none, answer)) is none
+  expect broken_by("adviser", db => add_entry(edit db, "adviser", answer)) == rule
+}
+
+test "a request ends when it's answered or the question is closed" {
+  event = each(Event.declined(:site), :released(:site("Leeds")), :closed)
+  is_ended = each(true, false)
+  broken = broken_by("ann", db => {
+    add_entry(edit db, none, event)
+    if event is :released(detail) { release(edit db, detail) }
+    if event is :closed { edit_question(edit db, it => it.status = :closed) }
+    if is_ended { edit_question(edit db, it => it.requests.clear()) }
+  })
+
+  expect (broken is none) == is_ended
 }
 
 test "advisers add desk notes, and nobody changes one" {
