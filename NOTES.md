@@ -49,7 +49,8 @@ Each account has one role, and no role includes another.
 ### Conversations
 - Nobody can make someone else's question their own.
 - Only the asker and the advisers write in a conversation, and neither can write as the other.
-- What has been said is never changed or removed, and nor is a desk note.
+- Only they change a question, and the only person that it ever names is an adviser who took it.
+- A question is never reworded or removed, and nor is what has been said on it, or a desk note.
 - Nothing is said or released on a closed question until it's reopened.
 - Only advisers write or read desk notes.
 - Only an administrator changes the lists of departments and sites.

@@ -118,6 +118,29 @@ pub fn releases_are_all_listed(before: State, after: State) -> Bool {
   })
 }
 
+pub fn questions_are_kept(before: State, after: State) -> Bool {
+  after.questions.all_changes(before.questions, (_, old_question, question) => {
+    was = old_question else return true
+    now = question else return false
+    (now.id, now.topic, now.subject, now.asked_on) == (was.id, was.topic, was.subject, was.asked_on)
+  })
+}
+
+pub fn only_own_questions_change(before: State, after: State, caller: Reader, is_employee: Bool) -> Bool {
+  after.questions.all_changes(before.questions, (id, _, _) => {
+    is_employee and asked_by(after, caller).has(id)
+  })
+}
+
+// The desk shows the name of whoever has taken a question, so that must never be its asker.
+pub fn takers_are_advisers(before: State, after: State, caller: Reader, is_adviser: Bool) -> Bool {
+  after.questions.all_new_values(
+    before.questions,
+    question => question.adviser_id,
+    adviser_id => adviser_id is none or (is_adviser and adviser_id == caller.owner),
+  )
+}
+
 fn may_release(db: State, caller: Reader, id: Str, detail: Detail) -> Bool {
   question = db.questions.get(id) else return false
   stored = db.profiles.get(caller.owner) else return false

@@ -87,6 +87,7 @@ pub State is saved_state.Stored {
   fn rules(before: State, after: State, edit tx: saved_state.Tx) {
     State { names, choices, profiles, asked: _, questions: _, entries, notes } = after
     (is_adviser, is_admin) = (tx.role == Role.adviser.rank(), tx.role >= Role.admin.rank())
+    is_employee = tx.role == Role.employee.rank()
     caller = private_rows.read_as(tx.user_id)
 
     // ## Accounts and profiles
@@ -183,6 +184,26 @@ pub State is saved_state.Stored {
       rules.requests_end(before, after),
     )
     proved require kept_answers
+
+    // ## Questions
+
+    kept_questions = tx.keeps_rule(
+      "a question is never reworded or removed",
+      rules.questions_are_kept(before, after),
+    )
+    proved require kept_questions
+
+    kept_parties = tx.keeps_rule(
+      "only the asker and the advisers change a question",
+      is_adviser or rules.only_own_questions_change(before, after, caller, is_employee),
+    )
+    proved require kept_parties
+
+    kept_takers = tx.keeps_rule(
+      "a question only ever names an adviser who took it",
+      rules.takers_are_advisers(before, after, caller, is_adviser),
+    )
+    proved require kept_takers
 
     // ## Desk notes
 

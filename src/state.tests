@@ -235,6 +235,37 @@ test "a request ends when it's answered or the question is closed" {
   expect (broken is none) == is_ended
 }
 
+test "a question is never reworded or removed" {
+  (rule, user_id) = ("a question is never reworded or removed", each("ann", "adviser"))
+  expect broken_by(user_id, db => db.questions.remove("closed")) == rule
+  expect broken_by(user_id, db => edit_question(edit db, it => it.id = "closed")) == rule
+  expect broken_by(user_id, db => edit_question(edit db, it => it.topic = :leave)) == rule
+  expect broken_by(user_id, db => edit_question(edit db, it => it.subject = "Ann's pay")) == rule
+  expect broken_by(user_id, db => edit_question(edit db, it => it.asked_on = day.with_day(2)))
+    == rule
+}
+
+test "only the asker and the advisers change a question" {
+  user_id = each("ann", "bo", "adviser", "admin")
+  broken = broken_by(user_id, db => edit_question(edit db, it => it.status = :with_asker))
+  expect (broken is none) == (user_id is "ann" | "adviser")
+
+  // They asked it before they joined the office.
+  var promoted = sample_state()
+  set_asked(edit promoted, "admin", ["open"])
+  expect broken_by(
+    "admin",
+    before: promoted,
+    db => edit_question(edit db, it => it.status = :with_asker),
+  ) == "only the asker and the advisers change a question"
+}
+
+test "a question only ever names an adviser who took it" {
+  (user_id, named) = (each("ann", "adviser"), each("ann", "adviser"))
+  broken = broken_by(user_id, db => edit_question(edit db, it => it.adviser_id = named))
+  expect (broken is none) == (user_id == "adviser" and named == "adviser")
+}
+
 test "advisers add desk notes, and nobody changes one" {
   user_id = each("ann", "adviser", "admin")
   note = DeskNote { day, adviser_id: each(user_id, "other"), text: "Ask payroll." }
