@@ -10,6 +10,7 @@ import server/compression
 import server/config
 import server/earlier_pages
 import server/http
+import server/members
 import server/private_rows
 import server/saved_state
 import ./access
@@ -21,6 +22,13 @@ import ./state { database }
 
 // A private row is only opened for its owner, to be counted, or to check its owner's change.
 claim never uses private_rows.read_as except [access.own, crowd.size, state.State.rules]
+
+// Nobody stops being an active employee in any other way, which might leave their profile to pad a
+// crowd. Only an invitation is ever removed, and whoever has one has never signed in.
+claim never uses members.set_role except [people.set_role, members.add_admin_from_env_with]
+claim never uses members.disable except [people.set_disabled]
+claim never uses members.remove_account except [members.withdraw_invitation]
+claim never uses members.delete_account
 
 fn main() {
   system.private_file_modes()  // so that this machine's other users can't read what it saves

@@ -74,7 +74,7 @@ data Invitation { name: UserName, email: Text, role: Role }
 Invitation is backend.Change {
   fn save(self, staff: Staff, edit db: State, edit tx: Tx) {
     member = password_reset.invite(edit tx, @email, members.as_staff(staff), database)
-    members.set_role(edit tx, member.id, @role.rank(), members.as_staff(staff), database)
+    set_role(staff, edit db, edit tx, member.id, @role)
     db.names.put(member.id, @name)
   }
 }
@@ -131,6 +131,12 @@ export mutation withdraw(staff: Staff, edit db: State, edit tx: Tx, id: Text) {
 
 // The personnel office could rule its own people out of a crowd, so they stop being enrolled.
 export mutation set_role(staff: Staff, edit db: State, edit tx: Tx, id: Text, role: Role) {
+  claim before members.set_role(_, changed_id, rank, _, _) {
+    changed_id == id and rank == role.rank()
+  }
+
+  claim if succeeds and role is not :employee { not db.profiles.has(id) }
+
   members.set_role(edit tx, id, role.rank(), members.as_staff(staff), database)
   if role is not :employee { db.profiles.remove(id) }
 }
@@ -143,6 +149,9 @@ export mutation set_disabled(
   id: Text,
   is_disabled: Bool,
 ) {
+  claim before members.disable(_, disabled_id, _, _) { disabled_id == id and is_disabled }
+  claim if succeeds and is_disabled { not db.profiles.has(id) }
+
   if is_disabled {
     members.disable(edit tx, id, members.as_staff(staff), database)
     db.profiles.remove(id)

@@ -1,3 +1,4 @@
+import tasks
 import test_tabs { css }
 import server/scenarios { TestClient, wait }
 import ./account { signed_in }
@@ -85,6 +86,35 @@ test "someone stops counting once they erase their profile, leave, or join the p
       :disabled => admin.send(Server.people.set_disabled(bo_id, true))
       :promoted(role) => admin.send(Server.people.set_role(bo_id, role))
     }
+
+    expect crowd_sizes(ann)[0] == 1
+  })
+}
+
+test "an invitation can't be used to promote or remove someone who has enrolled" {
+  play_with_lists(() => {
+    (admin, (ann, ann_id)) = (signed_in("admin"), invited("ann"))
+    set_profile(ann, "Sales", "Leeds", 2023)
+    expect admin.send(Server.people.invite("ann", "ann@example.com", :adviser)) fails e
+      and e.code == "taken"
+    expect admin.send(Server.people.withdraw(ann_id)) fails e and e.code == "in_use"
+    expect crowd_sizes(ann)[0] == 1
+  })
+}
+
+test "a profile that's saved just as its owner leaves doesn't stay behind" {
+  play_with_lists(() => {
+    (admin, ann, (bo, bo_id)) = (signed_in("admin"), enrolled("ann"), invited("bo"))
+    answers = Answers { department: "Sales", site: "Leeds", start_month: 4, start_year: 2023 }
+    departure =
+      each(Server.people.set_disabled(bo_id, true), Server.people.set_role(bo_id, :adviser))
+    simulate(only: [], () => {
+      (saving, _) = tasks.all(
+        () => bo.post_call(Server.profile.save(Edit.of(none, some(answers)))),
+        () => admin.send(departure),
+      )
+      expect saving.status() < 500
+    })
 
     expect crowd_sizes(ann)[0] == 1
   })

@@ -115,6 +115,15 @@ pub State is saved_state.Stored {
     kept_enrollment = tx.keeps_rule("only an active employee enrolls", only_employees)
     proved require kept_enrollment
 
+    // A rule isn't told whom a change has disabled, so this looks at every account. Only an
+    // administrator changes them.
+    tx.guard_rule(
+      "only an active employee stays enrolled",
+      not is_admin
+        or tx.members.list().items
+          .all(it => is_active_employee(tx, it.id) or not profiles.has(it.id)),
+    )
+
     // ## Conversations
 
     kept_authors = tx.keeps_rule(

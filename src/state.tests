@@ -97,6 +97,24 @@ test "only an active employee enrolls" {
     == "only an active employee enrolls"
 }
 
+test "a profile doesn't outlast its owner's being an active employee" {
+  var tx = saved_state.fake_tx("admin", day.start_of_day(), Role.admin.rank())
+  id = members.add_account(edit tx, "ann@example.com", members.no_password(), database).id
+  var before = State {}
+  enroll(edit before, id, "Sales", "Leeds")
+
+  if each(none, some(Role.adviser), some(Role.admin)) is some(role) {
+    members.set_role(edit tx, id, role.rank(), members.allowed_by_app(), database)
+  } else {
+    members.disable(edit tx, id, members.allowed_by_app(), database)
+  }
+
+  saved_state.run_rules(before, State {}, edit tx)
+  expect tx.broken_rule is none
+  saved_state.run_rules(before, before, edit tx)
+  expect tx.broken_rule.map(error => "{error.text()}") == "only an active employee stays enrolled"
+}
+
 test "nobody makes someone else's question their own" {
   rule = "nobody makes someone else's question their own"
   expect broken_by("bo", db => set_asked(edit db, "bo", [each("open", "yet-to-come")])) == rule
