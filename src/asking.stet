@@ -5,6 +5,7 @@ import codec
 import time { Date }
 import server/backend { Now, ServerZone, Tx, User }
 import server/private_rows { Private }
+import server/store
 import ../share/conversations { Conversation, Event, Message, Status, Subject, Topic }
 import ../share/details { Detail, DetailKind }
 import ./access
@@ -95,6 +96,11 @@ export mutation ask(
   zone: ServerZone,
   new: NewQuestion,
 ) -> Int {
+  // The desk sees the id, so it has to come from a function that isn't told who is asking.
+  claim if succeeds {
+    any unused_id(_) returned id { db.questions.differs_only_at(old db.questions, id) }
+  }
+
   _ = access.enrolled_profile(db, user)
   var asked = access.own_questions(db, user)
   day = today(zone, tx.now)
@@ -105,7 +111,7 @@ export mutation ask(
   }
 
   question = Question {
-    id: unused_id(db),
+    id: unused_id(db.questions),
     topic: new.topic,
     subject: new.subject,
     asked_on: day,
@@ -119,12 +125,13 @@ export mutation ask(
 }
 
 // An id from `tx.new_id` would show the desk when the question was asked.
-fn unused_id(db: State) -> Text {
-  claim not db.questions.has(result)
+fn unused_id(questions: store.Table<Text, Question>) -> Text {
+  claim never uses Clock
+  claim not questions.has(result)
 
   loop {
     id = "{codec.hex(Random.bytes(2))}-{codec.hex(Random.bytes(2))}".upper_ascii()
-    if not db.questions.has(id) { return id }
+    if not questions.has(id) { return id }
   }
 }
 

@@ -1,6 +1,8 @@
 // Proofs that replies give nothing away. Nothing calls these functions. Each makes a query,
 // replaces the secret tables with any others at all, and makes it again. The answers, or the
 // refusals, are proved to be identical.
+part privacy/employee_changes
+
 import extra/data_table { Query }
 import server/backend { Now, ServerZone, User }
 import ../share/conversations { Status }
@@ -39,6 +41,18 @@ pub fn desk_hides_people(edit db: State, other: State, user: User, id: Text) -> 
 fn replace_people(edit db: State, other: State) {
   db.profiles = copy other.profiles
   db.asked = copy other.asked
+}
+
+fn with_people_of(db: State, other: State) -> State {
+  var replaced = copy db
+  replace_people(edit replaced, other)
+  replaced
+}
+
+// This compares whole states, so that it covers a table that's added later.
+fn look_alike_to_office(db: State, other: State) -> ProofOnly<Bool> {
+  replaced = with_people_of(db, other)
+  proof_only(identical(replaced, other))
 }
 
 // ## An asker can't tell what's in the desk notes

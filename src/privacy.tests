@@ -46,6 +46,36 @@ test "the office can't tell who asked a question, or whether two share an author
   })
 }
 
+// Takes a new question through all that an asker can do, and returns the last reply.
+fn converse(asker: TestClient, replier: TestClient) -> Reply {
+  (number, id) = (ask_about(asker, "Pension"), id_of(replier, "Pension"))
+  disclosure.Office { ann: asker, pat: replier, id }.request([:site, :service, :department])
+  asker.send(Server.asking.mark_read(number, 4))
+  agree(asker, offered(asker, :site, number), number)
+  agree(asker, offered(asker, :service, number), number)
+  asker.send(Server.disclosure.decline(number, :department))
+  asker.send(Server.asking.write(number, "I'd rather not say."))
+  asker.send(Server.asking.set_closed(number, Seen.of(8), true))
+  reopened = asker.post_call(Server.asking.set_closed(number, Seen.of(9), false))
+  expect reopened.status() == 200
+  reopened
+}
+
+test "the office can't tell who shared, declined, followed up, closed or reopened" {
+  set_time_limit(5m)
+  two_worlds.run(play_with_lists, worlds => {
+    // Ivy has Ann's site and band, but another department and start, and no earlier question.
+    (office, ivy, raj) = (open_office(), enrolled("ivy", "Finance", year: 2022), adviser("raj"))
+    _ = worlds.secretly_either(
+      owner: office.ann,
+      outsiders: [copy office.pat, signed_in("admin")],
+      () => converse(office.ann, raj),
+      () => converse(ivy, raj),
+    )
+    take_and_close(office.pat, id_of(office.pat, "Pension"))
+  })
+}
+
 test "the office can't tell what's in a profile, or a blocked detail from one that's declined" {
   set_time_limit(5m)
   two_worlds.run(play_with_lists, worlds => {

@@ -126,7 +126,12 @@ pub fn questions_are_kept(before: State, after: State) -> Bool {
   })
 }
 
-pub fn only_own_questions_change(before: State, after: State, caller: Reader, is_employee: Bool) -> Bool {
+pub fn only_own_questions_change(
+  before: State,
+  after: State,
+  caller: Reader,
+  is_employee: Bool,
+) -> Bool {
   after.questions.all_changes(before.questions, (id, _, _) => {
     is_employee and asked_by(after, caller).has(id)
   })
