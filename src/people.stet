@@ -3,6 +3,8 @@
 //
 // Nothing here sets a password or an address, since whoever can do that can sign in as anyone, and
 // read what's private to them. People choose their own passwords, by a link that's mailed to them.
+//
+// Only the accounts library refuses a change here. It can't see who has enrolled or asked.
 import calls
 import email { Email }
 import fields
@@ -47,9 +49,16 @@ pub data Person {
 pub Person is fields.Fields
 
 export query list(staff: Staff) -> List<Person> {
-  database.members().list().items.map(member => Person {
+  // privacy.stet proves what `listed` hides, so the answer mustn't have anything more.
+  claim succeeds and any listed(_, _, _) returned everyone { identical(result, everyone) }
+
+  listed(database.members().value, database.state().value, staff)
+}
+
+pub fn listed(accounts: members.Members, db: State, staff: Staff) -> List<Person> {
+  accounts.list().items.map(member => Person {
     id: member.id,
-    name: account.name_of(database.state(), member.id),
+    name: account.name_of(db, member.id),
     email: member.name,
     role: roles.with_rank(member.role),
     standing: standing_of(member),
@@ -73,6 +82,8 @@ data Invitation { name: UserName, email: Text, role: Role }
 
 Invitation is backend.Change {
   fn save(self, staff: Staff, edit db: State, edit tx: Tx) {
+    claim if fails { password_reset.invite failed _ or members.set_role failed _ }
+
     member = password_reset.invite(edit tx, @email, members.as_staff(staff), database)
     set_role(staff, edit db, edit tx, member.id, @role)
     db.names.put(member.id, @name)
@@ -97,6 +108,8 @@ data Invitations { emails: Set<Text> }
 
 Invitations is backend.Change {
   fn save(self, staff: Staff, edit db: State, edit tx: Tx) -> Int {
+    claim if fails { password_reset.invite failed _ }
+
     var sent = 0
     for address in @emails {
       if tx.members.by_name(address) is some(known) and standing_of(known) is not :invited {
@@ -125,6 +138,8 @@ fn name_from(address: Str) -> UserName {
 
 // Removes someone who hasn't accepted, which ends their link and frees their address.
 export mutation withdraw(staff: Staff, edit db: State, edit tx: Tx, id: Text) {
+  claim if fails { members.withdraw_invitation failed _ }
+
   members.withdraw_invitation(edit tx, id, members.as_staff(staff), database)
   db.names.remove(id)
 }

@@ -2,10 +2,13 @@
 // replaces the secret tables with any others at all, and makes it again. The answers, or the
 // refusals, are proved to be identical.
 part privacy/employee_changes
+part privacy/office_changes
 
 import extra/data_table { Query }
-import server/backend { Now, ServerZone, User }
+import server/backend { Now, ServerZone, Staff, User }
+import server/members { Members }
 import ../share/conversations { Status }
+import ./account
 import ./asking
 import ./desk
 import ./queue
@@ -53,6 +56,40 @@ fn with_people_of(db: State, other: State) -> State {
 fn look_alike_to_office(db: State, other: State) -> ProofOnly<Bool> {
   replaced = with_people_of(db, other)
   proof_only(identical(replaced, other))
+}
+
+// ## An administrator sees only the accounts, their names, and the departments and sites
+
+pub fn admin_queries_hide_people_and_questions(
+  db: State,
+  edit other: State,
+  accounts: Members,
+  staff: Staff,
+  user: User,
+) -> ProofOnly<Bool> fails nothing {
+  claim result
+
+  copy_admin_tables(edit other, db)
+  first = outcome(
+    () => (
+      people.listed(accounts, db, staff),
+      organization.choices(staff, db),
+      account.me(user, db),
+    )
+  )
+  second = outcome(
+    () => (
+      people.listed(accounts, other, staff),
+      organization.choices(staff, other),
+      account.me(user, other),
+    )
+  )
+  proof_only(identical(first, second))
+}
+
+fn copy_admin_tables(edit db: State, other: State) {
+  db.names = copy other.names
+  db.choices = copy other.choices
 }
 
 // ## An asker can't tell what's in the desk notes

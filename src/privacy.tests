@@ -98,13 +98,16 @@ test "the office can't tell what's in a profile, or a blocked detail from one th
 test "the office can't tell whether someone has enrolled" {
   set_time_limit(5m)
   two_worlds.run(play_with_lists, worlds => {
-    (ann, _) = invited("ann")
-    outsiders = [adviser("pat"), signed_in("admin")]
+    ((ann, ann_id), admin) = (invited("ann"), signed_in("admin"))
+    outsiders = [adviser("pat"), copy admin]
     _ = worlds.secretly(
       owner: ann,
       outsiders: outsiders,
       () => post_profile(ann, "Sales", "Leeds", 2023),
     )
+    _ = admin.post_call(Server.people.withdraw(ann_id))
+    _ = admin.post_call(Server.people.invite("ann", "ann@example.com", :adviser))
+    _ = admin.post_call(Server.people.invite_employees(["ann@example.com"]))
   })
 }
 
