@@ -1,6 +1,7 @@
 // Proofs that replies give nothing away. Nothing calls these functions. Each makes a query,
 // replaces the secret tables with any others at all, and makes it again. The answers, or the
 // refusals, are proved to be identical.
+part privacy/colleagues
 part privacy/employee_changes
 part privacy/office_changes
 

@@ -3,6 +3,7 @@
 import calls { Edit, Seen }
 import server/scenarios { Reply, TestClient, anonymous, checkpoint }
 import server/two_worlds
+import ../share/conversations { Subject }
 import ./account { signed_in }
 import ./asking { NewQuestion, ask_about }
 import ./desk { Handler, adviser, id_of }
@@ -47,8 +48,8 @@ test "the office can't tell who asked a question, or whether two share an author
 }
 
 // Takes a new question through all that an asker can do, and returns the last reply.
-fn converse(asker: TestClient, replier: TestClient) -> Reply {
-  (number, id) = (ask_about(asker, "Pension"), id_of(replier, "Pension"))
+fn converse(asker: TestClient, replier: TestClient, subject: Subject) -> Reply {
+  (number, id) = (ask_about(asker, subject), id_of(replier, subject))
   disclosure.Office { ann: asker, pat: replier, id }.request([:site, :service, :department])
   asker.send(Server.asking.mark_read(number, 4))
   agree(asker, offered(asker, :site, number), number)
@@ -69,8 +70,8 @@ test "the office can't tell who shared, declined, followed up, closed or reopene
     _ = worlds.secretly_either(
       owner: office.ann,
       outsiders: [copy office.pat, signed_in("admin")],
-      () => converse(office.ann, raj),
-      () => converse(ivy, raj),
+      () => converse(office.ann, raj, "Pension"),
+      () => converse(ivy, raj, "Pension"),
     )
     take_and_close(office.pat, id_of(office.pat, "Pension"))
   })
@@ -123,6 +124,20 @@ test "the office can't tell whether a reply has been read" {
       () => ann.post_call(Server.asking.mark_read(number, 2)),
     )
     pat.send(Server.desk.set_taken(id, Seen.of(Handler.me), false))
+  })
+}
+
+test "an employee can't tell that a colleague has asked anything" {
+  set_time_limit(5m)
+  two_worlds.run(play_with_lists, worlds => {
+    (office, bo) = (open_office(), signed_in("bo"))
+    _ = worlds.secretly(
+      owner: bo,
+      outsiders: [copy office.ann],
+      () => converse(bo, office.pat, "Bonus"),
+    )
+    _ = converse(office.ann, office.pat, "Pension")
+    set_profile(office.ann, "Sales", "York", 2023)
   })
 }
 
