@@ -38,10 +38,29 @@ pub fn Profile.detail(self, kind: DetailKind, month: YearMonth) -> Detail {
 pub fn Profile.fits_all(self, details: [Detail]) -> Bool { details.all(detail => @fits(detail)) }
 
 pub fn Profile.fits(self, detail: Detail) -> Bool {
+  // The rule of five counts by this too, so it wouldn't notice a slip here.
+  claim result == match detail {
+    :department(name) => name == @department
+    :site(name) => name == @site
+    :service(band, as_of) => covers(band, month_number(as_of) - month_number(@started))
+  }
+
   match detail {
     :department(name) => name == @department
     :site(name) => name == @site
     :service(band, as_of) => @band_in(as_of) == band
+  }
+}
+
+spec fn month_number(month: YearMonth) -> Int { month.year * 12 + month.month }
+
+spec fn covers(band: Band, months_served: Int) -> Bool {
+  match band {
+    :under_one => 0 <= months_served < 12
+    :one_to_two => 12 <= months_served < 36
+    :three_to_five => 36 <= months_served < 72
+    :six_to_nine => 72 <= months_served < 120
+    :ten_or_more => 120 <= months_served
   }
 }
 

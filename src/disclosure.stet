@@ -34,6 +34,15 @@ export mutation share(
   number: Int,
   seen: Seen<Offer>,
 ) {
+  // The asker saw the detail, all that it's added to, and how many people fit them together.
+  claim if succeeds {
+    any access.own_question(_, _, _) returned question {
+      db.questions.row(question.id) is some(saved)
+        and saved.released == seen.value.released + [seen.value.detail]
+        and crowd.size(db.profiles, saved.released) == seen.value.crowd
+    }
+  }
+
   (question, asker) = (access.own_question(db, user, number), access.enrolled_profile(db, user))
   kind = seen.value.detail.kind()
   check_requested(question, kind)
@@ -78,4 +87,33 @@ fn check_crowd(proposed: Offer) {
   if proposed.crowd < min_crowd {
     fail calls.forbidden("That wasn't shared, since fewer than five people would fit.")
   }
+}
+
+// Nothing calls this. It proves that an offer on the asker's screen can be shared just when it says
+// that five or more people fit.
+pub fn offers_are_kept(
+  edit db: State,
+  edit tx: Tx,
+  user: User,
+  zone: ServerZone,
+  number: Int,
+  seen: Seen<Offer>,
+) -> Bool fails nothing {
+  claim result
+
+  (question, asker, screen) = (
+    access.own_question(db, user, number),
+    access.enrolled_profile(db, user),
+    asking.one(user, db, tx.now, zone, number),
+  ) catch _ {
+    return true
+  }
+
+  shown = seen.value
+  has_started = asker.started <= zone.to_local(tx.now).date.year_month()
+  is_offered = screen.requests.any(request => request.offer == shown)
+  if question.status is :closed or not has_started or not is_offered { return true }
+
+  share(user, edit db, edit tx, zone, number, seen) catch _ { return shown.crowd < 5 }
+  shown.crowd >= 5
 }
