@@ -9,6 +9,8 @@ limits src/main.stet
   may edit ($DATA or data) including $MORE_DATA
   // A change that called this would be left out of the proofs of State.rules.
   nobody may use saved_state.Tx.skip_proof
+  // The code that handles profiles and questions can't write to the log, or send mail.
+  only src/account_mail, src/mail_settings may use Log, server/mail
 
 // The sites that the page may load from or send to. It checks each address against this as it runs (stet doc NEEDS, Pages).
 limits site

@@ -159,16 +159,40 @@ test "only advisers can tell that there's a desk note" {
 
 test "an employee's questions leave nothing in the log, and nobody is mailed about them" {
   play_with_lists(() => {
-    (office, (ivy, ivy_id)) = (open_office(), invited("ivy"))
+    (office, joining) = (open_office(), checkpoint())
+    (ivy, ivy_id) = invited("ivy")
+    scenarios.wait(5m)
+
+    // Joining is logged and mailed, which shows that the searches below can find something.
+    expect joining.places_reached(ivy_id).has(:log)
+      and not joining.outgoing_calls("MAIL").is_empty()
+
     since = checkpoint()
     set_profile(ivy, "Finance", "Leeds", 2023)
-    (number, id) = (ask_about(ivy, "Pension"), id_of(office.pat, "Pension"))
-    disclosure.Office { ..office, id }.request([:site, :department])
-    agree(ivy, offered(ivy, :site))
-    expect agree(ivy, offered(ivy, :department)) fails _
-    ivy.send(Server.asking.write(number, "I'd rather not say."))
+    _ = converse(ivy, office.pat, "Pension")
+    id = id_of(office.pat, "Pension")
+    office.pat.send(Server.desk.reply(id, "It vests in June."))
+    office.pat.send(Server.desk.add_note(id, "Ask payroll."))
+    expect ivy.send(Server.asking.mine())[0].has_news
+    ivy.send(Server.asking.mark_read(1, ivy.send(Server.asking.one(1)).conversation.lines.size))
+
+    // A call that fails is the likeliest to be logged.
+    office.pat.send(Server.desk.request_detail(id, :department, "It varies."))
+    expect agree(ivy, offered(ivy, :department)) fails e and e.message.contains("fewer than five")
+    expect ivy.post("/_calls/asking/write", `{"number":1,"message":" "}`).status() == 400
+    scenarios.set_disk_fault(:full)
+    expect ivy.post_call(Server.asking.write(1, "I'd rather not say.")).status() == 507
+    scenarios.set_disk_fault(:ok)
+    scenarios.wait(1m)
+    take_and_close(office.pat, id)
+    expect ivy.send(Server.asking.write(1, "I'd rather not say.")) fails e and e.kind is :invalid
+    ivy.send(Server.profile.erase())
     scenarios.wait(5m)
-    expect since.log_lines().filter(line => line.contains(ivy_id) or line.contains(id)) == []
-    expect since.outgoing_calls("MAIL ivy@example.com").is_empty()
+
+    // Her name is also the start of her address.
+    who: [Str] = [ivy_id, "ivy", "Finance", "Leeds"]
+    what: [Str] = [id, "Pension", "How does it work", "rather not", "It vests", "payroll"]
+    expect (who + what).filter(text => not since.places_reached(text).is_empty()) == []
+    expect since.output().is_empty() and since.outgoing_calls("MAIL").is_empty()
   })
 }
