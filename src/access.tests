@@ -3,12 +3,12 @@ import server/access_test { Customer }
 import server/request_search
 import server/scenarios { TestClient, anonymous }
 import server/two_worlds
+import ../share/details { DetailKind }
 import ./account { signed_in }
 import ./asking { ask_about }
 import ./desk { adviser, id_of }
-import ./disclosure { agree, offered, open_office }
-import ./main { play }
-import ./people { invited }
+import ./disclosure { Office, agree, offered, open_office, try_to_answer }
+import ./people { account_id, invited }
 import ./profile { enrolled, play_with_lists, set_profile }
 import ./roles { Role }
 
@@ -27,7 +27,7 @@ test "each route keeps users apart" with scenarios {
 test "no request breaks a rule or makes the server fail" (seed: request_search.Seed)
     with scenarios {
   set_time_limit(5m)
-  request_search.run(play_with_crowd, seed, set_up_users)
+  request_search.run(play_with_crowd, seed, set_up_with_twin)
 }
 
 test "someone who joins the office can't reach their questions until they leave it" with scenarios {
@@ -57,14 +57,18 @@ test "someone who joins the office can't reach their questions until they leave 
 
 test "only an administrator can tell what someone's email address is" with scenarios {
   set_time_limit(5m)
-  two_worlds.run(play, worlds => {
-    (admin, (bo, _)) = (signed_in("admin"), invited("bo"))
+  two_worlds.run(play_with_crowd, worlds => {
+    (admin, bo, raj) = (signed_in("admin"), signed_in("bo"), signed_in("raj"))
+    _ = enrolled("flo")
     _ = worlds.secretly_either(
       owner: admin,
-      outsiders: [bo, anonymous()],
+      outsiders: [copy bo, anonymous()],
       () => admin.post_call(Server.people.invite("Ann", "ann@example.com", :employee)),
       () => admin.post_call(Server.people.invite("Ann", "amy@example.com", :employee)),
     )
+    set_profile(bo, "Sales", "Leeds", 2023)
+    hold_conversation("Overtime", bo, raj)
+    try_to_answer(anonymous(), 401)
   })
 }
 
@@ -75,6 +79,7 @@ const for_everyone = "/_calls/account/* /_calls/reset/* /_calls/session /_calls/
 fn play_with_crowd(scene: fn()) {
   play_with_lists(() => {
     for name in ["bo", "cy", "di", "ed"] { _ = enrolled(name) }
+    _ = adviser("raj")
     scene()
   })
 }
@@ -84,11 +89,12 @@ fn set_up_users(name: Str) -> Customer {
   (admin, pat) = (signed_in("admin"), adviser("adviser-{name}"))
   ((signed_out, _), (leaver, leaver_id)) = (invited("old-{name}"), invited("left-{name}", :adviser))
   expect signed_out.post("/_calls/sign_out", "").status() == 204
-  employee = enrolled(name)
-  hold_conversation(name, employee, pat)
+  manage_invitations(name, admin)
+  (employee, raj) = (enrolled(name), signed_in("raj"))
+  hold_conversation(name, employee, raj)
   Customer {
     people: [employee],
-    staff: [copy admin, copy pat],
+    staff: [copy admin, copy pat, raj],
     staff_only: [only_for_admins, only_for_advisers],
     refused: [
       (signed_out, "/_calls/account/me"),
@@ -99,13 +105,33 @@ fn set_up_users(name: Str) -> Customer {
   }
 }
 
+fn manage_invitations(name: Str, admin: TestClient) {
+  _ = admin.send(Server.people.invite_employees([
+    "new-{name}@example.com",
+    "gone-{name}@example.com",
+  ]))
+  admin.send(Server.people.set_role(account_id(admin, "new-{name}"), :adviser))
+  admin.send(Server.people.withdraw(account_id(admin, "gone-{name}")))
+}
+
 // Makes the calls that the test can't work out by itself.
-fn hold_conversation(name: Str, employee: TestClient, pat: TestClient) {
-  (number, id) = (ask_about(employee, name), id_of(pat, name))
-  pat.send(Server.desk.request_detail(id, :department, "For {name}"))
+fn hold_conversation(name: Str, employee: TestClient, raj: TestClient) {
+  (number, id) = (ask_about(employee, name), id_of(raj, name))
+  raj.send(Server.desk.request_detail(id, :department, "For {name}"))
   employee.send(Server.disclosure.decline(number, :department))
-  pat.send(Server.desk.request_detail(id, :site, "For {name}"))
+  raj.send(Server.desk.request_detail(id, :site, "For {name}"))
   agree(employee, offered(employee, :site))
   employee.send(Server.asking.set_closed(number, Seen.of(5), true))
-  pat.send(Server.desk.set_closed(id, Seen.of(6), false))
+  raj.send(Server.desk.set_closed(id, Seen.of(6), false))
+}
+
+// Sharing and declining only work once. So this adds an employee with the same profile and open
+// requests, for whom the search's replays of those calls will work.
+fn set_up_with_twin(name: Str) -> Customer {
+  (twin, raj) = (enrolled("twin-{name}"), signed_in("raj"))
+  _ = ask_about(twin, name)
+  Office { ann: twin, pat: raj, id: id_of(raj, name) }.request(DetailKind.all)
+  var customer = set_up_users(name)
+  customer.people.push(twin)
+  customer
 }

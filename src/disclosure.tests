@@ -35,6 +35,16 @@ pub fn agree(asker: TestClient, seen: Offer, number: Int = 1) {
   asker.send(Server.disclosure.share(number, Seen.of(seen)))
 }
 
+// Tries to share and to decline, as someone who has no request to answer.
+pub fn try_to_answer(outsider: TestClient, refusal: Int) {
+  for call in [
+    Server.disclosure.share(1, Seen.of(Offer { detail: :site("Leeds"), released: [], crowd: 5 })),
+    Server.disclosure.decline(1, :site),
+  ] {
+    expect outsider.post_call(call).status() == refusal
+  }
+}
+
 pub fn Office.known(self) -> List<Text> {
   @pat.send(Server.desk.one(@id)).conversation.released.map(detail => detail.text())
 }

@@ -7,7 +7,7 @@ import ../share/conversations { Subject }
 import ./account { signed_in }
 import ./asking { NewQuestion, ask_about }
 import ./desk { Handler, adviser, id_of }
-import ./disclosure { agree, offered, open_office }
+import ./disclosure { agree, offered, open_office, try_to_answer }
 import ./people { invited }
 import ./profile { Answers, enrolled, play_with_lists, set_profile }
 
@@ -44,6 +44,9 @@ test "the office can't tell who asked a question, or whether two share an author
       () => bo.post_call(call),
     )
     take_and_close(pat, id_of(pat, "Pension"))
+    try_to_answer(pat, 403)
+    try_to_answer(signed_in("admin"), 403)
+    try_to_answer(anonymous(), 401)
   })
 }
 
@@ -109,6 +112,7 @@ test "the office can't tell whether someone has enrolled" {
     _ = admin.post_call(Server.people.withdraw(ann_id))
     _ = admin.post_call(Server.people.invite("ann", "ann@example.com", :adviser))
     _ = admin.post_call(Server.people.invite_employees(["ann@example.com"]))
+    for outsider in outsiders { try_to_answer(outsider, 403) }
   })
 }
 
@@ -124,6 +128,7 @@ test "the office can't tell whether a reply has been read" {
       () => ann.post_call(Server.asking.mark_read(number, 2)),
     )
     pat.send(Server.desk.set_taken(id, Seen.of(Handler.me), false))
+    try_to_answer(pat, 403)
   })
 }
 
