@@ -102,6 +102,16 @@ test "a message that's being typed isn't lost when the adviser closes the questi
   })
 }
 
+test "a question that's being typed isn't kept on the device" {
+  play_with_lists(() => {
+    tab = enrolled("ann").open_tab("/questions")
+    fill_in_question(tab)
+    wait(5s)
+    tab.reload()
+    expect tab.value("Subject") == "" and tab.value("Your question") == ""
+  })
+}
+
 test "an employee is warned if they type their name, or a detail that they haven't shared" {
   play_with_lists(() => {
     office = open_office()
