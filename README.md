@@ -12,16 +12,33 @@ These need Node 22.15 or later. Sign in as the administrator, list the departmen
 
 ## What's proved, and what's only tested
 
-| Proved | Only tested |
-|-|-|
-| No mutation releases a detail unless at least five saved profiles fit it together with all that's been released on that question. A profile only counts if its owner would have given the same answer, provided that the server's clock isn't set back to before the asker started. | That a profile is erased when its owner is disabled or joins the office. Where each band of service begins. That a detail which five people fit does get shared. |
-| Only the asker releases a detail, on an open question, when it's been requested, and only one that their profile fits. It's never taken back. | That requests come only from advisers, and that the asker was shown the same detail and count. |
-| The desk's list and its view of a question are the same whoever asked each question, and whatever is in the profiles. | That nothing an employee does copies their identity into a question. That the office's other calls, the log and the mail give nothing away, including whether a detail was blocked. |
-| An employee's list and their view of a question are the same whatever is in the desk notes. | That their other calls don't reveal a note, and that each role is refused the others' screens. |
-| Only an active employee saves a profile, and only their own. Nobody makes another's question theirs. Only the asker and advisers write in a conversation, each as themselves, and not while it's closed. Only advisers add desk notes. No message or note is ever changed. Only an administrator changes the departments and sites. | That an employee can't read another's questions. |
-| | Everything about the page, including each count and drawing. |
+The proofs trust Stet's store and accounts, including that sign-in finds the right person. They say nothing of how long a reply takes, or of a call that panics. The page is only tested, including each count and drawing.
 
-The compiler also checks that a profile, or a person's list of questions, is opened in only three places: for its owner, to count a crowd, and to check the rules.
+### For every mutation, even one that's added later
+These rules are proved, and are also checked before each change is saved. They're about changes, so they don't cover rows that another release saved.
+
+- A detail is released only if at least five saved profiles fit it together with all that's been released on that question. A profile only counts if its owner would have given the same answer, and each band of service begins where its label says.
+- Only the asker releases a detail, on an open question, when an adviser has requested it, and only one that their profile fits. It's never taken back. An answer ends its request, and closing ends them all.
+- A band is for the month in which its release is dated. That this date is today's, give or take a day for the time zone, is only checked at run time.
+- Only an active employee saves a profile, and only their own. Nobody makes another's question theirs.
+- Only the asker and advisers change a question or write on it, each as themselves, and nobody writes while it's closed. Only an adviser is ever saved as having taken it.
+- Only advisers add desk notes. No subject, message or note is ever changed or removed. Only an administrator changes the departments and sites.
+
+### For today's queries and mutations
+A new one needs a proof of its own, though the tests that play a scene with and without a secret find it by themselves.
+
+| Proved | Where that stops |
+|-|-|
+| An offer on the asker's screen can be shared just when it says that five or more fit, if the question is open and the asker's start month has come. What's released, and how many fit it, are as the asker's call says that they saw. | It's only tested that each request comes with an offer, that the count so far is right, and that other valid calls work. |
+| Disabling an account, or giving it a role in the office, erases its profile. The compiler rules out any other way to do either, or to remove an account that isn't an invitation. | That only active employees are left with profiles is checked at run time, after each change by an administrator. That someone who has enrolled can't be withdrawn as an invitation is only tested. |
+| The desk's list, its view of a question, and the effect or refusal of each of an adviser's changes are the same whoever asked each question, and whatever is in the profiles. | That each role is refused the others' screens is only tested. |
+| Any two employees who ask, write, decline, close or reopen alike, or who share the same detail, leave the same rows for the office, whatever the time of day. Declining works the same whether or not a detail is blocked. Saving or erasing a profile, and reading a reply, leave the office nothing. | A new question's id differs. It's proved to come from a function that's given only the other questions, and can't read the clock. |
+| An administrator's lists, and the effect or refusal of changing a role, an account's standing, a department or a site, don't depend on profiles, questions or notes. | For inviting and withdrawing, it's proved that only the accounts library refuses to save the change. The rest is only tested. |
+| Every subject, message, request and released detail that an employee is shown comes from their own question. Their list and their view of a question are the same whatever is in the desk notes. | It's only tested that nothing else, such as an order or a refusal, gives away a colleague's question or a note. |
+
+The compiler also checks that a profile, or a person's list of questions, is opened in only three places: for its owner, to count a crowd, and to check the rules. Only the code for account mail may write to the log or use the mail library. That Stet's own log lines give nothing away is only tested. That only an administrator sets someone else's name is checked at run time.
+
+src/offers.tests compares the counts and releases with a plain model, as people move, leave and change band. The search for a request that breaks a rule never gets a password set or an invitation withdrawn, and reports those two as not tested. Scenes cover both.
 
 ## What it can't hide
 
@@ -33,7 +50,7 @@ The compiler also checks that a profile, or a person's list of questions, is ope
 
 ## The code
 
-Start at src/state.stet, which has the data and names each rule, and src/rules.stet, which spells them out. src/crowd.stet counts, src/disclosure.stet releases, src/access.stet says who may see what, and src/privacy.stet has the proofs about secrets. The screens are in site/src/, and share/ has the types that both sides use. After changing a saved type, run `stet accept`.
+Start at src/state.stet, which has the data and names each rule, and src/rules.stet, which spells them out. src/crowd.stet counts, src/disclosure.stet releases, src/access.stet says who may see what, and src/privacy.stet and src/privacy/ have the proofs about secrets. The screens are in site/src/, and share/ has the types that both sides use. After changing a saved type, run `stet accept`.
 
 The page uses Stet's look, data_table, tabs, dialog, menus, toasts and combobox. It leaves relative_time, since no times are kept, and panes, shortcuts and tooltips, since its screens are single pages with few controls.
 

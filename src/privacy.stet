@@ -1,5 +1,5 @@
-// Proofs that replies give nothing away. Nothing calls these functions. Each makes a query,
-// replaces the secret tables with any others at all, and makes it again. The answers, or the
+// Proofs that replies give nothing away. Nothing calls these functions. Most make a call,
+// replace the secret tables with any others at all, and make it again. The answers, or the
 // refusals, are proved to be identical.
 part privacy/colleagues
 part privacy/employee_changes
