@@ -65,7 +65,13 @@ pub fn requests_are_the_advisers(before: State, after: State, is_adviser: Bool) 
 
 // A request that stayed open would allow a release that nobody is asking for any more.
 pub fn requests_end(before: State, after: State) -> Bool {
-  after.entries.all_changes(before.entries, (key, _, entry) => {
+  none_on_closed = after.questions.all_new_values(
+    before.questions,
+    question => question.status is not :closed or question.requests.is_empty(),
+    holds => holds,
+  )
+
+  none_on_closed and after.entries.all_changes(before.entries, (key, _, entry) => {
     question = after.questions.get(key.0) else return false
     match entry?.event {
       some(:released(detail)) => not question.is_requested(detail.kind())

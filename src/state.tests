@@ -251,6 +251,8 @@ test "a request ends when it's answered or the question is closed" {
   })
 
   expect (broken is none) == is_ended
+  expect broken_by("adviser", db => edit_question(edit db, it => it.status = :closed))
+    == "a request ends when it's answered or the question is closed"
 }
 
 test "a question is never reworded or removed" {

@@ -64,7 +64,10 @@ pub fn follow_ups_hide_the_asker(
     and by_bo is :answered(_)
     and ann.offer.value.detail == bo.offer.value.detail
   if step is :share and not shared_the_same { return proof_only(true) }
-  look_alike_to_office(db, other_db)
+
+  // A refusal undoes the rows, so the outcomes have to agree too.
+  look_alike = look_alike_to_office(db, other_db)
+  proof_only(look_alike and identical(by_ann, by_bo))
 }
 
 fn follow_up(asker: Asker, edit db: State, edit tx: Tx, zone: ServerZone, step: FollowUp) {
