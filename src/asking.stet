@@ -81,11 +81,7 @@ export query one(user: User, db: State, now: Now, zone: ServerZone, number: Int)
 
 // Whether an adviser has done something since the asker last looked.
 fn is_unread(db: State, asked: state.Asked, question: Question) -> Bool {
-  for position in (asked.entries_read.get(question.id) else 0)..question.entry_count {
-    if db.entries.get((question.id, position))?.adviser_id is not none { return true }
-  }
-
-  false
+  db.is_answered_since(question, asked.entries_read.get(question.id) else 0)
 }
 
 // Returns the question's number.

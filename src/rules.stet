@@ -32,6 +32,23 @@ pub fn closed_questions_are_quiet(before: State, after: State) -> Bool {
   })
 }
 
+// Nobody could trace a flood to its author. So after twenty steps in a row, an asker can only do
+// what can't be repeated: answer an open request, or reopen the question.
+pub fn askers_wait_their_turn(before: State, after: State) -> Bool {
+  after.entries.all_changes(before.entries, (key, _, entry) => {
+    question = before.questions.get(key.0) else return key.1 == 0
+    has_room = question.entry_count < 20
+      or before.is_answered_since(question, question.entry_count - 20)
+
+    has_room or entry?.adviser_id is not none or match entry?.event {
+      some(:released(detail)) => question.is_requested(detail.kind())
+      some(:declined(kind)) => question.is_requested(kind)
+      some(:reopened) => question.status is :closed
+      else => false
+    }
+  })
+}
+
 // A question's `active_on` is tested at each release too, since that's what dates a band.
 pub fn days_are_today(before: State, after: State, now: Moment) -> Bool {
   after.entries.all_new_values(before.entries, entry => entry.day, day => could_be_today(day, now))

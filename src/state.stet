@@ -65,6 +65,19 @@ pub type State {
 
 pub State is store.Tables
 
+// Whether an adviser has taken any of the question's steps from this position on.
+pub fn State.is_answered_since(self, question: Question, first: Int) -> Bool {
+  claim result == any position in first..question.entry_count {
+    @entries.row((question.id, position))?.adviser_id is not none
+  }
+
+  for position in first..question.entry_count {
+    if @entries.get((question.id, position))?.adviser_id is not none { return true }
+  }
+
+  false
+}
+
 pub const database = saved_state.Database<State>.new()
 
 // Users sign in with an email address that they've shown is theirs. Their session is in a cookie.
@@ -149,6 +162,12 @@ pub State is saved_state.Stored {
       rules.closed_questions_are_quiet(before, after),
     )
     proved require kept_closed
+
+    kept_turns = tx.keeps_rule(
+      "an asker adds only so much before an adviser answers",
+      rules.askers_wait_their_turn(before, after),
+    )
+    proved require kept_turns
 
     tx.guard_rule("what's new is dated today", rules.days_are_today(before, after, tx.now))
 

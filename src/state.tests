@@ -149,6 +149,34 @@ test "nothing is said on a closed question" {
   expect broken_by("ann", db => db.entries.put(("closed", 0), reopening)) is none
 }
 
+test "an asker adds only so much before an adviser answers" {
+  var before = sample_state()
+  in_a_row = each(19, 20)
+  before.entries.put(("open", 1), hello_from("adviser"))
+  next = in_a_row + 2
+  for position in 2..next { before.entries.put(("open", position), hello_from(none)) }
+  edit_question(edit before, question => question.entry_count = next)
+
+  (event, can_repeat) = each(
+    (Event.wrote("Hello"), true),
+    (Event.closed, true),
+    (Event.reopened, true),
+    (Event.declined(:service), true),
+    (Event.declined(:site), false),
+  )
+
+  broken = broken_by("ann", before: before, db => {
+    db.entries.put(("open", next), Entry { day, adviser_id: none, event })
+    edit_question(edit db, question => question.requests.clear())
+    if event is :closed {
+      edit_question(edit db, question => question.status = :closed)
+    }
+  })
+
+  rule = "an asker adds only so much before an adviser answers"
+  expect broken == if in_a_row == 20 and can_repeat { some(rule) } else { none }
+}
+
 test "what's new is dated today" {
   (days_later, is_allowed) = each((-2, false), (-1, true), (1, true), (2, false))
   other_day = day.plus_days(days_later) else panic("not a date")
