@@ -52,6 +52,8 @@ Each account has one role, and no role includes another.
 - Only they change a question, and the only person that it ever names is an adviser who took it.
 - A question is never reworded or removed, and nor is what has been said on it, or a desk note.
 - Nothing is said or released on a closed question until it's reopened.
+- After twenty steps in a row on a question, its asker can't write on it or close it until an adviser
+  has answered. They can still answer a request, or reopen it.
 - Only advisers write or read desk notes.
 - Only an administrator changes the lists of departments and sites.
 

@@ -22,6 +22,7 @@ These rules are proved, and are also checked before each change is saved. They'r
 - A band is for the month in which its release is dated. That this date is today's, give or take a day for the time zone, is only checked at run time.
 - Only an active employee saves a profile, and only their own. Nobody makes another's question theirs.
 - Only the asker and advisers change a question or write on it, each as themselves, and nobody writes while it's closed. Only an adviser is ever saved as having taken it.
+- After twenty steps in a row on a question, its asker can only answer a request or reopen it, until an adviser takes a step. That they get all twenty, and the limit of ten new questions a day, are only tested.
 - Only advisers add desk notes. No subject, message or note is ever changed or removed. Only an administrator changes the departments and sites.
 
 ### For today's queries and mutations

@@ -1,5 +1,7 @@
+import tasks
 import server/scenarios { TestClient, wait }
 import ./desk { adviser, id_of }
+import ./disclosure { agree, offered, open_office }
 import ./people { invited }
 import ./profile { enrolled, play_with_lists }
 
@@ -77,6 +79,34 @@ test "after twenty messages in a row, the asker has to wait for an adviser" {
     pat.send(Server.desk.reply(id_of(pat, "Overtime"), "Go on."))
     ann.send(Server.asking.write(number, "Also…"))
     expect events_of(ann).size == 22
+  })
+}
+
+test "an asker who has to wait can still share and decline" {
+  play_with_lists(() => {
+    office = open_office()
+    office.request([:site, :department])
+    replies = tasks.map_index(25, _ => office.ann.post_call(Server.asking.write(1, "Also…")))
+    expect replies.count(reply => reply.status() == 200) == 20
+    expect replies.count(reply => reply.status() == 400) == 5
+
+    agree(office.ann, offered(office.ann, :site))
+    office.ann.send(Server.disclosure.decline(1, :department))
+    expect events_of(office.ann)[23..] == [:released(:site("Leeds")), :declined(:department)]
+  })
+}
+
+test "closing and reopening count as steps, and stop with the question on the desk" {
+  play_with_lists(() => {
+    ann = enrolled("ann")
+    number = ask_about(ann, "Overtime")
+    for seen in 1..=20 {
+      ann.send(Server.asking.set_closed(number, Seen.of(seen), seen % 2 == 1))
+    }
+
+    expect ann.send(Server.asking.set_closed(number, Seen.of(21), true)) fails e
+      and e.message.contains("once an adviser has answered")
+    expect ann.send(Server.asking.mine())[0].status is :with_desk
   })
 }
 

@@ -7,6 +7,8 @@ import ../share/conversations { Conversation, Event, Line }
 import ./account
 import ./state { Entry, Question, State }
 
+const max_steps_in_a_row = 20
+
 pub fn shown(db: State, question: Question) -> Conversation {
   lines = db.entries.all().under(question.id).to_list().map(((key, entry)) => Line {
     position: key.1,
@@ -26,6 +28,7 @@ pub fn today(zone: ServerZone, now: Moment) -> Date { zone.to_local(now).date }
 // Adds to the conversation, and saves the question as that leaves it.
 pub fn record(edit db: State, take question: Question, entry: Entry) {
   check_status(question, entry.event)
+  if entry.adviser_id is none { check_askers_turn(db, question, entry.event) }
   db.entries.insert((question.id, question.entry_count), entry)
   apply(edit question, entry)
   db.questions.put(question.id, question)
@@ -36,6 +39,18 @@ fn check_status(question: Question, event: Event) {
     if question.status is not :closed { fail calls.invalid("This question is already open.") }
   } else if question.status is :closed {
     fail calls.invalid("This question has been closed. Reopen it to go on.")
+  }
+}
+
+// This never refuses to reopen, so a question that has to wait can always be put back on the desk.
+fn check_askers_turn(db: State, question: Question, event: Event) {
+  has_room = question.entry_count < max_steps_in_a_row
+    or db.is_answered_since(question, question.entry_count - max_steps_in_a_row)
+
+  if not has_room and event is :wrote(_) | :closed {
+    fail calls.invalid(
+      "You've added to this question {max_steps_in_a_row} times in a row. You can go on once an adviser has answered."
+    )
   }
 }
 
