@@ -201,3 +201,18 @@ test "an employee's questions leave nothing in the log, and nobody is mailed abo
     expect since.output().is_empty() and since.outgoing_calls("MAIL").is_empty()
   })
 }
+
+test "the log doesn't say whose message was too large to read" {
+  play_with_lists(() => {
+    (ivy, ivy_id) = invited("ivy")
+    set_profile(ivy, "Finance", "Leeds", 2023)
+    _ = ask_about(ivy, "Pension")
+    scenarios.wait(5m)
+
+    since = checkpoint()
+    body = `{"number":1,"message":"` + "x".repeat(2_000_000) + `"}`
+    expect ivy.post("/_calls/asking/write", body).status() == 413
+    scenarios.wait(5m)
+    expect since.places_reached(ivy_id) == []
+  })
+}
