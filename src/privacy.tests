@@ -1,7 +1,7 @@
 // Most of these play a scene twice, changing only a secret. They fail if any route, including one
 // that's added later, then sends an outsider something different.
 import calls { Edit, Seen }
-import server/scenarios { Reply, TestClient, anonymous, checkpoint }
+import server/scenarios { Call, Reply, TestClient, anonymous, checkpoint }
 import server/two_worlds
 import ../share/conversations { Subject }
 import ./account { signed_in }
@@ -202,16 +202,48 @@ test "an employee's questions leave nothing in the log, and nobody is mailed abo
   })
 }
 
-test "the log doesn't say whose message was too large to read" {
+// What can go wrong with a request before the app's own code sees it.
+table Mishap    | status: Int {
+  too_large     | 413
+  other_account | 412
+  other_site    | 403
+  not_json      | 400
+  out_of_date   | 400
+}
+
+fn Mishap.spoil(self, edit call: Call) {
+  match self {
+    :too_large => call.body += " ".repeat(2_000_000)
+    :other_account => call.headers.push(("stet-owner", "someone-else"))
+    :other_site => call.headers.push(("sec-fetch-site", "cross-site"))
+    :not_json => call.body += "]"
+    :out_of_date => call.path += "?stet-names=123456"
+  }
+}
+
+test "the log doesn't name an employee whose request is turned away" {
   play_with_lists(() => {
     (ivy, ivy_id) = invited("ivy")
-    set_profile(ivy, "Finance", "Leeds", 2023)
-    _ = ask_about(ivy, "Pension")
     scenarios.wait(5m)
 
-    since = checkpoint()
-    body = `{"number":1,"message":"` + "x".repeat(2_000_000) + `"}`
-    expect ivy.post("/_calls/asking/write", body).status() == 413
+    (since, mishap) = (checkpoint(), each(Mishap.all))
+    new = NewQuestion { topic: :pay, subject: "Pension", message: "When?" }
+    offer = disclosure.Offer { detail: :site("Leeds"), released: [], crowd: 5 }
+    var requests = [
+      ivy.new_call(Server.asking.ask(new)),
+      ivy.new_call(Server.asking.write(1, "Hello")),
+      ivy.new_call(Server.asking.set_closed(1, Seen.of(1), true)),
+      ivy.new_call(Server.asking.mark_read(1, 1)),
+      ivy.new_call(Server.disclosure.share(1, Seen.of(offer))),
+      ivy.new_call(Server.disclosure.decline(1, :site)),
+      ivy.new_call(Server.profile.erase()),
+    ]
+
+    for edit request in requests {
+      mishap.spoil(edit request)
+      expect request.send().status() == mishap.status
+    }
+
     scenarios.wait(5m)
     expect since.places_reached(ivy_id) == []
   })
