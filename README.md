@@ -65,4 +65,4 @@ For a hosting service, run `stet release --verify --target x86_64-linux-gnu` and
 - ADMIN_EMAIL and ADMIN_PASSWORD add an admin. Use an address that's yours, since its mail can reset the password. If no admin can sign in, a new address adds another.
 - SMTP is the mail relay's HOST:PORT, and SMTP_LOGIN is user:password@HOST if it needs a login. MAIL_FROM is the sender's address, and SITE_URL is where a mail's links lead.
 - TZ is the office's time zone, such as Europe/London, which decides the day that a message is dated.
-- Leave STET_AUDIT unset. Auditing every call would log who asked each question.
+- Leave STET_AUDIT unset. Auditing every call would log who asked each question. For the same reason, the log leaves out refused requests, and with them the lines that say the server has started or stopped.

@@ -13,8 +13,9 @@ import ./queue
 import ./reset
 import ./state { database }
 
-// By default, each mutation is logged with its caller, which would show who asked each question.
-pub fn config() -> http.Config { http.Config { audit_before_write: false } }
+// By default, each mutation is logged with its caller, and so is each request that the server turns
+// away unless it's `quiet`. Either would show who was asking a question.
+pub fn config() -> http.Config { http.Config { audit_before_write: false, quiet: true } }
 
 // A file's add_routes serves its queries and mutations.
 pub fn add(edit router: backend.Router) {
