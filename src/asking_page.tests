@@ -112,6 +112,25 @@ test "a question that's being typed isn't kept on the device" {
   })
 }
 
+test "the browser asks before a reload loses what an employee has typed" {
+  play_with_lists(() => {
+    ann = enrolled("ann")
+    _ = ask_about(ann, "Overtime")
+    (tab, send) = (ann.open_tab("/questions"), each("Send without my name", "Send"))
+    if send == "Send" {
+      tab.visit("/questions/1")
+      tab.type("Add a message", "One more thing.")
+    } else {
+      fill_in_question(tab)
+    }
+
+    is_sent = each(false, true)
+    if is_sent { tab.click(send) }
+    tab.reload()
+    expect tab.browser_messages().has("Leave site?") == (not is_sent)
+  })
+}
+
 test "an employee is warned if they type their name, or a detail that they haven't shared" {
   play_with_lists(() => {
     office = open_office()

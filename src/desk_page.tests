@@ -6,7 +6,7 @@ import ./account { signed_in }
 import ./asking { ask_about }
 import ./desk { Handler, adviser, id_of }
 import ./disclosure { agree, offered, open_office }
-import ./profile { play_with_lists }
+import ./profile { enrolled, play_with_lists }
 
 with scenarios, test_tabs
 
@@ -98,6 +98,22 @@ test "an adviser asks for details, keeps a note, replies and closes" {
     tab.click("Reopen")
     tab.click("All questions")
     expect subjects(tab) == ["Overtime"]
+  })
+}
+
+test "the browser asks before a reload loses what an adviser has typed" {
+  play_with_lists(() => {
+    (_, pat) = (ask_about(enrolled("ann"), "Overtime"), adviser("pat"))
+    tab = pat.open_tab("/desk/{id_of(pat, "Overtime")}")
+    (field, send) =
+      each(("Your reply", "Send"), ("New note", "Add note"), ("Why would it help?", "Send request"))
+    if send == "Send request" { tab.click("Ask for their site") }
+    tab.type(field, "It varies.")
+
+    is_sent = each(false, true)
+    if is_sent { tab.click(send) }
+    tab.reload()
+    expect tab.browser_messages().has("Leave site?") == (not is_sent)
   })
 }
 
