@@ -74,4 +74,5 @@ Each account has one role, and no role includes another.
   Any other can still write, or take it over.
 - Days follow the server's time zone.
 - An employee's name is made from their email address, as in Maria Lopez for maria.lopez@.
-- What someone is typing isn't stored on their device, so a reload loses it.
+- What someone is typing isn't stored on their device, so leaving or reloading the screen loses it.
+  The browser asks first, though a phone may not at a reload.

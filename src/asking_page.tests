@@ -125,7 +125,8 @@ test "the browser asks before a reload loses what an employee has typed" {
     }
 
     is_sent = each(false, true)
-    if is_sent { tab.click(send) }
+    tab.click(if is_sent { send } else { "Profile" })
+    expect tab.address() != "/profile"  // A test's tab says no when it's asked at a link.
     tab.reload()
     expect tab.browser_messages().has("Leave site?") == (not is_sent)
   })

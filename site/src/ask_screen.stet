@@ -8,7 +8,7 @@ import ../../src/asking { NewQuestion }
 import ../../src/profile
 import ./crowd_picture { CrowdPicture, describe }
 import ./giveaways { GiveawayWarning }
-import ./layout { BackLink, Field, Shell }
+import ./layout { AskBeforeLosing, BackLink, Field, Shell }
 import ./questions_screen { EnrollFirst }
 
 view AskScreen() at "/questions/new" in Shell {
@@ -35,7 +35,9 @@ view AskScreen() at "/questions/new" in Shell {
 view AskForm() {
   var draft = Draft<NewQuestion>.blank()
 
+  <AskBeforeLosing form_id="new-question"/>
   <form
+    id="new-question"
     edits={edit @draft}
     key={1}
     on.submit={

@@ -2,6 +2,7 @@
 import editing { Draft }
 import icons { Icon }
 import ../../share/conversations { Message }
+import ./layout { AskBeforeLosing }
 
 // `warning` is drawn under what has been typed, and is given that text.
 pub view Composer(
@@ -23,6 +24,7 @@ pub view Composer(
 
   // If someone else closes the question while they're typing, their words stay.
   <form
+    id="new-message"
     hidden={is_closed and not @has_unsent}
     edits={edit @draft}
     key={1}
@@ -40,4 +42,5 @@ pub view Composer(
       <button class="primary"><Icon name={icons.send}/>"Send"</button>
     </footer>
   </form>
+  <AskBeforeLosing form_id="new-message"/>
 }

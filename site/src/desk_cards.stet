@@ -5,6 +5,7 @@ import locale
 import widgets/dialog
 import ../../share/details { DetailKind }
 import ../../src/desk { DeskQuestion, Handler, Note }
+import ./layout { AskBeforeLosing }
 import ./transcript { KnownDetails }
 
 pub view TakenBy(id: Str, handler: Handler) {
@@ -57,7 +58,9 @@ pub view AskerCard(id: Str, question: DeskQuestion) {
 
 view RequestDialog(id: Str, kind: DetailKind, on.close) {
   <dialog.Dialog aria-label="Ask for a detail" on.close={on.close()}>
+    <AskBeforeLosing form_id="new-request"/>
     <form
+      id="new-request"
       on.submit={
         await Server.desk.request_detail(id, kind, form)
         on.close()
@@ -92,7 +95,9 @@ pub view NotesCard(id: Str, notes: [Note]) {
         <small class="muted">"{note.adviser} · {locale.date(note.day)}"</small>
       </div>
     }
+    <AskBeforeLosing form_id="new-note"/>
     <form
+      id="new-note"
       on.submit={
         await Server.desk.add_note(id, form)
         form.reset()

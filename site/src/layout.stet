@@ -1,4 +1,5 @@
 // What the screens share.
+import form_state
 import icons { Icon }
 import router
 import widgets/dialog
@@ -69,6 +70,15 @@ pub view BackLink(section: Str, children: view()) {
 
 pub view Brand() {
   <a class="brand" href="/"><Icon name={icons.users_round}/>"Ask Without Standing Out"</a>
+}
+
+// Nothing that's typed is stored on the device, so a form that takes a while to fill in has this.
+pub view AskBeforeLosing(form_id: Str) {
+  task ask {
+    run while form_state.is_dirty(form_id)
+
+    await router.ask_before_leaving("Leave, and lose what you've typed?")
+  }
 }
 
 // An input and its label. If what's typed is refused, Stet puts the reason after the label, inside
