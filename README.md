@@ -37,7 +37,7 @@ A new one needs a proof of its own, though the tests that play a scene with and 
 | An administrator's lists, and the effect or refusal of changing a role, an account's standing, a department or a site, don't depend on profiles, questions or notes. | For inviting and withdrawing, it's proved that only the accounts library refuses to save the change. The rest is only tested. |
 | Every subject, message, request and released detail that an employee is shown comes from their own question. Their list and their view of a question are the same whatever is in the desk notes. | It's only tested that nothing else, such as an order or a refusal, gives away a colleague's question or a note. |
 
-The compiler also checks that a profile, or a person's list of questions, is opened in only three places: for its owner, to count a crowd, and to check the rules. Only the code for account mail may write to the log or use the mail library. That Stet's own log lines give nothing away is only tested. That only an administrator sets someone else's name is checked at run time.
+The compiler also checks that a profile, or a person's list of questions, is opened in only three places: for its owner, to count a crowd, and to check the rules. No code may set someone's address or password for them, or hand over their link in place of mailing it. Only the code for account mail may write to the log or use the mail library. That Stet's own log lines give nothing away is only tested. That only an administrator sets someone else's name is checked at run time.
 
 src/offers.tests compares the counts and releases with a plain model, as people move, leave and change band. The search for a request that breaks a rule never gets a password set or an invitation withdrawn, and reports those two as not tested. Scenes cover both.
 

@@ -9,6 +9,9 @@ limits src/main.stet
   may edit ($DATA or data) including $MORE_DATA
   // A change that called this would be left out of the proofs of State.rules.
   nobody may use saved_state.Tx.skip_proof
+  // With any of these, an administrator could sign in as an employee, and read their questions.
+  nobody may use members.set_name, members.set_password
+  nobody may use password_reset.invite_by_hand, password_reset.send_codes
   // The code that handles profiles and questions can't write to the log, or send mail.
   only src/account_mail, src/mail_settings may use Log, server/mail
 
