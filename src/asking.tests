@@ -39,6 +39,20 @@ test "a number only ever leads to the caller's own question" {
   })
 }
 
+// Random ids come out in either order once in a billion billion runs.
+test "the desk's ids don't show the order in which questions were asked" {
+  play_with_lists(() => {
+    (askers, pat) = ([enrolled("ann"), enrolled("bo")], adviser("pat"))
+    ids = List.filled_by(20, i => {
+      subject = Subject.of("Question{i.zero_pad(2)}") else panic("not a subject")
+      _ = ask_about(askers[i / 10], subject)
+      id_of(pat, subject)
+    })
+
+    expect ids != ids.sorted() and ids != ids.sorted().reversed()
+  })
+}
+
 test "a closed question takes no messages until it's reopened" {
   play_with_lists(() => {
     ann = enrolled("ann")
