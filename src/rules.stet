@@ -37,9 +37,7 @@ pub fn closed_questions_are_quiet(before: State, after: State) -> Bool {
 pub fn askers_wait_their_turn(before: State, after: State) -> Bool {
   after.entries.all_changes(before.entries, (key, _, entry) => {
     question = before.questions.get(key.0) else return key.1 == 0
-    has_room =
-      question.entry_count < 20 or before.is_answered_since(question, question.entry_count - 20)
-
+    has_room = key.1 < 20 or before.is_answered_since(question, key.1 - 20)
     has_room or entry?.adviser_id is not none or match entry?.event {
       some(:released(detail)) => question.is_requested(detail.kind())
       some(:declined(kind)) => question.is_requested(kind)

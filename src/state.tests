@@ -177,6 +177,14 @@ test "an asker adds only so much before an adviser answers" {
   expect broken == if in_a_row == 20 and can_repeat { some(rule) } else { none }
 }
 
+test "an asker can't add more than that in one change" {
+  broken = broken_by("ann", db => {
+    for position in 1..=20 { db.entries.put(("open", position), hello_from(none)) }
+  })
+
+  expect broken == "an asker adds only so much before an adviser answers"
+}
+
 test "what's new is dated today" {
   (days_later, is_allowed) = each((-2, false), (-1, true), (1, true), (2, false))
   other_day = day.plus_days(days_later) else panic("not a date")
