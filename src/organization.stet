@@ -1,5 +1,5 @@
-// The departments and sites. Employees choose from these lists, so that two people in the same
-// department are never counted apart over how they spelled it.
+// The departments and sites. Employees choose from these lists, so that they spell each one alike.
+// One that's removed and listed again with another spelling is a new crowd.
 import calls
 import unicode
 import server/backend { Staff }

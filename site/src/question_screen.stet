@@ -72,7 +72,7 @@ view WhatIsKnown(released: [Detail], crowd: Int) {
       </p>
     }
     <small class="muted">
-      "This counts everyone whose profile fits, including yours. Advisers can't see it, or link this question to any of your others."
+      "This counts everyone whose profile fits now, including you if yours still does. Advisers can't see it, or link this question to any of your others."
     </small>
   </aside>
 }
