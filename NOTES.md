@@ -1,21 +1,38 @@
 # Notes
 
 ## Open questions for the owner
+Please settle the first four before a release. Each lets the office learn what the brief says it
+mustn't, and has been shown on the built server.
+
+- **May the personnel office control the accounts?** It does. An administrator who invites one spare
+  address as an employee can read the counts before and after someone joins, and so learn their
+  department, site and band. More such accounts can pad a crowd or read the desk. Stopping that takes
+  a staff directory or administrators outside the office. Rounding the counts would only hinder it.
+- **Should a colleague count if they joined or moved after the question was asked?** They do, since
+  the brief counts whoever is enrolled. So the only person in Sales at York can share both once four
+  others have moved there, and an office that knows of the moves can name them. We could count only
+  those who fitted on the day of asking, which means keeping old profiles and blocking more.
+- **Should asking wait until five people are enrolled?** It doesn't, since the brief only limits
+  details, and the form warns the employee. But an administrator sees who has accepted an invitation,
+  so while only one has, the office knows who asked.
+- **Should a sign-in last 30 days?** It does, even if the browser is closed. Anyone who opens that
+  browser, on what may be the employer's computer, sees the employee's questions and profile. We could
+  end it after an idle half hour, and people would then sign in at most visits.
 - **Do the five include the asker?** We took "five enrolled employees" to include them, so four
   colleagues are enough.
 - **Should an employee see a count that's under five?** They do, since the brief has them see how
   many fit. So by changing their own profile, an employee can learn how many people have any set of
-  details, though never who.
+  details, and whose they are if they know who has just enrolled.
 - **Can someone in the personnel office ask a question?** Not from an adviser's or an
   administrator's account. The office could rule its own people out of a crowd, so they aren't
   enrolled.
-- **Should asking wait until five people are enrolled?** It doesn't, since the brief only limits
-  details. The form warns the employee.
-- **Should a colleague count if they enrolled after the question was asked?** They do, as the brief
-  says. An office that knows who has just been hired could rule them out.
-- **Who checks that accounts are real?** Only the other administrators. One who invites made-up
-  employees could pad a crowd, or work out a profile from the counts. Stopping that would take a
-  staff directory that the personnel office doesn't control.
+- **Should an administrator be able to rename a department or a site?** They can only remove it and
+  add another, which splits its crowd even if only the capitals differ. Renaming would mean letting
+  their change rewrite private profiles.
+- **Should an invitation end when its sender is disabled?** It doesn't, even one to be an
+  administrator. The other administrators can see it, and have to withdraw it.
+- **Are ten questions a day, and twenty steps in a row on each, the right limits?** The brief has
+  none. They let one employee add about 4 MB a day. Advisers have no limit, since they're named.
 
 ## Rules that must always hold
 

@@ -45,8 +45,10 @@ src/offers.tests compares the counts and releases with a plain model, as people 
 
 - **What people type.** The page warns an employee who types their own name, department or site, but a story or a way of writing can still give them away.
 - **When they write.** The desk shows only days, but an adviser who is watching sees messages arrive.
-- **Anything from whoever runs the server.** Its data folder and backups link people to their questions, and its log has sign-ins. Whoever controls a mailbox can also reset that account's password. So keep the server and the mail out of the personnel office's hands.
-- **An administrator who invites made-up people.** With those accounts they could read the desk, pad a crowd, or work out a profile by watching the counts while they disable its owner. Every administrator sees every account and can demote or disable the others, so have more than one.
+- **Anything from whoever runs the server.** Its data folder and backups link people to their questions, and its log has sign-ins and, when it's overloaded, the busiest accounts. Whoever controls a mailbox can also reset that account's password. So keep the server and the mail out of the personnel office's hands.
+- **An administrator who invites made-up people.** With those accounts they could read the desk or pad a crowd. Just one is enough to work out a profile, by watching the counts while its owner enrolls or is disabled. Every administrator sees every account and can demote or disable the others, so have more than one.
+- **What the office knows already.** A crowd is those who fit at the moment of release, and the office may know that some have only just joined or moved. An administrator also sees who hasn't accepted an invitation, and could disable someone while an adviser watches whether a conversation stops.
+- **A browser that's left signed in.** It shows its owner's questions for 30 days.
 - **An untrue profile.** Nobody checks what employees record.
 
 ## The code
