@@ -30,6 +30,10 @@ pub fn adviser_changes_hide_people(
   other_tx = copy tx
   first = outcome(() => advise(user, edit db, edit tx, zone, id, change))
   second = outcome(() => advise(user, edit other_db, edit other_tx, zone, id, change))
+  prove identical(first, second)
+  prove identical(db.entries, other_db.entries)
+  prove identical(db.questions, other_db.questions)
+  prove identical(db.notes, other_db.notes)
   look_alike = look_alike_to_office(db, other_db)
   proof_only(look_alike and identical(first, second))
 }
