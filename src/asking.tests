@@ -3,7 +3,7 @@ import server/scenarios { TestClient, wait }
 import ./desk { adviser, id_of }
 import ./disclosure { agree, offered, open_office }
 import ./people { invited }
-import ./profile { enrolled, play_with_lists }
+import ./profile { enrolled, play_with_colleagues, play_with_lists }
 
 with scenarios
 
@@ -16,7 +16,7 @@ pub fn events_of(employee: TestClient, number: Int = 1) -> List<Event> {
 }
 
 test "an employee has to enroll to ask, but keeps their questions if they erase their profile" {
-  play_with_lists(() => {
+  play_with_colleagues(() => {
     expect ask_about(invited("bo").0, "Overtime") fails e and e.message.contains("profile first")
     ann = enrolled("ann")
     number = ask_about(ann, "Overtime")
@@ -27,7 +27,7 @@ test "an employee has to enroll to ask, but keeps their questions if they erase 
 }
 
 test "a number only ever leads to the caller's own question" {
-  play_with_lists(() => {
+  play_with_colleagues(() => {
     (ann, bo) = (enrolled("ann"), enrolled("bo"))
     expect (ask_about(ann, "Overtime"), ask_about(ann, "Pension"), ask_about(bo, "Bonus"))
       == (1, 2, 1)
@@ -41,7 +41,7 @@ test "a number only ever leads to the caller's own question" {
 
 // Random ids come out in either order once in a billion billion runs.
 test "the desk's ids don't show the order in which questions were asked" {
-  play_with_lists(() => {
+  play_with_colleagues(() => {
     (askers, pat) = ([enrolled("ann"), enrolled("bo")], adviser("pat"))
     ids = List.filled_by(20, i => {
       subject = Subject.of("Question{i.zero_pad(2)}") else panic("not a subject")
@@ -54,7 +54,7 @@ test "the desk's ids don't show the order in which questions were asked" {
 }
 
 test "a closed question takes no messages until it's reopened" {
-  play_with_lists(() => {
+  play_with_colleagues(() => {
     ann = enrolled("ann")
     number = ask_about(ann, "Overtime")
     expect ann.send(Server.asking.set_closed(number, Seen.of(1), false)) fails e
@@ -68,7 +68,7 @@ test "a closed question takes no messages until it's reopened" {
 }
 
 test "each employee can ask ten questions a day" {
-  play_with_lists(() => {
+  play_with_colleagues(() => {
     ann = enrolled("ann")
     for _ in 0..10 { _ = ask_about(ann, "Overtime") }
     expect ask_about(ann, "Overtime") fails e and e.message.contains("10 questions today")
@@ -81,7 +81,7 @@ test "each employee can ask ten questions a day" {
 }
 
 test "after twenty messages in a row, the asker has to wait for an adviser" {
-  play_with_lists(() => {
+  play_with_colleagues(() => {
     (ann, pat) = (enrolled("ann"), adviser("pat"))
     number = ask_about(ann, "Overtime")
     longest = Message.of("😀".repeat(5_000)) else panic("too long")
@@ -111,7 +111,7 @@ test "an asker who has to wait can still share and decline" {
 }
 
 test "closing and reopening count as steps, and stop with the question on the desk" {
-  play_with_lists(() => {
+  play_with_colleagues(() => {
     ann = enrolled("ann")
     number = ask_about(ann, "Overtime")
     for seen in 1..=20 {
@@ -125,7 +125,7 @@ test "closing and reopening count as steps, and stop with the question on the de
 }
 
 test "a question is saved once, even if the server crashes or its disk fails" {
-  play_with_lists(() => {
+  play_with_colleagues(() => {
     ann = enrolled("ann")
     same_call = ann.with_header("idempotency-key", "first-question")
     call =

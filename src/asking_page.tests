@@ -7,7 +7,7 @@ import ./asking { ask_about, events_of }
 import ./desk { adviser, id_of }
 import ./disclosure { open_office }
 import ./people { invited }
-import ./profile { enrolled, play_with_lists }
+import ./profile { enrolled, play_with_colleagues, play_with_lists }
 
 with scenarios, test_tabs
 
@@ -28,12 +28,11 @@ test "a newcomer is sent to enroll before they can ask" {
 }
 
 test "an employee asks, sees the reply arrive, follows up, closes and reopens" {
-  play_with_lists(() => {
-    (tab, pat, _) = (enrolled("ann").open_tab("/"), adviser("pat"), enrolled("bo"))
+  play_with_colleagues(() => {
+    (tab, pat) = (enrolled("ann").open_tab("/"), adviser("pat"))
     expect tab.is_visible("You haven't asked anything yet")
     fill_in_question(tab)
-    expect tab.texts(css(".caption")) == ["Everyone enrolled 2 people"]
-    expect tab.has_text(css(".alert"), "might guess who is asking")
+    expect tab.texts(css(".caption")) == ["Everyone enrolled 5 people"]
     tab.click("Send without my name")
     expect tab.address() == "/questions/1" and tab.is_visible("Waiting for an adviser")
 
@@ -55,8 +54,16 @@ test "an employee asks, sees the reply arrive, follows up, closes and reopens" {
   })
 }
 
-test "a question is sent once, whatever the network does" {
+test "the form warns an employee if few have enrolled" {
   play_with_lists(() => {
+    (_, tab) = (enrolled("bo"), enrolled("ann").open_tab("/questions/new"))
+    expect tab.texts(css(".caption")) == ["Everyone enrolled 2 people"]
+    expect tab.has_text(css(".alert"), "might guess who is asking")
+  })
+}
+
+test "a question is sent once, whatever the network does" {
+  play_with_colleagues(() => {
     ann = enrolled("ann")
     tab = ann.open_tab("/")
     fill_in_question(tab)
@@ -68,7 +75,7 @@ test "a question is sent once, whatever the network does" {
 }
 
 test "the list has open and unread questions first, and marks each until it's read" {
-  play_with_lists(() => {
+  play_with_colleagues(() => {
     (ann, pat) = (enrolled("ann"), adviser("pat"))
     _ = (ask_about(ann, "Overtime"), ask_about(ann, "Pension"), ask_about(ann, "Stress", :health))
     _ = ask_about(enrolled("bo"), "Bonus")
@@ -90,7 +97,7 @@ test "the list has open and unread questions first, and marks each until it's re
 }
 
 test "a message that's being typed isn't lost when the adviser closes the question" {
-  play_with_lists(() => {
+  play_with_colleagues(() => {
     (ann, pat) = (enrolled("ann"), adviser("pat"))
     tab = ann.open_tab("/questions/{ask_about(ann, "Overtime")}")
     tab.type("Add a message", "One more thing.")
@@ -113,7 +120,7 @@ test "a question that's being typed isn't kept on the device" {
 }
 
 test "the browser asks before a reload loses what an employee has typed" {
-  play_with_lists(() => {
+  play_with_colleagues(() => {
     ann = enrolled("ann")
     _ = ask_about(ann, "Overtime")
     (tab, send) = (ann.open_tab("/questions"), each("Send without my name", "Send"))

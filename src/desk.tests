@@ -5,7 +5,7 @@ import ../share/conversations { Status }
 import ./account { signed_in }
 import ./asking { ask_about, events_of }
 import ./people { invited }
-import ./profile { enrolled, play_with_lists }
+import ./profile { enrolled, play_with_colleagues, play_with_lists }
 import ./queue
 
 with scenarios
@@ -22,7 +22,7 @@ fn status_of(reader: TestClient, id: Str) -> Status {
 }
 
 test "a question passes between the desk and the asker, and the first to reply takes it" {
-  play_with_lists(() => {
+  play_with_colleagues(() => {
     (ann, pat, raj) = (enrolled("ann"), adviser("pat"), adviser("raj"))
     (number, id) = (ask_about(ann, "Overtime"), id_of(pat, "Overtime"))
     pat.send(Server.desk.reply(id, "It's paid monthly."))
@@ -38,7 +38,7 @@ test "a question passes between the desk and the asker, and the first to reply t
 }
 
 test "a question isn't closed over a message that the adviser hasn't seen" {
-  play_with_lists(() => {
+  play_with_colleagues(() => {
     (ann, pat) = (enrolled("ann"), adviser("pat"))
     (number, id) = (ask_about(ann, "Overtime"), id_of(pat, "Overtime"))
     ann.send(Server.asking.write(number, "It's urgent."))
@@ -51,7 +51,7 @@ test "a question isn't closed over a message that the adviser hasn't seen" {
 }
 
 test "of three advisers who take a question at once, one gets it" {
-  play_with_lists(() => {
+  play_with_colleagues(() => {
     _ = ask_about(enrolled("ann"), "Overtime")
     advisers = ["pat", "raj", "sue"].map(name => adviser(name))
     taking = Server.desk.set_taken(id_of(advisers[0], "Overtime"), Seen.of(Handler.nobody), true)
@@ -63,7 +63,7 @@ test "of three advisers who take a question at once, one gets it" {
 }
 
 test "advisers share each question's desk notes, even once it's closed" {
-  play_with_lists(() => {
+  play_with_colleagues(() => {
     (ann, pat, raj) = (enrolled("ann"), adviser("pat"), adviser("raj"))
     _ = (ask_about(ann, "Overtime"), ask_about(ann, "Pension"))
     id = id_of(pat, "Overtime")
@@ -77,7 +77,7 @@ test "advisers share each question's desk notes, even once it's closed" {
 }
 
 test "neither an administrator nor the asker can use the desk" {
-  play_with_lists(() => {
+  play_with_colleagues(() => {
     _ = ask_about(enrolled("ann"), "Overtime")
     (id, caller) = (id_of(adviser("pat"), "Overtime"), signed_in(each("ann", "admin")))
     expect caller.send(Server.queue.list(:with_desk, Query {})) fails e and e.kind is :forbidden

@@ -6,7 +6,7 @@ import ./account { signed_in }
 import ./asking { ask_about }
 import ./desk { Handler, adviser, id_of }
 import ./disclosure { agree, offered, open_office }
-import ./profile { enrolled, play_with_lists }
+import ./profile { enrolled, play_with_colleagues, play_with_lists }
 
 with scenarios, test_tabs
 
@@ -102,7 +102,7 @@ test "an adviser asks for details, keeps a note, replies and closes" {
 }
 
 test "the browser asks before a reload loses what an adviser has typed" {
-  play_with_lists(() => {
+  play_with_colleagues(() => {
     (_, pat) = (ask_about(enrolled("ann"), "Overtime"), adviser("pat"))
     tab = pat.open_tab("/desk/{id_of(pat, "Overtime")}")
     (field, send) =

@@ -9,7 +9,7 @@ import ./asking { NewQuestion, ask_about }
 import ./desk { Handler, adviser, id_of }
 import ./disclosure { agree, offered, open_office, try_to_answer }
 import ./people { invited }
-import ./profile { Answers, enrolled, play_with_lists, set_profile }
+import ./profile { Answers, enrolled, play_with_colleagues, play_with_lists, set_profile }
 
 with scenarios
 
@@ -33,7 +33,7 @@ fn take_and_close(pat: TestClient, id: Str) {
 
 test "the office can't tell who asked a question, or whether two share an author" {
   set_time_limit(5m)
-  two_worlds.run(play_with_lists, worlds => {
+  two_worlds.run(play_with_colleagues, worlds => {
     (ann, bo, pat) = (enrolled("ann"), enrolled("bo", "Finance", "York", 2010), adviser("pat"))
     _ = ask_about(ann, "Overtime")
     call = Server.asking.ask(NewQuestion { topic: :pay, subject: "Pension", message: "When?" })
@@ -118,7 +118,7 @@ test "the office can't tell whether someone has enrolled" {
 
 test "the office can't tell whether a reply has been read" {
   set_time_limit(5m)
-  two_worlds.run(play_with_lists, worlds => {
+  two_worlds.run(play_with_colleagues, worlds => {
     (ann, pat) = (enrolled("ann"), adviser("pat"))
     (number, id) = (ask_about(ann, "Overtime"), id_of(pat, "Overtime"))
     pat.send(Server.desk.reply(id, "It's paid monthly."))

@@ -18,6 +18,14 @@ pub fn play_with_lists(scene: fn()) {
   })
 }
 
+// The same, with four employees enrolled already, so that whoever enrolls next makes five.
+pub fn play_with_colleagues(scene: fn()) {
+  play_with_lists(() => {
+    for name in ["val", "wes", "yan", "zoe"] { _ = enrolled(name, "Finance", "York") }
+    scene()
+  })
+}
+
 // Scenes start in March 2027, and these people all started in an April.
 pub fn enrolled(
   name: Str,
