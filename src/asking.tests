@@ -1,9 +1,11 @@
 import tasks
+import extra/data_table { Query }
 import server/scenarios { TestClient, wait }
 import ./desk { adviser, id_of }
 import ./disclosure { agree, offered, open_office }
 import ./people { invited }
-import ./profile { enrolled, play_with_colleagues, play_with_lists }
+import ./profile { enrolled, play_with_colleagues, play_with_lists, set_profile }
+import ./queue
 
 with scenarios
 
@@ -23,6 +25,20 @@ test "an employee has to enroll to ask, but keeps their questions if they erase 
     ann.send(Server.profile.erase())
     ann.send(Server.asking.write(number, "On Sundays, I mean."))
     expect events_of(ann) == [:wrote("How does it work?"), :wrote("On Sundays, I mean.")]
+  })
+}
+
+test "asking opens when a fifth employee enrolls, and a refused question leaves nothing" {
+  play_with_lists(() => {
+    (ann, pat, (ed, _), _) = (enrolled("ann"), adviser("pat"), invited("ed"), invited("flo"))
+    for name in ["bo", "cy", "di"] { _ = enrolled(name) }
+    expect ask_about(ann, "Overtime") fails e and e.message.contains("fewer than five")
+    expect ann.send(Server.asking.mine()).is_empty()
+    expect pat.send(Server.queue.list(:with_desk, Query {})).counts == [0, 0, 0]
+
+    set_profile(ed, "Finance", "York", 2010)
+    for number in 1..=10 { expect ask_about(ann, "Overtime") == number }
+    expect ask_about(ann, "Overtime") fails e and e.message.contains("10 questions today")
   })
 }
 
