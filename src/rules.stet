@@ -139,6 +139,13 @@ pub fn releases_are_all_listed(before: State, after: State) -> Bool {
   })
 }
 
+// As for a release, this five doesn't come from `min_crowd`.
+pub fn new_questions_have_a_crowd(before: State, after: State) -> Bool {
+  after.questions.all_changes(before.questions, (_, old_question, _) => {
+    old_question is not none or after.profiles.size() >= 5
+  })
+}
+
 pub fn questions_are_kept(before: State, after: State) -> Bool {
   after.questions.all_changes(before.questions, (_, old_question, question) => {
     was = old_question else return true

@@ -215,6 +215,12 @@ pub State is saved_state.Stored {
 
     // ## Questions
 
+    kept_cover = tx.keeps_rule(
+      "a new question could be from any of at least five",
+      rules.new_questions_have_a_crowd(before, after),
+    )
+    proved require kept_cover
+
     kept_questions = tx.keeps_rule(
       "a question is never reworded or removed",
       rules.questions_are_kept(before, after),

@@ -291,6 +291,21 @@ test "a request ends when it's answered or the question is closed" {
     == "a request ends when it's answered or the question is closed"
 }
 
+test "a new question could be from any of at least five" {
+  var before = sample_state()
+  enrolled = each(1, 4, 5, 6)
+  for id in ["bo", "cy", "di", "ed", "flo"][enrolled - 1..] { before.profiles.remove(id) }
+  broken = broken_by("ann", before: before, db => {
+    add_question(edit db, "new")
+    set_asked(edit db, "ann", ["open", "closed", "new"])
+  })
+
+  rule = "a new question could be from any of at least five"
+  expect broken == if enrolled < 5 { some(rule) } else { none }
+  expect broken_by("ann", before: before, db => edit_question(edit db, it => it.entry_count += 1))
+    is none
+}
+
 test "a question is never reworded or removed" {
   (rule, user_id) = ("a question is never reworded or removed", each("ann", "adviser"))
   expect broken_by(user_id, db => db.questions.remove("closed")) == rule
