@@ -1,7 +1,7 @@
 # Notes
 
 ## Open questions for the owner
-Please settle the first four before a release. Each lets the office learn what the brief says it
+Please settle the first three before a release. Each lets the office learn what the brief says it
 mustn't, and has been shown on the built server.
 
 - **May the personnel office control the accounts?** It does. An administrator who invites one spare
@@ -12,9 +12,6 @@ mustn't, and has been shown on the built server.
   the brief counts whoever is enrolled. So the only person in Sales at York can share both once four
   others have moved there, and an office that knows of the moves can name them. We could count only
   those who fitted on the day of asking, which means keeping old profiles and blocking more.
-- **Should asking wait until five people are enrolled?** It doesn't, since the brief only limits
-  details, and the form warns the employee. But an administrator sees who has accepted an invitation,
-  so while only one has, the office knows who asked.
 - **Should a sign-in last 30 days?** It does, even if the browser is closed. Anyone who opens that
   browser, on what may be the employer's computer, sees the employee's questions and profile. We could
   end it after an idle half hour, and people would then sign in at most visits.
@@ -48,6 +45,7 @@ Each account has one role, and no role includes another.
 
 ### Anonymity
 - No adviser or administrator sees who asked a question, or which questions share an author.
+- No new question reaches the desk unless at least five employees are enrolled at that moment.
 - Nobody sees an employee's profile but that employee.
 - An adviser can't tell a detail that was blocked from one that the asker chose not to share.
 - The desk is shown the day on which something was written, and never the time.
@@ -76,6 +74,8 @@ Each account has one role, and no role includes another.
 
 ## Other rules that a user would notice
 - An employee is enrolled once they've saved a profile, and has to be enrolled to ask or to share.
+- While fewer than five are enrolled, the form for a new question says how many are, and keeps what's
+  typed but can't send it. A refused question leaves nothing, and isn't one of the day's ten.
 - Disabling an account, or making it an adviser's or an administrator's, erases its profile. Its
   questions stay on the desk, and the person gets them back if they become an employee again.
 - An employee can erase their profile, and can still follow the questions that they've asked.

@@ -8,7 +8,7 @@ An anonymous question desk. Employees keep a private profile of their department
     stet test
     stet prove
 
-These need Node 22.15 or later. Sign in as the administrator, list the departments and sites, and invite an adviser and the employees. `stet run` prints each invitation's link in place of mailing it. It takes five enrolled employees before anything can be shared.
+These need Node 22.15 or later. Sign in as the administrator, list the departments and sites, and invite an adviser and the employees. `stet run` prints each invitation's link in place of mailing it. It takes five enrolled employees before anything can be asked or shared.
 
 ## What's proved, and what's only tested
 
@@ -17,6 +17,7 @@ The proofs trust Stet's store and accounts, including that sign-in finds the rig
 ### For every mutation, even one that's added later
 These rules are proved, and are also checked before each change is saved. They're about changes, so they don't cover rows that another release saved.
 
+- A new question is saved only if at least five profiles are. That five are enough, and that earlier questions go on with fewer, are only tested.
 - A detail is released only if at least five saved profiles fit it together with all that's been released on that question. A profile only counts if its owner would have given the same answer, and each band of service begins where its label says.
 - Only the asker releases a detail, on an open question, when an adviser has requested it, and only one that their profile fits. It's never taken back. An answer ends its request, and closing ends them all.
 - A band is for the month in which its release is dated. That this date is today's, give or take a day for the time zone, is only checked at run time.

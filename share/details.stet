@@ -1,7 +1,7 @@
 // The three things that an employee can reveal about themselves.
 import time
 
-// The fewest enrolled employees, counting the asker, who have to fit what's revealed.
+// The fewest enrolled employees, counting the asker, whom a question or a detail may point to.
 pub const min_crowd = 5
 
 pub table DetailKind | label: Str          | noun: Str {

@@ -7,7 +7,7 @@ import server/backend { Now, ServerZone, Tx, User }
 import server/private_rows { Private }
 import server/store
 import ../share/conversations { Conversation, Event, Message, Status, Subject, Topic }
-import ../share/details { Detail, DetailKind }
+import ../share/details { Detail, DetailKind, min_crowd }
 import ./access
 import ./conversation { today }
 import ./crowd
@@ -98,6 +98,10 @@ export mutation ask(
   }
 
   _ = access.enrolled_profile(db, user)
+  if db.profiles.size() < min_crowd {
+    fail calls.invalid("That wasn't sent, since fewer than five employees are enrolled.")
+  }
+
   var asked = access.own_questions(db, user)
   day = today(zone, tx.now)
   if asked.ids.count(id => db.questions.get(id)?.asked_on == day) >= max_questions_a_day {

@@ -1,6 +1,7 @@
 import tasks
 import extra/data_table { Query }
 import server/scenarios { TestClient, wait }
+import ./account { signed_in }
 import ./desk { adviser, id_of }
 import ./disclosure { agree, offered, open_office }
 import ./people { invited }
@@ -39,6 +40,19 @@ test "asking opens when a fifth employee enrolls, and a refused question leaves 
     set_profile(ed, "Finance", "York", 2010)
     for number in 1..=10 { expect ask_about(ann, "Overtime") == number }
     expect ask_about(ann, "Overtime") fails e and e.message.contains("10 questions today")
+  })
+}
+
+test "a question that's sent as the fifth employee leaves is saved whole, or refused" {
+  play_with_colleagues(() => {
+    (ann, zoe, pat) = (enrolled("ann"), signed_in("zoe"), adviser("pat"))
+    call = Server.asking.ask(NewQuestion { topic: :pay, subject: "Overtime", message: "When?" })
+    simulate(only: [], () => {
+      (reply, _) = tasks.all(() => ann.post_call(call), () => zoe.send(Server.profile.erase()))
+      on_desk = pat.send(Server.queue.list(:with_desk, Query {})).counts[0]
+      expect (reply.status(), ann.send(Server.asking.mine()).size, on_desk) is (200, 1, 1)
+        | (400, 0, 0)
+    })
   })
 }
 

@@ -7,7 +7,7 @@ import ./asking { ask_about, events_of }
 import ./desk { adviser, id_of }
 import ./disclosure { open_office }
 import ./people { invited }
-import ./profile { enrolled, play_with_colleagues, play_with_lists }
+import ./profile { Departure, depart, enrolled, play_with_colleagues, play_with_lists }
 
 with scenarios, test_tabs
 
@@ -54,11 +54,56 @@ test "an employee asks, sees the reply arrive, follows up, closes and reopens" {
   })
 }
 
-test "the form warns an employee if few have enrolled" {
+test "the form says how many have enrolled, until asking opens at five" {
   play_with_lists(() => {
-    (_, tab) = (enrolled("bo"), enrolled("ann").open_tab("/questions/new"))
-    expect tab.texts(css(".caption")) == ["Everyone enrolled 2 people"]
-    expect tab.has_text(css(".alert"), "might guess who is asking")
+    tab = enrolled("ann").open_tab("/questions")
+    fill_in_question(tab)
+    expect tab.texts(css(".alert"))
+      == ["Only 1 employee has enrolled. Asking opens at five, so that you don't stand out."]
+
+    _ = (enrolled("bo"), enrolled("cy"), enrolled("di"), invited("flo"))
+    expect becomes_true(15s, () => tab.has_text(css(".alert"), "Only 4 employees have enrolled."))
+    expect tab.texts(css(".caption")) == ["Everyone enrolled 4 people"]
+    expect tab.is_disabled("Send without my name")
+
+    _ = enrolled("ed", "Finance")
+    expect becomes_true(15s, () => tab.count(css(".alert")) == 0)
+    wait(1s)
+    tab.click("Send without my name")
+    expect tab.address() == "/questions/1" and tab.texts(css(".said")) == ["Can I take one?"]
+  })
+}
+
+test "if the count falls to four, a new question's words stay, and an earlier question goes on" {
+  play_with_colleagues(() => {
+    (ann, pat) = (enrolled("ann"), adviser("pat"))
+    (_, id) = (ask_about(ann, "Overtime"), id_of(pat, "Overtime"))
+    tab = ann.open_tab("/questions")
+    fill_in_question(tab)
+    depart("zoe", each(Departure.erased, :disabled, :promoted(:adviser)))
+    expect becomes_true(15s, () => tab.is_disabled("Send without my name"))
+    expect tab.value("Subject") == "Sabbaticals" and tab.value("Your question") == "Can I take one?"
+
+    pat.send(Server.desk.reply(id, "It's paid monthly."))
+    pat.send(Server.desk.request_detail(id, :site, "It varies."))
+    tab.visit("/questions/1")
+    tab.type("Add a message", "Thank you.")
+    for step in ["Send", "Don't share my site", "Close question", "Reopen"] { tab.click(step) }
+    expect tab.is_visible("It's paid monthly.")
+    expect events_of(ann)[3..] == [:wrote("Thank you."), :declined(:site), :closed, :reopened]
+  })
+}
+
+test "if a colleague leaves while a question is on its way, it's refused and its words stay" {
+  play_with_colleagues(() => {
+    (tab, zoe) = (enrolled("ann").open_tab("/questions"), signed_in("zoe"))
+    fill_in_question(tab)
+    tab.set_network(:late_request(2s))
+    tab.click("Send without my name")
+    zoe.send(Server.profile.erase())
+    refusal = "That wasn't sent, since fewer than five employees are enrolled."
+    expect becomes_true(15s, () => tab.is_visible(refusal))
+    expect tab.value("Your question") == "Can I take one?"
   })
 }
 

@@ -3,7 +3,7 @@ import test_tabs { css }
 import server/scenarios { TestClient, wait }
 import ./account { signed_in }
 import ./main { play }
-import ./people { invited }
+import ./people { account_id, invited }
 import ./roles { Role }
 
 with scenarios
@@ -79,7 +79,16 @@ test "length of service moves on by itself" {
   })
 }
 
-type Departure = erased | disabled | promoted(Role)
+pub type Departure = erased | disabled | promoted(Role)
+
+pub fn depart(name: Str, departure: Departure) {
+  admin = signed_in("admin")
+  match departure {
+    :erased => signed_in(name).send(Server.profile.erase())
+    :disabled => admin.send(Server.people.set_disabled(account_id(admin, name), true))
+    :promoted(role) => admin.send(Server.people.set_role(account_id(admin, name), role))
+  }
+}
 
 test "someone stops counting once they erase their profile, leave, or join the personnel office" {
   play_with_lists(() => {
@@ -89,12 +98,7 @@ test "someone stops counting once they erase their profile, leave, or join the p
     admin.send(Server.people.set_disabled(bo_id, false))
     expect crowd_sizes(ann)[0] == 2
 
-    match each(Departure.erased, :disabled, :promoted(:adviser), :promoted(:admin)) {
-      :erased => bo.send(Server.profile.erase())
-      :disabled => admin.send(Server.people.set_disabled(bo_id, true))
-      :promoted(role) => admin.send(Server.people.set_role(bo_id, role))
-    }
-
+    depart("bo", each(Departure.erased, :disabled, :promoted(:adviser), :promoted(:admin)))
     expect crowd_sizes(ann)[0] == 1
   })
 }

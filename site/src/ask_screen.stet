@@ -25,15 +25,16 @@ view AskScreen() at "/questions/new" in Shell {
       <EnrollFirst/>
     } else {
       <div class="with-aside">
-        <AskForm/>
+        <AskForm enrolled={@enrollment.enrolled}/>
         <WhatIsSent enrolled={@enrollment.enrolled}/>
       </div>
     }
   </main>
 }
 
-view AskForm() {
+view AskForm(enrolled: Int) {
   var draft = Draft<NewQuestion>.blank()
+  live is_blocked = enrolled < min_crowd
 
   <AskBeforeLosing form_id="new-question"/>
   <form
@@ -61,8 +62,13 @@ view AskForm() {
       </label>
     </div>
     <GiveawayWarning typed="{@draft.subject.text()} {@draft.message.text()}"/>
+    if @is_blocked {
+      <p class="alert warning" role="status">
+        "Only {enrolled.with_noun("employee has", "employees have")} enrolled. Asking opens at five, so that you don't stand out."
+      </p>
+    }
     <footer>
-      <button class="primary"><Icon name={icons.send}/>"Send without my name"</button>
+      <button class="primary" disabled={@is_blocked}><Icon name={icons.send}/>"Send without my name"</button>
     </footer>
   </form>
 }
@@ -74,11 +80,6 @@ view WhatIsSent(enrolled: Int) {
       "Your topic, your words and today's date. They don't get your name or your profile. No time is shown, though an adviser who is at the desk may see it arrive."
     </p>
     <CrowdPicture label={describe([])} size={enrolled}/>
-    if enrolled < min_crowd {
-      <p class="alert warning">
-        "So few people have enrolled that the office might guess who is asking."
-      </p>
-    }
     <small class="muted">
       "Come back here for the reply. We never email you about a question, since that would show that you'd asked one."
     </small>
