@@ -104,22 +104,25 @@ test "each employee can ask ten questions a day" {
     expect ask_about(ann, "Overtime") fails e and e.message.contains("10 questions today")
     expect ask_about(enrolled("bo"), "Bonus") == 1
     wait(13h + 50m)
-    expect ask_about(ann, "Overtime") fails e and e.message.contains("10 questions today")
+    expect ask_about(signed_in("ann"), "Overtime") fails e
+      and e.message.contains("10 questions today")
     wait(10m)  // It's now midnight in the server's zone, though not in UTC.
-    expect ask_about(ann, "Overtime") == 11
+    expect ask_about(signed_in("ann"), "Overtime") == 11
   })
 }
 
 test "after twenty messages in a row, the asker has to wait for an adviser" {
   play_with_colleagues(() => {
-    (ann, pat) = (enrolled("ann"), adviser("pat"))
+    var ann = enrolled("ann")
     number = ask_about(ann, "Overtime")
     longest = Message.of("😀".repeat(5_000)) else panic("too long")
     for _ in 1..20 { ann.send(Server.asking.write(number, longest)) }
     wait(24h)
+    ann = signed_in("ann")
     expect ann.send(Server.asking.write(number, "Also…")) fails e
       and e.message.contains("once an adviser has answered")
 
+    pat = adviser("pat")
     pat.send(Server.desk.reply(id_of(pat, "Overtime"), "Go on."))
     ann.send(Server.asking.write(number, "Also…"))
     expect events_of(ann).size == 22

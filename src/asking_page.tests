@@ -121,15 +121,17 @@ test "a question is sent once, whatever the network does" {
 
 test "the list has open and unread questions first, and marks each until it's read" {
   play_with_colleagues(() => {
-    (ann, pat) = (enrolled("ann"), adviser("pat"))
+    ann = enrolled("ann")
     _ = (ask_about(ann, "Overtime"), ask_about(ann, "Pension"), ask_about(ann, "Stress", :health))
     _ = ask_about(enrolled("bo"), "Bonus")
     wait(24h)
+    var pat = adviser("pat")
     pat.send(Server.desk.request_detail(id_of(pat, "Overtime"), :site, "It varies."))
     wait(24h)
+    pat = signed_in("pat")
     pat.send(Server.desk.set_closed(id_of(pat, "Pension"), Seen.of(1), true))
 
-    tab = ann.open_tab("/")
+    tab = signed_in("ann").open_tab("/")
     expect tab.texts(css("li strong")) == ["Pension", "Overtime", "Stress"]
     expect tab.texts(css("li .badge"))
       == ["New", "Closed", "New", "Detail requested", "Waiting for an adviser"]

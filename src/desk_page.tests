@@ -5,7 +5,7 @@ import server/scenarios { becomes_true, wait }
 import ./account { signed_in }
 import ./asking { ask_about }
 import ./desk { Handler, adviser, id_of }
-import ./disclosure { agree, offered, open_office }
+import ./disclosure { Office, agree, offered, open_office }
 import ./profile { enrolled, play_with_colleagues, play_with_lists }
 
 with scenarios, test_tabs
@@ -20,12 +20,13 @@ test "an empty desk says so" {
 
 test "the desk counts, sorts, filters, searches and pages its questions" {
   play_with_lists(() => {
-    (office, raj, bo) = (open_office(), adviser("raj"), signed_in("bo"))
+    id = open_office().id
     for subject in ["Stress", "Bonus", "Pension", "Tax", "Car"] {
       wait(24h)
-      _ = ask_about(bo, subject, if subject == "Stress" { :health } else { :pay })
+      _ = ask_about(signed_in("bo"), subject, if subject == "Stress" { :health } else { :pay })
     }
 
+    (office, raj) = (Office { ann: signed_in("ann"), pat: signed_in("pat"), id }, adviser("raj"))
     office.request([:site])
     agree(office.ann, offered(office.ann, :site))
     raj.send(Server.desk.set_taken(id_of(raj, "Bonus"), Seen.of(Handler.nobody), true))

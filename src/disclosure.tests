@@ -171,7 +171,8 @@ test "a clock that's set back doesn't give away the month that the asker started
     expect in_march.detail == :service(:under_one, YearMonth { year: 2027, month: 3 })
     expect agree(ann, in_march) fails e and e.message.contains("haven't started yet")
     move_clock(24h)
-    agree(ann, offered(ann, :service))
+    next_day = signed_in("ann")
+    agree(next_day, offered(next_day, :service))
     expect office.known() == ["Under 1 year"]
   })
 }

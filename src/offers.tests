@@ -87,7 +87,7 @@ fn play_steps(steps: [Step]) {
     id = id_of(adviser("pat"), "Overtime")
 
     for step in steps + DetailKind.all.map(kind => Step.share(kind)) {
-      // Sessions end after a month, or when an account is disabled.
+      // Sign-ins end as time passes, or when an account is disabled.
       office = Office { ann: signed_in("ann"), pat: signed_in("pat"), id }
       match step {
         :share(kind) => answer_request(office, edit model, kind, is_willing: true)
