@@ -1,9 +1,15 @@
 // When a sign-in ends, and what's left in the browser once it has.
-import test_tabs
-import server/scenarios { TestClient, wait }
+import cores
+import test_tabs { BrowserTab, css }
+import server/scenarios { TestClient, becomes_true, kill, served_routes, start, wait }
+import ./account { sign_in_by_form, signed_in }
+import ./asking { ask_about, events_of }
+import ./desk { adviser, id_of }
 import ./main { play }
 import ./people { invited }
+import ./profile { enrolled, play_with_colleagues }
 import ./roles { Role }
+import ./organization
 
 with scenarios, test_tabs
 
@@ -28,6 +34,7 @@ test "a sign-in ends half an hour after its last use" {
 }
 
 test "a sign-in ends after twelve hours, however much it's used" {
+  set_time_limit(2m)
   play(() => {
     (ann, _) = invited("ann")
     for _ in 0..35 {
@@ -46,4 +53,120 @@ fn can_load(person: TestClient, address: Str) -> Bool {
   expect tab.is_visible("Sign in") == (not is_loaded)
   tab.close()
   is_loaded
+}
+
+type Minutes = Int where 1 <= it <= 40
+data Use { after: Minutes, is_save: Bool, follows_crash: Bool }
+type Uses = List<Use> where it.size <= 8
+
+test "each use works just if a plain model says that the sign-in lasts" (
+  is_late: Bool,
+  drawn: Uses,
+) {
+  // These take it to 11 hours and 36 minutes.
+  earlier = List.filled(if is_late { 24 } else { 0 }, Use {
+    after: 29,
+    is_save: false,
+    follows_crash: false,
+  })
+
+  play(() => {
+    (ann, _) = invited("ann")
+    var age = 0, has_ended = false
+    for use in earlier + drawn {
+      wait(1m * use.after)
+      if use.follows_crash {
+        kill()
+        start([])
+      }
+
+      age += use.after
+      has_ended = has_ended or use.after >= 30 or age >= 12 * 60
+      reply = if use.is_save {
+        ann.post_call(Server.profile.erase())
+      } else {
+        ann.post_call(Server.asking.mine())
+      }
+
+      expect reply.status() == if has_ended { 401 } else { 200 }
+    }
+  })
+}
+
+const for_visitors: List<Text> = [
+  "/_calls/account/sign_in", "/_calls/reset/send_link", "/_calls/reset/set_password",
+]
+
+// This finds each export by itself.
+test "a sign-in that has ended can't call anything that a visitor can't" {
+  play(() => {
+    (ann, _) = invited("ann", each(Role.all))
+    wait(31m)
+    exports = served_routes()
+      .filter(((_, path)) => path.starts_with("/_calls/") and path.split('/').list().size == 4)
+    allowed = exports.filter(((method, path)) => ann.call(method, path, `{}`).status() != 401)
+    expect exports.size > 25 and allowed.all(((_, path)) => for_visitors.has(path))
+  })
+}
+
+// ## A screen that's left open
+
+fn shows_only_sign_in(tab: BrowserTab) -> Bool {
+  tab.is_visible("Sign in") and not tab.is_visible(css("main, nav"))
+}
+
+test "each screen that's left open hides itself, though it has been keeping up to date" {
+  set_time_limit(2m)
+  cores.at_most(1)
+  play_with_colleagues(() => {
+    _ = ask_about(enrolled("ann"), "Overtime")
+    id = id_of(adviser("pat"), "Overtime")
+    (name, address) = each(
+      ("ann", "/questions"),
+      ("ann", "/questions/new"),
+      ("ann", "/questions/1"),
+      ("ann", "/profile"),
+      ("ann", "/account"),
+      ("pat", "/desk"),
+      ("pat", "/desk/ID"),
+      ("admin", "/people"),
+      ("admin", "/organization"),
+    )
+
+    tab = signed_in(name).open_tab(address.replace("ID", id))
+    wait(28m)
+    _ = ask_about(enrolled("bo"), "Bonus")
+    signed_in("admin").send(Server.organization.add(:sites, "Hull"))
+    expect tab.is_visible(css("main"))
+    wait(3m)
+    expect shows_only_sign_in(tab)
+  })
+}
+
+test "a reply and unsent words are there for the same person who signs in, and nobody else" {
+  set_time_limit(2m)
+  cores.at_most(1)
+  play_with_colleagues(() => {
+    (ann, pat) = (enrolled("ann"), adviser("pat"))
+    tab = ann.open_tab("/questions/{ask_about(ann, "Overtime")}")
+    tab.type("Add a message", "One more th")
+    wait(5m)
+    pat.send(Server.desk.reply(id_of(pat, "Overtime"), "It's paid monthly."))
+    wait(20m)
+    _ = ask_about(enrolled("ben"), "Bonus")
+    wait(20m)
+    secrets: [Str] = ["Overtime", "paid monthly", "One more th"]
+    expect shows_only_sign_in(tab) and not secrets.any(it => tab.screen().contains(it))
+
+    name = each("ann", "ben")
+    sign_in_by_form(tab, name, "a-password")
+    expect secrets.all(it => tab.screen().contains(it) == (name == "ann"))
+    if name == "ann" {
+      tab.click("Send")
+      expect events_of(signed_in("ann")).last() is some(:wrote("One more th"))
+    } else {
+      // If the browser asked before leaving Ann's screen, he could choose to stay on it.
+      expect tab.is_visible("Bonus") and tab.browser_messages().is_empty()
+    }
+  })
 }
