@@ -1,7 +1,7 @@
 # Notes
 
 ## Open questions for the owner
-Please settle the first three before a release. Each lets the office learn what the brief says it
+Please settle the first two before a release. Each lets the office learn what the brief says it
 mustn't, and has been shown on the built server.
 
 - **May the personnel office control the accounts?** It does. An administrator who invites one spare
@@ -12,9 +12,6 @@ mustn't, and has been shown on the built server.
   the brief counts whoever is enrolled. So the only person in Sales at York can share both once four
   others have moved there, and an office that knows of the moves can name them. We could count only
   those who fitted on the day of asking, which means keeping old profiles and blocking more.
-- **Should a sign-in last 30 days?** It does, even if the browser is closed. Anyone who opens that
-  browser, on what may be the employer's computer, sees the employee's questions and profile. We could
-  end it after an idle half hour, and people would then sign in at most visits.
 - **Do the five include the asker?** We took "five enrolled employees" to include them, so four
   colleagues are enough.
 - **Should an employee see a count that's under five?** They do, since the brief has them see how
@@ -42,6 +39,10 @@ Each account has one role, and no role includes another.
 | An employee | Keep a profile, ask, follow up, share or decline a requested detail, close or reopen their own question, and see how many people fit their details | See anyone else's profile or questions, or any desk note |
 | An adviser | Read every question, reply, ask for a detail, keep desk notes, take a question, close or reopen it | See the list of people, or the size of any crowd |
 | An administrator | Invite people, give roles, disable accounts, and list the departments and sites | Read questions, or see who has enrolled or asked |
+
+### Accounts
+- For every role, a sign-in ends 30 minutes after its last use, or 12 hours after it began.
+- A sign-in that has ended can read and change nothing.
 
 ### Anonymity
 - No adviser or administrator sees who asked a question, or which questions share an author.
@@ -93,3 +94,7 @@ Each account has one role, and no role includes another.
 - An employee's name is made from their email address, as in Maria Lopez for maria.lopez@.
 - What someone is typing isn't stored on their device, so leaving or reloading the screen loses it.
   The browser asks first, though a phone may not at a reload.
+- Loading a screen or saving something is use of a sign-in, and so is an open question's marking a
+  reply as read. Typing isn't, and nor is a screen's keeping itself up to date.
+- When a sign-in ends, an open screen hides itself and offers to sign in. If the same person signs in
+  there, their unsent words are still in the form. Anyone else gets a fresh page.

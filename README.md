@@ -40,6 +40,8 @@ A new one needs a proof of its own, though the tests that play a scene with and 
 
 The compiler also checks that a profile, or a person's list of questions, is opened in only three places: for its owner, to count a crowd, and to check the rules. No code may set someone's address or password for them, or hand over their link in place of mailing it. Only the code for account mail may write to the log or use the mail library. That Stet's own log lines give nothing away is only tested. That only an administrator sets someone else's name is checked at run time.
 
+When a sign-in ends, and that it can then call nothing, are only tested. src/sessions.tests compares the first with a plain model, and tries every export for the second.
+
 src/offers.tests compares the counts and releases with a plain model, as people move, leave and change band. The search for a request that breaks a rule never gets a password set or an invitation withdrawn, and reports those two as not tested. Scenes cover both.
 
 ## What it can't hide
@@ -49,7 +51,7 @@ src/offers.tests compares the counts and releases with a plain model, as people 
 - **Anything from whoever runs the server.** Its data folder and backups link people to their questions, and its log has sign-ins and, when it's overloaded, the busiest accounts. Whoever controls a mailbox can also reset that account's password. So keep the server and the mail out of the personnel office's hands.
 - **An administrator who invites made-up people.** With those accounts they could read the desk or pad a crowd. Just one is enough to work out a profile, by watching the counts while its owner enrolls or is disabled. Every administrator sees every account and can demote or disable the others, so have more than one.
 - **What the office knows already.** A crowd is those who fit at the moment of release, and the office may know that some have only just joined or moved. An administrator also sees who hasn't accepted an invitation, and could disable someone while an adviser watches whether a conversation stops.
-- **A browser that's left signed in.** It shows its owner's questions for 30 days.
+- **A browser that's left signed in.** It shows its owner's questions until 30 minutes after its last use, or 12 hours after signing in. A screen that has then hidden itself is still in the tab's memory, where a browser's developer tools can find it. Signing out clears it.
 - **An untrue profile.** Nobody checks what employees record.
 
 ## The code

@@ -166,13 +166,13 @@ test "a clock that's set back doesn't give away the month that the asker started
     office = Office { id: id_of(pat, "Overtime"), ann, pat }
     office.request([:service])
 
-    move_clock(-24h)
-    in_march = offered(ann, :service)
+    move_clock(-24h)  // This ends the sign-ins, which now seem to begin tomorrow.
+    in_march = offered(signed_in("ann"), :service)
     expect in_march.detail == :service(:under_one, YearMonth { year: 2027, month: 3 })
-    expect agree(ann, in_march) fails e and e.message.contains("haven't started yet")
+    expect agree(signed_in("ann"), in_march) fails e and e.message.contains("haven't started yet")
     move_clock(24h)
-    next_day = signed_in("ann")
-    agree(next_day, offered(next_day, :service))
-    expect office.known() == ["Under 1 year"]
+    next_day = Office { ..office, ann: signed_in("ann"), pat: signed_in("pat") }
+    agree(next_day.ann, offered(next_day.ann, :service))
+    expect next_day.known() == ["Under 1 year"]
   })
 }

@@ -84,6 +84,9 @@ pub const database = saved_state.Database<State>.new()
 pub const store_options: saved_state.Options = saved_state.Options {
   members: members.Options {
     token_transport: :cookie,
+    // People sign in on their employer's computers, and walk away from them.
+    idle_timeout: 30m,
+    lifetime: 12h,
     names: :confirmed_emails,
     // So that an admin who leaves can be removed by another.
     top_role: Role.admin.rank(),
