@@ -1,7 +1,7 @@
 // When a sign-in ends, and what's left in the browser once it has.
 import cores
 import test_tabs { BrowserTab, css }
-import server/scenarios { TestClient, becomes_true, kill, served_routes, start, wait }
+import server/scenarios { TestClient, consistently, kill, served_routes, start, wait }
 import ./account { sign_in_by_form, signed_in }
 import ./asking { ask_about, events_of }
 import ./desk { adviser, id_of }
@@ -168,5 +168,50 @@ test "a reply and unsent words are there for the same person who signs in, and n
       // If the browser asked before leaving Ann's screen, he could choose to stay on it.
       expect tab.is_visible("Bonus") and tab.browser_messages().is_empty()
     }
+  })
+}
+
+test "a screen hides itself even if it can't reach the server, but not before its time" {
+  set_time_limit(2m)
+  cores.at_most(1)
+  play_with_colleagues(() => {
+    ann = enrolled("ann")
+    tab = ann.open_tab("/questions/{ask_about(ann, "Overtime")}")
+    wait(15m)
+    tab.type("Add a message", "On Sundays, I mean.")
+    tab.click("Send")
+    tab.type("Add a message", "One more th")
+    wait(15m)
+
+    is_offline = each(true, false)
+    if is_offline { tab.set_network(:offline) } else { kill() }
+    wait(14m)
+    expect tab.is_visible("Overtime")
+    wait(2m)
+    expect shows_only_sign_in(tab)
+
+    if is_offline { tab.set_network(:ok) } else { start([]) }
+    expect consistently(1m, () => shows_only_sign_in(tab))
+    sign_in_by_form(tab, "ann", "a-password")
+    expect tab.is_visible("Overtime") and tab.value("Add a message") == "One more th"
+  })
+}
+
+test "a refusal is hidden with its screen, though the sign-in still shows its own" {
+  set_time_limit(2m)
+  cores.at_most(1)
+  play_with_colleagues(() => {
+    ann = enrolled("ann")
+    number = ask_about(ann, "Overtime")
+    for _ in 1..20 { ann.send(Server.asking.write(number, "Also…")) }
+    tab = ann.open_tab("/questions/{number}")
+    tab.type("Add a message", "One more thing.")
+    tab.click("Send")
+    expect tab.screen().contains("20 times in a row")
+
+    wait(31m)
+    expect shows_only_sign_in(tab) and not tab.screen().contains("20 times in a row")
+    sign_in_by_form(tab, "ann", "a-wrong-one")
+    expect tab.is_visible("Those details don't match an account.")
   })
 }
