@@ -98,3 +98,5 @@ Each account has one role, and no role includes another.
   reply as read. Typing isn't, and nor is a screen's keeping itself up to date.
 - When a sign-in ends, an open screen hides itself and offers to sign in. If the same person signs in
   there, their unsent words are still in the form. Anyone else gets a fresh page.
+- A screen that can't reach the server hides itself 30 minutes after it was opened or last clicked. It
+  comes back by itself if the server then says that the sign-in hasn't ended.

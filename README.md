@@ -51,7 +51,7 @@ src/offers.tests compares the counts and releases with a plain model, as people 
 - **Anything from whoever runs the server.** Its data folder and backups link people to their questions, and its log has sign-ins and, when it's overloaded, the busiest accounts. Whoever controls a mailbox can also reset that account's password. So keep the server and the mail out of the personnel office's hands.
 - **An administrator who invites made-up people.** With those accounts they could read the desk or pad a crowd. Just one is enough to work out a profile, by watching the counts while its owner enrolls or is disabled. Every administrator sees every account and can demote or disable the others, so have more than one.
 - **What the office knows already.** A crowd is those who fit at the moment of release, and the office may know that some have only just joined or moved. An administrator also sees who hasn't accepted an invitation, and could disable someone while an adviser watches whether a conversation stops.
-- **A browser that's left signed in.** It shows its owner's questions until 30 minutes after its last use, or 12 hours after signing in. A screen that has then hidden itself is still in the tab's memory, where a browser's developer tools can find it. Signing out clears it.
+- **A browser that's left signed in.** It shows its owner's questions until 30 minutes after its last use, or 12 hours after signing in. An open screen may take half a minute more to hide, or if it can't reach the server, until 30 minutes after its last click. A tab in the background only finds out once it's shown, so it can be glimpsed. A screen that has hidden itself is still in the tab's memory, where a browser's developer tools can find it. Signing out clears it.
 - **An untrue profile.** Nobody checks what employees record.
 
 ## The code

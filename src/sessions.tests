@@ -111,8 +111,9 @@ test "a sign-in that has ended can't call anything that a visitor can't" {
 
 // ## A screen that's left open
 
+// A page that nobody has touched may reload as a visitor's, and show the welcome.
 fn shows_only_sign_in(tab: BrowserTab) -> Bool {
-  tab.is_visible("Sign in") and not tab.is_visible(css("main, nav"))
+  tab.is_visible("Sign in") and not tab.is_visible(css("main:not(.welcome), nav"))
 }
 
 test "each screen that's left open hides itself, though it has been keeping up to date" {
@@ -194,6 +195,42 @@ test "a screen hides itself even if it can't reach the server, but not before it
     expect consistently(1m, () => shows_only_sign_in(tab))
     sign_in_by_form(tab, "ann", "a-password")
     expect tab.is_visible("Overtime") and tab.value("Add a message") == "One more th"
+  })
+}
+
+type Prod = escape | click | guess | go_back | switch_tabs
+
+test "a passer-by can't bring back a screen that hid itself while it was offline" {
+  set_time_limit(2m)
+  cores.at_most(1)
+  play_with_colleagues(() => {
+    ann = enrolled("ann")
+    (_, tab) = (ask_about(ann, "Overtime"), ann.open_tab("/questions"))
+    tab.click(css("li strong"))
+    tab.set_network(:offline)
+    wait(31m)
+
+    prod = each(Prod.all)
+    always(
+      () => not tab.screen().contains("Overtime"),
+      () => {
+        match prod {
+          :escape => for _ in 0..3 { tab.press("escape") }
+          :click => tab.click("Password")
+          :guess => sign_in_by_form(tab, "ann", "a-wrong-one")
+          :go_back => tab.back()
+          :switch_tabs => {
+            tab.hide()
+            wait(1m)
+            tab.show()
+          }
+        }
+
+        wait(1m)
+        tab.set_network(:ok)
+        wait(1m)
+      },
+    )
   })
 }
 

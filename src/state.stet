@@ -7,6 +7,7 @@ import server/saved_state
 import server/store
 import ../share/conversations { Event, Message, Request, Status, Subject, Topic }
 import ../share/details { Detail, DetailKind }
+import ../share/sessions
 import ./crowd
 import ./roles { Role }
 import ./rules
@@ -84,9 +85,8 @@ pub const database = saved_state.Database<State>.new()
 pub const store_options: saved_state.Options = saved_state.Options {
   members: members.Options {
     token_transport: :cookie,
-    // People sign in on their employer's computers, and walk away from them.
-    idle_timeout: 30m,
-    lifetime: 12h,
+    idle_timeout: sessions.idle_timeout,
+    lifetime: sessions.lifetime,
     names: :confirmed_emails,
     // So that an admin who leaves can be removed by another.
     top_role: Role.admin.rank(),

@@ -1,20 +1,40 @@
 // What the screens share.
 import form_state
 import icons { Icon }
+import notices
 import router
 import widgets/dialog
 import widgets/menus
 import widgets/toasts
+import ../../share/sessions
 import ../../src/account
 import ./sign_in { SignInAgain }
 
 // Goes around every screen, including the sign-in form.
 pub view Layout(children: view()) {
+  var clicks = 0
+  var is_idle = false
+
+  // A page that can't reach the server isn't told when its sign-in ends, so it goes by its clock.
+  live is_cut_off = notices.all.any(notice => notice.kind is :out_of_date | :saved_but_out_of_date)
+  live has_ended = Server.session_ended or (@is_cut_off and @is_idle)
+
+  task watch_clock {
+    restart on @clicks, Server.session_ended
+
+    @is_idle = false
+    deadline = Clock.now() + sessions.idle_timeout
+
+    // One long sleep wouldn't count the time that the computer is asleep.
+    while Clock.now() < deadline { await sleep(5s) }
+    @is_idle = true
+  }
+
   <title>"Ask Without Standing Out"</title>
-  if Server.session_ended { <SignInAgain/> }
+  if @has_ended { <SignInAgain/> }
 
   // People use this on their employer's computers, so what they type isn't stored there.
-  <div class.signed-out={Server.session_ended} data-never-store="">children()</div>
+  <div class.signed-out={@has_ended} data-never-store="" on.click={@clicks += 1}>children()</div>
   <dialog.ConfirmDialog/>
   <toasts.ToastList/>
 }
