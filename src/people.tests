@@ -95,3 +95,52 @@ test "an admin can disable another, even the first, but not themselves" with sce
     expect ann.send(Server.people.set_disabled(ann_id, true)) fails e and e.kind is :forbidden
   })
 }
+
+// ## An administrator who loses that post
+
+// Returns the code in their link.
+fn send_invitation(sender: TestClient, name: Str, role: Role) -> Text {
+  since = checkpoint()
+  sender.send(Server.people.invite(name, "{name}@example.com", role))
+  mailed_code(name, since)
+}
+
+fn accept(code: Str) -> Bool {
+  status = anonymous().post_call(Server.reset.set_password(code, "a-password")).status()
+  expect status < 500
+  status == 200
+}
+
+// Returns the codes of spare@, eve@, max@ and pat@.
+fn invite_four(al: TestClient, bo: TestClient) -> List<Text> {
+  codes: List<Text> = [
+    send_invitation(bo, "spare", :admin),
+    send_invitation(bo, "eve", :employee),
+    send_invitation(bo, "max", :employee),
+    send_invitation(al, "pat", :adviser),
+  ]
+
+  bo.send(Server.people.set_role(account_id(bo, "max"), :adviser))
+  codes
+}
+
+test "an administrator's dismissal withdraws every invitation to the office" with scenarios {
+  play(() => {
+    (al, (bo, bo_id)) = (signed_in("admin"), invited("bo", :admin))
+    codes = invite_four(al, bo)
+    al.send(
+      each(
+        Server.people.set_disabled(bo_id, true),
+        Server.people.set_role(bo_id, :adviser),
+        Server.people.set_role(bo_id, :employee),
+      )
+    )
+
+    expect codes.map(code => accept(code)) == [false, true, false, false]
+    al.send(Server.people.set_disabled(bo_id, false))
+    expect al.send(Server.people.list()).map(it => it.name) == ["Admin", "bo", "eve"]
+
+    new_code = send_invitation(al, "pat", :adviser)
+    expect not codes.any(code => accept(code)) and accept(new_code)
+  })
+}
