@@ -152,6 +152,19 @@ export mutation set_role(staff: Staff, edit db: State, edit tx: Tx, id: Text, ro
 
   claim if succeeds and role is not :employee { not db.profiles.has(id) }
 
+  spec waiting = (old tx).members.list().items
+  spec is_dismissal = holds_admin_post(old tx, id) and role is not :admin
+  claim every member in waiting {
+    if succeeds and is_dismissal and is_invited_to_office(member) {
+      members.withdraw_invitation(id: member.id) returned _
+    }
+  }
+
+  claim before members.withdraw_invitation(_, withdrawn_id, _, _) {
+    is_dismissal
+      and any member in waiting { member.id == withdrawn_id and is_invited_to_office(member) }
+  }
+
   members.set_role(edit tx, id, role.rank(), members.as_staff(staff), database)
   if role is not :employee { db.profiles.remove(id) }
 }
@@ -167,10 +180,34 @@ export mutation set_disabled(
   claim before members.disable(_, disabled_id, _, _) { disabled_id == id and is_disabled }
   claim if succeeds and is_disabled { not db.profiles.has(id) }
 
+  spec waiting = (old tx).members.list().items
+  spec is_dismissal = holds_admin_post(old tx, id) and is_disabled
+  claim every member in waiting {
+    if succeeds and is_dismissal and is_invited_to_office(member) {
+      members.withdraw_invitation(id: member.id) returned _
+    }
+  }
+
+  claim before members.withdraw_invitation(_, withdrawn_id, _, _) {
+    is_dismissal
+      and any member in waiting { member.id == withdrawn_id and is_invited_to_office(member) }
+  }
+
   if is_disabled {
     members.disable(edit tx, id, members.as_staff(staff), database)
     db.profiles.remove(id)
   } else {
     members.enable(edit tx, id, members.as_staff(staff), database)
   }
+}
+
+spec fn holds_admin_post(tx: Tx, id: Str) -> Bool {
+  tx.members.get(id) is some(member)
+    and member.role == Role.admin.rank()
+    and not member.disabled
+    and not member.invited
+}
+
+spec fn is_invited_to_office(member: members.Member) -> Bool {
+  member.invited and (member.role == Role.adviser.rank() or member.role == Role.admin.rank())
 }

@@ -1,3 +1,4 @@
+import tasks
 import test_tabs { css }
 import server/scenarios { TestClient, anonymous, checkpoint }
 import ./account { mailed_code, signed_in }
@@ -99,13 +100,14 @@ test "an admin can disable another, even the first, but not themselves" with sce
 // ## An administrator who loses that post
 
 // Returns the code in their link.
-fn send_invitation(sender: TestClient, name: Str, role: Role) -> Text {
+pub fn send_invitation(sender: TestClient, name: Str, role: Role) -> Text {
   since = checkpoint()
   sender.send(Server.people.invite(name, "{name}@example.com", role))
   mailed_code(name, since)
 }
 
-fn accept(code: Str) -> Bool {
+// Returns whether the link worked.
+pub fn accept(code: Str) -> Bool {
   status = anonymous().post_call(Server.reset.set_password(code, "a-password")).status()
   expect status < 500
   status == 200
@@ -142,5 +144,55 @@ test "an administrator's dismissal withdraws every invitation to the office" wit
 
     new_code = send_invitation(al, "pat", :adviser)
     expect not codes.any(code => accept(code)) and accept(new_code)
+  })
+}
+
+test "no other change withdraws an invitation, and nor does one that's refused" with scenarios {
+  play(() => {
+    (al, (bo, _)) = (signed_in("admin"), invited("bo", :admin))
+    codes = invite_four(al, bo)
+    al.send(Server.people.set_disabled(invited("ann").1, true))
+    al.send(Server.people.set_disabled(invited("raj", :adviser).1, true))
+    expect al.send(Server.people.set_disabled(account_id(al, "admin"), true)) fails e
+      and e.kind is :forbidden
+    al.send(Server.people.set_role(account_id(al, "spare"), :adviser))
+    expect codes.all(code => accept(code))
+  })
+}
+
+test "an invitation that's made just as its sender is dismissed doesn't stay behind"
+    with scenarios {
+  play(() => {
+    (al, (bo, bo_id)) = (signed_in("admin"), invited("bo", :admin))
+    dismissal =
+      each(Server.people.set_disabled(bo_id, true), Server.people.set_role(bo_id, :adviser))
+    simulate(only: [], () => {
+      (inviting, _) = tasks.all(
+        () => bo.post_call(Server.people.invite("spare", "spare@example.com", :admin)),
+        () => al.send(dismissal),
+      )
+      expect inviting.status() < 500
+    })
+
+    expect al.send(Server.people.list()).map(it => it.name) == ["Admin", "bo"]
+  })
+}
+
+test "a link that's used during a dismissal either comes first or fails" with scenarios {
+  play(() => {
+    (al, (bo, bo_id)) = (signed_in("admin"), invited("bo", :admin))
+    code = send_invitation(bo, "spare", :admin)
+    simulate(only: [], () => {
+      (is_accepted, listed) = tasks.all(
+        () => accept(code),
+        () => {
+          al.send(Server.people.set_disabled(bo_id, true))
+          al.send(Server.people.list())
+        },
+      )
+
+      spare = listed.first_where(it => it.name == "spare")
+      expect spare?.standing == if is_accepted { some(Standing.active) } else { none }
+    })
   })
 }
