@@ -23,8 +23,6 @@ mustn't, and has been shown on the built server.
 - **Should an administrator be able to rename a department or a site?** They can only remove it and
   add another, which splits its crowd even if only the capitals differ. Renaming would mean letting
   their change rewrite private profiles.
-- **Should an invitation end when its sender is disabled?** It doesn't, even one to be an
-  administrator. The other administrators can see it, and have to withdraw it.
 - **Are ten questions a day, and twenty steps in a row on each, the right limits?** The brief has
   none. They let one employee add about 4 MB a day. Advisers have no limit, since they're named.
 
@@ -43,6 +41,8 @@ Each account has one role, and no role includes another.
 ### Accounts
 - For every role, a sign-in ends 30 minutes after its last use, or 12 hours after it began.
 - A sign-in that has ended can read and change nothing.
+- No invitation to the office that was waiting when an administrator lost that post can be used
+  afterwards.
 
 ### Anonymity
 - No adviser or administrator sees who asked a question, or which questions share an author.
@@ -79,6 +79,9 @@ Each account has one role, and no role includes another.
   typed but can't send it. A refused question leaves nothing, and isn't one of the day's ten.
 - Disabling an account, or making it an adviser's or an administrator's, erases its profile. Its
   questions stay on the desk, and the person gets them back if they become an employee again.
+- Disabling an active administrator, or giving them another role, withdraws every unaccepted
+  invitation to be an adviser or an administrator, whoever sent it. The confirmation says so. Those
+  addresses can be invited again, and employees' invitations stay.
 - An employee can erase their profile, and can still follow the questions that they've asked.
 - A profile has the month that the employee started in. Only a band is released, such as
   "3–5 years". It's matched against who was in that band in the month of its release.

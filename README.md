@@ -33,6 +33,7 @@ A new one needs a proof of its own, though the tests that play a scene with and 
 |-|-|
 | An offer on the asker's screen can be shared just when it says that five or more fit, if the question is open and the asker's start month has come. What's released, and how many fit it, are as the asker's call says that they saw. | It's only tested that each request comes with an offer, that the count so far is right, and that other valid calls work. |
 | Disabling an account, or giving it a role in the office, erases its profile. The compiler rules out any other way to do either, or to remove an account that isn't an invitation. | That only active employees are left with profiles is checked at run time, after each change by an administrator. That someone who has enrolled can't be withdrawn as an invitation is only tested. |
+| Disabling an active administrator, or giving them another role, has the accounts library withdraw every unaccepted invitation to the office in that change. No other invitation is withdrawn, except by hand. | That the links then fail, that the entries leave the list, and that a refused change withdraws nothing are only tested. src/invitations.tests compares those with a plain model. |
 | The desk's list, its view of a question, and the effect or refusal of each of an adviser's changes are the same whoever asked each question, and whatever is in the profiles. | That each role is refused the others' screens is only tested. |
 | Any two employees who ask, write, decline, close or reopen alike, or who share the same detail, leave the same rows for the office, whatever the time of day. Declining works the same whether or not a detail is blocked. Saving or erasing a profile, and reading a reply, leave the office nothing. | A new question's id differs. It's proved to come from a function that's given only the other questions, and can't read the clock. That ids don't show the order of asking is only tested. |
 | An administrator's lists, and the effect or refusal of changing a role, an account's standing, a department or a site, don't depend on profiles, questions or notes. | For inviting and withdrawing, it's proved that only the accounts library refuses to save the change. The rest is only tested. |

@@ -15,8 +15,15 @@ type Step = invite(Who, Role) | accept(Who) | set_role(Who, Role) | set_disabled
 
 type Steps = List<Step> where it.size <= 10
 
-// `code` is that of their newest link, until they accept.
-data Account { id: Text, role: Role, code: Text? = none, is_disabled: Bool = false }
+// `code` is that of their newest link, until they accept. Disabling them ends it for good.
+data Account {
+  id: Text,
+  role: Role,
+  code: Text? = none,
+  is_disabled: Bool = false,
+  is_code_ended: Bool = false,
+}
+
 data Model { accounts: Map<Who, Account> = Map(), withdrawn_codes: List<Text> = [] }
 
 fn Account.is_active_admin(self) -> Bool { @role is :admin and @code is none and not @is_disabled }
@@ -81,8 +88,8 @@ fn take_step(admin: TestClient, edit model: Model, step: Step) {
     :accept(who) => {
       account = copy model.accounts.get(who) else return
       code = account.code else return
-      expect accept(code) == (not account.is_disabled)
-      if not account.is_disabled { model.change(who, Account { ..account, code: none }) }
+      expect accept(code) == (not account.is_code_ended)
+      if not account.is_code_ended { model.change(who, Account { ..account, code: none }) }
     }
     :set_role(who, role) => {
       account = copy model.accounts.get(who) else return
@@ -94,7 +101,10 @@ fn take_step(admin: TestClient, edit model: Model, step: Step) {
       account = copy model.accounts.get(who) else return
       status = admin.post_call(Server.people.set_disabled(account.id, is_disabled)).status()
       expect status == if who is :admin { 403 } else { 200 }
-      if status == 200 { model.change(who, Account { ..account, is_disabled }) }
+      is_code_ended = account.is_code_ended or is_disabled
+      if status == 200 {
+        model.change(who, Account { ..account, is_disabled, is_code_ended })
+      }
     }
   }
 }

@@ -12,6 +12,7 @@ import unicode
 import server/backend { After, Staff, Tx }
 import server/members
 import server/password_reset
+import server/store
 import ./account
 import ./account { UserName }
 import ./account_mail
@@ -82,7 +83,7 @@ data Invitation { name: UserName, email: Text, role: Role }
 
 Invitation is backend.Change {
   fn save(self, staff: Staff, edit db: State, edit tx: Tx) {
-    claim if fails { password_reset.invite failed _ or members.set_role failed _ }
+    claim if fails { password_reset.invite failed _ or members.set_role failed _ or members.withdraw_invitation failed _ }
 
     member = password_reset.invite(edit tx, @email, members.as_staff(staff), database)
     set_role(staff, edit db, edit tx, member.id, @role)
@@ -165,7 +166,9 @@ export mutation set_role(staff: Staff, edit db: State, edit tx: Tx, id: Text, ro
       and any member in waiting { member.id == withdrawn_id and is_invited_to_office(member) }
   }
 
+  invitees = invitees_lost_with(tx, id)
   members.set_role(edit tx, id, role.rank(), members.as_staff(staff), database)
+  if role is not :admin { withdraw_all(staff, edit db.names, edit tx, invitees) }
   if role is not :employee { db.profiles.remove(id) }
 }
 
@@ -194,10 +197,32 @@ export mutation set_disabled(
   }
 
   if is_disabled {
+    invitees = invitees_lost_with(tx, id)
     members.disable(edit tx, id, members.as_staff(staff), database)
+    withdraw_all(staff, edit db.names, edit tx, invitees)
     db.profiles.remove(id)
   } else {
     members.enable(edit tx, id, members.as_staff(staff), database)
+  }
+}
+
+// Whose invitations end if this member loses their post. An administrator could have sent any of
+// those to the office, or given it its role, as a way back in.
+fn invitees_lost_with(tx: Tx, id: Str) -> List<members.Member> {
+  leaver = tx.members.get(id) else return []
+  if roles.with_rank(leaver.role) is not :admin or standing_of(leaver) is not :active { return [] }
+  tx.members.list().items.filter(it => it.invited and roles.with_rank(it.role) is not :employee)
+}
+
+fn withdraw_all(
+  staff: Staff,
+  edit names: store.Table<Text, UserName>,
+  edit tx: Tx,
+  invitees: [members.Member],
+) {
+  for invitee in invitees {
+    members.withdraw_invitation(edit tx, invitee.id, members.as_staff(staff), database)
+    names.remove(invitee.id)
   }
 }
 

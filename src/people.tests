@@ -147,6 +147,28 @@ test "an administrator's dismissal withdraws every invitation to the office" wit
   })
 }
 
+test "the confirmation says so just when invitations will be withdrawn" with scenarios, test_tabs {
+  play(() => {
+    (al, (bo, _), _) = (signed_in("admin"), invited("bo", :admin), invited("raj", :adviser))
+    _ = invite_four(al, bo)
+    (name, choice, button) = each(
+      ("bo", "Disable account", "Disable"),
+      ("bo", "Make adviser", "Change role"),
+      ("bo", "Make employee", "Change role"),
+      ("raj", "Disable account", "Disable"),
+      ("spare", "Make adviser", "Change role"),
+    )
+
+    tab = al.open_tab("/people")
+    for step in ["Manage {name}@example.com", choice] { tab.click(step) }
+    expect tab.has_text(css("dialog"), "This also withdraws every unaccepted") == (name == "bo")
+    expect tab.has_text(css("dialog"), "Only if their account has just") == (name == "spare")
+    tab.click(button)
+    expect tab.texts(css("tbody tr > :first-child")).join(" ")
+      == if name == "bo" { "Admin bo eve raj" } else { "Admin bo eve max pat raj spare" }
+  })
+}
+
 test "no other change withdraws an invitation, and nor does one that's refused" with scenarios {
   play(() => {
     (al, (bo, _)) = (signed_in("admin"), invited("bo", :admin))
