@@ -202,6 +202,19 @@ test "an employee's questions leave nothing in the log, and nobody is mailed abo
   })
 }
 
+test "the log doesn't name an employee who writes after their sign-in has ended" {
+  play_with_lists(() => {
+    (ivy, ivy_id) = invited("ivy")
+    scenarios.wait(5m)
+
+    since = checkpoint()
+    scenarios.wait(25m)
+    expect ivy.post_call(Server.asking.write(1, "Hello")).status() == 401
+    scenarios.wait(5m)
+    expect since.places_reached(ivy_id) == []
+  })
+}
+
 // What can go wrong with a request before the app's own code sees it.
 table Mishap    | status: Int {
   too_large     | 413
