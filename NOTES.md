@@ -1,30 +1,7 @@
 # Notes
 
 ## Open questions for the owner
-Please settle the first two before a release. Each lets the office learn what the brief says it
-mustn't, and has been shown on the built server.
-
-- **May the personnel office control the accounts?** It does. An administrator who invites one spare
-  address as an employee can read the counts before and after someone joins, and so learn their
-  department, site and band. More such accounts can pad a crowd or read the desk. Stopping that takes
-  a staff directory or administrators outside the office. Rounding the counts would only hinder it.
-- **Should a colleague count if they joined or moved after the question was asked?** They do, since
-  the brief counts whoever is enrolled. So the only person in Sales at York can share both once four
-  others have moved there, and an office that knows of the moves can name them. We could count only
-  those who fitted on the day of asking, which means keeping old profiles and blocking more.
-- **Do the five include the asker?** We took "five enrolled employees" to include them, so four
-  colleagues are enough.
-- **Should an employee see a count that's under five?** They do, since the brief has them see how
-  many fit. So by changing their own profile, an employee can learn how many people have any set of
-  details, and whose they are if they know who has just enrolled.
-- **Can someone in the personnel office ask a question?** Not from an adviser's or an
-  administrator's account. The office could rule its own people out of a crowd, so they aren't
-  enrolled.
-- **Should an administrator be able to rename a department or a site?** They can only remove it and
-  add another, which splits its crowd even if only the capitals differ. Renaming would mean letting
-  their change rewrite private profiles.
-- **Are ten questions a day, and twenty steps in a row on each, the right limits?** The brief has
-  none. They let one employee add about 4 MB a day. Advisers have no limit, since they're named.
+None.
 
 ## Rules that must always hold
 
@@ -39,6 +16,8 @@ Each account has one role, and no role includes another.
 | An administrator | Invite people, give roles, disable accounts, and list the departments and sites | Read questions, or see who has enrolled or asked |
 
 ### Accounts
+- Administrators keep the accounts. The program takes whoever they invite to be real.
+- An adviser's or an administrator's account can't enroll or ask.
 - For every role, a sign-in ends 30 minutes after its last use, or 12 hours after it began.
 - A sign-in that has ended can read and change nothing.
 - No invitation to the office that was waiting when an administrator lost that post can be used
@@ -55,6 +34,7 @@ Each account has one role, and no role includes another.
 ### Details
 - A detail is released only if at least five enrolled employees match it together with every detail
   already released on that question.
+- The five include the asker, both for asking and for a release.
 - Only the asker releases a detail, only when an adviser has asked for it, and only as it stands in
   their profile.
 - A request ends when the asker answers it, or the question is closed.
@@ -87,8 +67,11 @@ Each account has one role, and no role includes another.
   "3–5 years". It's matched against who was in that band in the month of its release.
 - If the server's clock is set back to before someone started, they can't share their length of
   service until it catches up.
-- A crowd is counted at the moment of release. If it shrinks later, the asker is warned.
-- Removing a department or a site from its list leaves it in the profiles that have it.
+- A crowd is whoever is enrolled and fits at the moment of release, including those who joined or
+  moved after the asking. If it shrinks later, the asker is warned.
+- Employees see exact counts, even under five.
+- Removing a department or a site from its list leaves it in the profiles that have it. There's no
+  renaming, and one that's listed again with another spelling, even in its capitals, is a separate crowd.
 - An adviser may ask again for a detail that wasn't shared.
 - An employee can ask ten new questions a day, since nobody could trace a flood of them.
 - An adviser who acts on a question that nobody has taken takes it, unless they only add a note.
@@ -99,6 +82,7 @@ Each account has one role, and no role includes another.
   The browser asks first, though a phone may not at a reload.
 - Loading a screen or saving something is use of a sign-in, and so is an open question's marking a
   reply as read. Typing isn't, and nor is a screen's keeping itself up to date.
+- Changing a password begins a new sign-in in that browser.
 - When a sign-in ends, an open screen hides itself and offers to sign in. If the same person signs in
   there, their unsent words are still in the form. Anyone else gets a fresh page.
 - A screen that can't reach the server hides itself 30 minutes after it was opened or last clicked. It

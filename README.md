@@ -4,11 +4,24 @@ An anonymous question desk. Employees keep a private profile of their department
 
 ## Starting it
 
+**First choose administrators from outside the personnel office.** They keep the accounts, and the program can't tell a made-up employee from a real one. With made-up accounts, an administrator could pad a crowd, or work out a colleague's profile from the counts. So they mustn't be the people whom an asker is hiding from.
+
     ADMIN_EMAIL=you@example.com ADMIN_PASSWORD=… stet run --watch    # http://127.0.0.1:8081
     stet test
     stet prove
 
 These need Node 22.15 or later. Sign in as the administrator, list the departments and sites, and invite an adviser and the employees. `stet run` prints each invitation's link in place of mailing it. It takes five enrolled employees before anything can be asked or shared.
+
+## Its limits
+
+- Asking takes five enrolled employees, and sharing a detail takes five who fit. Both include the asker.
+- A crowd is whoever is enrolled and fits at the moment of release, including those who joined or moved after the asking.
+- Employees see exact counts, even under five. By changing their own profile, one can learn how many people have any set of details, and whose they are if they know who has just enrolled.
+- Advisers' and administrators' accounts can't ask.
+- A department or a site can't be renamed. One that's removed and listed again with another spelling is a separate crowd.
+- An employee can ask ten questions a day, and take twenty steps in a row on each before an adviser answers.
+- A sign-in ends 30 minutes after a screen was last loaded or something was saved, or 12 hours after it began.
+- Disabling an active administrator, or giving them another role, withdraws every unaccepted invitation to be an adviser or an administrator. Employees' invitations stay, and so does any account that was accepted in time, so look through the list afterwards.
 
 ## What's proved, and what's only tested
 
@@ -51,7 +64,7 @@ src/offers.tests compares the counts and releases with a plain model, as people 
 - **When they write.** The desk shows only days, but an adviser who is watching sees messages arrive.
 - **Anything from whoever runs the server.** Its data folder and backups link people to their questions, and its log has sign-ins and, when it's overloaded, the busiest accounts. Whoever controls a mailbox can also reset that account's password. So keep the server and the mail out of the personnel office's hands.
 - **An administrator who invites made-up people.** With those accounts they could read the desk or pad a crowd. Just one is enough to work out a profile, by watching the counts while its owner enrolls or is disabled. Every administrator sees every account and can demote or disable the others, so have more than one.
-- **What the office knows already.** A crowd is those who fit at the moment of release, and the office may know that some have only just joined or moved. An administrator also sees who hasn't accepted an invitation, and could disable someone while an adviser watches whether a conversation stops.
+- **What the office knows already.** A crowd is those who fit at the moment of release, and the office may know that some have only just joined or moved. An administrator also sees who hasn't accepted an invitation, so if only five have, a question shows that they've all enrolled. They could also disable someone while an adviser watches whether a conversation stops.
 - **A browser that's left signed in.** It shows its owner's questions until 30 minutes after its last use, or 12 hours after signing in. An open screen may take half a minute more to hide, or if it can't reach the server, until 30 minutes after its last click. A tab in the background only finds out once it's shown, so it can be glimpsed. A screen that has hidden itself is still in the tab's memory, where a browser's developer tools can find it. Signing out clears it.
 - **An untrue profile.** Nobody checks what employees record.
 

@@ -70,6 +70,16 @@ test "a removed department stays with those who chose it, and nobody else can ch
   })
 }
 
+test "a department that's listed again with another spelling is a separate crowd" {
+  play_with_lists(() => {
+    (ann, admin, spelling) = (enrolled("ann", "Sales"), signed_in("admin"), each("Sales", "SALES"))
+    admin.send(Server.organization.remove(:departments, "Sales"))
+    admin.send(Server.organization.add(:departments, spelling))
+    _ = enrolled("bo", spelling)
+    expect crowd_sizes(ann)[0] == if spelling == "Sales" { 2 } else { 1 }
+  })
+}
+
 test "length of service moves on by itself" {
   play_with_lists(() => {
     (ann, _) = (enrolled("ann", year: 2024), enrolled("bo", year: 2023))
