@@ -31,7 +31,11 @@ claim never uses members.remove_account except [members.withdraw_invitation]
 claim never uses members.delete_account
 
 // An invitation is only withdrawn by hand, or when an administrator loses that post.
-claim never uses members.withdraw_invitation except [people.withdraw, people.set_role, people.set_disabled]
+claim never uses members.withdraw_invitation except [
+  people.withdraw,
+  people.set_role,
+  people.set_disabled,
+]
 
 fn main() {
   system.private_file_modes()  // so that this machine's other users can't read what it saves

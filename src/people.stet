@@ -83,7 +83,11 @@ data Invitation { name: UserName, email: Text, role: Role }
 
 Invitation is backend.Change {
   fn save(self, staff: Staff, edit db: State, edit tx: Tx) {
-    claim if fails { password_reset.invite failed _ or members.set_role failed _ or members.withdraw_invitation failed _ }
+    claim if fails {
+      password_reset.invite failed _
+        or members.set_role failed _
+        or members.withdraw_invitation failed _
+    }
 
     member = password_reset.invite(edit tx, @email, members.as_staff(staff), database)
     set_role(staff, edit db, edit tx, member.id, @role)

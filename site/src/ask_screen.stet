@@ -68,7 +68,9 @@ view AskForm(enrolled: Int) {
       </p>
     }
     <footer>
-      <button class="primary" disabled={@is_blocked}><Icon name={icons.send}/>"Send without my name"</button>
+      <button class="primary" disabled={@is_blocked}>
+        <Icon name={icons.send}/>"Send without my name"
+      </button>
     </footer>
   </form>
 }

@@ -34,7 +34,14 @@ pub view Layout(children: view()) {
   if @has_ended { <SignInAgain/> }
 
   // People use this on their employer's computers, so what they type isn't stored there.
-  <div class.signed-out={@has_ended} data-never-store="" role="presentation" on.click={@clicks += 1}>children()</div>
+  <div
+    class.signed-out={@has_ended}
+    data-never-store=""
+    role="presentation"
+    on.click={@clicks += 1}
+  >
+    children()
+  </div>
   <dialog.ConfirmDialog/>
   <toasts.ToastList/>
 }

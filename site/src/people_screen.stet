@@ -123,13 +123,13 @@ fn confirm(person: Person, title: Str, accept: Str) -> Bool {
   loss = "They'll lose the access that they have now."
   withdrawal = "every unaccepted invitation to be an adviser or an administrator, whoever sent it"
   detail = match (person.role, person.standing) {
-    (:employee, _) =>
-      "Any profile that they have will be erased, and they'll lose access to any questions that they've asked."
+    (:employee, _) => "Any profile that they have will be erased, and they'll lose access to any questions that they've asked."
     (:adviser, _) => loss
     (:admin, :active) => "{loss} This also withdraws {withdrawal}."
 
     // They could accept, or be enabled, while this is open.
-    (:admin, _) => "{loss} Only if their account has just become active does this withdraw {withdrawal}."
+    (:admin, _) =>
+      "{loss} Only if their account has just become active does this withdraw {withdrawal}."
   }
 
   await dialog.confirm(title, detail: detail, accept: accept, is_destructive: true)
