@@ -101,7 +101,7 @@ test "the office can't tell what's in a profile, or a blocked detail from one th
 
 test "the office can't tell whether someone has enrolled" {
   set_time_limit(5m)
-  two_worlds.run(play_with_lists, worlds => {
+  two_worlds.run(play_with_colleagues, worlds => {
     ((ann, ann_id), admin) = (invited("ann"), signed_in("admin"))
     outsiders = [adviser("pat"), copy admin]
     _ = worlds.secretly(
