@@ -15,7 +15,7 @@
 .signed-out { visibility: hidden }
 
 /* A hidden form's refusal moves to the notices, and could show that someone has asked a question. */
-body:has(.signed-out) #notices { display: none }
+.sign-in-again #notices { display: none }
 
 /* Two fields side by side, and two parts of a screen that stack on a phone. */
 .pair, .halves { display: grid; grid-template-columns: repeat(2, minmax(0, 1fr)); align-items: start }
