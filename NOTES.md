@@ -11,8 +11,8 @@ Each account has one role, and no role includes another.
 | Who | May | May not |
 |-|-|-|
 | A visitor | Sign in, accept an invitation, reset a password | Join uninvited, or see anything |
-| An employee | Keep a profile, ask, follow up, share or decline a requested detail, close or reopen their own question, and see how many people fit their details | See anyone else's profile or questions, or any desk note |
-| An adviser | Read every question, reply, ask for a detail, keep desk notes, take a question, close or reopen it | See the list of people, or the size of any crowd |
+| An employee | Keep a profile, ask, follow up, share or decline a requested detail or a check's answer, close or reopen their own question, and see how many people fit their details | See anyone else's profile or questions, or any desk note |
+| An adviser | Read every question, reply, ask for a detail or a check, see the lists of departments and sites, keep desk notes, take a question, close or reopen it | See the list of people, or the size of any crowd |
 | An administrator | Invite people, give roles, disable accounts, and list the departments and sites | Read questions, or see who has enrolled or asked |
 
 ### Accounts
@@ -32,13 +32,24 @@ Each account has one role, and no role includes another.
 - The server's log doesn't say who asked or wrote anything, and no mail is sent about a question.
 
 ### Details
+A check is a yes-or-no question about a department, a site or a length of service. Its answer, once
+shared, is a released detail, so these rules cover it too.
+
 - A detail is released only if at least five enrolled employees match it together with every detail
   already released on that question.
 - The five include the asker, both for asking and for a release.
+- An answer isn't released if one to four of those who fit what's already released would give the
+  other answer.
+- Among those who fit what's been released and have an answer, a check is blocked for all or for none.
+- Until the asker shares, nothing that an adviser sees or is refused depends on the answer, or on
+  whether it's blocked.
 - Only the asker releases a detail, only when an adviser has asked for it, and only as it stands in
-  their profile.
+  their profile. A check releases only its answer, and never the exact detail.
+- Nothing is released if the detail, a count or what's already released isn't what the asker saw.
+- A question has at most one open request about each of the three details, whether exact or a check.
 - A request ends when the asker answers it, or the question is closed.
-- A length of service is released as the band for the month of release. No other month is given.
+- A length of service is released as a band or a check's answer, for the month of release. It stays
+  tied to that month, and whoever hadn't started by then fits no band and neither answer.
 - A released detail is never changed or taken back.
 - Only an employee whose account is active is enrolled, and only they can write their profile.
 
@@ -63,16 +74,24 @@ Each account has one role, and no role includes another.
   invitation to be an adviser or an administrator, whoever sent it. The confirmation says so. Those
   addresses can be invited again, and employees' invitations stay.
 - An employee can erase their profile, and can still follow the questions that they've asked.
-- A profile has the month that the employee started in. Only a band is released, such as
-  "3–5 years". It's matched against who was in that band in the month of its release.
+- A profile has the month that the employee started in. An exact request releases only a band, such
+  as "3–5 years". It's matched against who was in that band in the month of its release.
 - If the server's clock is set back to before someone started, they can't share their length of
-  service until it catches up.
+  service, or answer a check on it, until it catches up.
 - A crowd is whoever is enrolled and fits at the moment of release, including those who joined or
   moved after the asking. If it shrinks later, the asker is warned.
 - Employees see exact counts, even under five.
 - Removing a department or a site from its list leaves it in the profiles that have it. There's no
   renaming, and one that's listed again with another spelling, even in its capitals, is a separate crowd.
-- An adviser may ask again for a detail that wasn't shared.
+- An adviser may ask again for a detail that wasn't shared, and may repeat any check.
+- A check names one or more departments or sites, spelled as they're listed at that moment, or gives
+  1 to 24 months or 1 to 40 years. It keeps its names in the adviser's order, each once, whatever is
+  later removed from a list.
+- A check on a department or a site is refused once the exact one is released. A yes to a single name
+  isn't the exact one. A check on service may follow a band, and an exact request may follow checks.
+- A blocked asker is told which rule blocks them. If both do, they're told that fewer than five would
+  give their answer.
+- The desk's search goes by an answer's words, so "Perth" also finds "Site: not Perth or Oban".
 - An employee can ask ten new questions a day, since nobody could trace a flood of them.
 - An adviser who acts on a question that nobody has taken takes it, unless they only add a note.
   Any other can still write, or take it over.
