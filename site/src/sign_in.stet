@@ -53,7 +53,7 @@ view SignInForm() {
       // This loads a new page, so that SignInAgain doesn't stay over it.
       <a href="/forgot-password" rel="external">"Forgot your password?"</a>
     </form>
-    <small class="muted">"New here? Ask the personnel office to invite you."</small>
+    <small class="muted">"New here? Ask an administrator to invite you."</small>
   </div>
 }
 
