@@ -2,7 +2,7 @@
 import time { YearMonth }
 import server/private_rows { Private }
 import server/store
-import ../share/details { Band, Detail, DetailKind }
+import ../share/details { Band, Check, Detail, DetailKind, Length }
 
 pub data Profile { department: Text, site: Text, started: YearMonth }
 
@@ -35,6 +35,18 @@ pub fn Profile.detail(self, kind: DetailKind, month: YearMonth) -> Detail {
   }
 }
 
+// Their answer in `month`. As with a band, it doesn't fit them if they hadn't started by then.
+pub fn Profile.answer(self, check: Check, month: YearMonth) -> Detail {
+  claim result.check() == check
+  claim @fits(result) == (check is not :service(_) or @started <= month)
+
+  match check {
+    :department(names) => :department_in(names, names.has(@department))
+    :site(names) => :site_in(names, names.has(@site))
+    :service(length) => :served(length, @has_served(length, month) else false, month)
+  }
+}
+
 pub fn Profile.fits_all(self, details: [Detail]) -> Bool { details.all(detail => @fits(detail)) }
 
 pub fn Profile.fits(self, detail: Detail) -> Bool {
@@ -43,12 +55,19 @@ pub fn Profile.fits(self, detail: Detail) -> Bool {
     :department(name) => name == @department
     :site(name) => name == @site
     :service(band, as_of) => covers(band, month_number(as_of) - month_number(@started))
+    :department_in(names, is_yes) => is_yes == any name in names { name == @department }
+    :site_in(names, is_yes) => is_yes == any name in names { name == @site }
+    :served(length, is_yes, as_of) =>
+      @started <= as_of and is_yes == reaches(length, month_number(as_of) - month_number(@started))
   }
 
   match detail {
     :department(name) => name == @department
     :site(name) => name == @site
     :service(band, as_of) => @band_in(as_of) == band
+    :department_in(names, is_yes) => names.has(@department) == is_yes
+    :site_in(names, is_yes) => names.has(@site) == is_yes
+    :served(length, is_yes, as_of) => @has_served(length, as_of) == is_yes
   }
 }
 
@@ -64,10 +83,29 @@ spec fn covers(band: Band, months_served: Int) -> Bool {
   }
 }
 
+spec fn reaches(length: Length, months_served: Int) -> Bool {
+  match length {
+    :months(count) => months_served >= count
+    :years(count) => months_served >= count * 12
+  }
+}
+
 // This is none if they hadn't started yet.
+fn Profile.months_served(self, month: YearMonth) -> Size? {
+  Size.of((month.year - @started.year) * 12 + month.month - @started.month)
+}
+
 fn Profile.band_in(self, month: YearMonth) -> Band? {
-  months = (month.year - @started.year) * 12 + month.month - @started.month
-  if months < 0 { none } else { band_after(months / 12) }
+  months = try @months_served(month)
+  band_after(months / 12)
+}
+
+fn Profile.has_served(self, length: Length, month: YearMonth) -> Bool? {
+  months = try @months_served(month)
+  match length {
+    :months(count) => months >= count
+    :years(count) => months / 12 >= count
+  }
 }
 
 table band_after(whole_years: Int) -> Band {
