@@ -1,6 +1,6 @@
 // What a conversation is made of. The asker and the advisers both see all of this.
 import time { Date }
-import ./details { Detail, DetailKind }
+import ./details { Check, Detail, DetailKind }
 
 pub table Topic | label: Str {
   pay           | "Pay and benefits"
@@ -30,7 +30,9 @@ pub fn Status.default_sort(self) -> Str {
   if self is :closed { "-active_on" } else { "asked_on" }
 }
 
-pub data Request { key kind: DetailKind, reason: Reason }
+// `check` is none if this asks for the exact detail.
+pub data Request { key kind: DetailKind, reason: Reason, check: Check? = none }
+  where check is none or check?.kind() == kind
 
 pub type Event =
   | wrote(Message)

@@ -73,6 +73,15 @@ pub fn Detail.opposite(self) -> Detail? {
   }
 }
 
+// The rule that stops a release.
+pub type Block = too_few_alike | too_few_others
+
+// `crowd` is how many would fit. For a check, `others` is how many would give the other answer.
+pub fn block_for(crowd: Int, others: Int?) -> Block? {
+  if crowd < min_crowd { return Block.too_few_alike }
+  if others is some(count) and 0 < count < min_crowd { Block.too_few_others } else { none }
+}
+
 // ## In words
 
 // This can stand alone, as in "Site: not Perth or Oban".

@@ -7,7 +7,7 @@ import server/backend { Now, ServerZone, Tx, User }
 import server/private_rows { Private }
 import server/store
 import ../share/conversations { Conversation, Event, Message, Status, Subject, Topic }
-import ../share/details { Detail, DetailKind, min_crowd }
+import ../share/details { Check, Detail, DetailKind, min_crowd }
 import ./access
 import ./conversation { today }
 import ./crowd
@@ -30,7 +30,7 @@ pub data Summary {
 }
 
 // `offer` is none while the asker has no profile.
-pub data OpenRequest { key kind: DetailKind, reason: Text, offer: Offer? }
+pub data OpenRequest { key kind: DetailKind, reason: Text, check: Check?, offer: Offer? }
 
 // `crowd` is how many enrolled employees fit all that has been released so far.
 pub data OwnQuestion {
@@ -68,7 +68,10 @@ export query one(user: User, db: State, now: Now, zone: ServerZone, number: Int)
   requests = question.requests.map(request => OpenRequest {
     kind: request.kind,
     reason: request.reason,
-    offer: profile.map(asker => disclosure.offer(db, question, asker, request.kind, month)),
+    check: request.check,
+    offer: profile.map(
+      asker => disclosure.offer(db, question, asker, request.kind, request.check, month)
+    ),
   })
 
   OwnQuestion {

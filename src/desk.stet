@@ -58,7 +58,7 @@ export mutation request_detail(
   reason: Reason,
 ) {
   question = access.desk_question(db, user, id)
-  if question.is_released(kind) {
+  if question.has_exact(kind) {
     fail calls.invalid("They've already shared their {kind.noun}.")
   }
 

@@ -1,8 +1,8 @@
-// An asker's answer to a request for a detail.
+// An asker's answer to a request for a detail, whether that's exact or a check.
 import calls { Seen }
 import time { YearMonth }
 import server/backend { ServerZone, Tx, User }
-import ../share/details { Detail, DetailKind, min_crowd }
+import ../share/details { Check, Detail, DetailKind, block_for }
 import ./access
 import ./asking { by_asker }
 import ./conversation { today }
@@ -10,22 +10,38 @@ import ./crowd { Profile }
 import ./state { Question, State }
 
 // What sharing would reveal. `crowd` is how many fit it together with those already `released`.
-pub data Offer { detail: Detail, released: List<Detail>, crowd: Int }
+// For a check, `others` is how many fit those and would give the other answer.
+pub data Offer { detail: Detail, released: List<Detail>, crowd: Int, others: Int? = none }
 
 pub fn offer(
   db: State,
   question: Question,
   asker: Profile,
   kind: DetailKind,
+  check: Check?,
   month: YearMonth,
 ) -> Offer {
-  detail = asker.detail(kind, month)
-  var revealed = question.released
-  revealed.push(detail)
-  Offer { detail, released: question.released, crowd: crowd.size(db.profiles, revealed) }
+  detail = match check {
+    some(asked) => asker.answer(asked, month)
+    none => asker.detail(kind, month)
+  }
+
+  Offer {
+    detail,
+    released: question.released,
+    crowd: crowd_with(db, question, detail),
+    others: detail.opposite().map(opposite => crowd_with(db, question, opposite)),
+  }
 }
 
-// `seen` is only compared. What's released comes from the profile, and the crowd is counted afresh.
+fn crowd_with(db: State, question: Question, detail: Detail) -> Int {
+  var revealed = question.released
+  revealed.push(detail)
+  crowd.size(db.profiles, revealed)
+}
+
+// `seen` only says which request this answers, and is compared. What's released comes from the
+// profile, and the crowds are counted afresh.
 export mutation share(
   user: User,
   edit db: State,
@@ -44,9 +60,13 @@ export mutation share(
   }
 
   (question, asker) = (access.own_question(db, user, number), access.enrolled_profile(db, user))
-  kind = seen.value.detail.kind()
+  (kind, check) = (seen.value.detail.kind(), seen.value.detail.check())
   check_requested(question, kind)
-  current = offer(db, question, asker, kind, today(zone, tx.now).year_month())
+  if not question.asks_for(seen.value.detail) {
+    fail calls.invalid("That wasn't shared, since the open request is for something else.")
+  }
+
+  current = offer(db, question, asker, kind, check, today(zone, tx.now).year_month())
   check_crowd(current)
   if not asker.fits(current.detail) {
     fail calls.invalid("That wasn't shared, since your profile says that you haven't started yet.")
@@ -82,15 +102,20 @@ fn check_requested(question: Question, kind: DetailKind) {
 
 fn check_crowd(proposed: Offer) {
   // The rule in `State.rules` would also hold if every detail were blocked.
-  claim succeeds == (proposed.crowd >= 5)
+  claim succeeds == (proposed.crowd >= 5 and proposed.others is not some(1..=4))
 
-  if proposed.crowd < min_crowd {
-    fail calls.forbidden("That wasn't shared, since fewer than five people would fit.")
+  match block_for(proposed.crowd, proposed.others) {
+    some(:too_few_alike) =>
+      fail calls.forbidden("That wasn't shared, since fewer than five people would fit.")
+    some(:too_few_others) => fail calls.forbidden(
+      "That wasn't shared, since only one to four people would give the other answer."
+    )
+    none => {}
   }
 }
 
 // Nothing calls this. It proves that an offer on the asker's screen can be shared just when it says
-// that five or more people fit.
+// that five or more people fit, and doesn't say that one to four would give the other answer.
 pub fn offers_are_kept(
   edit db: State,
   edit tx: Tx,
@@ -114,6 +139,7 @@ pub fn offers_are_kept(
   is_offered = screen.requests.any(request => request.offer == shown)
   if question.status is :closed or not has_started or not is_offered { return true }
 
-  share(user, edit db, edit tx, zone, number, seen) catch _ { return shown.crowd < 5 }
-  shown.crowd >= 5
+  is_blocked = shown.crowd < 5 or shown.others is some(1..=4)
+  share(user, edit db, edit tx, zone, number, seen) catch _ { return is_blocked }
+  not is_blocked
 }

@@ -47,7 +47,7 @@ pub fn askers_wait_their_turn(before: State, after: State) -> Bool {
   })
 }
 
-// A question's `active_on` is tested at each release too, since that's what dates a band.
+// A question's `active_on` is tested at each release too, since that dates a length of service.
 pub fn days_are_today(before: State, after: State, now: Moment) -> Bool {
   after.entries.all_new_values(before.entries, entry => entry.day, day => could_be_today(day, now))
     and after.questions.all_new_values(
@@ -120,14 +120,27 @@ pub fn releases_are_the_askers(before: State, after: State, caller: Reader) -> B
   })
 }
 
-// A band from another month can fit the asker too, and that month could be the one they started in.
-pub fn bands_are_current(before: State, after: State) -> Bool {
+// A band or an answer from another month can fit the asker too, and that month could be the one
+// they started in.
+pub fn service_is_current(before: State, after: State) -> Bool {
   after.questions.all_changes(before.questions, (id, _, question) => {
     released_on(after, id).all(detail => match detail {
-      :service(_, as_of) =>
+      :service(_, as_of) | :served(_, _, as_of) =>
         released_on(before, id).has(detail) or question?.active_on.year_month() == as_of
       else => true
     })
+  })
+}
+
+// If everyone but a few could answer a check, silence would point to those few. An answer is
+// released by itself, so that it's counted with all that came before it.
+pub fn answers_expose_nobody_else(before: State, after: State) -> Bool {
+  after.questions.all_changes(before.questions, (id, _, _) => {
+    (earlier, released) = (released_on(before, id), released_on(after, id))
+    answer = released.first_where(it => it.check() is not none and not earlier.has(it)) else return true
+    opposite = answer.opposite() else return false
+    others = crowd.size(after.profiles, earlier + [opposite])
+    released == earlier + [answer] and (others == 0 or others >= 5)
   })
 }
 
@@ -180,7 +193,7 @@ fn may_release(db: State, caller: Reader, id: Str, detail: Detail) -> Bool {
   profile = stored.read(caller) else return false
   asked_by(db, caller).has(id)
     and question.status is not :closed
-    and question.is_requested(detail.kind())
+    and question.asks_for(detail)
     and profile.fits(detail)
 }
 

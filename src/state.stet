@@ -38,8 +38,13 @@ pub fn Question.is_requested(self, kind: DetailKind) -> Bool {
   @requests.any(it => it.kind == kind)
 }
 
-pub fn Question.is_released(self, kind: DetailKind) -> Bool {
-  @released.any(it => it.kind() == kind)
+// Whether an open request is for this: an exact detail, or an answer to that very check.
+pub fn Question.asks_for(self, detail: Detail) -> Bool {
+  @requests.any(it => it.kind == detail.kind() and it.check == detail.check())
+}
+
+pub fn Question.has_exact(self, kind: DetailKind) -> Bool {
+  @released.any(it => it.kind() == kind and it.check() is none)
 }
 
 // One step in a conversation. `adviser_id` is none if it was the asker's.
@@ -192,11 +197,17 @@ pub State is saved_state.Stored {
     )
     proved require kept_consent
 
-    kept_bands = tx.keeps_rule(
-      "a band is that of the month of its release",
-      rules.bands_are_current(before, after),
+    kept_months = tx.keeps_rule(
+      "a length of service is for the month of its release",
+      rules.service_is_current(before, after),
     )
-    proved require kept_bands
+    proved require kept_months
+
+    kept_others = tx.keeps_rule(
+      "an answer leaves nobody, or at least five, with the other answer",
+      rules.answers_expose_nobody_else(before, after),
+    )
+    proved require kept_others
 
     kept_listing = tx.keeps_rule(
       "a conversation shows only the details that were released",

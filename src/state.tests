@@ -55,6 +55,14 @@ fn release(edit db: State, detail: Detail) {
   edit_question(edit db, question => question.released.push(detail))
 }
 
+// Leaves open just the requests that these would answer.
+fn request_only(edit db: State, wanted: [Detail]) {
+  edit_question(edit db, question => {
+    question.requests =
+      wanted.map(it => Request { kind: it.kind(), reason: "Why", check: it.check() })
+  })
+}
+
 fn add_entry(edit db: State, take adviser_id: Text?, take event: Event) {
   db.entries.put(("open", 1), Entry { day, adviser_id, event })
 }
@@ -236,24 +244,59 @@ test "only the asker releases a detail, on request and from their profile" {
   expect broken_by("ann", before: moved, db => release(edit db, :site("Leeds"))) == rule
 }
 
-test "a band is that of the month of its release" {
-  var before = sample_state()
-  edit_question(edit before, question => {
-    question.released = []
-    question.requests = [Request { kind: :service, reason: "Why" }]
-  })
-
+test "a length of service is for the month of its release" {
   // Each of these fits all six people.
-  current = Detail.service(:six_to_nine, day.year_month())
-  started = YearMonth { year: 2020, month: 1 }
-  at_start = Detail.service(:under_one, started)
+  (month, started) = (day.year_month(), YearMonth { year: 2020, month: 1 })
+  (current, at_start) = each(
+    (Detail.service(:six_to_nine, month), Detail.service(:under_one, started)),
+    (Detail.served(:months(1), true, month), Detail.served(:months(1), false, started)),
+  )
+
+  var before = sample_state()
+  edit_question(edit before, question => question.released = [])
+  request_only(edit before, [current])
   expect broken_by("ann", before: before, db => release(edit db, current)) is none
   expect broken_by("ann", before: before, db => release(edit db, at_start))
-    == "a band is that of the month of its release"
+    == "a length of service is for the month of its release"
 
   edit_question(edit before, question => question.active_on = started.first_day())
   expect broken_by("ann", before: before, db => release(edit db, at_start))
     == "what's new is dated today"
+}
+
+test "a request releases only what it asks for, and only the asker's own answer" {
+  rule = "only the asker releases a detail, on request and from their profile"
+  var before = sample_state()
+  for i in 0..5 { enroll(edit before, "york-{i}", "Sales", "York") }
+  possible = [Detail.site("Leeds"), :site_in(["Leeds"], true), :site_in(["York"], false)]
+  (wanted, given) = (each(possible), each(possible))
+  request_only(edit before, [wanted])
+  broken = broken_by("ann", before: before, db => release(edit db, given))
+  expect broken == if given == wanted { none } else { some(rule) }
+  if wanted.opposite() is some(untrue) {
+    expect broken_by("ann", before: before, db => release(edit db, untrue)) == rule
+  }
+}
+
+test "an answer leaves nobody, or at least five, with the other answer" {
+  rule = "an answer leaves nobody, or at least five, with the other answer"
+  (in_legal, not_legal) = (each(0, 1, 4, 5), Detail.department_in(["Legal"], false))
+  var before = sample_state()
+  for i in 0..in_legal { enroll(edit before, "legal-{i}", "Legal", "York") }
+  request_only(edit before, [not_legal, :site("Leeds")])
+  broken = broken_by("ann", before: before, db => release(edit db, not_legal))
+  expect broken == if in_legal is 1 | 4 { some(rule) } else { none }
+
+  // Nobody from Legal is in Leeds, so they don't count once that has been released.
+  var in_leeds = copy before
+  release(edit in_leeds, :site("Leeds"))
+  expect broken_by("ann", before: in_leeds, db => release(edit db, not_legal)) is none
+  both = broken_by("ann", before: before, db => {
+    release(edit db, :site("Leeds"))
+    release(edit db, not_legal)
+  })
+
+  expect both == rule
 }
 
 test "a conversation shows only the details that were released" {
