@@ -4,6 +4,7 @@ import calls
 import server/backend { Tx, User }
 import server/private_rows { Private }
 import ./crowd { Profile }
+import ./organization { Choices }
 import ./roles { Role }
 import ./state { Asked, DeskNote, Question, State }
 
@@ -76,6 +77,11 @@ pub fn desk_question(db: State, user: User, id: Str) -> Question {
 pub fn desk_notes(db: State, user: User, id: Str) -> List<DeskNote> {
   check_role(user, :adviser)
   db.notes.all().under(id).values()
+}
+
+pub fn desk_choices(db: State, user: User) -> Choices {
+  check_role(user, :adviser)
+  organization.all_choices(db)
 }
 
 fn question_with_id(db: State, id: Str) -> Question {

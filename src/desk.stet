@@ -3,10 +3,11 @@ import calls { Seen }
 import time { Date }
 import server/backend { ServerZone, Tx, User }
 import ../share/conversations { Conversation, Event, Message, Reason, Request }
-import ../share/details { DetailKind }
+import ../share/details { Check, DetailKind, Names }
 import ./access
 import ./account
 import ./conversation { today }
+import ./organization { ChoiceName, Choices }
 import ./state { DeskNote, Entry, Question, State }
 
 // Who has taken a question.
@@ -35,6 +36,9 @@ export query one(user: User, db: State, id: Text) -> DeskQuestion {
   }
 }
 
+// The names that a check can pick from.
+export query choices(user: User, db: State) -> Choices { access.desk_choices(db, user) }
+
 export mutation reply(
   user: User,
   edit db: State,
@@ -58,15 +62,57 @@ export mutation request_detail(
   reason: Reason,
 ) {
   question = access.desk_question(db, user, id)
+  check_not_shared(question, kind)
+  check_not_requested(question, kind)
+  conversation.record(edit db, question, by_adviser(zone, tx, :requested(Request { kind, reason })))
+}
+
+// This too works whatever the answer is, and even if it would be blocked.
+export mutation request_check(
+  user: User,
+  edit db: State,
+  edit tx: Tx,
+  zone: ServerZone,
+  id: Text,
+  check: Check,
+  reason: Reason,
+) {
+  (question, kind) = (access.desk_question(db, user, id), check.kind())
+
+  // A band can leave a check's answer open, but an exact department or site can't.
+  if kind is not :service { check_not_shared(question, kind) }
+  check_not_requested(question, kind)
+  listed = access.desk_choices(db, user)
+  tidied: Check = match check {
+    :department(names) => :department(picked_from(listed.departments, names))
+    :site(names) => :site(picked_from(listed.sites, names))
+    :service(length) => :service(length)
+  }
+
+  request = Request { kind, reason, check: tidied }
+  conversation.record(edit db, question, by_adviser(zone, tx, :requested(request)))
+}
+
+fn check_not_shared(question: Question, kind: DetailKind) {
   if question.has_exact(kind) {
     fail calls.invalid("They've already shared their {kind.noun}.")
   }
+}
 
+fn check_not_requested(question: Question, kind: DetailKind) {
   if question.is_requested(kind) {
     fail calls.invalid("They've already been asked for their {kind.noun}.")
   }
+}
 
-  conversation.record(edit db, question, by_adviser(zone, tx, :requested(Request { kind, reason })))
+// Returns each name once. It has to be spelled as it's listed, since that's how profiles have it.
+fn picked_from(listed: [ChoiceName], names: Names) -> Names {
+  distinct = Set.of(names).into_list()
+  for name in distinct {
+    if not listed.any(it => it == name) { fail calls.invalid("“{name}” isn't listed.") }
+  }
+
+  Names.of(distinct) else panic("there was at least one name")
 }
 
 // `seen` is how many lines the conversation had, so nobody closes it over one that they've missed.

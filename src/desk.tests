@@ -82,14 +82,25 @@ test "neither an administrator nor the asker can use the desk" {
     (id, caller) = (id_of(adviser("pat"), "Overtime"), signed_in(each("ann", "admin")))
     expect caller.send(Server.queue.list(:with_desk, Query {})) fails e and e.kind is :forbidden
     expect caller.send(Server.desk.one(id)) fails e and e.kind is :forbidden
+    expect caller.send(Server.desk.choices()) fails e and e.kind is :forbidden
     for call in [
       Server.desk.reply(id, "Hello"),
       Server.desk.request_detail(id, :site, "Why not?"),
+      Server.desk.request_check(id, :site(["Leeds"]), "Why not?"),
       Server.desk.add_note(id, "Hello"),
       Server.desk.set_closed(id, Seen.of(1), true),
       Server.desk.set_taken(id, Seen.of(Handler.nobody), true),
     ] {
       expect caller.send(call) fails e and e.message == "Only advisers can use the desk."
     }
+  })
+}
+
+test "a check takes a question that nobody has taken, and puts it with the asker" {
+  play_with_colleagues(() => {
+    (_, pat) = (ask_about(enrolled("ann"), "Overtime"), adviser("pat"))
+    id = id_of(pat, "Overtime")
+    pat.send(Server.desk.request_check(id, :site(["Leeds"]), "It varies."))
+    expect status_of(pat, id) is :with_asker and pat.send(Server.desk.one(id)).handler is :me
   })
 }

@@ -26,6 +26,15 @@ pub fn Office.request(self, kinds: [DetailKind]) {
   }
 }
 
+pub fn Office.check(self, check: Check) {
+  @pat.send(Server.desk.request_check(@id, check, "The rules differ."))
+}
+
+pub fn Office.share_exact(self, kind: DetailKind) {
+  @request([kind])
+  agree(@ann, offered(@ann, kind))
+}
+
 pub fn offered(asker: TestClient, kind: DetailKind, number: Int = 1) -> Offer {
   requests = asker.send(Server.asking.one(number)).requests
   requests.first_where(it => it.kind == kind)?.offer else panic("not offered")

@@ -137,7 +137,8 @@ pub fn service_is_current(before: State, after: State) -> Bool {
 pub fn answers_expose_nobody_else(before: State, after: State) -> Bool {
   after.questions.all_changes(before.questions, (id, _, _) => {
     (earlier, released) = (released_on(before, id), released_on(after, id))
-    answer = released.first_where(it => it.check() is not none and not earlier.has(it)) else return true
+    answer =
+      released.first_where(it => it.check() is not none and not earlier.has(it)) else return true
     opposite = answer.opposite() else return false
     others = crowd.size(after.profiles, earlier + [opposite])
     released == earlier + [answer] and (others == 0 or others >= 5)

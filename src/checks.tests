@@ -1,0 +1,311 @@
+// Yes-or-no checks, from the adviser's request to the asker's answer.
+import calls { Edit, Seen }
+import json
+import server/scenarios { TestClient, kill, move_clock, start }
+import ../share/details { Check, DetailKind }
+import ./account { signed_in }
+import ./asking { ask_about }
+import ./desk { adviser, id_of }
+import ./disclosure { Offer, Office, agree, offered }
+import ./people { invited }
+import ./profile { Answers, play_with_lists }
+import ./organization
+
+with scenarios
+
+pub const perth_or_oban = Check.site(["Perth", "Oban"])
+pub const in_legal = Check.department(["Legal"])
+pub const two_years = Check.service(:years(2))
+
+// Each row has the people who share a profile.
+const firm: List<(Text, Answers)> = [
+  ("ann al amy", Answers { department: "Sales", site: "Leeds", start_month: 1, start_year: 2020 }),
+  ("yan yo yui", Answers { department: "Sales", site: "York", start_month: 1, start_year: 2020 }),
+  ("ben bo bea", Answers { department: "Sales", site: "Perth", start_month: 3, start_year: 2025 }),
+  ("oli oz", Answers { department: "Sales", site: "Oban", start_month: 3, start_year: 2025 }),
+  (
+    "fay flo fin fi fox fern",
+    Answers { department: "Finance", site: "Leeds", start_month: 4, start_year: 2025 },
+  ),
+  ("lee liv", Answers { department: "Legal", site: "York", start_month: 1, start_year: 2020 }),
+]
+
+// Plays a scene with those nineteen enrolled, and Pat at the desk.
+pub fn play_with_firm(scene: fn()) {
+  play_with_lists(() => {
+    admin = signed_in("admin")
+    admin.send(Server.organization.add(:departments, "Legal"))
+    for name in ["Perth", "Oban"] { admin.send(Server.organization.add(:sites, name)) }
+    for (names, answers) in firm {
+      for name in names.split(' ') { save_profile(invited(name).0, answers) }
+    }
+
+    _ = adviser("pat")
+    scene()
+  })
+}
+
+fn save_profile(employee: TestClient, answers: Answers) {
+  saved = employee.send(Server.profile.mine()).answers
+  _ = employee.send(Server.profile.save(Edit.of(saved, some(answers))))
+}
+
+pub fn move_to(employee: TestClient, site: Str) {
+  saved = employee.send(Server.profile.mine()).answers else panic("not enrolled")
+  save_profile(employee, Answers { ..saved, site })
+}
+
+// Has them ask their first question. The Office's `ann` is whoever asked.
+pub fn asked_by(name: Str) -> Office {
+  (asker, pat) = (signed_in(name), signed_in("pat"))
+  _ = ask_about(asker, "Overtime")
+  Office { ann: asker, id: id_of(pat, "Overtime"), pat }
+}
+
+fn Office.checked(self, check: Check) -> Offer {
+  @check(check)
+  offered(@ann, check.kind())
+}
+
+fn Office.crowd(self) -> Int { @ann.send(Server.asking.one(1)).crowd }
+
+// The answer, how many would give it, and how many would give the other.
+fn Offer.summary(self) -> Text {
+  "{@detail.text()} ({@crowd} to {@others else panic("not a check")})"
+}
+
+fn expect_blocked(office: Office, offer: Offer, why: Str) {
+  expect agree(office.ann, offer) fails e and e.kind is :forbidden and e.message.contains(why)
+  office.ann.send(Server.disclosure.decline(1, offer.detail.kind()))
+}
+
+test "a check can be shared where the exact site is blocked, whichever the answer is" {
+  play_with_firm(() => {
+    ann = asked_by("ann")
+    ann.share_exact(:department)
+    ann.request([:site])
+    expect ann.crowd() == 11 and offered(ann.ann, :site).crowd == 3
+    expect_blocked(ann, offered(ann.ann, :site), "fewer than five")
+    no = ann.checked(perth_or_oban)
+    expect no.summary() == "Site: not Perth or Oban (6 to 5)"
+    agree(ann.ann, no)
+    expect ann.known() == ["Sales", "Site: not Perth or Oban"] and ann.crowd() == 6
+
+    ben = asked_by("ben")
+    ben.share_exact(:department)
+    yes = ben.checked(perth_or_oban)
+    expect yes.summary() == "Site: Perth or Oban (5 to 6)"
+    agree(ben.ann, yes)
+    expect ben.known() == ["Sales", "Site: Perth or Oban"]
+  })
+}
+
+test "a check that would point to two people is blocked for both answers" {
+  play_with_firm(() => {
+    (name, summary, why) = each(
+      ("lee", "Department: Legal (2 to 17)", "fewer than five people would fit"),
+      ("ann", "Department: not Legal (17 to 2)", "would give the other answer"),
+    )
+    office = asked_by(name)
+    offer = office.checked(in_legal)
+    expect offer.summary() == summary
+    expect agree(office.ann, Offer { ..offer, crowd: 14, others: 5 }) fails e
+      and e.message.contains(why)
+    expect_blocked(office, offer, why)
+    expect office.known().is_empty()
+  })
+}
+
+test "the exact site may follow a check, but no check follows the exact site or department" {
+  play_with_firm(() => {
+    fay = asked_by("fay")
+    fay.share_exact(:department)
+    offer = fay.checked(:site(["Leeds", "York"]))
+    expect offer.summary() == "Site: Leeds or York (6 to 0)"
+    agree(fay.ann, offer)
+    fay.share_exact(:site)
+    expect fay.known() == ["Finance", "Site: Leeds or York", "Leeds"] and fay.crowd() == 6
+    for check in [perth_or_oban, in_legal] {
+      expect fay.check(check) fails e and e.message.contains("already shared")
+    }
+  })
+}
+
+test "a check on service may follow a band, in years or in months" {
+  play_with_firm(() => {
+    ben = asked_by("ben")
+    ben.share_exact(:service)
+    expect ben.known() == ["1–2 years"] and ben.crowd() == 11
+    (check, text) = each((two_years, "2 years"), (Check.service(:months(24)), "24 months"))
+    offer = ben.checked(check)
+    expect offer.summary() == "At least {text}, as of March 2027 (5 to 6)"
+    agree(ben.ann, offer)
+    expect ben.crowd() == 5
+    expect ben.request([:service]) fails e and e.message.contains("already shared")
+  })
+}
+
+test "an answer on service is for the month in which it's shared, and stays so" {
+  play_with_firm(() => {
+    in_march = asked_by("fay")
+    offer = in_march.checked(two_years)
+    expect offer.summary() == "Under 2 years, as of March 2027 (6 to 13)"
+    is_shared = each(true, false)
+    if is_shared { agree(in_march.ann, offer) }
+
+    move_clock(24h * 31)
+    fay = Office { ..in_march, ann: signed_in("fay"), pat: signed_in("pat") }
+    if is_shared {
+      expect fay.crowd() == 6
+      _ = profile.enrolled("new", "Finance", year: 2027)
+      expect fay.known() == ["Under 2 years, as of March 2027"] and fay.crowd() == 6
+    } else {
+      expect agree(fay.ann, offer) fails e and e.code == "changed_elsewhere"
+      expect offered(fay.ann, :service).summary() == "At least 2 years, as of April 2027 (19 to 0)"
+    }
+  })
+}
+
+test "each answer narrows every later count, for exact details too" {
+  play_with_firm(() => {
+    ann = asked_by("ann")
+    for (check, summary) in [
+      (perth_or_oban, "Site: not Perth or Oban (14 to 5)"),
+      (Check.site(["Leeds"]), "Site: Leeds (9 to 5)"),
+    ] {
+      offer = ann.checked(check)
+      expect offer.summary() == summary
+      agree(ann.ann, offer)
+    }
+
+    ann.request([:department])
+    expect offered(ann.ann, :department).crowd == 3
+    expect_blocked(ann, offered(ann.ann, :department), "fewer than five")
+    narrow = ann.checked(:department(["Sales", "Legal"]))
+    expect narrow.summary() == "Department: Sales or Legal (3 to 6)"
+    expect_blocked(ann, narrow, "fewer than five")
+    expect ann.known() == ["Site: not Perth or Oban", "Site: Leeds"]
+  })
+}
+
+test "nothing is released if the answer, a count or what's released isn't what the asker saw" {
+  play_with_firm(() => {
+    ann = asked_by("ann")
+    ann.share_exact(:department)
+    seen = ann.checked(perth_or_oban)
+    change = each("others fall to four", "others grow", "crowd falls", "she moves", "she shares")
+    match change {
+      "others fall to four" => signed_in("oli").send(Server.profile.erase())
+      "others grow" => _ = profile.enrolled("new", site: "Oban")
+      "crowd falls" => signed_in("yan").send(Server.profile.erase())
+      "she moves" => move_to(ann.ann, "Perth")
+      else => agree(ann.ann, ann.checked(:service(:months(1))))
+    }
+
+    on_desk = ann.pat.send(Server.desk.one(ann.id))
+    expect agree(ann.ann, seen) fails e
+      and (e.code == "changed_elsewhere"
+        or change == "others fall to four" and e.kind is :forbidden)
+    expect ann.pat.send(Server.desk.one(ann.id)) == on_desk
+  })
+}
+
+test "an asker can't choose the answer, or give anything but what's requested" {
+  play_with_firm(() => {
+    ann = asked_by("ann")
+    ann.request([:site])
+    exact = offered(ann.ann, :site)
+    ann.ann.send(Server.disclosure.decline(1, :site))
+    earlier = ann.checked(:site(["Leeds"]))
+    ann.ann.send(Server.disclosure.decline(1, :site))
+    no = ann.checked(perth_or_oban)
+    yes = Offer { ..no, detail: :site_in(["Perth", "Oban"], true), crowd: 5, others: 14 }
+    expect agree(ann.ann, yes) fails e and e.code == "changed_elsewhere"
+    for stale in [exact, earlier] {
+      expect agree(ann.ann, stale) fails e and e.message.contains("for something else")
+    }
+
+    ann.ann.send(Server.disclosure.decline(1, :site))
+    ann.request([:site])
+    expect agree(ann.ann, no) fails e and e.message.contains("for something else")
+    expect ann.known().is_empty()
+  })
+}
+
+test "a check keeps a name that's removed from the list, and outlasts a restart" {
+  play_with_firm(() => {
+    ben = asked_by("ben")
+    ben.check(:site(["Perth", "Oban", "Perth"]))
+    signed_in("admin").send(Server.organization.remove(:sites, "Oban"))
+    kill()
+    start([])
+    offer = offered(ben.ann, :site)
+    expect offer.summary() == "Site: Perth or Oban (5 to 14)"
+    agree(ben.ann, offer)
+    kill()
+    start([])
+    expect ben.known() == ["Site: Perth or Oban"] and ben.crowd() == 5
+    expect ben.check(perth_or_oban) fails e and e.message == "“Oban” isn't listed."
+    expect ben.pat.send(Server.desk.choices()).sites == ["Leeds", "Perth", "York"]
+  })
+}
+
+// ## Refusals
+
+// This can send what the types rule out.
+fn Office.post_check(self, check: Str, reason: Str = "Why") -> Int {
+  var call = @pat.new_call(Server.desk.request_check(@id, two_years, "Why"))
+  call.body = json.fill(`{"id": ?, "reason": ?, "check": null}`, @id, reason).replace("null", check)
+  call.send().status()
+}
+
+test "a check needs listed names or a length in range, and a reason" {
+  play_with_lists(() => {
+    office = disclosure.open_office()
+    before = office.pat.send(Server.desk.one(office.id))
+    for check in [
+      `{"site": []}`,
+      `{"department": []}`,
+      `{"site": ["Leeds", "Hull"]}`,
+      `{"site": ["leeds"]}`,
+      `{"site": ["Sales"]}`,
+      `{"department": ["Leeds"]}`,
+      `{"service": {"months": 0}}`,
+      `{"service": {"months": 25}}`,
+      `{"service": {"years": 0}}`,
+      `{"service": {"years": 41}}`,
+      `{"service": {"years": 1.5}}`,
+    ] {
+      expect (check, office.post_check(check)) == (check, 400)
+    }
+
+    expect office.post_check(`{"site": ["Leeds"]}`, " ") == 400
+    expect office.pat.send(Server.desk.one(office.id)) == before
+    for (check, kind) in [
+      (`{"site": ["Leeds"]}`, DetailKind.site),
+      (`{"department": ["Sales"]}`, DetailKind.department),
+      (`{"service": {"months": 1}}`, DetailKind.service),
+      (`{"service": {"months": 24}}`, DetailKind.service),
+      (`{"service": {"years": 40}}`, DetailKind.service),
+    ] {
+      expect (check, office.post_check(check)) == (check, 200)
+      office.ann.send(Server.disclosure.decline(1, kind))
+    }
+  })
+}
+
+test "each detail has one open request at most, and closing ends the checks" {
+  play_with_lists(() => {
+    (office, in_leeds) = (disclosure.open_office(), Check.site(["Leeds"]))
+    if each(true, false) { office.check(in_leeds) } else { office.request([:site]) }
+    expect office.check(:site(["York"])) fails e and e.message.contains("already been asked")
+    expect office.request([:site]) fails e and e.message.contains("already been asked")
+    offer = office.checked(two_years)
+
+    office.pat.send(Server.desk.set_closed(office.id, Seen.of(3), true))
+    expect office.check(in_leeds) fails e and e.message.contains("closed")
+    office.pat.send(Server.desk.set_closed(office.id, Seen.of(4), false))
+    expect office.ann.send(Server.asking.one(1)).requests.is_empty()
+    expect agree(office.ann, offer) fails e and e.message.contains("no open request")
+  })
+}
