@@ -63,6 +63,14 @@ pub fn Detail.check(self) -> Check? {
   }
 }
 
+// This is none if it's exact.
+pub fn Detail.is_yes(self) -> Bool? {
+  match self {
+    :department_in(_, is_yes) | :site_in(_, is_yes) | :served(_, is_yes, _) => is_yes
+    else => none
+  }
+}
+
 // The other answer to the same check, or none if this is exact.
 pub fn Detail.opposite(self) -> Detail? {
   match self {
@@ -83,6 +91,13 @@ pub fn block_for(crowd: Int, others: Int?) -> Block? {
 }
 
 // ## In words
+
+pub fn Check.question(self) -> Text {
+  match self {
+    :department(names) | :site(names) => "Is your {@kind().noun} {one_of(names)}?"
+    :service(length) => "Have you served at least {length.text()}?"
+  }
+}
 
 // This can stand alone, as in "Site: not Perth or Oban".
 pub fn Detail.text(self) -> Text {

@@ -62,11 +62,6 @@ pub fn asked_by(name: Str) -> Office {
   Office { ann: asker, id: id_of(pat, "Overtime"), pat }
 }
 
-fn Office.checked(self, check: Check) -> Offer {
-  @check(check)
-  offered(@ann, check.kind())
-}
-
 fn Office.crowd(self) -> Int { @ann.send(Server.asking.one(1)).crowd }
 
 // The answer, how many would give it, and how many would give the other.

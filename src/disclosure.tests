@@ -30,6 +30,11 @@ pub fn Office.check(self, check: Check) {
   @pat.send(Server.desk.request_check(@id, check, "The rules differ."))
 }
 
+pub fn Office.checked(self, check: Check) -> Offer {
+  @check(check)
+  offered(@ann, check.kind())
+}
+
 pub fn Office.share_exact(self, kind: DetailKind) {
   @request([kind])
   agree(@ann, offered(@ann, kind))

@@ -57,7 +57,10 @@ fn is_chosen(query: Query, field: Str, value: Str) -> Bool {
 
 fn row_of(db: State, question: Question) -> Row {
   Question { id, subject, topic, asked_on, active_on, .. } = question
-  shared = question.released.map(detail => detail.text()).join(", ")
+
+  // An answer may have a comma of its own.
+  separator = if question.released.any(it => it.check() is not none) { "; " } else { ", " }
+  shared = question.released.map(detail => detail.text()).join(separator)
   adviser = question.adviser_id.map(it => account.name_of(db, it)) else ""
   Row { id, subject, topic, shared, adviser, asked_on, active_on }
 }

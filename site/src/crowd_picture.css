@@ -2,6 +2,7 @@
 .too-small { --figure: light-dark(#a8500a, #f0a860) }
 
 .caption { display: flex; gap: 1rem; justify-content: space-between; margin: 0 }
+.caption span { overflow-wrap: anywhere }
 .caption strong { color: var(--figure); white-space: nowrap }
 
 .figures { display: flex; flex-wrap: wrap; gap: 4px; align-items: end }

@@ -22,9 +22,9 @@ p { max-width: none; margin: 0; overflow-wrap: anywhere }
 .step .marker { height: 1.5em }
 
 .known { display: grid; gap: 0.5rem; margin: 0 }
-.known div { display: flex; gap: 1rem; justify-content: space-between; align-items: baseline }
-.known dt { flex: none; color: var(--foreground); font: inherit }
-.known dd { margin: 0; text-align: end; overflow-wrap: anywhere }
+.known > div { display: grid; grid-template-columns: auto minmax(0, 1fr); gap: 0.25rem 1rem; align-items: baseline }
+.known dt { color: var(--foreground); font: inherit }
+.known dd { grid-column: 2; margin: 0; text-align: end; overflow-wrap: anywhere }
 
 @media (max-width: 40rem) {
   .step .byline { flex-direction: column; gap: 0 }

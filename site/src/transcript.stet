@@ -9,24 +9,39 @@ pub type Side = asker | desk
 
 pub view Transcript(lines: [Line], side: Side) {
   <ol class="transcript">
-    for line in lines {
+    for i, line in lines {
       speaker = line.adviser else if side is :asker { "You" } else { "The asker" }
       their = if side is :asker { "your" } else { "their" }
       match line.event {
         :wrote(text) => <Bubble line={line} speaker={speaker} text={text}/>
         :requested(request) => <Step
           line={line}
-          text="{speaker} asked for {their} {request.kind.noun}: “{request.reason}”"
+          text={match request.check {
+            some(check) => "{speaker} asked “{check.question()}”, saying: “{request.reason}”"
+            none => "{speaker} asked for {their} {request.kind.noun}: “{request.reason}”"
+          }}
         >
           <Icon name={icons.message_circle_question_mark}/>
         </Step>
         :released(detail) => <Step
           line={line}
-          text="{speaker} shared {their} {detail.kind().noun}: {detail.text()}"
+          text={match detail.is_yes() {
+            some(is_yes) => "{speaker} answered {yes_or_no(is_yes)}. {detail.text()}"
+            none => "{speaker} shared {their} {detail.kind().noun}: {detail.text()}"
+          }}
         >
           <Icon name={icons.eye}/>
         </Step>
-        :declined(kind) => <Step line={line} text="{speaker} didn't share {their} {kind.noun}">
+        :declined(kind) => <Step
+          line={line}
+          text={
+            if was_check(lines[..i], kind) {
+              "{speaker} didn't answer the check on {their} {kind.noun}"
+            } else {
+              "{speaker} didn't share {their} {kind.noun}"
+            }
+          }
+        >
           <Icon name={icons.eye_off}/>
         </Step>
         :closed => <Step line={line} text="{speaker} closed the question">
@@ -38,6 +53,21 @@ pub view Transcript(lines: [Line], side: Side) {
       }
     }
   </ol>
+}
+
+pub fn yes_or_no(is_yes: Bool) -> Text {
+  if is_yes { "yes" } else { "no" }
+}
+
+// Whether the latest request about this detail was a check.
+fn was_check(earlier: [Line], kind: DetailKind) -> Bool {
+  for line in reverse earlier {
+    if line.event is :requested(request) and request.kind == kind {
+      return request.check is not none
+    }
+  }
+
+  false
 }
 
 view Bubble(line: Line, speaker: Str, text: Str) {
@@ -61,7 +91,7 @@ view Step(line: Line, text: Str, children: view()) {
   </li>
 }
 
-// Each of the three details, with its value if that has been released. `unknown` draws the others.
+// Each of the three details, with all that has been released about it. `unknown` draws the others.
 pub view KnownDetails(
   released: [Detail],
   unknown: view(DetailKind) = view(_kind) { "Not shared" },
@@ -70,11 +100,10 @@ pub view KnownDetails(
     for kind in DetailKind.all {
       <div>
         <dt>{kind.label}</dt>
-        if released.first_where(it => it.kind() == kind) is some(detail) {
-          <dd><strong>{detail.text()}</strong></dd>
-        } else {
-          <dd class="muted">unknown(kind)</dd>
+        for i, detail in released if detail.kind() == kind key i {
+          <dd><strong>{detail.value()}</strong></dd>
         }
+        if not released.any(it => it.kind() == kind) { <dd class="muted">unknown(kind)</dd> }
       </div>
     }
   </dl>

@@ -1,0 +1,160 @@
+// Yes-or-no checks on both sides' screens, against the real server.
+import test_tabs { BrowserTab, css }
+import server/scenarios { becomes_true }
+import ./account { signed_in }
+import ./checks { asked_by, in_legal, move_to, perth_or_oban, play_with_firm, two_years }
+import ./disclosure { agree }
+import ./profile
+
+with scenarios, test_tabs
+
+fn counts(tab: BrowserTab) -> List<Text> { tab.texts(css(".request .caption strong")) }
+
+// ## The asker
+
+test "the asker sees the check, their answer and three crowds, and shares it" {
+  play_with_firm(() => {
+    ann = asked_by("ann")
+    ann.share_exact(:department)
+    ann.check(perth_or_oban)
+    tab = ann.ann.open_tab("/questions/1")
+    expect tab.texts(css(".request hgroup > *"))
+      == ["Is your site Perth or Oban?", "The adviser says: “The rules differ.”"]
+    expect tab.texts(css(".answer")) == ["Going by your profile, your answer is no."]
+    expect tab.texts(css(".request h3")) == ["So far", "Would say no, like you", "Would say yes"]
+    expect tab.texts(css(".request .caption")) == [
+      "Sales 11 people",
+      "Sales + Site: not Perth or Oban 6 people",
+      "Sales + Site: Perth or Oban 5 people",
+    ]
+
+    tab.click("Share “no”")
+    expect tab.texts(css(".said"))[3..] == [
+      "pat asked “Is your site Perth or Oban?”, saying: “The rules differ.”",
+      "You answered no. Site: not Perth or Oban",
+    ]
+    expect tab.texts(css("aside dd")) == ["Sales", "not Perth or Oban", "Not shared"]
+    expect tab.texts(css("aside .caption")) == ["Sales + Site: not Perth or Oban 6 people"]
+
+    for name in ["al", "yan"] { move_to(signed_in(name), "Perth") }
+    expect becomes_true(15s, () => tab.is_visible(css("aside .alert")))
+    expect tab.has_text(css("aside .alert"), "some have left")
+    tab.click("Your questions")
+    expect tab.has_text(css("li small"), "Shared Sales + Site: not Perth or Oban")
+  })
+}
+
+test "a blocked asker is told which rule blocks them, and can only decline" {
+  play_with_firm(() => {
+    (name, shown, why) = each(
+      (
+        "lee",
+        ["19 people", "2 people", "17 people"],
+        "2 people would give your answer and it takes five.",
+      ),
+      ("ann", ["19 people", "17 people", "2 people"], "only 2 people would give the other answer."),
+    )
+    office = asked_by(name)
+    office.check(in_legal)
+    tab = office.ann.open_tab("/questions/1")
+    expect counts(tab).join(" ") == shown.join(" ")
+    expect tab.has_text(css(".alert"), "Sharing is blocked, because {why}")
+    expect tab.texts(css(".request button")) == ["Don't share"]
+    tab.click("Don't share my answer about my department")
+
+    office.request([:department])
+    expect becomes_true(15s, () => tab.is_visible("Share your department?"))
+    office.ann.send(Server.disclosure.decline(1, :department))
+    expect office.pat.open_tab("/desk/{office.id}").texts(css(".said"))[1..] == [
+      "pat asked “Is your department Legal?”, saying: “The rules differ.”",
+      "The asker didn't answer the check on their department",
+      "pat asked for their department: “The rules differ.”",
+      "The asker didn't share their department",
+    ]
+  })
+}
+
+test "an answer that nobody would give isn't drawn as too small a crowd" {
+  play_with_firm(() => {
+    fay = asked_by("fay")
+    fay.check(:service(:months(1)))
+    tab = fay.ann.open_tab("/questions/1")
+    expect tab.is_visible("Have you served at least 1 month?")
+    expect counts(tab) == ["19 people", "19 people", "0 people"]
+    expect tab.count(css(".vacancy, .too-small, .alert")) == 0
+    tab.click("Share “yes”")
+    expect fay.known() == ["At least 1 month, as of March 2027"]
+  })
+}
+
+test "if a colleague leaves while an answer is on its way, the screen shows it blocked" {
+  play_with_firm(() => {
+    (ann, oli) = (asked_by("ann"), signed_in("oli"))
+    ann.share_exact(:department)
+    ann.check(perth_or_oban)
+    tab = ann.ann.open_tab("/questions/1")
+    tab.set_network(:late_request(2s))
+    tab.click("Share “no”")
+    oli.send(Server.profile.erase())
+    refusal = "That wasn't shared, since only one to four people would give the other answer."
+    expect becomes_true(15s, () => tab.is_visible(refusal))
+    expect becomes_true(15s, () => counts(tab) == ["10 people", "6 people", "4 people"])
+    expect tab.has_text(css(".request .alert"), "blocked") and ann.known() == ["Sales"]
+  })
+}
+
+test "if the asker's answer changes on the screen, it's only released once they agree to that" {
+  play_with_firm(() => {
+    ann = asked_by("ann")
+    ann.share_exact(:department)
+    ann.check(perth_or_oban)
+    tab = ann.ann.open_tab("/questions/1")
+    move_to(signed_in("ann"), "Perth")
+    expect becomes_true(15s, () => tab.has_text(css(".answer"), "is yes."))
+    expect counts(tab) == ["11 people", "6 people", "5 people"]
+    tab.click("Share “yes”")
+    expect ann.known() == ["Sales"]
+    tab.click("Share “yes”")
+    expect ann.known() == ["Sales", "Site: Perth or Oban"]
+  })
+}
+
+test "someone who has erased their profile still sees the check, and can only decline" {
+  play_with_firm(() => {
+    ann = asked_by("ann")
+    ann.check(two_years)
+    ann.ann.send(Server.profile.erase())
+    tab = ann.ann.open_tab("/questions/1")
+    expect tab.is_visible("Have you served at least 2 years?")
+    expect tab.texts(css(".request button")) == ["Don't share"]
+  })
+}
+
+// ## The desk
+
+test "every answer shows on both sides, and the desk's list and search have them" {
+  play_with_firm(() => {
+    ann = asked_by("ann")
+    for check in [perth_or_oban, :service(:months(6)), :site(["Leeds"]), perth_or_oban] {
+      agree(ann.ann, ann.checked(check))
+    }
+
+    _ = asked_by("ben")
+    known: List<Text> = [
+      "not Perth or Oban",
+      "Leeds",
+      "not Perth or Oban",
+      "At least 6 months, as of March 2027",
+    ]
+    expect ann.ann.open_tab("/questions/1").texts(css("dd strong")) == known
+    tab = ann.pat.open_tab("/desk/{ann.id}")
+    expect tab.texts(css("dd strong")) == known
+    for search in ["not+oban", "6+months+march"] {
+      tab.visit("/desk?search=" + search)
+      expect tab.count(css(".row-link")) == 1
+      expect tab.is_visible(
+        "Site: not Perth or Oban; At least 6 months, as of March 2027; Site: Leeds; Site: not Perth or Oban"
+      )
+    }
+  })
+}
