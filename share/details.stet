@@ -81,6 +81,15 @@ pub fn Detail.opposite(self) -> Detail? {
   }
 }
 
+pub fn may_ask_exactly(released: [Detail], kind: DetailKind) -> Bool {
+  not released.any(it => it.kind() == kind and it.check() is none)
+}
+
+// A band can leave a check's answer open, but an exact department or site can't.
+pub fn may_check(released: [Detail], kind: DetailKind) -> Bool {
+  kind is :service or may_ask_exactly(released, kind)
+}
+
 // The rule that stops a release.
 pub type Block = too_few_alike | too_few_others
 

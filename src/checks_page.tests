@@ -3,8 +3,9 @@ import test_tabs { BrowserTab, css }
 import server/scenarios { becomes_true }
 import ./account { signed_in }
 import ./checks { asked_by, in_legal, move_to, perth_or_oban, play_with_firm, two_years }
-import ./disclosure { agree }
+import ./disclosure { agree, offered }
 import ./profile
+import ./organization
 
 with scenarios, test_tabs
 
@@ -156,5 +157,74 @@ test "every answer shows on both sides, and the desk's list and search have them
         "Site: not Perth or Oban; At least 6 months, as of March 2027; Site: Leeds; Site: not Perth or Oban"
       )
     }
+  })
+}
+
+fn pick(tab: BrowserTab, noun: Str, name: Str) {
+  tab.type("Is their {noun} one of these?", name.first_bytes(3))
+  tab.click(css("[role=option]", text: name))
+}
+
+fn send_check(tab: BrowserTab) {
+  tab.type("Why would it help?", "It varies.")
+  tab.click("Send check")
+}
+
+test "an adviser picks names from a list that has no counts, and may ask more afterwards" {
+  play_with_firm(() => {
+    ann = asked_by("ann")
+    tab = ann.pat.open_tab("/desk/{ann.id}")
+    tab.click("Check their site")
+    send_check(tab)
+    expect tab.is_visible("Choose at least one name.")
+    tab.click("Is their site one of these?")
+    expect tab.texts(css("[role=option]")) == ["Leeds", "Oban", "Perth", "York"]
+    for name in ["Perth", "Oban"] { pick(tab, "site", name) }
+    send_check(tab)
+    expect tab.texts(css("dd")) == ["Check Ask", "Requested", "Check Ask"]
+
+    agree(ann.ann, offered(ann.ann, :site))
+    expect becomes_true(
+      15s,
+      () => tab.texts(css("dd")) == ["Check Ask", "not Perth or Oban", "Check Ask", "Check Ask"],
+    )
+    tab.click("Check their department")
+    pick(tab, "department", "Sales")
+    send_check(tab)
+    expect offered(ann.ann, :department).detail.text() == "Department: Sales"
+    tab.click("Close question")
+    expect tab.texts(css("dd")) == ["Not shared", "not Perth or Oban", "Not shared"]
+  })
+}
+
+test "if a name is removed while the adviser is choosing, the check is refused and its words stay" {
+  play_with_firm(() => {
+    ann = asked_by("ann")
+    tab = ann.pat.open_tab("/desk/{ann.id}")
+    tab.click("Check their site")
+    pick(tab, "site", "Oban")
+    signed_in("admin").send(Server.organization.remove(:sites, "Oban"))
+    send_check(tab)
+    expect tab.is_visible("“Oban” isn't listed.")
+      and tab.value("Why would it help?") == "It varies."
+  })
+}
+
+test "after a band, an adviser checks a length of service in months or in years" {
+  play_with_firm(() => {
+    ben = asked_by("ben")
+    ben.share_exact(:service)
+    tab = ben.pat.open_tab("/desk/{ben.id}")
+    expect tab.texts(css("dd"))[2..] == ["1–2 years", "Check"]
+    (unit, most) = each(("months", 24), ("years", 40))
+    tab.click("Check their length of service")
+    tab.type("Served at least", "{most + 1}")
+    tab.type("Counted in", "{unit} (1 to {most})")
+    send_check(tab)
+    expect tab.is_visible("Enter 1 to {most} whole {unit}.")
+    tab.type("Served at least", "{most}")
+    send_check(tab)
+    expect tab.texts(css(".said")).last()
+      == "pat asked “Have you served at least {most} {unit}?”, saying: “It varies.”"
   })
 }

@@ -3,7 +3,7 @@ import calls { Seen }
 import time { Date }
 import server/backend { ServerZone, Tx, User }
 import ../share/conversations { Conversation, Event, Message, Reason, Request }
-import ../share/details { Check, DetailKind, Names }
+import ../share/details { Check, DetailKind, Names, may_ask_exactly, may_check }
 import ./access
 import ./account
 import ./conversation { today }
@@ -62,7 +62,7 @@ export mutation request_detail(
   reason: Reason,
 ) {
   question = access.desk_question(db, user, id)
-  check_not_shared(question, kind)
+  if not may_ask_exactly(question.released, kind) { fail already_shared(kind) }
   check_not_requested(question, kind)
   conversation.record(edit db, question, by_adviser(zone, tx, :requested(Request { kind, reason })))
 }
@@ -78,9 +78,7 @@ export mutation request_check(
   reason: Reason,
 ) {
   (question, kind) = (access.desk_question(db, user, id), check.kind())
-
-  // A band can leave a check's answer open, but an exact department or site can't.
-  if kind is not :service { check_not_shared(question, kind) }
+  if not may_check(question.released, kind) { fail already_shared(kind) }
   check_not_requested(question, kind)
   listed = access.desk_choices(db, user)
   tidied: Check = match check {
@@ -93,10 +91,8 @@ export mutation request_check(
   conversation.record(edit db, question, by_adviser(zone, tx, :requested(request)))
 }
 
-fn check_not_shared(question: Question, kind: DetailKind) {
-  if question.has_exact(kind) {
-    fail calls.invalid("They've already shared their {kind.noun}.")
-  }
+fn already_shared(kind: DetailKind) -> calls.CallError {
+  calls.invalid("They've already shared their {kind.noun}.")
 }
 
 fn check_not_requested(question: Question, kind: DetailKind) {

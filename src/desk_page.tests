@@ -73,11 +73,11 @@ test "an adviser asks for details, keeps a note, replies and closes" {
     tab.click("Overtime")
     ask_for(tab, "site")
     ask_for(tab, "department")
-    expect tab.texts(css("dd")) == ["Requested", "Requested", "Ask"]
+    expect tab.texts(css("dd")) == ["Requested", "Requested", "Check Ask"]
 
     agree(office.ann, offered(office.ann, :site))
     office.ann.send(Server.disclosure.decline(1, :department))
-    expect becomes_true(15s, () => tab.texts(css("dd")) == ["Ask", "Leeds", "Ask"])
+    expect becomes_true(15s, () => tab.texts(css("dd")) == ["Check Ask", "Leeds", "Check Ask"])
     tab.type("New note", "Ask payroll.")
     tab.click("Add note")
     tab.type("Your reply", "It's paid monthly.")
@@ -106,9 +106,18 @@ test "the browser asks before a reload loses what an adviser has typed" {
   play_with_colleagues(() => {
     (_, pat) = (ask_about(enrolled("ann"), "Overtime"), adviser("pat"))
     tab = pat.open_tab("/desk/{id_of(pat, "Overtime")}")
-    (field, send) =
-      each(("Your reply", "Send"), ("New note", "Add note"), ("Why would it help?", "Send request"))
+    (field, send) = each(
+      ("Your reply", "Send"),
+      ("New note", "Add note"),
+      ("Why would it help?", "Send request"),
+      ("Why would it help?", "Send check"),
+    )
     if send == "Send request" { tab.click("Ask for their site") }
+    if send == "Send check" {
+      tab.click("Check their length of service")
+      tab.type("Served at least", "2")
+    }
+
     tab.type(field, "It varies.")
 
     is_sent = each(false, true)

@@ -43,10 +43,6 @@ pub fn Question.asks_for(self, detail: Detail) -> Bool {
   @requests.any(it => it.kind == detail.kind() and it.check == detail.check())
 }
 
-pub fn Question.has_exact(self, kind: DetailKind) -> Bool {
-  @released.any(it => it.kind() == kind and it.check() is none)
-}
-
 // One step in a conversation. `adviser_id` is none if it was the asker's.
 pub data Entry { day: Date, adviser_id: Text?, event: Event }
 

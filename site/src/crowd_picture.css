@@ -1,7 +1,7 @@
 .crowd { display: grid; gap: 0.35rem; width: 100%; --figure: var(--primary-text) }
 .too-small { --figure: light-dark(#a8500a, #f0a860) }
 
-.caption { display: flex; gap: 1rem; justify-content: space-between; margin: 0 }
+.caption { display: flex; gap: 1rem; justify-content: space-between; max-width: none; margin: 0 }
 .caption span { overflow-wrap: anywhere }
 .caption strong { color: var(--figure); white-space: nowrap }
 

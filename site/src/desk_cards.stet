@@ -3,8 +3,9 @@ import calls
 import icons { Icon }
 import locale
 import widgets/dialog
-import ../../share/details { DetailKind }
+import ../../share/details { DetailKind, may_ask_exactly, may_check }
 import ../../src/desk { DeskQuestion, Handler, Note }
+import ./check_dialog { CheckDialog }
 import ./layout { AskBeforeLosing }
 import ./transcript { KnownDetails }
 
@@ -27,32 +28,45 @@ pub view TakenBy(id: Str, handler: Handler) {
 
 pub view AskerCard(id: Str, question: DeskQuestion) {
   var asking_for: DetailKind? = none
+  var checking: DetailKind? = none
+  live released = question.conversation.released
+  live is_closed = question.conversation.status is :closed
+  live unsettled = DetailKind.all.filter(kind => not @is_closed and may_check(@released, kind))
 
   <aside class="card stack">
     <h2>"About the asker"</h2>
-    <KnownDetails released={question.conversation.released}>
+    <KnownDetails released={@released} unsettled={@unsettled}>
       view unknown(kind) {
         if question.requested.has(kind) {
           <span class="badge">"Requested"</span>
-        } else if question.conversation.status is :closed {
+        } else if @is_closed {
           "Not shared"
         } else {
-          <button
-            class="small"
-            aria-label="Ask for their {kind.noun}"
-            on.click={@asking_for = kind}
-          >
-            "Ask"
+          <button class="small" aria-label="Check their {kind.noun}" on.click={@checking = kind}>
+            "Check"
           </button>
+          if may_ask_exactly(@released, kind) {
+            " "
+            <button
+              class="small"
+              aria-label="Ask for their {kind.noun}"
+              on.click={@asking_for = kind}
+            >
+              "Ask"
+            </button>
+          }
         }
       }
     </KnownDetails>
     <small class="muted">
-      "Ask only for what changes your answer. Each detail makes the next less likely to be allowed."
+      "Ask only for what changes your answer. A yes-or-no check usually says less than the exact detail. Each detail makes the next less likely to be allowed."
     </small>
   </aside>
   if @asking_for is some(kind) {
     <RequestDialog id={id} kind={kind} on.close={@asking_for = none}/>
+  }
+  if @checking is some(kind) {
+    <CheckDialog id={id} kind={kind} on.close={@checking = none}/>
   }
 }
 

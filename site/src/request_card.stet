@@ -67,7 +67,7 @@ view Decision(number: Int, offer: Offer, crowd_so_far: Int) {
   </div>
   if @block is some(rule) {
     <p class="alert warning">
-      "Sharing is blocked, because {why_blocked(rule, offer)} The adviser can't see that. They'll only learn that you didn't share."
+      "Sharing is blocked, because {why_blocked(rule, offer)} The adviser can't see that it's blocked. They'll only learn that you didn't share."
     </p>
   } else {
     <p>

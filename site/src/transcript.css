@@ -22,7 +22,7 @@ p { max-width: none; margin: 0; overflow-wrap: anywhere }
 .step .marker { height: 1.5em }
 
 .known { display: grid; gap: 0.5rem; margin: 0 }
-.known > div { display: grid; grid-template-columns: auto minmax(0, 1fr); gap: 0.25rem 1rem; align-items: baseline }
+.known > div { display: grid; grid-template-columns: auto minmax(0, 1fr); gap: 0.5rem 1rem; align-items: baseline }
 .known dt { color: var(--foreground); font: inherit }
 .known dd { grid-column: 2; margin: 0; text-align: end; overflow-wrap: anywhere }
 

@@ -91,9 +91,11 @@ view Step(line: Line, text: Str, children: view()) {
   </li>
 }
 
-// Each of the three details, with all that has been released about it. `unknown` draws the others.
+// Each of the three details, with all that has been released about it. `unknown` is drawn for
+// those that have nothing, and after what's known of those that are `unsettled`.
 pub view KnownDetails(
   released: [Detail],
+  unsettled: [DetailKind] = [],
   unknown: view(DetailKind) = view(_kind) { "Not shared" },
 ) {
   <dl class="known">
@@ -103,7 +105,9 @@ pub view KnownDetails(
         for i, detail in released if detail.kind() == kind key i {
           <dd><strong>{detail.value()}</strong></dd>
         }
-        if not released.any(it => it.kind() == kind) { <dd class="muted">unknown(kind)</dd> }
+        if unsettled.has(kind) or not released.any(it => it.kind() == kind) {
+          <dd class="muted">unknown(kind)</dd>
+        }
       </div>
     }
   </dl>

@@ -1,0 +1,85 @@
+// Where an adviser asks a yes-or-no question about one detail.
+import text_search
+import widgets/combobox
+import widgets/dialog
+import ../../share/details { DetailKind }
+import ../../src/desk
+import ./layout { AskBeforeLosing, Field }
+
+pub view CheckDialog(id: Str, kind: DetailKind, on.close) {
+  <dialog.Dialog aria-label="Request a check" on.close={on.close()}>
+    <AskBeforeLosing form_id="new-check"/>
+    <form
+      id="new-check"
+      on.submit={
+        // allow(unchecked-edit): This form only adds, and shows nothing that's saved.
+        await Server.desk.request_check(id, form)
+        on.close()
+      }
+    >
+      <hgroup>
+        <h2>"Check their {kind.noun}"</h2>
+        <p>
+          "The yes or no comes from their profile. They may decline, or it may be blocked because too few people would give either answer. You won't be told which."
+        </p>
+      </hgroup>
+      <input type="hidden" name="check" value={kind.name}/>
+      if kind is :service { <LengthFields/> } else { <NamesField kind={kind}/> }
+      <div><label>"Why would it help?" <textarea name="reason" required></textarea></label></div>
+      <footer>
+        <button type="button" on.click={on.close()}>"Cancel"</button>
+        <button class="primary">"Send check"</button>
+      </footer>
+    </form>
+  </dialog.Dialog>
+}
+
+view NamesField(kind: DetailKind) {
+  var search = ""
+  var chosen: List<combobox.Option> = []
+  live choices = Server.desk.choices()
+  live names = @choices.map(lists => if kind is :site { lists.sites } else { lists.departments })
+  live options = @names.map(names => {
+    names
+      .filter(name => text_search.contains(name, @search))
+      .map(name => combobox.Option { value: name, label: name })
+  })
+
+  // The name puts the field's message here.
+  <fieldset name="check.{kind.name}">
+    <label for="check-names">"Is their {kind.noun} one of these?"</label>
+    <combobox.MultiSelect
+      id="check-names"
+      name="check.{kind.name}"
+      placeholder="Pick from the list"
+      options={@options}
+      chosen={@chosen}
+      no_options="No other {kind.noun} matches."
+      on.search={@search = value}
+      on.change={@chosen = value}
+    />
+  </fieldset>
+}
+
+type Unit = months | years
+
+view LengthFields() {
+  var unit = Unit.years
+
+  <div class="pair">
+    <Field
+      label="Served at least"
+      name="check.service.{@unit.name}"
+      inputmode="numeric"
+      required
+      autofocus
+    />
+    <label>
+      "Counted in"
+      <select name="check.service" value={edit @unit}>
+        <option value="months">"months (1 to 24)"</option>
+        <option value="years">"years (1 to 40)"</option>
+      </select>
+    </label>
+  </div>
+}
