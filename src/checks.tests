@@ -1,6 +1,7 @@
 // Yes-or-no checks, from the adviser's request to the asker's answer.
 import calls { Edit, Seen }
 import json
+import tasks
 import server/scenarios { TestClient, kill, move_clock, start }
 import ../share/details { Check, DetailKind }
 import ./account { signed_in }
@@ -302,5 +303,67 @@ test "each detail has one open request at most, and closing ends the checks" {
     office.pat.send(Server.desk.set_closed(office.id, Seen.of(4), false))
     expect office.ann.send(Server.asking.one(1)).requests.is_empty()
     expect agree(office.ann, offer) fails e and e.message.contains("no open request")
+  })
+}
+
+test "a clock that's set back to before the asker started leaves them neither answer" {
+  play_with_firm(() => {
+    move_clock(24h * 31)
+    _ = profile.enrolled("new", year: 2027)
+    asked_by("new").check(:service(:months(24)))
+
+    // Six people are under 24 months in March, and thirteen aren't.
+    move_clock(-24h)
+    offer = offered(signed_in("new"), :service)
+    expect (offer.crowd, offer.others) == (6, some(13))
+    expect agree(signed_in("new"), offer) fails e and e.message.contains("haven't started yet")
+  })
+}
+
+// ## At the same time
+
+test "of the requests about one detail that are sent at once, one is saved" {
+  play_with_lists(() => {
+    office = disclosure.open_office()
+    requests = [
+      Server.desk.request_check(office.id, :site(["Leeds"]), "Why"),
+      Server.desk.request_check(office.id, :site(["York"]), "Why"),
+      Server.desk.request_detail(office.id, :site, "Why"),
+    ]
+
+    simulate(only: [], () => {
+      statuses = tasks.map_index(3, i => office.pat.post_call(requests[i]).status())
+      expect statuses.sorted() == [200, 400, 400]
+    })
+
+    expect office.ann.send(Server.asking.one(1)).requests.size == 1
+  })
+}
+
+test "of two answers that are only safe apart, and are sent at once, one is released" {
+  play_with_firm(() => {
+    ann = asked_by("ann")
+    offers = [ann.checked(:site(["Leeds"])), ann.checked(two_years)]
+    simulate(only: [], () => {
+      statuses = tasks.map_index(
+        2,
+        i => ann.ann.post_call(Server.disclosure.share(1, Seen.of(offers[i]))).status(),
+      )
+      expect statuses.sorted() == [200, 403]
+    })
+
+    expect ann.known().size == 1
+  })
+}
+
+test "an answer that's sent as a colleague leaves is released whole, or refused" {
+  play_with_firm(() => {
+    (ann, oli) = (asked_by("ann"), signed_in("oli"))
+    call = Server.disclosure.share(1, Seen.of(ann.checked(perth_or_oban)))
+    simulate(only: [], () => {
+      (reply, _) = tasks.all(() => ann.ann.post_call(call), () => oli.send(Server.profile.erase()))
+      on_desk = ann.pat.send(Server.desk.one(ann.id))
+      expect (reply.status(), ann.known().size, on_desk.requested.size) is (200, 1, 0) | (403, 0, 1)
+    })
   })
 }

@@ -2,13 +2,13 @@
 // server's counting or bands.
 import calls { Seen }
 import server/scenarios { TestClient, kill, move_clock, start }
-import ../share/details { DetailKind }
+import ../share/details { Check, DetailKind }
 import ./account { signed_in }
 import ./asking { ask_about }
 import ./desk { adviser, id_of }
 import ./disclosure { Office, agree, offered }
 import ./people { invited }
-import ./profile { StartYear, play_with_lists, set_profile }
+import ./profile { StartYear, enrolled, play_with_lists, set_profile }
 
 with scenarios
 
@@ -16,9 +16,12 @@ with scenarios
 type Person = ann | bo | cy | di | ed | flo
 type Departure = erased | disabled | promoted
 
+type YesOrNo = in_sales | in_york | at_either_site | three_years | four_years
+
 type Step =
   | share(DetailKind)
   | decline(DetailKind)
+  | check(YesOrNo, is_willing: Bool)
   | change(Person, DetailKind)
   | leave(Person, Departure)
   | close_and_reopen
@@ -35,8 +38,8 @@ data Employee {
   is_enrolled: Bool = true,
 }
 
-// A `month` is counted from March 2027.
-data Release { kind: DetailKind, month: Int, answer: Text }
+// A `month` is counted from March 2027. `check` is none for an exact detail.
+data Release { kind: DetailKind, check: YesOrNo? = none, month: Int, answer: Text }
 data Model { employees: List<Employee>, released: List<Release> = [], month: Int = 0 }
 
 fn Employee.answer(self, kind: DetailKind, month: Int) -> Text {
@@ -44,6 +47,39 @@ fn Employee.answer(self, kind: DetailKind, month: Int) -> Text {
     :department => @department
     :site => @site
     :service => if @start_year == 2024 and month == 0 { "1–2 years" } else { "3–5 years" }
+  }
+}
+
+fn YesOrNo.sent(self) -> Check {
+  match self {
+    :in_sales => :department(["Sales"])
+    :in_york => :site(["York"])
+    :at_either_site => :site(["York", "Leeds"])
+    :three_years => :service(:years(3))
+    :four_years => :service(:years(4))
+  }
+}
+
+fn Employee.answer_to(self, check: YesOrNo, month: Int) -> Text {
+  names =
+    "March April May June July August September October November December January February".split(
+      ' '
+    ).list()
+  as_of = "as of {names[month % 12]} {2027 + (month + 2) / 12}"
+  years = 2026 - @start_year + (month + 11) / 12
+  match check {
+    :in_sales => if @department == "Sales" { "Department: Sales" } else { "Department: not Sales" }
+    :in_york => if @site == "York" { "Site: York" } else { "Site: not York" }
+    :at_either_site => "Site: York or Leeds"
+    :three_years => if years >= 3 { "At least 3 years, {as_of}" } else { "Under 3 years, {as_of}" }
+    :four_years => if years >= 4 { "At least 4 years, {as_of}" } else { "Under 4 years, {as_of}" }
+  }
+}
+
+fn Employee.fits(self, release: Release) -> Bool {
+  release.answer == match release.check {
+    some(check) => @answer_to(check, release.month)
+    none => @answer(release.kind, release.month)
   }
 }
 
@@ -57,12 +93,35 @@ fn Employee.change(edit self, kind: DetailKind) {
 
 fn Model.crowd(self, revealed: [Release]) -> Int {
   @employees.count(employee => {
-    employee.is_enrolled and revealed.all(it => employee.answer(it.kind, it.month) == it.answer)
+    employee.is_enrolled and revealed.all(it => employee.fits(it))
   })
 }
 
-test "each count, release and refusal agrees with a plain model" (steps: Steps) {
-  play_steps(steps)
+test "each count, release and refusal agrees with a plain model" (
+  steps: Steps,
+  has_strangers: Bool,
+) {
+  play_steps(steps, has_strangers: has_strangers)
+}
+
+test "the model agrees as those with the other answer go from none to five" {
+  steps: List<Step> = [
+    :check(:at_either_site, true),
+    :change(:bo, :site),
+    :check(:in_york, true),
+    :check(:three_years, false),
+    :change(:bo, :site),
+    :change(:ann, :service),
+    :check(:three_years, true),
+    :next_month,
+    :check(:three_years, true),
+    :check(:four_years, true),
+    :check(:in_sales, true),
+    :change(:ann, :department),
+    :check(:in_sales, true),
+  ]
+
+  play_steps(steps, has_strangers: each(false, true))
 }
 
 test "the model agrees as a crowd falls to four and comes back to five" {
@@ -78,11 +137,19 @@ test "the model agrees as a crowd falls to four and comes back to five" {
   ])
 }
 
-fn play_steps(steps: [Step]) {
+// The strangers are five more, who begin with nothing in common with Ann.
+fn play_steps(steps: [Step], has_strangers: Bool = false) {
   play_with_lists(() => {
     ids = Person.all.map(person => invited(person.name).1)
     var model = Model { employees: Person.all.map(_ => Employee {}) }
     for person in Person.all { enroll(edit model, person) }
+    if has_strangers {
+      for i in 0..5 {
+        _ = enrolled("stranger{i}", "Finance", "York", 2024)
+        model.employees.push(Employee { department: "Finance", site: "York", start_year: 2024 })
+      }
+    }
+
     _ = ask_about(signed_in("ann"), "Overtime")
     id = id_of(adviser("pat"), "Overtime")
 
@@ -92,6 +159,7 @@ fn play_steps(steps: [Step]) {
       match step {
         :share(kind) => answer_request(office, edit model, kind, is_willing: true)
         :decline(kind) => answer_request(office, edit model, kind, is_willing: false)
+        :check(check, is_willing) => answer_check(office, edit model, check, is_willing)
         :change(person, kind) => {
           model.employees[Int(person)].change(kind)
           enroll(edit model, person)
@@ -121,7 +189,7 @@ fn enroll(edit model: Model, person: Person) {
 }
 
 fn answer_request(office: Office, edit model: Model, kind: DetailKind, is_willing: Bool) {
-  if model.released.any(it => it.kind == kind) { return }
+  if model.released.any(it => it.kind == kind and it.check is none) { return }
   office.request([kind])
   if not model.employees[Int(Person.ann)].is_enrolled {
     expect office.ann.send(Server.asking.one(1)).requests[0].offer is none
@@ -140,6 +208,36 @@ fn answer_request(office: Office, edit model: Model, kind: DetailKind, is_willin
   } else {
     if is_willing {
       expect agree(office.ann, offer) fails e and e.message.contains("fewer than five")
+    }
+
+    office.ann.send(Server.disclosure.decline(1, kind))
+  }
+
+  expect office.known() == model.released.map(it => it.answer)
+}
+
+fn answer_check(office: Office, edit model: Model, check: YesOrNo, is_willing: Bool) {
+  kind = check.sent().kind()
+  if kind is not :service and model.released.any(it => it.kind == kind and it.check is none) {
+    expect office.check(check.sent()) fails e and e.message.contains("already shared")
+    return
+  }
+
+  if not model.employees[Int(Person.ann)].is_enrolled { enroll(edit model, :ann) }
+  answer = model.employees[Int(Person.ann)].answer_to(check, model.month)
+  revealed = model.released + [Release { kind, check, month: model.month, answer }]
+  alike = model.crowd(revealed)
+  others = model.crowd(model.released) - alike
+  offer = office.checked(check.sent())
+  expect (offer.detail.text(), offer.crowd, offer.others) == (answer, alike, some(others))
+
+  if is_willing and alike >= 5 and not 1 <= others <= 4 {
+    agree(office.ann, offer)
+    model.released = revealed
+  } else {
+    if is_willing {
+      why = if alike < 5 { "fewer than five" } else { "the other answer" }
+      expect agree(office.ann, offer) fails e and e.message.contains(why)
     }
 
     office.ann.send(Server.disclosure.decline(1, kind))
