@@ -119,10 +119,16 @@ fn hold_conversation(name: Str, employee: TestClient, raj: TestClient) {
   (number, id) = (ask_about(employee, name), id_of(raj, name))
   raj.send(Server.desk.request_detail(id, :department, "For {name}"))
   employee.send(Server.disclosure.decline(number, :department))
+  raj.send(Server.desk.request_check(id, :site(["Leeds", "York"]), "For {name}"))
+  employee.send(Server.disclosure.decline(number, :site))
   raj.send(Server.desk.request_detail(id, :site, "For {name}"))
   agree(employee, offered(employee, :site))
-  employee.send(Server.asking.set_closed(number, Seen.of(5), true))
-  raj.send(Server.desk.set_closed(id, Seen.of(6), false))
+  employee.send(Server.asking.set_closed(number, Seen.of(7), true))
+  raj.send(Server.desk.set_closed(id, Seen.of(8), false))
+  raj.send(Server.desk.request_check(id, :department(["Sales", "Finance"]), "For {name}"))
+  agree(employee, offered(employee, :department))
+  raj.send(Server.desk.request_check(id, :service(:years(2)), "For {name}"))
+  employee.send(Server.disclosure.decline(number, :service))
 }
 
 // Sharing and declining only work once. So this adds an employee with the same profile and open

@@ -53,14 +53,17 @@ test "the office can't tell who asked a question, or whether two share an author
 // Takes a new question through all that an asker can do, and returns the last reply.
 fn converse(asker: TestClient, replier: TestClient, subject: Subject) -> Reply {
   (number, id) = (ask_about(asker, subject), id_of(replier, subject))
-  disclosure.Office { ann: asker, pat: replier, id }.request([:site, :service, :department])
-  asker.send(Server.asking.mark_read(number, 4))
+  office = disclosure.Office { ann: asker, pat: replier, id }
+  office.check(:site(["Leeds", "York"]))
+  agree(asker, offered(asker, :site, number), number)
+  office.request([:site, :service, :department])
+  asker.send(Server.asking.mark_read(number, 6))
   agree(asker, offered(asker, :site, number), number)
   agree(asker, offered(asker, :service, number), number)
   asker.send(Server.disclosure.decline(number, :department))
   asker.send(Server.asking.write(number, "I'd rather not say."))
-  asker.send(Server.asking.set_closed(number, Seen.of(8), true))
-  reopened = asker.post_call(Server.asking.set_closed(number, Seen.of(9), false))
+  asker.send(Server.asking.set_closed(number, Seen.of(10), true))
+  reopened = asker.post_call(Server.asking.set_closed(number, Seen.of(11), false))
   expect reopened.status() == 200
   reopened
 }
@@ -99,6 +102,30 @@ test "the office can't tell what's in a profile, or a blocked detail from one th
   })
 }
 
+test "the office can't tell a check's answer, or whether it's blocked, unless it's shared" {
+  set_time_limit(5m)
+  secret = each("her answer", "the other crowd")
+  two_worlds.run(play_with_lists, worlds => {
+    (office, ivy) = (open_office(), enrolled("ivy"))
+    _ = enrolled("jo", "Finance", "York")
+
+    // Six are in Sales and four aren't, which blocks Ann. If she or Ivy moves, it's five and five.
+    mover = if secret == "her answer" { copy office.ann } else { ivy }
+    _ = worlds.secretly_either(
+      owner: mover,
+      outsiders: [copy office.pat, signed_in("admin")],
+      () => post_profile(mover, "Sales", "Leeds", 2023),
+      () => post_profile(mover, "Finance", "Leeds", 2023),
+    )
+
+    office.check(:department(["Sales"]))
+    office.ann.send(Server.disclosure.decline(1, :department))
+    office.check(:department(["Sales"]))
+    agree(office.ann, office.checked(:site(["Leeds", "York"])))
+    take_and_close(office.pat, office.id)
+  })
+}
+
 test "the office can't tell whether someone has enrolled" {
   set_time_limit(5m)
   two_worlds.run(play_with_colleagues, worlds => {
@@ -112,7 +139,10 @@ test "the office can't tell whether someone has enrolled" {
     _ = admin.post_call(Server.people.withdraw(ann_id))
     _ = admin.post_call(Server.people.invite("ann", "ann@example.com", :adviser))
     _ = admin.post_call(Server.people.invite_employees(["ann@example.com"]))
-    for outsider in outsiders { try_to_answer(outsider, 403) }
+    for outsider in outsiders {
+      try_to_answer(outsider, 403)
+      _ = outsider.post_call(Server.desk.request_check("0000-0000", :site(["Leeds"]), "Why"))
+    }
   })
 }
 
@@ -183,6 +213,9 @@ test "an employee's questions leave nothing in the log, and nobody is mailed abo
 
     // A call that fails is the likeliest to be logged.
     office.pat.send(Server.desk.request_detail(id, :department, "It varies."))
+    expect agree(ivy, offered(ivy, :department)) fails e and e.message.contains("fewer than five")
+    ivy.send(Server.disclosure.decline(1, :department))
+    office.pat.send(Server.desk.request_check(id, :department(["Finance"]), "It varies."))
     expect agree(ivy, offered(ivy, :department)) fails e and e.message.contains("fewer than five")
     expect ivy.post("/_calls/asking/write", `{"number":1,"message":" "}`).status() == 400
     scenarios.set_disk_fault(:full)
