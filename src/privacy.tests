@@ -152,10 +152,14 @@ test "the office can't tell whether a reply has been read" {
     (ann, pat) = (enrolled("ann"), adviser("pat"))
     (number, id) = (ask_about(ann, "Overtime"), id_of(pat, "Overtime"))
     pat.send(Server.desk.reply(id, "It's paid monthly."))
+    for seen in [2, 3] {
+      pat.send(Server.desk.set_closed(id, Seen.of(seen), seen == 2))
+    }
+
     _ = worlds.secretly(
       owner: ann,
       outsiders: [copy pat],
-      () => ann.post_call(Server.asking.mark_read(number, 2)),
+      () => ann.post_call(Server.asking.mark_read(number, 4)),
     )
     pat.send(Server.desk.set_taken(id, Seen.of(Handler.me), false))
     try_to_answer(pat, 403)
@@ -188,6 +192,12 @@ test "only advisers can tell that there's a desk note" {
     office.request([:site])
     agree(office.ann, offered(office.ann, :site))
     office.ann.send(Server.asking.set_closed(1, Seen.of(3), true))
+    for outsider in [copy office.ann, signed_in("admin")] {
+      expect outsider.post_call(Server.desk.set_taken(office.id, Seen.of(Handler.me), false))
+          .status()
+        == 403
+    }
+
     set_profile(office.ann, "Sales", "York", 2023)
   })
 }
