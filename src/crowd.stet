@@ -25,7 +25,7 @@ pub fn size(profiles: Profiles, details: [Detail]) -> Int {
 // What this person would reveal in `month`. They may not have started by then, if the server's
 // clock or time zone has been set back.
 pub fn Profile.detail(self, kind: DetailKind, month: YearMonth) -> Detail {
-  claim result.kind() == kind
+  claim result.kind() == kind and result.check() is none and result.opposite() is none
   claim @fits(result) == (kind is not :service or @band_in(month) is not none)
 
   match kind {
@@ -37,7 +37,7 @@ pub fn Profile.detail(self, kind: DetailKind, month: YearMonth) -> Detail {
 
 // Their answer in `month`. As with a band, it doesn't fit them if they hadn't started by then.
 pub fn Profile.answer(self, check: Check, month: YearMonth) -> Detail {
-  claim result.check() == check
+  claim result.kind() == check.kind() and result.check() == check
   claim @fits(result) == (check is not :service(_) or @started <= month)
 
   match check {
@@ -126,4 +126,13 @@ pub proof fn only_lookalikes_count(
   claim if other.fits(asker.detail(kind, month)) {
     other.detail(kind, month) == asker.detail(kind, month)
   }
+}
+
+// Those who have an answer to a check fit just one of the two, and it's the one that they'd give.
+pub proof fn answers_divide_people(asker: Profile, other: Profile, check: Check, month: YearMonth) {
+  spec answer = asker.answer(check, month)
+  spec has_answer = check is not :service(_) or other.started <= month
+  claim other.fits(answer) == (has_answer and other.answer(check, month) == answer)
+  claim answer.opposite() is some(opposite)
+    and other.fits(opposite) == (has_answer and other.answer(check, month) != answer)
 }

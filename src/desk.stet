@@ -101,13 +101,22 @@ fn check_not_requested(question: Question, kind: DetailKind) {
   }
 }
 
-// Returns each name once. It has to be spelled as it's listed, since that's how profiles have it.
+// A name has to be spelled as it's listed, since that's how profiles have it.
 fn picked_from(listed: [ChoiceName], names: Names) -> Names {
-  distinct = Set.of(names).into_list()
-  for name in distinct {
-    if not listed.any(it => it == name) { fail calls.invalid("“{name}” isn't listed.") }
+  claim succeeds == every name in names {
+    any choice in listed { choice == name }
   }
 
+  if names.first_where(name => not listed.any(it => it == name)) is some(name) {
+    fail calls.invalid("“{name}” isn't listed.")
+  }
+
+  without_repeats(names)
+}
+
+fn without_repeats(names: Names) -> Names {
+  var distinct = List<Text>()
+  for name in names { _ = distinct.push_unique(name) }
   Names.of(distinct) else panic("there was at least one name")
 }
 

@@ -59,6 +59,11 @@ export mutation share(
     }
   }
 
+  // For a check, they also saw how many would give the other answer.
+  claim if succeeds and seen.value.detail.opposite() is some(opposite) {
+    seen.value.others == crowd.size(db.profiles, seen.value.released + [opposite])
+  }
+
   (question, asker) = (access.own_question(db, user, number), access.enrolled_profile(db, user))
   (kind, check) = (seen.value.detail.kind(), seen.value.detail.check())
   check_requested(question, kind)
@@ -142,4 +147,29 @@ pub fn offers_are_kept(
   is_blocked = shown.crowd < 5 or shown.others is some(1..=4)
   share(user, edit db, edit tx, zone, number, seen) catch _ { return is_blocked }
   not is_blocked
+}
+
+// Nothing calls this either. If a check were blocked for some of a crowd and not for the rest,
+// silence would say which the asker is among. So it's blocked for any two of them, or for neither.
+pub fn checks_block_all_or_none(
+  db: State,
+  question: Question,
+  ann: User,
+  bo: User,
+  check: Check,
+  month: YearMonth,
+) -> Bool fails nothing {
+  claim result
+
+  (hers, his) = (access.enrolled_profile(db, ann), access.enrolled_profile(db, bo)) catch _ {
+    return true
+  }
+
+  if not (hers.fits_all(question.released) and his.fits_all(question.released)) { return true }
+  if check is :service(_) and (hers.started > month or his.started > month) { return true }
+
+  her_offer = offer(db, question, hers, check.kind(), check, month)
+  his_offer = offer(db, question, his, check.kind(), check, month)
+  (block_for(her_offer.crowd, her_offer.others) is none)
+    == (block_for(his_offer.crowd, his_offer.others) is none)
 }

@@ -42,6 +42,16 @@ pub fn desk_hides_people(edit db: State, other: State, user: User, id: Text) -> 
   proof_only(identical(before, after))
 }
 
+pub fn lists_hide_people(edit db: State, other: State, user: User) -> ProofOnly<Bool>
+    fails nothing {
+  claim result
+
+  before = outcome(() => desk.choices(user, db))
+  replace_people(edit db, other)
+  after = outcome(() => desk.choices(user, db))
+  proof_only(identical(before, after))
+}
+
 fn replace_people(edit db: State, other: State) {
   db.profiles = copy other.profiles
   db.asked = copy other.asked

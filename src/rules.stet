@@ -3,7 +3,7 @@
 import time { Date }
 import server/private_rows { Reader }
 import ../share/conversations { Request }
-import ../share/details { Detail }
+import ../share/details { Detail, DetailKind }
 import ./crowd
 import ./state { State }
 
@@ -76,6 +76,16 @@ pub fn requests_are_the_advisers(before: State, after: State, is_adviser: Bool) 
       some(:released(_)) | some(:declined(_)) => entry?.adviser_id is none
       else => true
     })
+}
+
+// An answer ends every request about its detail, so there mustn't be a second.
+pub fn requests_are_single(before: State, after: State) -> Bool {
+  after.questions.all_changes(before.questions, (id, _, _) => {
+    DetailKind.all.all(kind => {
+      open = requests_on(after, id).count(it => it.kind == kind)
+      open <= 1 or open <= requests_on(before, id).count(it => it.kind == kind)
+    })
+  })
 }
 
 // A request that stayed open would allow a release that nobody is asking for any more.

@@ -223,6 +223,12 @@ pub State is saved_state.Stored {
     )
     proved require kept_answers
 
+    kept_single = tx.keeps_rule(
+      "a question has at most one open request about each detail",
+      rules.requests_are_single(before, after),
+    )
+    proved require kept_single
+
     // ## Questions
 
     kept_cover = tx.keeps_rule(

@@ -334,6 +334,14 @@ test "a request ends when it's answered or the question is closed" {
     == "a request ends when it's answered or the question is closed"
 }
 
+test "a question has at most one open request about each detail" {
+  check = each(details.Check.site(["Leeds"]), :service(:years(2)))
+  request = Request { kind: check.kind(), reason: "Why", check }
+  broken = broken_by("adviser", db => edit_question(edit db, it => it.requests.push(request)))
+  rule = "a question has at most one open request about each detail"
+  expect broken == if check is :site(_) { some(rule) } else { none }
+}
+
 test "a new question could be from any of at least five" {
   var before = sample_state()
   enrolled = each(1, 4, 5, 6)

@@ -43,7 +43,9 @@ spec fn shows_only(db: State, question: Question, shown: OwnQuestion) -> Bool {
   question == Question { ..question, topic, asked_on, status, released }
     and subject == question.subject
     and shown.requests.all(
-      it => question.requests.any(saved => saved.kind == it.kind and saved.reason == it.reason)
+      it => question.requests.any(
+        saved => saved.kind == it.kind and saved.reason == it.reason and saved.check == it.check
+      )
     )
     and every line in lines {
       db.entries.row((question.id, line.position)) is some(entry)

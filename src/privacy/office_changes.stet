@@ -2,6 +2,7 @@
 part of privacy
 
 import ../../share/conversations { Reason }
+import ../../share/details { Check }
 import ../desk { Handler }
 import ../organization { ChoiceList, ChoiceName }
 import ../people
@@ -10,6 +11,7 @@ import ../roles { Role }
 pub type AdviserChange =
   | reply(Message)
   | request_detail(DetailKind, Reason)
+  | request_check(Check, Reason)
   | set_closed(Seen<Int>, Bool)
   | add_note(Message)
   | set_taken(Seen<Handler>, Bool)
@@ -30,10 +32,10 @@ pub fn adviser_changes_hide_people(
   other_tx = copy tx
   first = outcome(() => advise(user, edit db, edit tx, zone, id, change))
   second = outcome(() => advise(user, edit other_db, edit other_tx, zone, id, change))
-  prove identical(first, second)
-  prove identical(db.entries, other_db.entries)
-  prove identical(db.questions, other_db.questions)
-  prove identical(db.notes, other_db.notes)
+  prove identical(first, second) by { cases change }
+  prove identical(db.entries, other_db.entries) by { cases change }
+  prove identical(db.questions, other_db.questions) by { cases change }
+  prove identical(db.notes, other_db.notes) by { cases change }
   look_alike = look_alike_to_office(db, other_db)
   proof_only(look_alike and identical(first, second))
 }
@@ -50,6 +52,8 @@ fn advise(
     :reply(message) => desk.reply(user, edit db, edit tx, zone, id, message)
     :request_detail(kind, reason) =>
       desk.request_detail(user, edit db, edit tx, zone, id, kind, reason)
+    :request_check(check, reason) =>
+      desk.request_check(user, edit db, edit tx, zone, id, check, reason)
     :set_closed(seen, is_closed) =>
       desk.set_closed(user, edit db, edit tx, zone, id, seen, is_closed)
     :add_note(text) => desk.add_note(user, edit db, edit tx, zone, id, text)
