@@ -1,6 +1,6 @@
 # Ask Without Standing Out
 
-An anonymous question desk. Employees keep a private profile of their department, site and length of service, and ask the personnel office questions without a name. When an adviser asks for one of those details, the employee first sees how many people would fit it together with all that they've shared on that question. If that's under five, it's blocked. NOTES.md has the rules, and who may do what.
+An anonymous question desk. Employees keep a private profile of their department, site and length of service, and ask the personnel office questions without a name. When an adviser asks for one of those details, the employee first sees how many people would fit it together with all that they've shared on that question. If that's under five, it's blocked. An adviser can also request a yes-or-no check, which usually says less. NOTES.md has the rules, and who may do what.
 
 ## Starting it
 
@@ -11,6 +11,17 @@ An anonymous question desk. Employees keep a private profile of their department
     stet prove
 
 These need Node 22.15 or later. Sign in as the administrator, list the departments and sites, and invite an adviser and the employees. `stet run` prints each invitation's link in place of mailing it. It takes five enrolled employees before anything can be asked or shared.
+
+## Yes-or-no checks
+
+An adviser seldom needs the exact detail. With **Check**, they ask whether the asker's department or site is one of some listed names, or whether they've served at least 1 to 24 months or 1 to 40 years. The answer comes from the profile, and the asker shares it or declines. First they see the crowd so far, and how many of it would give each answer. Sharing is blocked if:
+
+- fewer than five would give their answer, or
+- one to four would give the other. If Legal had two people and everyone else could answer "Are you in Legal?", silence would point to those two.
+
+The asker is told which rule blocks them, and the adviser only that they didn't answer. A shared answer is a released detail, such as "Site: not Perth or Oban" or "Under 2 years, as of March 2027". It's never taken back, and narrows every later count on that question.
+
+**Several checks together can narrow someone down as far as any crowd of five.** That may be further than the exact details go: two checks on service can give the month that someone started in, if five people fit them.
 
 ## Its limits
 
@@ -31,9 +42,10 @@ The proofs trust Stet's store and accounts, including that sign-in finds the rig
 These rules are proved, and are also checked before each change is saved. They're about changes, so they don't cover rows that another release saved.
 
 - A new question is saved only if at least five profiles are. That five are enough, and that earlier questions go on with fewer, are only tested.
-- A detail is released only if at least five saved profiles fit it together with all that's been released on that question. A profile only counts if its owner would have given the same answer, and each band of service begins where its label says.
-- Only the asker releases a detail, on an open question, when an adviser has requested it, and only one that their profile fits. It's never taken back. An answer ends its request, and closing ends them all.
-- A band is for the month in which its release is dated. That this date is today's, give or take a day for the time zone, is only checked at run time.
+- A detail, whether it's exact or a check's answer, is released only if at least five saved profiles fit it together with all that's been released on that question. A profile only counts if its owner would have given the same answer. Each band of service begins where its label says, a check's length is reached in the month of the anniversary, and whoever hadn't started fits neither answer.
+- A new answer is released only if none, or at least five, of the profiles that fit the earlier details would give the other answer.
+- Only the asker releases a new detail, on an open question, when an adviser has requested that exact detail or that very check, and only one that their profile fits. It's never taken back. An answer ends its request, and closing ends them all. No detail gets a second open request.
+- A band, or an answer about service, is for the month in which its release is dated. That this date is today's, give or take a day for the time zone, is only checked at run time.
 - Only an active employee saves a profile, and only their own. Nobody makes another's question theirs.
 - Only the asker and advisers change a question or write on it, each as themselves, and nobody writes while it's closed. Only an adviser is ever saved as having taken it.
 - After twenty steps in a row on a question, its asker can only answer a request or reopen it, until an adviser takes a step. That they get all twenty, and the limit of ten new questions a day, are only tested.
@@ -44,11 +56,12 @@ A new one needs a proof of its own, though the tests that play a scene with and 
 
 | Proved | Where that stops |
 |-|-|
-| An offer on the asker's screen can be shared just when it says that five or more fit, if the question is open and the asker's start month has come. What's released, and how many fit it, are as the asker's call says that they saw. | It's only tested that each request comes with an offer, that the count so far is right, and that other valid calls work. |
+| An offer on the asker's screen can be shared just when it says that five or more fit, and doesn't say that one to four would give the other answer, if the question is open and the asker's start month has come. What's released, how many fit it and how many would give the other answer are as the asker's call says that they saw. | It's only tested that each request comes with an offer, that the count so far is right, that the reason given for a block is the right one, and that other valid calls work. |
+| Take any two enrolled employees who fit what's been released on a question and have an answer to a check. Their counts block it for both, or for neither. | It's only tested that a check is saved as the adviser sent it, names only what's listed, and is refused after the exact department or site. So is the wording of each answer. |
 | Disabling an account, or giving it a role in the office, erases its profile. The compiler rules out any other way to do either, or to remove an account that isn't an invitation. | That only active employees are left with profiles is checked at run time, after each change by an administrator. That someone who has enrolled can't be withdrawn as an invitation is only tested. |
 | Disabling an active administrator, or giving them another role, has the accounts library withdraw every unaccepted invitation to the office in that change. No other invitation is withdrawn, except by hand. | That the links then fail, that the entries leave the list, and that a refused change withdraws nothing are only tested. src/invitations.tests compares those with a plain model. |
-| The desk's list, its view of a question, and the effect or refusal of each of an adviser's changes are the same whoever asked each question, and whatever is in the profiles. | That each role is refused the others' screens is only tested. |
-| Any two employees who ask, write, decline, close or reopen alike, or who share the same detail, leave the same rows for the office, whatever the time of day. Declining works the same whether or not a detail is blocked. Saving or erasing a profile, and reading a reply, leave the office nothing. | A new question's id differs. It's proved to come from a function that's given only the other questions, and can't read the clock. That ids don't show the order of asking is only tested. |
+| The desk's list, its view of a question, its lists of departments and sites, and the effect or refusal of each of an adviser's changes, including a check, are the same whoever asked each question, and whatever is in the profiles. | That each role is refused the others' screens is only tested. |
+| Any two employees who ask, write, decline, close or reopen alike, or who share the same detail, leave the same rows for the office, whatever the time of day. Declining works the same whatever a check's answer is, and whether or not it or a detail is blocked. Saving or erasing a profile, and reading a reply, leave the office nothing. | A new question's id differs. It's proved to come from a function that's given only the other questions, and can't read the clock. That ids don't show the order of asking is only tested. |
 | An administrator's lists, and the effect or refusal of changing a role, an account's standing, a department or a site, don't depend on profiles, questions or notes. | For inviting and withdrawing, it's proved that only the accounts library refuses to save the change. The rest is only tested. |
 | Every subject, message, request and released detail that an employee is shown comes from their own question. Their list and their view of a question are the same whatever is in the desk notes. | It's only tested that nothing else, such as an order or a refusal, gives away a colleague's question or a note. |
 
@@ -56,7 +69,7 @@ The compiler also checks that a profile, or a person's list of questions, is ope
 
 When a sign-in ends, and that it can then call nothing, are only tested. src/sessions.tests compares the first with a plain model, and tries every export for the second.
 
-src/offers.tests compares the counts and releases with a plain model, as people move, leave and change band. The search for a request that breaks a rule never gets a password set or an invitation withdrawn, and reports those two as not tested. Scenes cover both.
+src/offers.tests compares the counts, answers and releases with a plain model, as people move, leave and change band. The search for a request that breaks a rule may never get a password set or an invitation withdrawn, and then reports those as not tested. Scenes cover both.
 
 ## What it can't hide
 
@@ -81,6 +94,7 @@ For a hosting service, run `stet release --verify --target x86_64-linux-gnu` and
 - HOST=0.0.0.0 serves other machines, and PORT is 8080 by default. HOSTS lists the names that people call it by, separated by commas, such as notes.example.com or a router's nas.lan or nas.fritz.box. The server refuses any other, apart from an address or a local name such as localhost.
 - STET_BEHIND_PROXY=https says that a proxy in front of it handles TLS. With no proxy, as on a local network, set it to `none`. Passwords and cookies then travel unencrypted.
 - DATA is the folder that it saves in, which has to be on a disk that lasts. After the first start, set DATA_THERE=1, so that it won't start empty if that disk is missing. Back it up with `out/backup --from FOLDER --to NEW_FOLDER`, and never with cp.
+- A release from before checks may refuse the data that this one saves, so back it up before upgrading.
 - ADMIN_EMAIL and ADMIN_PASSWORD add an admin. Use an address that's yours, since its mail can reset the password. If no admin can sign in, a new address adds another.
 - SMTP is the mail relay's HOST:PORT, and SMTP_LOGIN is user:password@HOST if it needs a login. MAIL_FROM is the sender's address, and SITE_URL is where a mail's links lead.
 - TZ is the office's time zone, such as Europe/London, which decides the day that a message is dated.
