@@ -21,7 +21,7 @@ An adviser seldom needs the exact detail. With **Check**, they ask whether the a
 
 The asker is told which rule blocks them, and the adviser only that they didn't answer. A shared answer is a released detail, such as "Site: not Perth or Oban" or "Under 2 years, as of March 2027". It's never taken back, and narrows every later count on that question.
 
-**Several checks together can narrow someone down as far as any crowd of five.** That may be further than the exact details go: two checks on service can give the month that someone started in, if five people fit them.
+**Several checks together can narrow someone down as far as any crowd of five.** That may be further than the exact details go: checks on service can give the month that someone started in, if five people fit them.
 
 ## Its limits
 
@@ -31,6 +31,7 @@ The asker is told which rule blocks them, and the adviser only that they didn't 
 - Advisers' and administrators' accounts can't ask.
 - A department or a site can't be renamed. One that's removed and listed again with another spelling is a separate crowd.
 - An employee can ask ten questions a day, and take twenty steps in a row on each before an adviser answers.
+- Sharing sends back all that's been released on the question, which has to fit in one request of about 2 MB. That's some thirty answers that each have a thousand long names.
 - A sign-in ends 30 minutes after a screen was last loaded or something was saved, or 12 hours after it began.
 - Disabling an active administrator, or giving them another role, withdraws every unaccepted invitation to be an adviser or an administrator. Employees' invitations stay, and so does any account that was accepted in time, so look through the list afterwards.
 

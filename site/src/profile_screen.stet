@@ -85,7 +85,7 @@ view ProfileForm(saved: Answers?, choices: Choices) {
       <Field label="Year" inputmode="numeric" value={edit @draft.start_year} required/>
     </div>
     <small class="muted">
-      "The date itself is never shared. You can share a band such as “3–5 years”, or answer yes-or-no checks. Several of those together could show the month, if at least five people fit them."
+      "The date itself is never shared. You can share a band such as “3–5 years”, or answer yes-or-no checks. Those answers could show the month, but only if at least five people fit them."
     </small>
     <footer>
       if saved is not none {
