@@ -1,7 +1,9 @@
 # Notes
 
 ## Open questions for the owner
-None.
+- Should a detail that was shared before a rename keep its old name on the desk? Today it's shown by
+  the new one, in the conversation too, since the old name may be listed afresh for other people. So an
+  administrator who gives a department a misleading name also changes how old answers read.
 
 ## Rules that must always hold
 
@@ -13,7 +15,7 @@ Each account has one role, and no role includes another.
 | A visitor | Sign in, accept an invitation, reset a password | Join uninvited, or see anything |
 | An employee | Keep a profile, ask, follow up, share or decline a requested detail or a check's answer, close or reopen their own question, and see how many people fit their details | See anyone else's profile or questions, or any desk note |
 | An adviser | Read every question, reply, ask for a detail or a check, see the lists of departments and sites, keep desk notes, take a question, close or reopen it | See the list of people, or the size of any crowd |
-| An administrator | Invite people, give roles, disable accounts, and list the departments and sites | Read questions, or see who has enrolled or asked |
+| An administrator | Invite people, give roles, disable accounts, and list or rename the departments and sites | Read questions, or see who has enrolled or asked |
 
 ### Accounts
 - Administrators keep the accounts. The program takes whoever they invite to be real.
@@ -50,7 +52,8 @@ shared, is a released detail, so these rules cover it too.
 - A request ends when the asker answers it, or the question is closed.
 - A length of service is released as a band or a check's answer, for the month of release. It stays
   tied to that month, and whoever hadn't started by then fits no band and neither answer.
-- A released detail is never changed or taken back.
+- A released detail is never changed or taken back. A rename changes only what its department or site
+  is called, and never who fits it.
 - Only an employee whose account is active is enrolled, and only they can write their profile.
 
 ### Conversations
@@ -62,7 +65,11 @@ shared, is a released detail, so these rules cover it too.
 - After twenty steps in a row on a question, its asker can't write on it or close it until an adviser
   has answered. They can still answer a request, or reopen it.
 - Only advisers write or read desk notes.
-- Only an administrator changes the lists of departments and sites.
+
+### Departments and sites
+- Only an administrator changes the lists of departments and sites, or renames one.
+- People who had the same department or site before a rename still do afterwards.
+- A refused rename changes nothing.
 
 ## Other rules that a user would notice
 - An employee is enrolled once they've saved a profile, and has to be enrolled to ask or to share.
@@ -81,12 +88,21 @@ shared, is a released detail, so these rules cover it too.
 - A crowd is whoever is enrolled and fits at the moment of release, including those who joined or
   moved after the asking. If it shrinks later, the asker is warned.
 - Employees see exact counts, even under five.
-- Removing a department or a site from its list leaves it in the profiles that have it. There's no
-  renaming, and one that's listed again with another spelling, even in its capitals, is a separate crowd.
+- Removing a department or a site from its list leaves it in the profiles that have it. Listing its
+  last name again brings it back, and any other spelling, even in its capitals, is a separate crowd. If
+  several were removed under that name, the last of them comes back.
+- A rename may take the name of one that was removed, but never joins the two. The removed one is
+  shown as "Legal (former)" for as long as the other has its name.
+- A rename is refused if the name was removed or renamed after the form was opened, even if it has
+  since come back, or was saved unchanged.
+- An offer that names a department or a site has to be looked at again if that's renamed before it's
+  shared.
+- What people have typed isn't reworded by a rename. The warning about giveaways, and the desk's
+  search of shared details, know only the new name.
 - An adviser may ask again for a detail that wasn't shared, and may repeat any check.
 - A check names one or more departments or sites, spelled as they're listed at that moment, or gives
-  1 to 24 months or 1 to 40 years. It keeps its names in the adviser's order, each once, whatever is
-  later removed from a list.
+  1 to 24 months or 1 to 40 years. It keeps them in the adviser's order, each once, whatever is later
+  removed from a list, and follows each through a rename.
 - A check on a department or a site is refused once the exact one is released. A yes to a single name
   isn't the exact one. A check on service may follow a band, and an exact request may follow checks.
 - A blocked asker is told which rule blocks them. If both do, they're told that fewer than five would
