@@ -18,6 +18,9 @@ pub table Band  | label: Str {
   ten_or_more   | "10 years or more"
 }
 
+// This follows the name of a removed department or site, if another has been renamed to it.
+pub const former_mark = " (former)"
+
 pub type Names = List<Text> where not it.is_empty(), "Choose at least one name."
 pub type Months = Int where 1 <= it <= 24, "Enter 1 to 24 whole months."
 pub type Years = Int where 1 <= it <= 40, "Enter 1 to 40 whole years."
@@ -28,7 +31,7 @@ pub type Check = department(Names) | site(Names) | service(Length)
 
 // The first three are exact, and the others are answers to checks. People's service grows, and an
 // adviser knows when it was released. So the people whom it could describe are those whom it fitted
-// that month.
+// that month. Departments and sites are ids in what's saved, and names in what the page sees.
 pub type Detail =
   | department(Text)
   | site(Text)

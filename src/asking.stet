@@ -12,6 +12,7 @@ import ./access
 import ./conversation { today }
 import ./crowd
 import ./disclosure { Offer }
+import ./naming
 import ./state { Entry, Question, State }
 
 const max_questions_a_day = 10
@@ -53,7 +54,7 @@ export query mine(user: User, db: State) -> List<Summary> {
       subject,
       active_on,
       status,
-      released,
+      released: naming.shown_details(db, released),
       has_request: not requests.is_empty(),
       has_news: is_unread(db, asked, question),
     })
@@ -68,9 +69,9 @@ export query one(user: User, db: State, now: Now, zone: ServerZone, number: Int)
   requests = question.requests.map(request => OpenRequest {
     kind: request.kind,
     reason: request.reason,
-    check: request.check,
+    check: naming.shown_request(db, request).check,
     offer: profile.map(
-      asker => disclosure.offer(db, question, asker, request.kind, request.check, month)
+      asker => disclosure.open_offer(db, question, asker, request.kind, month).shown(db)
     ),
   })
 

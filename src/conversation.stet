@@ -5,6 +5,7 @@ import time { Date }
 import server/backend { ServerZone }
 import ../share/conversations { Conversation, Event, Line }
 import ./account
+import ./naming
 import ./state { Entry, Question, State }
 
 const max_steps_in_a_row = 20
@@ -14,10 +15,11 @@ pub fn shown(db: State, question: Question) -> Conversation {
     position: key.1,
     day: entry.day,
     adviser: entry.adviser_id.map(id => account.name_of(db, id)),
-    event: entry.event,
+    event: naming.shown_event(db, entry.event),
   })
 
-  Question { topic, subject, asked_on, status, released, .. } = question
+  Question { topic, subject, asked_on, status, .. } = question
+  released = naming.shown_details(db, question.released)
   Conversation { topic, subject, asked_on, status, released, lines }
 }
 

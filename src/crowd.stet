@@ -4,6 +4,7 @@ import server/private_rows { Private }
 import server/store
 import ../share/details { Band, Check, Detail, DetailKind, Length }
 
+// The department and the site are ids, which naming.stet has the names of.
 pub data Profile { department: Text, site: Text, started: YearMonth }
 
 // By account id. To be enrolled is to have a row here.

@@ -7,7 +7,8 @@ import ../share/details { Check, DetailKind, Names, may_ask_exactly, may_check }
 import ./access
 import ./account
 import ./conversation { today }
-import ./organization { ChoiceName, Choices }
+import ./naming { ChoiceList }
+import ./organization { Choices }
 import ./state { DeskNote, Entry, Question, State }
 
 // Who has taken a question.
@@ -80,10 +81,9 @@ export mutation request_check(
   (question, kind) = (access.desk_question(db, user, id), check.kind())
   if not may_check(question.released, kind) { fail already_shared(kind) }
   check_not_requested(question, kind)
-  listed = access.desk_choices(db, user)
   tidied: Check = match check {
-    :department(names) => :department(picked_from(listed.departments, names))
-    :site(names) => :site(picked_from(listed.sites, names))
+    :department(names) => :department(picked_from(db, :departments, names))
+    :site(names) => :site(picked_from(db, :sites, names))
     :service(length) => :service(length)
   }
 
@@ -101,22 +101,20 @@ fn check_not_requested(question: Question, kind: DetailKind) {
   }
 }
 
-// A name has to be spelled as it's listed, since that's how profiles have it.
-fn picked_from(listed: [ChoiceName], names: Names) -> Names {
-  claim succeeds == every name in names {
-    any choice in listed { choice == name }
-  }
+// Returns the ids of these names, without repeats.
+fn picked_from(db: State, list: ChoiceList, names: Names) -> Names {
+  claim succeeds == every name in names { naming.listed_id(db, list, name) is not none }
 
-  if names.first_where(name => not listed.any(it => it == name)) is some(name) {
+  if names.first_where(name => naming.listed_id(db, list, name) is none) is some(name) {
     fail calls.invalid("“{name}” isn't listed.")
   }
 
-  without_repeats(names)
+  without_repeats(names.filter_map(name => naming.listed_id(db, list, name)))
 }
 
-fn without_repeats(names: Names) -> Names {
+fn without_repeats(ids: [Text]) -> Names {
   var distinct = List<Text>()
-  for name in names { _ = distinct.push_unique(name) }
+  for id in ids { _ = distinct.push_unique(id) }
   Names.of(distinct) else panic("there was at least one name")
 }
 

@@ -7,6 +7,7 @@ import ./access
 import ./asking { by_asker }
 import ./conversation { today }
 import ./crowd { Profile }
+import ./naming
 import ./state { Question, State }
 
 // What sharing would reveal. `crowd` is how many fit it together with those already `released`.
@@ -34,6 +35,27 @@ pub fn offer(
   }
 }
 
+// The offer for the question's open request about this detail.
+pub fn open_offer(
+  db: State,
+  question: Question,
+  asker: Profile,
+  kind: DetailKind,
+  month: YearMonth,
+) -> Offer {
+  check = question.requests.first_where(it => it.kind == kind)?.check
+  offer(db, question, asker, kind, check, month)
+}
+
+// As the asker sees it, with names in place of ids.
+pub fn Offer.shown(self, db: State) -> Offer {
+  Offer {
+    ..self,
+    detail: naming.shown_detail(db, @detail),
+    released: naming.shown_details(db, @released),
+  }
+}
+
 fn crowd_with(db: State, question: Question, detail: Detail) -> Int {
   var revealed = question.released
   revealed.push(detail)
@@ -54,31 +76,37 @@ export mutation share(
   claim if succeeds {
     any access.own_question(_, _, _) returned question {
       db.questions.row(question.id) is some(saved)
-        and saved.released == seen.value.released + [seen.value.detail]
+        and naming.shown_details(db, saved.released) == seen.value.released + [seen.value.detail]
         and crowd.size(db.profiles, saved.released) == seen.value.crowd
     }
   }
 
   // For a check, they also saw how many would give the other answer.
-  claim if succeeds and seen.value.detail.opposite() is some(opposite) {
-    seen.value.others == crowd.size(db.profiles, seen.value.released + [opposite])
+  claim if succeeds and seen.value.detail.check() is not none {
+    any access.own_question(_, _, _) returned question {
+      db.questions.row(question.id)?.released.last()?.opposite() is some(opposite)
+        and seen.value.others == crowd.size(db.profiles, question.released + [opposite])
+    }
   }
 
   (question, asker) = (access.own_question(db, user, number), access.enrolled_profile(db, user))
-  (kind, check) = (seen.value.detail.kind(), seen.value.detail.check())
+  kind = seen.value.detail.kind()
   check_requested(question, kind)
-  if not question.asks_for(seen.value.detail) {
-    fail calls.invalid("That wasn't shared, since the open request is for something else.")
+  current = open_offer(db, question, asker, kind, today(zone, tx.now).year_month())
+  shown = current.shown(db)
+  if shown.detail.check() != seen.value.detail.check() {
+    fail calls.invalid(
+      "That wasn't shared, since the open request is for something else, or a name in it has changed."
+    )
   }
 
-  current = offer(db, question, asker, kind, check, today(zone, tx.now).year_month())
   check_crowd(current)
   if not asker.fits(current.detail) {
     fail calls.invalid("That wasn't shared, since your profile says that you haven't started yet.")
   }
 
   seen.check_unchanged(
-    current,
+    shown,
     message: "What you'd share, or how many people fit it, has changed. Look again before you decide.",
   )
   conversation.record(edit db, question, by_asker(zone, tx, :released(current.detail)))

@@ -3,10 +3,11 @@
 import calls
 import unicode
 import server/backend { Staff }
+import ./naming { key_of }
 import ./state { State }
 
 pub type ChoiceName = state.ChoiceName
-pub type ChoiceList = departments | sites
+pub type ChoiceList = naming.ChoiceList
 pub data Choices { departments: List<ChoiceName>, sites: List<ChoiceName> }
 
 export query choices(_: Staff, db: State) -> Choices { all_choices(db) }
@@ -29,8 +30,6 @@ export mutation add(_: Staff, edit db: State, list: ChoiceList, name: ChoiceName
 export mutation remove(_: Staff, edit db: State, list: ChoiceList, name: ChoiceName) {
   db.choices.remove(key_of(list, name))
 }
-
-fn key_of(list: ChoiceList, name: Str) -> (Text, Text) { (list.name, unicode.name_key(name)) }
 
 fn listed(db: State, list: ChoiceList) -> List<ChoiceName> {
   db.choices.all().under(list.name).values()

@@ -12,6 +12,7 @@ import ../share/conversations { Status }
 import ./account
 import ./asking
 import ./desk
+import ./naming
 import ./queue
 import ./state { State }
 
@@ -101,6 +102,8 @@ pub fn admin_queries_hide_people_and_questions(
 fn copy_admin_tables(edit db: State, other: State) {
   db.names = copy other.names
   db.choices = copy other.choices
+  db.spellings = copy other.spellings
+  db.choice_names = copy other.choice_names
 }
 
 // ## An asker can't tell what's in the desk notes

@@ -6,6 +6,7 @@ import server/private_rows { Private }
 import ../share/details { Detail, DetailKind }
 import ./access
 import ./crowd { Profile }
+import ./naming { ChoiceList }
 import ./organization { Choices }
 import ./state { State }
 
@@ -32,7 +33,7 @@ const combinations: List<List<DetailKind>> = [
 
 export query mine(user: User, db: State) -> Enrollment {
   Enrollment {
-    answers: access.own_profile(db, user).map(answers_of),
+    answers: access.own_profile(db, user).map(saved => answers_of(db, saved)),
     choices: organization.all_choices(db),
     enrolled: db.profiles.size(),
   }
@@ -44,7 +45,7 @@ export query crowds(user: User, db: State, now: Now, zone: ServerZone) -> List<C
   month = zone.to_local(now).date.year_month()
   combinations.map(kinds => {
     revealed = kinds.map(kind => profile.detail(kind, month))
-    Crowd { details: revealed, size: crowd.size(db.profiles, revealed) }
+    Crowd { details: naming.shown_details(db, revealed), size: crowd.size(db.profiles, revealed) }
   })
 }
 
@@ -57,15 +58,16 @@ export mutation save(
 ) -> Answers? {
   access.check_may_enroll(user, tx)
   saved = access.own_profile(db, user)
-  answers =
-    change.over(saved.map(answers_of)) else fail calls.invalid("Fill in your profile first.")
+  answers = change.over(saved.map(it => answers_of(db, it)))
+    else fail calls.invalid("Fill in your profile first.")
   profile = Profile {
-    department: answers.department,
-    site: answers.site,
+    department: chosen_id(db, :departments, answers.department, saved?.department)
+      else fail calls.invalid("Choose a department from the list.", field: "department"),
+    site: chosen_id(db, :sites, answers.site, saved?.site)
+      else fail calls.invalid("Choose a site from the list.", field: "site"),
     started: YearMonth { year: answers.start_year, month: answers.start_month },
   }
 
-  check_listed(profile, saved, organization.all_choices(db))
   if profile.started > zone.to_local(tx.now).date.year_month() {
     fail calls.invalid("That month hasn't come yet.", field: "start_year")
   }
@@ -80,18 +82,17 @@ export mutation erase(user: User, edit db: State) {
 }
 
 // Someone may keep a department or a site that has been removed since they chose it.
-fn check_listed(profile: Profile, saved: Profile?, choices: Choices) {
-  if not choices.departments.any(name => name == profile.department)
-      and saved?.department != profile.department {
-    fail calls.invalid("Choose a department from the list.", field: "department")
-  }
-
-  if not choices.sites.any(name => name == profile.site) and saved?.site != profile.site {
-    fail calls.invalid("Choose a site from the list.", field: "site")
-  }
+fn chosen_id(db: State, list: ChoiceList, name: Str, saved_id: Text?) -> Text? {
+  if saved_id is some(id) and naming.shown_name(db, list, id) == name { return id }
+  naming.listed_id(db, list, name)
 }
 
-fn answers_of(profile: Profile) -> Answers {
+fn answers_of(db: State, profile: Profile) -> Answers {
   Profile { department, site, started } = profile
-  Answers { department, site, start_month: started.month, start_year: started.year }
+  Answers {
+    department: naming.shown_name(db, :departments, department),
+    site: naming.shown_name(db, :sites, site),
+    start_month: started.month,
+    start_year: started.year,
+  }
 }

@@ -7,6 +7,7 @@ import server/backend { User }
 import ../share/conversations { Status, Topic }
 import ./access
 import ./account
+import ./naming
 import ./state { Question, State }
 
 // `adviser` is "" if nobody has taken it, and `shared` has the details that have been released.
@@ -60,7 +61,7 @@ fn row_of(db: State, question: Question) -> Row {
 
   // An answer may have a comma of its own.
   separator = if question.released.any(it => it.check() is not none) { "; " } else { ", " }
-  shared = question.released.map(detail => detail.text()).join(separator)
+  shared = question.released.map(detail => naming.shown_detail(db, detail).text()).join(separator)
   adviser = question.adviser_id.map(it => account.name_of(db, it)) else ""
   Row { id, subject, topic, shared, adviser, asked_on, active_on }
 }

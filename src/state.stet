@@ -19,6 +19,11 @@ pub type UserName = Text
 pub type ChoiceName = Text
   where not it.is_blank() and it.char_count() <= 60, "Enter a name of up to 60 characters."
 
+// The departments or sites that have one name. Only the last of `ids` can be listed, and any others
+// were removed. `listings` counts the times that the name was added to its list, or given by a
+// rename.
+pub data Spelling { ids: List<Text>, listings: Int = 0 }
+
 // Neither a question nor its entries say who asked it. `adviser_id` is whoever has taken it, and
 // `requests` are those that the asker has yet to answer.
 pub data Question {
@@ -56,6 +61,10 @@ pub type State {
 
   // What a profile can choose from. The key is the list's name, and the choice's in lower case.
   pub choices: store.Table<(Text, Text), ChoiceName> = store.Table(),
+
+  // These lead from a name to its ids, and back. Each key begins with the list's name.
+  pub spellings: store.Table<(Text, Text), Spelling> = store.Table(),
+  pub choice_names: store.Table<(Text, Text), ChoiceName> = store.Table(),
 
   pub profiles: crowd.Profiles = store.Table(),
   pub asked: store.Table<Text, Private<Asked>> = store.Table(),  // by account id
@@ -102,7 +111,18 @@ pub State is saved_state.Stored {
   // These run after every change, which isn't saved if one is broken. Each `proved require` also
   // has the prover show that no mutation can break that rule.
   fn rules(before: State, after: State, edit tx: saved_state.Tx) {
-    State { names, choices, profiles, asked: _, questions: _, entries, notes } = after
+    State {
+      names,
+      choices,
+      spellings,
+      choice_names,
+      profiles,
+      asked: _,
+      questions: _,
+      entries,
+      notes,
+    } = after
+
     (is_adviser, is_admin) = (tx.role == Role.adviser.rank(), tx.role >= Role.admin.rank())
     is_employee = tx.role == Role.employee.rank()
     caller = private_rows.read_as(tx.user_id)
@@ -113,6 +133,8 @@ pub State is saved_state.Stored {
     tx.guard_rule("only an administrator can set someone else's name", only_own_name)
 
     only_admin = choices.all_changes(before.choices, (_, _, _) => is_admin)
+      and spellings.all_changes(before.spellings, (_, _, _) => is_admin)
+      and choice_names.all_changes(before.choice_names, (_, _, _) => is_admin)
     kept_choices =
       tx.keeps_rule("only an administrator changes the departments and sites", only_admin)
     proved require kept_choices

@@ -89,8 +89,13 @@ test "only an administrator can set someone else's name" {
 
 test "only an administrator changes the departments and sites" {
   user_id = each("ann", "adviser", "admin")
-  broken = broken_by(user_id, db => db.choices.put(("sites", "hull"), "Hull"))
-  expect (broken is none) == (user_id == "admin")
+  for broken in [
+    broken_by(user_id, db => db.choices.put(("sites", "hull"), "Hull")),
+    broken_by(user_id, db => db.spellings.put(("sites", "Hull"), Spelling { ids: ["Leeds"] })),
+    broken_by(user_id, db => db.choice_names.put(("sites", "Leeds"), "Hull")),
+  ] {
+    expect (broken is none) == (user_id == "admin")
+  }
 }
 
 test "nobody writes someone else's profile" {

@@ -25,7 +25,7 @@ pub fn list_is_their_own(db: State, user: User) -> ProofOnly<Bool> fails nothing
   summaries = asking.mine(user, db) catch _ { return proof_only(true) }
   proof_only(
     every summary in summaries {
-      numbered(db, user, summary.number) is some(question) and summarizes(question, summary)
+      numbered(db, user, summary.number) is some(question) and summarizes(db, question, summary)
     }
   )
 }
@@ -40,22 +40,26 @@ spec fn numbered(db: State, user: User, number: Int) -> Question? {
 
 spec fn shows_only(db: State, question: Question, shown: OwnQuestion) -> Bool {
   Conversation { topic, subject, asked_on, status, released, lines } = shown.conversation
-  question == Question { ..question, topic, asked_on, status, released }
+  question == Question { ..question, topic, asked_on, status }
+    and released == naming.shown_details(db, question.released)
     and subject == question.subject
     and shown.requests.all(
       it => question.requests.any(
-        saved => saved.kind == it.kind and saved.reason == it.reason and saved.check == it.check
+        saved => saved.kind == it.kind
+          and saved.reason == it.reason
+          and naming.shown_request(db, saved).check == it.check
       )
     )
     and every line in lines {
       db.entries.row((question.id, line.position)) is some(entry)
-        and entry.event == line.event
+        and naming.shown_event(db, entry.event) == line.event
         and entry.day == line.day
     }
 }
 
-spec fn summarizes(question: Question, summary: Summary) -> Bool {
+spec fn summarizes(db: State, question: Question, summary: Summary) -> Bool {
   Summary { topic, subject, active_on, status, released, .. } = summary
-  question == Question { ..question, topic, active_on, status, released }
+  question == Question { ..question, topic, active_on, status }
+    and released == naming.shown_details(db, question.released)
     and subject == question.subject
 }

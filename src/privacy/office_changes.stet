@@ -88,6 +88,8 @@ pub fn admin_changes_hide_people_and_questions(
       and identical(tx, other_tx)
       and identical(db.names, other_db.names)
       and identical(db.choices, other_db.choices)
+      and identical(db.spellings, other_db.spellings)
+      and identical(db.choice_names, other_db.choice_names)
   )
 }
 
