@@ -1,11 +1,21 @@
 import test_tabs { css }
-import server/scenarios { anonymous }
+import server/scenarios { TestClient, anonymous }
 import ./account { signed_in }
 import ./main { play }
 import ./people { invited }
 import ./roles { Role }
 
 with scenarios
+
+pub fn opened_on(admin: TestClient, list: ChoiceList, name: Str) -> Listing {
+  admin.send(Server.organization.listings(list)).first_where(it => it.name == name)
+    else panic("not listed")
+}
+
+pub fn rename_to(list: ChoiceList, old_name: Str, name: ChoiceName) {
+  admin = signed_in("admin")
+  admin.send(Server.organization.rename(list, opened_on(admin, list, old_name), name))
+}
 
 test "a new server has no departments or sites, and a visitor can't ask for them" {
   play(() => {

@@ -78,6 +78,7 @@ pub fn admin_queries_hide_people_and_questions(
   accounts: Members,
   staff: Staff,
   user: User,
+  list: organization.ChoiceList,
 ) -> ProofOnly<Bool> fails nothing {
   claim result
 
@@ -86,6 +87,7 @@ pub fn admin_queries_hide_people_and_questions(
     () => (
       people.listed(accounts, db, staff),
       organization.choices(staff, db),
+      organization.listings(staff, db, list),
       account.me(user, db),
     )
   )
@@ -93,6 +95,7 @@ pub fn admin_queries_hide_people_and_questions(
     () => (
       people.listed(accounts, other, staff),
       organization.choices(staff, other),
+      organization.listings(staff, other, list),
       account.me(user, other),
     )
   )

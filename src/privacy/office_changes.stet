@@ -4,7 +4,7 @@ part of privacy
 import ../../share/conversations { Reason }
 import ../../share/details { Check }
 import ../desk { Handler }
-import ../organization { ChoiceList, ChoiceName }
+import ../organization { ChoiceList, ChoiceName, Listing }
 import ../people
 import ../roles { Role }
 
@@ -67,6 +67,7 @@ pub type AdminChange =
   | set_role(id: Text, role: Role)
   | set_disabled(id: Text, is_disabled: Bool)
   | add_choice(ChoiceList, ChoiceName)
+  | rename_choice(ChoiceList, Listing, ChoiceName)
   | remove_choice(ChoiceList, ChoiceName)
 
 pub fn admin_changes_hide_people_and_questions(
@@ -98,6 +99,7 @@ fn administer(staff: Staff, edit db: State, edit tx: Tx, change: AdminChange) {
     :set_role(id, role) => people.set_role(staff, edit db, edit tx, id, role)
     :set_disabled(id, is_disabled) => people.set_disabled(staff, edit db, edit tx, id, is_disabled)
     :add_choice(list, name) => organization.add(staff, edit db, list, name)
+    :rename_choice(list, opened, name) => organization.rename(staff, edit db, list, opened, name)
     :remove_choice(list, name) => organization.remove(staff, edit db, list, name)
   }
 }

@@ -1,0 +1,233 @@
+// Renaming a department or a site, as the lists, the profiles and the counts show it.
+import calls { Edit }
+import tasks
+import server/scenarios { TestClient, kill, start }
+import ./account { signed_in }
+import ./checks { asked_by }
+import ./desk { adviser }
+import ./disclosure { agree, offered }
+import ./organization { ChoiceName, Choices, Listing, opened_on, rename_to }
+import ./people { invited }
+import ./profile { Answers, enrolled, play_with_lists, set_profile }
+
+with scenarios
+
+// Six are in Sales at Leeds, including Ann, and five are in Finance at York, including Fay.
+pub fn play_with_teams(scene: fn()) {
+  play_with_lists(() => {
+    for (names, department, site) in [
+      ("ann al amy abe ada art", "Sales", "Leeds"),
+      ("fay flo fin fi fox", "Finance", "York"),
+    ] {
+      answers = Answers { department, site, start_month: 1, start_year: 2020 }
+      for name in names.split(' ') {
+        _ = invited(name).0.send(Server.profile.save(Edit.of(none, some(answers))))
+      }
+    }
+
+    _ = adviser("pat")
+    scene()
+  })
+}
+
+// Their department and their site, each with how many fit it.
+pub fn place_of(name: Str) -> Text {
+  employee = signed_in(name)
+  answers = employee.send(Server.profile.mine()).answers else panic("not enrolled")
+  crowds = employee.send(Server.profile.crowds())
+  expect crowds[3].details == [:department(answers.department), :site(answers.site)]
+  "{answers.department} ({crowds[0].size}), {answers.site} ({crowds[1].size})"
+}
+
+// Every role has to be given the same lists.
+fn departments() -> List<ChoiceName> {
+  choices = signed_in("admin").send(Server.organization.choices())
+  expect signed_in("pat").send(Server.desk.choices()) == choices
+  expect signed_in("ann").send(Server.profile.mine()).choices == choices
+  choices.departments
+}
+
+pub fn add_department(name: ChoiceName) {
+  signed_in("admin").send(Server.organization.add(:departments, name))
+}
+
+pub fn remove_department(name: ChoiceName) {
+  signed_in("admin").send(Server.organization.remove(:departments, name))
+}
+
+test "a renamed department keeps its people, and newcomers join them by its new name" {
+  play_with_teams(() => {
+    rename_to(:departments, "Sales", " Commercial ")
+    if each(false, true) {
+      kill()
+      start([])
+    }
+
+    expect departments() == ["Commercial", "Finance"]
+    expect place_of("ann") == "Commercial (6), Leeds (6)"
+    (newcomer, _) = invited("new")
+    for employee in [copy newcomer, signed_in("ann")] {
+      expect set_profile(employee, "Sales", "Leeds", 2020) fails e
+        and e.message == "Choose a department from the list."
+    }
+
+    set_profile(newcomer, "Commercial", "York", 2020)
+    expect place_of("ann") == "Commercial (7), Leeds (6)"
+    kill()
+    start([])
+    expect departments() == ["Commercial", "Finance"]
+    expect place_of("ann") == "Commercial (7), Leeds (6)"
+  })
+}
+
+test "an open request for the exact site offers its new name, and the desk is shown that" {
+  play_with_teams(() => {
+    office = asked_by("ann")
+    office.request([:site])
+    before = offered(office.ann, :site)
+    rename_to(:sites, "Leeds", "Leeds Central")
+    expect agree(office.ann, before) fails e and e.code == "changed_elsewhere"
+    offer = offered(office.ann, :site)
+    expect (offer.detail.text(), offer.crowd) == ("Leeds Central", 6)
+    agree(office.ann, offer)
+    expect office.known() == ["Leeds Central"]
+  })
+}
+
+test "a check has to use the new name" {
+  play_with_teams(() => {
+    rename_to(:sites, "York", "Selby")
+    office = asked_by("fay")
+    expect office.check(:site(["York"])) fails e and e.message == "“York” isn't listed."
+    offer = office.checked(:site(["Selby"]))
+    expect (offer.detail, offer.crowd, offer.others) == (:site_in(["Selby"], true), 5, some(6))
+    agree(office.ann, offer)
+    expect office.known() == ["Site: Selby"]
+  })
+}
+
+test "a rename that's refused, or has the same name, changes nothing" {
+  play_with_teams(() => {
+    admin = signed_in("admin")
+    before = admin.send(Server.organization.listings(:departments))
+    sales = opened_on(admin, :departments, "Sales")
+    to_trade = Server.organization.rename(:departments, sales, "Trade")
+    for name in ["   ", "\u{a0}", "a".repeat(61)] {
+      var call = admin.new_call(to_trade)
+      call.body = call.body.replace("Trade", name)
+      expect call.send().status() == 400
+    }
+
+    expect rename_to(:departments, "Sales", "finance") fails e
+      and e.message == "Finance is already listed."
+    for unlisted in [Listing { name: "Legal", number: 0 }, Listing { ..sales, name: "sales" }] {
+      expect admin.send(Server.organization.rename(:departments, unlisted, "Trade")) fails e
+        and e.message.contains("renamed or removed")
+    }
+
+    for name in ["ann", "pat"] {
+      expect signed_in(name).send(to_trade) fails e and e.kind is :forbidden
+    }
+
+    rename_to(:departments, "Sales", "Sales")
+    rename_to(:departments, "Sales", " Sales ")
+    expect admin.send(Server.organization.listings(:departments)) == before
+    expect place_of("ann") == "Sales (6), Leeds (6)"
+  })
+}
+
+test "a department can be renamed again, to other capitals, or back" {
+  play_with_teams(() => {
+    longest = ChoiceName.of("😀".repeat(60)) else panic("too long")
+    names: List<ChoiceName> = ["Sales", "Commercial", "Trade", "Sales", "SALES", longest]
+    for i in 1..names.size {
+      rename_to(:departments, names[i - 1], names[i])
+      expect place_of("ann") == "{names[i]} (6), Leeds (6)"
+    }
+  })
+}
+
+test "the old name can be listed afresh, with nobody in it" {
+  play_with_teams(() => {
+    rename_to(:departments, "Sales", "Commercial")
+    add_department("Sales")
+    _ = enrolled("new", "Sales", "York")
+    expect place_of("new") == "Sales (1), York (6)"
+    expect place_of("ann") == "Commercial (6), Leeds (6)"
+    expect rename_to(:departments, "Commercial", "Sales") fails e
+      and e.message == "Sales is already listed."
+
+    rename_to(:departments, "Sales", "Retail")
+    add_department("Sales")
+    _ = enrolled("newer", "Sales", "York")
+    expect ["new", "newer"].map(place_of) == ["Retail (1), York (7)", "Sales (1), York (7)"]
+  })
+}
+
+test "a department and a site of the same name are renamed separately" {
+  play_with_teams(() => {
+    add_department("York")
+    _ = enrolled("new", "York", "York")
+    (list, place) = each(
+      (organization.ChoiceList.sites, "York (1), Selby (6)"),
+      (organization.ChoiceList.departments, "Selby (1), York (6)"),
+    )
+    rename_to(list, "York", "Selby")
+    expect place_of("new") == place
+  })
+}
+
+type Meanwhile = renamed | recapitalized | removed | renamed_back | listed_again | replaced
+
+test "a rename is refused if the name has gone since its form was opened, even if it's back" {
+  play_with_lists(() => {
+    admin = signed_in("admin")
+    (opened, meanwhile) = (opened_on(admin, :departments, "Sales"), each(Meanwhile.all))
+    match meanwhile {
+      :renamed | :renamed_back | :replaced => rename_to(:departments, "Sales", "Commercial")
+      :recapitalized => rename_to(:departments, "Sales", "SALES")
+      :removed | :listed_again => remove_department("Sales")
+    }
+
+    if meanwhile is :renamed_back { rename_to(:departments, "Commercial", "Sales") }
+    if meanwhile is :listed_again | :replaced { add_department("Sales") }
+    before = admin.send(Server.organization.listings(:departments))
+    expect admin.send(Server.organization.rename(:departments, opened, "Trade")) fails e
+      and e.message.contains("Sales has been renamed or removed")
+    expect admin.send(Server.organization.listings(:departments)) == before
+  })
+}
+
+test "a renamed department that's removed stays with its people, and comes back by its new name" {
+  play_with_teams(() => {
+    rename_to(:departments, "Sales", "Commercial")
+    remove_department("Commercial")
+    set_profile(signed_in("ann"), "Commercial", "York", 2020)
+    expect enrolled("early", "Commercial") fails e and e.kind is :invalid
+    add_department("Commercial")
+    _ = enrolled("new", "Commercial")
+    expect place_of("ann") == "Commercial (7), York (6)"
+  })
+}
+
+test "taking the name of a removed department doesn't join the two" {
+  play_with_teams(() => {
+    remove_department("Finance")
+    rename_to(:departments, "Sales", "Finance")
+    expect ["ann", "fay"].map(place_of)
+      == ["Finance (6), Leeds (6)", "Finance (former) (5), York (5)"]
+
+    // Fay stays where she is, and Flo moves to the listed one.
+    set_profile(signed_in("fay"), "Finance (former)", "York", 2021)
+    set_profile(signed_in("flo"), "Finance", "York", 2020)
+    expect enrolled("early", "Finance (former)") fails e and e.kind is :invalid
+    remove_department("Finance")
+    add_department("Finance")
+    rename_to(:departments, "Finance", "Sales")
+    expect ["ann", "fay"].map(place_of) == ["Sales (7), Leeds (6)", "Finance (4), York (5)"]
+
+    add_department("Finance")
+    _ = enrolled("new", "Finance")
+    expect place_of("fay") == "Finance (5), York (5)"
+  })
+}
