@@ -2,7 +2,7 @@
 // them. So the page warns an employee who is about to. It doesn't stop them.
 import text_search
 import unicode
-import ../../share/details { Detail }
+import ../../share/details { Detail, former_mark }
 import ../../src/account
 import ../../src/profile
 
@@ -24,7 +24,8 @@ fn secrets(name: Str, answers: profile.Answers?, released: [Detail]) -> List<Tex
   var words = unicode.words(name).filter(word => word.char_count() > 1).map(word => Text(word))
   own = answers else return words
   for detail in [Detail.department(own.department), Detail.site(own.site)] {
-    if not released.has(detail) { words.push(detail.text()) }
+    shown = detail.text()
+    if not released.has(detail) { words.push(shown.strip_suffix(former_mark) else shown) }
   }
 
   words
