@@ -7,6 +7,7 @@ import ./account { signed_in }
 import ./asking { ask_about }
 import ./desk { adviser, id_of }
 import ./disclosure { Office, agree, offered }
+import ./organization { ChoiceList, rename_to }
 import ./people { invited }
 import ./profile { StartYear, enrolled, play_with_lists, set_profile }
 
@@ -25,6 +26,7 @@ type Step =
   | change(Person, DetailKind)
   | leave(Person, Departure)
   | close_and_reopen
+  | swap_names
   | next_month
   | restart
 
@@ -40,7 +42,30 @@ data Employee {
 
 // A `month` is counted from March 2027. `check` is none for an exact detail.
 data Release { kind: DetailKind, check: YesOrNo? = none, month: Int, answer: Text }
-data Model { employees: List<Employee>, released: List<Release> = [], month: Int = 0 }
+
+data Model {
+  employees: List<Employee>,
+  released: List<Release> = [],
+  month: Int = 0,
+  is_swapped: Bool = false,
+}
+
+const pairs: List<(ChoiceList, organization.ChoiceName, organization.ChoiceName)> = [
+  (:departments, "Sales", "Finance"),
+  (:sites, "Leeds", "York"),
+]
+
+// The model goes by the first names. This puts in those that the server should have now.
+fn Model.reworded(self, text: Str) -> Text {
+  var words = Text(text)
+  if @is_swapped {
+    for (_, first, second) in pairs {
+      words = words.replace(first, "?").replace(second, first).replace("?", second)
+    }
+  }
+
+  words
+}
 
 fn Employee.answer(self, kind: DetailKind, month: Int) -> Text {
   match kind {
@@ -50,11 +75,11 @@ fn Employee.answer(self, kind: DetailKind, month: Int) -> Text {
   }
 }
 
-fn YesOrNo.sent(self) -> Check {
+fn YesOrNo.sent(self, model: Model) -> Check {
   match self {
-    :in_sales => :department(["Sales"])
-    :in_york => :site(["York"])
-    :at_either_site => :site(["York", "Leeds"])
+    :in_sales => :department([model.reworded("Sales")])
+    :in_york => :site([model.reworded("York")])
+    :at_either_site => :site([model.reworded("York"), model.reworded("Leeds")])
     :three_years => :service(:years(3))
     :four_years => :service(:years(4))
   }
@@ -137,6 +162,21 @@ test "the model agrees as a crowd falls to four and comes back to five" {
   ])
 }
 
+test "the model agrees as names are swapped between releases" {
+  steps: List<Step> = [
+    :check(:in_york, true),
+    :swap_names,
+    :change(:bo, :site),
+    :check(:in_sales, true),
+    :share(:department),
+    :restart,
+    :swap_names,
+    :change(:bo, :site),
+  ]
+
+  play_steps(steps, has_strangers: true)
+}
+
 // The strangers are five more, who begin with nothing in common with Ann.
 fn play_steps(steps: [Step], has_strangers: Bool = false) {
   play_with_lists(() => {
@@ -169,6 +209,15 @@ fn play_steps(steps: [Step], has_strangers: Bool = false) {
           model.employees[Int(person)].is_enrolled = false
         }
         :close_and_reopen => close_and_reopen(office.ann)
+        :swap_names => {
+          for (list, first, second) in pairs {
+            rename_to(list, first, "Spare")
+            rename_to(list, second, first)
+            rename_to(list, "Spare", second)
+          }
+
+          model.is_swapped = not model.is_swapped
+        }
         :next_month => {
           move_clock(24h * 31)
           model.month += 1
@@ -183,9 +232,9 @@ fn play_steps(steps: [Step], has_strangers: Bool = false) {
 }
 
 fn enroll(edit model: Model, person: Person) {
-  edit employee = model.employees[Int(person)]
-  set_profile(signed_in(person.name), employee.department, employee.site, employee.start_year)
-  employee.is_enrolled = true
+  Employee { department, site, start_year, .. } = model.employees[Int(person)]
+  set_profile(signed_in(person.name), model.reworded(department), model.reworded(site), start_year)
+  model.employees[Int(person)].is_enrolled = true
 }
 
 fn answer_request(office: Office, edit model: Model, kind: DetailKind, is_willing: Bool) {
@@ -200,7 +249,7 @@ fn answer_request(office: Office, edit model: Model, kind: DetailKind, is_willin
   revealed = model.released + [Release { kind, month: model.month, answer }]
   offer = offered(office.ann, kind)
   expect office.ann.send(Server.asking.one(1)).crowd == model.crowd(model.released)
-  expect offer.detail.text() == answer and offer.crowd == model.crowd(revealed)
+  expect offer.detail.text() == model.reworded(answer) and offer.crowd == model.crowd(revealed)
 
   if is_willing and model.crowd(revealed) >= 5 {
     agree(office.ann, offer)
@@ -213,13 +262,13 @@ fn answer_request(office: Office, edit model: Model, kind: DetailKind, is_willin
     office.ann.send(Server.disclosure.decline(1, kind))
   }
 
-  expect office.known() == model.released.map(it => it.answer)
+  expect office.known() == model.released.map(it => model.reworded(it.answer))
 }
 
 fn answer_check(office: Office, edit model: Model, check: YesOrNo, is_willing: Bool) {
-  kind = check.sent().kind()
+  kind = check.sent(model).kind()
   if kind is not :service and model.released.any(it => it.kind == kind and it.check is none) {
-    expect office.check(check.sent()) fails e and e.message.contains("already shared")
+    expect office.check(check.sent(model)) fails e and e.message.contains("already shared")
     return
   }
 
@@ -228,8 +277,9 @@ fn answer_check(office: Office, edit model: Model, check: YesOrNo, is_willing: B
   revealed = model.released + [Release { kind, check, month: model.month, answer }]
   alike = model.crowd(revealed)
   others = model.crowd(model.released) - alike
-  offer = office.checked(check.sent())
-  expect (offer.detail.text(), offer.crowd, offer.others) == (answer, alike, some(others))
+  offer = office.checked(check.sent(model))
+  expect (offer.detail.text(), offer.crowd, offer.others)
+    == (model.reworded(answer), alike, some(others))
 
   if is_willing and alike >= 5 and not 1 <= others <= 4 {
     agree(office.ann, offer)
@@ -243,7 +293,7 @@ fn answer_check(office: Office, edit model: Model, check: YesOrNo, is_willing: B
     office.ann.send(Server.disclosure.decline(1, kind))
   }
 
-  expect office.known() == model.released.map(it => it.answer)
+  expect office.known() == model.released.map(it => model.reworded(it.answer))
 }
 
 // They can then sign in as an employee again, but have no profile.

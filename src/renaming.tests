@@ -1,5 +1,5 @@
 // Renaming a department or a site, as the lists, the profiles and the counts show it.
-import calls { Edit }
+import calls { Edit, Seen }
 import tasks
 import server/scenarios { TestClient, kill, start }
 import ./account { signed_in }
@@ -229,5 +229,62 @@ test "taking the name of a removed department doesn't join the two" {
     add_department("Finance")
     _ = enrolled("new", "Finance")
     expect place_of("fay") == "Finance (5), York (5)"
+  })
+}
+
+// ## At the same time
+
+test "of two renames that clash and are sent at once, one is saved" {
+  play_with_lists(() => {
+    admin = signed_in("admin")
+    rival: (Str, ChoiceName) = each(("Sales", "Commercial"), ("Finance", "TRADE"))
+    renames = [
+      Server.organization.rename(:departments, opened_on(admin, :departments, "Sales"), "Trade"),
+      Server.organization.rename(:departments, opened_on(admin, :departments, rival.0), rival.1),
+    ]
+
+    simulate(only: [], () => {
+      statuses = tasks.map_index(2, i => admin.post_call(renames[i]).status())
+      expect statuses.sorted() == [200, 400]
+      names = admin.send(Server.organization.choices()).departments.join(", ")
+      if_rival = if rival.0 == "Sales" { "Commercial, Finance" } else { "Sales, TRADE" }
+      expect names == if statuses[0] == 200 { "Finance, Trade" } else { if_rival }
+    })
+  })
+}
+
+test "enrolling or sharing just as a department is renamed goes with it, or is refused" {
+  play_with_teams(() => {
+    (admin, office, (newcomer, _)) = (signed_in("admin"), asked_by("ann"), invited("new"))
+    office.request([:department])
+    answers = Answers { department: "Sales", site: "Leeds", start_month: 1, start_year: 2020 }
+    enrolling = Server.profile.save(Edit.of(none, some(answers)))
+    sharing = Server.disclosure.share(1, Seen.of(offered(office.ann, :department)))
+    renaming =
+      Server.organization.rename(:departments, opened_on(admin, :departments, "Sales"), "Trade")
+    simulate(only: [], () => {
+      statuses = tasks.map_index(3, i => match i {
+        0 => newcomer.post_call(enrolling).status()
+        1 => office.ann.post_call(sharing).status()
+        else => admin.post_call(renaming).status()
+      })
+
+      expect (statuses[0], office.ann.send(Server.profile.crowds())[0].size) is (200, 7) | (400, 6)
+      expect (statuses[1], office.known().join("")) is (200, "Trade") | (400, "")
+      expect statuses[2] == 200
+    })
+  })
+}
+
+test "a rename is saved once and whole, even if the server crashes or its disk fails" {
+  play_with_lists(() => {
+    (admin, _) = (signed_in("admin"), enrolled("ann"))
+    same_call = admin.with_header("idempotency-key", "first-rename")
+    call =
+      Server.organization.rename(:departments, opened_on(admin, :departments, "Sales"), "Trade")
+    _ = simulate(() => same_call.post_call(call))
+    same_call.send(call)
+    _ = enrolled("bo", "Trade")
+    expect place_of("ann") == "Trade (2), Leeds (2)"
   })
 }
