@@ -8,6 +8,7 @@ import ./account { signed_in }
 import ./asking { ask_about }
 import ./desk { adviser, id_of }
 import ./disclosure { Office, agree, offered, open_office, try_to_answer }
+import ./organization { ChoiceName, rename_to, try_to_rename }
 import ./people { account_id, invited }
 import ./profile { enrolled, play_with_lists, set_profile }
 import ./roles { Role }
@@ -69,6 +70,7 @@ test "only an administrator can tell what someone's email address is" with scena
     set_profile(bo, "Sales", "Leeds", 2023)
     hold_conversation("Overtime", bo, raj)
     try_to_answer(anonymous(), 401)
+    for outsider in [copy bo, anonymous()] { try_to_rename(outsider) }
   })
 }
 
@@ -90,6 +92,7 @@ fn set_up_users(name: Str) -> Customer {
   ((signed_out, _), (leaver, leaver_id)) = (invited("old-{name}"), invited("left-{name}", :adviser))
   expect signed_out.post("/_calls/sign_out", "").status() == 204
   manage_invitations(name, admin)
+  rename_a_site(name, admin)
   (employee, raj) = (enrolled(name), signed_in("raj"))
   hold_conversation(name, employee, raj)
   Customer {
@@ -112,6 +115,13 @@ fn manage_invitations(name: Str, admin: TestClient) {
   ]))
   admin.send(Server.people.set_role(account_id(admin, "new-{name}"), :adviser))
   admin.send(Server.people.withdraw(account_id(admin, "gone-{name}")))
+}
+
+fn rename_a_site(name: Str, admin: TestClient) {
+  listed = ChoiceName.of("Old {name}") else panic("too long")
+  renamed = ChoiceName.of("New {name}") else panic("too long")
+  admin.send(Server.organization.add(:sites, listed))
+  rename_to(:sites, listed, renamed)
 }
 
 // Makes the calls that the test can't work out by itself.

@@ -17,6 +17,11 @@ pub fn rename_to(list: ChoiceList, old_name: Str, name: ChoiceName) {
   admin.send(Server.organization.rename(list, opened_on(admin, list, old_name), name))
 }
 
+// A test of secrets can't make up a rename by itself.
+pub fn try_to_rename(outsider: TestClient) {
+  _ = outsider.post_call(Server.organization.rename(:sites, Listing { name: "York", number: 1 }, "Selby"))
+}
+
 test "a new server has no departments or sites, and a visitor can't ask for them" {
   play(() => {
     expect signed_in("admin").send(Server.organization.choices())

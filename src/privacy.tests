@@ -8,6 +8,7 @@ import ./account { signed_in }
 import ./asking { NewQuestion, ask_about }
 import ./desk { Handler, adviser, id_of }
 import ./disclosure { agree, offered, open_office, try_to_answer }
+import ./organization { opened_on, try_to_rename }
 import ./people { invited }
 import ./profile { Answers, enrolled, play_with_colleagues, play_with_lists, set_profile }
 
@@ -99,6 +100,7 @@ test "the office can't tell what's in a profile, or a blocked detail from one th
     agree(office.ann, offered(office.ann, :site))
     office.ann.send(Server.disclosure.decline(1, :service))
     take_and_close(office.pat, office.id)
+    for outsider in [copy office.pat, signed_in("admin")] { try_to_rename(outsider) }
   })
 }
 
@@ -123,6 +125,29 @@ test "the office can't tell a check's answer, or whether it's blocked, unless it
     office.check(:department(["Sales"]))
     agree(office.ann, office.checked(:site(["Leeds", "York"])))
     take_and_close(office.pat, office.id)
+    for outsider in [copy office.pat, signed_in("admin")] { try_to_rename(outsider) }
+  })
+}
+
+test "renaming doesn't tell the office who has a name, or whether anyone kept a removed one" {
+  set_time_limit(5m)
+  two_worlds.run(play_with_lists, worlds => {
+    (office, admin) = (open_office(), signed_in("admin"))
+    admin.send(Server.organization.add(:departments, "Legal"))
+    _ = worlds.secretly_either(
+      owner: office.ann,
+      outsiders: [copy office.pat, copy admin],
+      () => post_profile(office.ann, "Sales", "Leeds", 2023),
+      () => post_profile(office.ann, "Legal", "Leeds", 2023),
+    )
+
+    office.check(:department(["Sales", "Legal"]))
+    admin.send(Server.organization.remove(:departments, "Legal"))
+    sales = opened_on(admin, :departments, "Sales")
+    admin.send(Server.organization.rename(:departments, sales, "Legal"))
+    office.share_exact(:site)
+    take_and_close(office.pat, office.id)
+    for outsider in [copy office.pat, copy admin] { try_to_answer(outsider, 403) }
   })
 }
 
@@ -199,6 +224,7 @@ test "only advisers can tell that there's a desk note" {
     }
 
     set_profile(office.ann, "Sales", "York", 2023)
+    for outsider in [copy office.ann, signed_in("admin")] { try_to_rename(outsider) }
   })
 }
 
