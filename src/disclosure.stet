@@ -76,7 +76,7 @@ export mutation share(
   claim if succeeds {
     any access.own_question(_, _, _) returned question {
       db.questions.row(question.id) is some(saved)
-        and naming.shown_details(db, saved.released) == seen.value.released + [seen.value.detail]
+        and naming.are_shown_as(old db, saved.released, seen.value.released + [seen.value.detail])
         and crowd.size(db.profiles, saved.released) == seen.value.crowd
     }
   }

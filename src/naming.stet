@@ -32,12 +32,14 @@ pub fn name_of(db: State, list: ChoiceList, id: Str) -> Text {
 
 // One that was removed is marked while another has its name, since they're separate crowds.
 pub fn shown_name(db: State, list: ChoiceList, id: Str) -> Text {
+  claim is_called(db, list, id, result)
+
   name = name_of(db, list, id)
   if spelling_of(db, list, name).ids.last() == id { name } else { name + former_mark }
 }
 
 fn shown_names(db: State, list: ChoiceList, ids: Names) -> Names {
-  Names.of(ids.map(id => shown_name(db, list, id))) else panic("there was at least one id")
+  ids.map(id => shown_name(db, list, id))
 }
 
 pub fn shown_check(db: State, check: Check) -> Check {
@@ -49,6 +51,8 @@ pub fn shown_check(db: State, check: Check) -> Check {
 }
 
 pub fn shown_detail(db: State, detail: Detail) -> Detail {
+  claim is_shown_as(db, detail, result)
+
   match detail {
     :department(id) => :department(shown_name(db, :departments, id))
     :site(id) => :site(shown_name(db, :sites, id))
@@ -59,6 +63,8 @@ pub fn shown_detail(db: State, detail: Detail) -> Detail {
 }
 
 pub fn shown_details(db: State, saved: [Detail]) -> List<Detail> {
+  claim are_shown_as(db, saved, result)
+
   saved.map(detail => shown_detail(db, detail))
 }
 
@@ -72,4 +78,39 @@ pub fn shown_event(db: State, event: Event) -> Event {
     :released(detail) => :released(shown_detail(db, detail))
     :wrote(_) | :declined(_) | :closed | :reopened => event
   }
+}
+
+// ## What showing may change
+// Each id gives way to its name, and all else stays as it was saved.
+
+pub spec fn are_shown_as(db: State, saved: [Detail], shown: [Detail]) -> Bool {
+  saved.size == shown.size and every i in 0..saved.size { is_shown_as(db, saved[i], shown[i]) }
+}
+
+spec fn is_shown_as(db: State, saved: Detail, shown: Detail) -> Bool {
+  opaque
+  match (saved, shown) {
+    (:department(id), :department(name)) => is_called(db, :departments, id, name)
+    (:site(id), :site(name)) => is_called(db, :sites, id, name)
+    (:department_in(ids, was_yes), :department_in(names, is_yes)) =>
+      was_yes == is_yes and are_called(db, :departments, ids, names)
+    (:site_in(ids, was_yes), :site_in(names, is_yes)) =>
+      was_yes == is_yes and are_called(db, :sites, ids, names)
+    (:service(_, _) | :served(_, _, _), _) => shown == saved
+    else => false
+  }
+}
+
+spec fn are_called(db: State, list: ChoiceList, ids: [Text], names: [Text]) -> Bool {
+  ids.size == names.size and every i in 0..ids.size { is_called(db, list, ids[i], names[i]) }
+}
+
+spec fn is_called(db: State, list: ChoiceList, id: Str, shown: Str) -> Bool {
+  name: Str = if db.choice_names.row((list.name, id)) is some(given) { given } else { id }
+  is_latest = match db.spellings.row((list.name, name)) {
+    some(spelling) => spelling.ids.last() == id
+    none => name == id
+  }
+
+  if is_latest { shown == name } else { shown == name + former_mark }
 }

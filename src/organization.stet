@@ -43,6 +43,33 @@ export mutation rename(
   opened: Listing,
   name: ChoiceName,
 ) {
+  spec renamed_id = naming.listed_id(old db, list, opened.name)
+  spec wanted = unicode.trim(name)
+  claim if fails or wanted == opened.name { identical(db, old db) }
+
+  // No profile, question or released detail changes, so neither does any crowd.
+  claim identical(db, State {
+    ..old db,
+    choices: db.choices,
+    spellings: db.spellings,
+    choice_names: db.choice_names,
+  })
+
+  // Those who had chosen it are shown the new name, and whoever picks that joins them.
+  claim if succeeds and wanted != opened.name {
+    renamed_id is some(same)
+      and naming.shown_name(db, list, same) == wanted
+      and naming.listed_id(db, list, wanted) == same
+      and naming.listed_id(db, list, opened.name) is none
+  }
+
+  claim every other_list: ChoiceList {
+    every other: Text {
+      (other_list == list and renamed_id == other)
+        or naming.name_of(db, other_list, other) == naming.name_of(old db, other_list, other)
+    }
+  }
+
   id = naming.listed_id(db, list, opened.name) else fail out_of_date(opened)
   if opened != listing_of(db, list, opened.name) { fail out_of_date(opened) }
   new_name = trimmed(name)

@@ -19,7 +19,9 @@ pub fn rename_to(list: ChoiceList, old_name: Str, name: ChoiceName) {
 
 // A test of secrets can't make up a rename by itself.
 pub fn try_to_rename(outsider: TestClient) {
-  _ = outsider.post_call(Server.organization.rename(:sites, Listing { name: "York", number: 1 }, "Selby"))
+  _ = outsider.post_call(
+    Server.organization.rename(:sites, Listing { name: "York", number: 1 }, "Selby")
+  )
 }
 
 test "a new server has no departments or sites, and a visitor can't ask for them" {

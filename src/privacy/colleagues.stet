@@ -41,7 +41,7 @@ spec fn numbered(db: State, user: User, number: Int) -> Question? {
 spec fn shows_only(db: State, question: Question, shown: OwnQuestion) -> Bool {
   Conversation { topic, subject, asked_on, status, released, lines } = shown.conversation
   question == Question { ..question, topic, asked_on, status }
-    and released == naming.shown_details(db, question.released)
+    and naming.are_shown_as(db, question.released, released)
     and subject == question.subject
     and shown.requests.all(
       it => question.requests.any(
@@ -60,6 +60,6 @@ spec fn shows_only(db: State, question: Question, shown: OwnQuestion) -> Bool {
 spec fn summarizes(db: State, question: Question, summary: Summary) -> Bool {
   Summary { topic, subject, active_on, status, released, .. } = summary
   question == Question { ..question, topic, active_on, status }
-    and released == naming.shown_details(db, question.released)
+    and naming.are_shown_as(db, question.released, released)
     and subject == question.subject
 }

@@ -58,6 +58,10 @@ pub fn follow_ups_hide_the_asker(
   his = access.own_question(other_db, bo.user, bo.number) catch _ { return proof_only(true) }
   if hers.id != his.id or not is_same_day(zone, ann_tx, bo_tx) { return proof_only(true) }
 
+  if step is :share and are_in_namesakes(db, ann.user, other_db, bo.user) {
+    return proof_only(true)
+  }
+
   by_ann = outcome(() => follow_up(ann, edit db, edit ann_tx, zone, step))
   by_bo = outcome(() => follow_up(bo, edit other_db, edit bo_tx, zone, step))
   shared_the_same = by_ann is :answered(_)
@@ -79,6 +83,21 @@ fn follow_up(asker: Asker, edit db: State, edit tx: Tx, zone: ServerZone, step: 
     :set_closed(seen, is_closed) =>
       asking.set_closed(user, edit db, edit tx, zone, number, seen, is_closed)
   }
+}
+
+// Two removed departments or sites can be shown alike, and sharing them isn't sharing the same
+// detail.
+fn are_in_namesakes(db: State, ann: User, other_db: State, bo: User) -> Bool {
+  (hers, his) = (access.enrolled_profile(db, ann), access.enrolled_profile(other_db, bo)) catch _ {
+    return false
+  }
+
+  are_namesakes(db, :departments, hers.department, his.department)
+    or are_namesakes(db, :sites, hers.site, his.site)
+}
+
+fn are_namesakes(db: State, list: naming.ChoiceList, id: Str, other_id: Str) -> Bool {
+  id != other_id and naming.shown_name(db, list, id) == naming.shown_name(db, list, other_id)
 }
 
 fn is_same_day(zone: ServerZone, tx: Tx, other_tx: Tx) -> Bool {
