@@ -4,6 +4,7 @@ import calls
 import time { Date }
 import server/backend { ServerZone }
 import ../share/conversations { Conversation, Event, Line }
+import ../share/details { DetailKind }
 import ./account
 import ./naming
 import ./state { Entry, Question, State }
@@ -57,6 +58,11 @@ fn check_askers_turn(db: State, question: Question, event: Event) {
 }
 
 fn apply(edit question: Question, entry: Entry) {
+  claim entry.event is :requested(_) or every kind: DetailKind {
+    question.requests.count(it => it.kind == kind)
+      <= (old question.requests).count(it => it.kind == kind)
+  }
+
   question.entry_count += 1
   question.active_on = entry.day
   if question.adviser_id is none { question.adviser_id = entry.adviser_id }
