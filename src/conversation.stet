@@ -12,6 +12,12 @@ import ./state { Entry, Question, State }
 const max_steps_in_a_row = 20
 
 pub fn shown(db: State, question: Question) -> Conversation {
+  claim every line in result.lines {
+    db.entries.row((question.id, line.position)) is some(entry)
+      and naming.shown_event(db, entry.event) == line.event
+      and entry.day == line.day
+  }
+
   lines = db.entries.all().under(question.id).to_list().map(((key, entry)) => Line {
     position: key.1,
     day: entry.day,
