@@ -94,7 +94,8 @@ shared, is a released detail, so these rules cover it too.
 - A rename may take the name of one that was removed, but never joins the two. The removed one is
   shown as "Legal (former)" for as long as the other has its name.
 - A rename is refused if the name was removed or renamed after the form was opened, even if it has
-  since come back, or was saved unchanged.
+  since come back, and even if nothing was typed. Remove acts on whichever has that name when it's
+  confirmed.
 - An offer that names a department or a site has to be looked at again if that's renamed before it's
   shared.
 - What people have typed isn't reworded by a rename. The warning about giveaways, and the desk's

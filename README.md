@@ -23,13 +23,21 @@ The asker is told which rule blocks them, and the adviser only that they didn't 
 
 **Several checks together can narrow someone down as far as any crowd of five.** That may be further than the exact details go: checks on service can give the month that someone started in, if five people fit them.
 
+## Renaming a department or a site
+
+Under **Departments and sites**, an administrator presses **Rename** beside any listed name. The new one is trimmed, has up to 60 characters, and can't be another name in that list, whatever its capitals. If someone else has renamed or removed it since the form was opened, the rename is refused.
+
+It stays the same department or site, with the same people, so no count changes. Profiles, lists, open checks and details that were already shared all go by the new name, and the old one can't be picked. It can be renamed again or back, and the old name can be listed afresh, with nobody in it.
+
+Renaming never joins two crowds. If it takes the name of one that was removed, those who kept that one stay in a crowd of their own, which is shown as "Legal (former)".
+
 ## Its limits
 
 - Asking takes five enrolled employees, and sharing a detail takes five who fit. Both include the asker.
 - A crowd is whoever is enrolled and fits at the moment of release, including those who joined or moved after the asking.
 - Employees see exact counts, even under five. By changing their own profile, one can learn how many people have any set of details, and whose they are if they know who has just enrolled.
 - Advisers' and administrators' accounts can't ask.
-- A department or a site can't be renamed. One that's removed and listed again with another spelling is a separate crowd.
+- A department or a site that's removed and listed again with another spelling is a separate crowd. To keep its people together, rename it instead.
 - An employee can ask ten questions a day, and take twenty steps in a row on each before an adviser answers.
 - Sharing sends back all that's been released on the question, which has to fit in one request of about 2 MB. That's some thirty answers that each have a thousand long names.
 - A sign-in ends 30 minutes after a screen was last loaded or something was saved, or 12 hours after it began.
@@ -50,7 +58,7 @@ These rules are proved, and are also checked before each change is saved. They'r
 - Only an active employee saves a profile, and only their own. Nobody makes another's question theirs.
 - Only the asker and advisers change a question or write on it, each as themselves, and nobody writes while it's closed. Only an adviser is ever saved as having taken it.
 - After twenty steps in a row on a question, its asker can only answer a request or reopen it, until an adviser takes a step. That they get all twenty, and the limit of ten new questions a day, are only tested.
-- Only advisers add desk notes. No subject, message or note is ever changed or removed. Only an administrator changes the departments and sites.
+- Only advisers add desk notes. No subject, message or note is ever changed or removed. Only an administrator changes or renames the departments and sites.
 
 ### For today's queries and mutations
 A new one needs a proof of its own, though the tests that play a scene with and without a secret find it by themselves.
@@ -59,22 +67,23 @@ A new one needs a proof of its own, though the tests that play a scene with and 
 |-|-|
 | An offer on the asker's screen can be shared just when it says that five or more fit, and doesn't say that one to four would give the other answer, if the question is open and the asker's start month has come. What's released, how many fit it and how many would give the other answer are as the asker's call says that they saw. | It's only tested that each request comes with an offer, that the count so far is right, that the reason given for a block is the right one, and that other valid calls work. |
 | Take any two enrolled employees who fit what's been released on a question and have an answer to a check. Their counts block it for both, or for neither. | It's only tested that a check is saved as the adviser sent it, names only what's listed, and is refused after the exact department or site. So is the wording of each answer. |
+| A rename changes no profile, question or released detail, so people who had the same department or site still do, and no count changes. A refused rename, or one to the same name, changes nothing. After any other, the new name picks the same department or site, the old one isn't listed, and no other is renamed. | It's only tested which renames are accepted, that an old name is listed afresh with nobody in it, and that profiles, checks and the desk use the new name. |
 | Disabling an account, or giving it a role in the office, erases its profile. The compiler rules out any other way to do either, or to remove an account that isn't an invitation. | That only active employees are left with profiles is checked at run time, after each change by an administrator. That someone who has enrolled can't be withdrawn as an invitation is only tested. |
 | Disabling an active administrator, or giving them another role, has the accounts library withdraw every unaccepted invitation to the office in that change. No other invitation is withdrawn, except by hand. | That the links then fail, that the entries leave the list, and that a refused change withdraws nothing are only tested. src/invitations.tests compares those with a plain model. |
 | The desk's list, its view of a question, its lists of departments and sites, and the effect or refusal of each of an adviser's changes, including a check, are the same whoever asked each question, and whatever is in the profiles. | That each role is refused the others' screens is only tested. |
-| Any two employees who ask, write, decline, close or reopen alike, or who share the same detail, leave the same rows for the office, whatever the time of day. Declining works the same whatever a check's answer is, and whether or not it or a detail is blocked. Saving or erasing a profile, and reading a reply, leave the office nothing. | A new question's id differs. It's proved to come from a function that's given only the other questions, and can't read the clock. That ids don't show the order of asking is only tested. |
+| Any two employees who ask, write, decline, close or reopen alike, or who share the same detail, leave the same rows for the office, whatever the time of day. Declining works the same whatever a check's answer is, and whether or not it or a detail is blocked. Saving or erasing a profile, and reading a reply, leave the office nothing. | A new question's id differs. It's proved to come from a function that's given only the other questions, and can't read the clock. That ids don't show the order of asking is only tested. The proof about sharing leaves out two people whose departments or sites differ but are shown by the same name, as two removed ones can be. |
 | An administrator's lists, and the effect or refusal of changing a role, an account's standing, a department or a site, don't depend on profiles, questions or notes. | For inviting and withdrawing, it's proved that only the accounts library refuses to save the change. The rest is only tested. |
-| Every subject, message, request and released detail that an employee is shown comes from their own question. Their list and their view of a question are the same whatever is in the desk notes. | It's only tested that nothing else, such as an order or a refusal, gives away a colleague's question or a note. |
+| Every subject, message, request and released detail that an employee is shown comes from their own question, with today's names. Their list and their view of a question are the same whatever is in the desk notes. | Putting those names into requests and the conversation's lines is only tested. So is that nothing else, such as an order or a refusal, gives away a colleague's question or a note. |
 
 The compiler also checks that a profile, or a person's list of questions, is opened in only three places: for its owner, to count a crowd, and to check the rules. No code may set someone's address or password for them, or hand over their link in place of mailing it. Only the code for account mail may write to the log or use the mail library. That Stet's own log lines give nothing away is only tested. That only an administrator sets someone else's name is checked at run time.
 
 When a sign-in ends, and that it can then call nothing, are only tested. src/sessions.tests compares the first with a plain model, and tries every export for the second.
 
-src/offers.tests compares the counts, answers and releases with a plain model, as people move, leave and change band. The search for a request that breaks a rule may never get a password set or an invitation withdrawn, and then reports those as not tested. Scenes cover both.
+src/offers.tests compares the counts, answers and releases with a plain model, as people move, leave and change band, and names are swapped. src/lists.tests does the same for adding, removing and renaming. The search for a request that breaks a rule may never get a password set or an invitation withdrawn, and then reports those as not tested. Scenes cover both.
 
 ## What it can't hide
 
-- **What people type.** The page warns an employee who types their own name, department or site, but a story or a way of writing can still give them away.
+- **What people type.** The page warns an employee who types their own name, department or site, but a story, a way of writing or a name from before a rename can still give them away.
 - **When they write.** The desk shows only days, but an adviser who is watching sees messages arrive.
 - **Anything from whoever runs the server.** Its data folder and backups link people to their questions, and its log has sign-ins and, when it's overloaded, the busiest accounts. Whoever controls a mailbox can also reset that account's password. So keep the server and the mail out of the personnel office's hands.
 - **An administrator who invites made-up people.** With those accounts they could read the desk or pad a crowd. Just one is enough to work out a profile, by watching the counts while its owner enrolls or is disabled. Every administrator sees every account and can demote or disable the others, so have more than one.
@@ -84,7 +93,7 @@ src/offers.tests compares the counts, answers and releases with a plain model, a
 
 ## The code
 
-Start at src/state.stet, which has the data and names each rule, and src/rules.stet, which spells them out. src/crowd.stet counts, src/disclosure.stet releases, src/access.stet says who may see what, and src/privacy.stet and src/privacy/ have the proofs about secrets. The screens are in site/src/, and share/ has the types that both sides use. After changing a saved type, run `stet accept`.
+Start at src/state.stet, which has the data and names each rule, and src/rules.stet, which spells them out. src/crowd.stet counts, src/disclosure.stet releases, src/naming.stet turns the saved ids of departments and sites into names, src/access.stet says who may see what, and src/privacy.stet and src/privacy/ have the proofs about secrets. The screens are in site/src/, and share/ has the types that both sides use. After changing a saved type, run `stet accept`.
 
 The page uses Stet's look, data_table, tabs, dialog, menus, toasts and combobox. It leaves relative_time, since no times are kept, and panes, shortcuts and tooltips, since its screens are single pages with few controls.
 
@@ -95,7 +104,7 @@ For a hosting service, run `stet release --verify --target x86_64-linux-gnu` and
 - HOST=0.0.0.0 serves other machines, and PORT is 8080 by default. HOSTS lists the names that people call it by, separated by commas, such as notes.example.com or a router's nas.lan or nas.fritz.box. The server refuses any other, apart from an address or a local name such as localhost.
 - STET_BEHIND_PROXY=https says that a proxy in front of it handles TLS. With no proxy, as on a local network, set it to `none`. Passwords and cookies then travel unencrypted.
 - DATA is the folder that it saves in, which has to be on a disk that lasts. After the first start, set DATA_THERE=1, so that it won't start empty if that disk is missing. Back it up with `out/backup --from FOLDER --to NEW_FOLDER`, and never with cp.
-- A release from before checks may refuse the data that this one saves, so back it up before upgrading.
+- A release from before renaming refuses the data that this one saves, so back it up before upgrading.
 - ADMIN_EMAIL and ADMIN_PASSWORD add an admin. Use an address that's yours, since its mail can reset the password. If no admin can sign in, a new address adds another.
 - SMTP is the mail relay's HOST:PORT, and SMTP_LOGIN is user:password@HOST if it needs a login. MAIL_FROM is the sender's address, and SITE_URL is where a mail's links lead.
 - TZ is the office's time zone, such as Europe/London, which decides the day that a message is dated.
