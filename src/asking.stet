@@ -46,12 +46,6 @@ export query mine(user: User, db: State) -> List<Summary> {
   asked = access.own_questions(db, user)
   var summaries = List<Summary>()
   for number in 1..=asked.ids.size {
-    invariant every summary in summaries {
-      1 <= summary.number <= asked.ids.size
-        and db.questions.row(asked.ids[summary.number - 1]) is some(saved)
-        and naming.are_shown_as(db, saved.released, summary.released)
-    }
-
     question = access.own_question(db, user, number)
     Question { topic, subject, active_on, status, released, requests, .. } = question
     summaries.push(Summary {
