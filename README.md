@@ -47,35 +47,46 @@ Renaming never joins two crowds. If it takes the name of one that was removed, t
 
 The proofs trust Stet's store and accounts, including that sign-in finds the right person. They say nothing of how long a reply takes, or of a call that panics. The page is only tested, including each count and drawing.
 
-### For every mutation, even one that's added later
-These rules are proved, and are also checked before each change is saved. They're about changes, so they don't cover rows that another release saved.
+In the proofs, a crowd is the saved profiles that fit at the moment of release. They needn't have been enrolled when the question was asked. An asker who has changed their profile since an earlier share may not be one of them.
 
-- A new question is saved only if at least five profiles are. That five are enough, and that earlier questions go on with fewer, are only tested.
-- A detail, whether it's exact or a check's answer, is released only if at least five saved profiles fit it together with all that's been released on that question. A profile only counts if its owner would have given the same answer. Each band of service begins where its label says, a check's length is reached in the month of the anniversary, and whoever hadn't started fits neither answer.
-- A new answer is released only if none, or at least five, of the profiles that fit the earlier details would give the other answer.
-- Only the asker releases a new detail, on an open question, when an adviser has requested that exact detail or that very check, and only one that their profile fits. It's never taken back. An answer ends its request, and closing ends them all. No detail gets a second open request.
+### For every mutation, even one that's added later
+These rules are proved, and are also checked before each change is saved. They're about changes, so they don't cover data that an earlier version saved.
+
+- A new question is saved only if at least five people are enrolled. It's only tested that five are enough, and that earlier questions go on with fewer.
+- A detail, whether it's exact or a check's answer, is released only if at least five profiles fit it together with all that's been released on that question. A profile only counts if its owner would have given the same answer.
+- Each band of service begins where its label says, and a check's length is reached in the month of the anniversary. Whoever hadn't started fits neither answer.
+- A check's answer is released only if nobody in the crowd so far would give the other answer, or at least five would.
+- Only the asker releases a detail, and only one that their profile fits. The question has to be open, and an adviser has to have requested that exact detail or that very check. It's never taken back.
+- An answer ends its request, and closing ends them all. No detail gets a second open request.
 - A band, or an answer about service, is for the month in which its release is dated. That this date is today's, give or take a day for the time zone, is only checked at run time.
 - Only an active employee saves a profile, and only their own. Nobody makes another's question theirs.
 - Only the asker and advisers change a question or write on it, each as themselves, and nobody writes while it's closed. Only an adviser is ever saved as having taken it.
 - After twenty steps in a row on a question, its asker can only answer a request or reopen it, until an adviser takes a step. That they get all twenty, and the limit of ten new questions a day, are only tested.
-- Only advisers add desk notes. No subject, message or note is ever changed or removed. Only an administrator changes or renames the departments and sites.
+- Only advisers add desk notes. No subject, message or note is ever changed or removed.
+- Only an administrator changes or renames the departments and sites.
 
 ### For today's queries and mutations
-A new one needs a proof of its own, though the tests that play a scene with and without a secret find it by themselves.
+A new query or mutation needs a proof of its own. The tests of secrets, which play a scene with and without one, try it without being told to.
 
 | Proved | Where that stops |
 |-|-|
-| An offer on the asker's screen can be shared just when it says that five or more fit, and doesn't say that one to four would give the other answer, if the question is open and the asker's start month has come. What's released, how many fit it and how many would give the other answer are as the asker's call says that they saw. | It's only tested that each request comes with an offer, that the count so far is right, that the reason given for a block is the right one, and that other valid calls work. |
-| Take any two enrolled employees who fit what's been released on a question and have an answer to a check. Their counts block it for both, or for neither. | It's only tested that a check is saved as the adviser sent it, names only what's listed, and is refused after the exact department or site. So is the wording of each answer. |
-| A rename changes no profile, question or released detail, so people who had the same department or site still do, and no count changes. A refused rename, or one to the same name, changes nothing. After any other, the new name picks the same department or site, the old one isn't listed, and no other is renamed. | It's only tested which renames are accepted, that an old name is listed afresh with nobody in it, and that profiles, checks and the desk use the new name. |
+| A detail that's offered on the asker's screen can be shared unless its counts block it, and never if they do. This assumes that the question is open, and the asker's start month has come. Nothing is released unless the details and the counts after sharing match those that the asker's page sends back. | It's only tested that each request comes with an offer, that the count so far is right, and that a block is given the right reason. So is that any other valid call works. |
+| A check is blocked for everyone in the crowd so far who has an answer to it, or for none of them. | This doesn't hold for an exact request, or for an asker who no longer fits what they've shared, so silence there can still point to a few people. It's only tested that a check is saved as the adviser sent it, names only what's listed, and is refused after the exact department or site. So is the wording of each answer. |
+| A rename leaves everyone in the same department and site, and changes no count. A refused rename, or one to the same name, changes nothing. After any other, the new name is listed for the same department or site, the old one isn't listed, and no other is renamed. | What was already shared is shown by the new name, and a removed one that had that name gains "(former)". Two crowds can end up shown by the same name. It's only tested which renames are accepted, that the other names stay listed, that an old name starts empty when it's listed afresh, and that profiles, checks and the desk use the new name. |
 | Disabling an account, or giving it a role in the office, erases its profile. The compiler rules out any other way to do either, or to remove an account that isn't an invitation. | That only active employees are left with profiles is checked at run time, after each change by an administrator. That someone who has enrolled can't be withdrawn as an invitation is only tested. |
 | Disabling an active administrator, or giving them another role, has the accounts library withdraw every unaccepted invitation to the office in that change. No other invitation is withdrawn, except by hand. | That the links then fail, that the entries leave the list, and that a refused change withdraws nothing are only tested. src/invitations.tests compares those with a plain model. |
-| The desk's list, its view of a question, its lists of departments and sites, and the effect or refusal of each of an adviser's changes, including a check, are the same whoever asked each question, and whatever is in the profiles. | That each role is refused the others' screens is only tested. |
-| Any two employees who ask, write, decline, close or reopen alike, or who share the same detail, leave the same rows for the office, whatever the time of day. Declining works the same whatever a check's answer is, and whether or not it or a detail is blocked. Saving or erasing a profile, and reading a reply, leave the office nothing. | A new question's id differs. It's proved to come from a function that's given only the other questions, and can't read the clock. That ids don't show the order of asking is only tested. The proof about sharing leaves out two people whose departments or sites differ but are shown by the same name, as two removed ones can be. |
-| An administrator's lists, and the effect or refusal of changing a role, an account's standing, a department or a site, don't depend on profiles, questions or notes. | For inviting and withdrawing, it's proved that only the accounts library refuses to save the change. The rest is only tested. |
-| Every subject, message, request and released detail that an employee is shown comes from their own question, with today's names. Their list and their view of a question are the same whatever is in the desk notes. | Putting those names into requests and the conversation's lines is only tested. So is that nothing else, such as an order or a refusal, gives away a colleague's question or a note. |
+| Apart from what's been shared, the desk's screens are the same whoever asked each question, and whatever is in the profiles. So is the effect or refusal of anything that an adviser does, including a check. | That each role is refused the others' screens is only tested. |
+| If two employees ask, write, decline, close or reopen alike, or share the same detail, what's saved for the office is the same, whatever the time of day. Declining works the same whatever the answer is, and whether or not sharing is blocked. Saving or erasing a profile, and reading a reply, save nothing for the office. | A new question's id differs. It's proved to come from a function that's given only the other questions, and can't read the clock. That ids don't show the order of asking is only tested. The proof about sharing leaves out two people in different departments or sites that are shown by the same name. |
+| An administrator's lists don't depend on profiles, questions or notes. Nor does the effect or refusal of changing a role, disabling or enabling an account, or changing a department or a site. | For inviting and withdrawing, it's proved that only the accounts library refuses to save the change. The rest is only tested. |
+| Every subject, message, request and released detail in an employee's list or conversation comes from their own question. What they see there is the same whatever is in the desk notes. | It's only tested that nothing is left out, that each line has the right speaker, and that requests and lines use today's names of departments and sites. So is that nothing else, such as an order or a refusal, gives away a colleague's question or a note. |
 
-The compiler also checks that a profile, or a person's list of questions, is opened in only three places: for its owner, to count a crowd, and to check the rules. No code may set someone's address or password for them, or hand over their link in place of mailing it. Only the code for account mail may write to the log or use the mail library. That Stet's own log lines give nothing away is only tested. That only an administrator sets someone else's name is checked at run time.
+The compiler also checks that:
+
+- A profile, or a person's list of questions, is opened in only three places: for its owner, to count a crowd, and to check the rules.
+- No code sets someone's address or password for them, or hands over their link in place of mailing it.
+- Only the code for account mail writes to the log or uses the mail library. That Stet's own log lines give nothing away is only tested.
+
+That only an administrator sets someone else's name is checked at run time.
 
 When a sign-in ends, and that it can then call nothing, are only tested. src/sessions.tests compares the first with a plain model, and tries every export for the second.
 
