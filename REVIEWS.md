@@ -69,3 +69,76 @@ I saw each of these. Most follow from a rule or a gap that README.md or NOTES.md
 - **Should the giveaway warning know more names?** After Sales became Commercial, "I work in Sales" got
   no warning. Nor did "This is John Smith" from jsmith@example.com, since an employee's name is only
   ever made from their address.
+
+## 2027-01-08, a second look, at 2d6c81b
+
+The code hasn't changed since the review above, so I left its findings alone and looked elsewhere. I
+used the built server by its calls and in Chromium, and played scenes for whatever needed a clock.
+
+- **The device:** what Chromium keeps on disk, and what Back shows the next person who signs in.
+- **Forms:** double clicks on Share with several requests open, the check's picker, pasting 2,000
+  addresses, sending offline, reloading, a change of role under an open screen, and a month that ends
+  while an offer is showing.
+- **Saved data:** upgrades from the first release and from the last before renaming, with renames
+  afterwards. Going back, a journal cut short and a second server on one folder were each refused.
+- **Mail:** an SMTP relay on this machine that refused, deferred or dawdled, and `kill -9` while it was
+  sending. Also expired, replaced and disabled people's links, and restarts with ADMIN_EMAIL naming an
+  employee or a dismissed administrator.
+- **Limits:** odd pages, sorts and searches on the desk, messages of 5,000 characters, and the 2 MB
+  limit on sharing, which is a plain refusal after which the asker can still decline.
+
+The server showed the office no name or profile, released nothing that under five profiles fitted, and
+lost no saved data. I didn't try other browsers, a relay with TLS or a login, or out/backup.
+
+### Bugs, worst first
+
+1. **An asker's words stay on their computer's disk after they sign out.**
+   - Input: in Chromium 156, in an ordinary window with default settings, Ann types "My manager bullies
+     me" under "Your question", and sends it seven seconds later. She does the same with "It began after
+     my diagnosis" under "Add a message". She signs out and quits the browser. Then run
+     `strings -el Default/Sessions/Session_*` in the browser's profile folder.
+   - Right: neither sentence is there. NOTES.md says that what someone is typing isn't stored on their
+     device, and README.md names no such gap. It's their employer's computer, so whoever can read its
+     disk could match her words to the desk's, and learn who asked.
+   - Seen: both are printed in full, and were still in that file after the browser was opened and quit
+     again. The same profile's autofill has her address. A question that was never sent is kept too, and
+     so is an adviser's desk note. The subject isn't. Back didn't show the words to the next person. I
+     ran Chromium headless, with a profile folder on disk.
+2. **A check is sent without a name that's showing in its form.**
+   - Input: an adviser opens "Check their site", types Leeds and Enter, and then York and Tab. Both are
+     listed, and both now show under "Is their site one of these?". With a reason filled in, they press
+     "Send check".
+   - Right: the check is for Leeds or York, or the form says that York hasn't been picked. The form for
+     invitations does count a last address that's only been typed.
+   - Seen: "Is your site Leeds?" is sent with no warning. That asks the employee for more than was
+     meant, and the adviser can only take it back by closing the question.
+3. **Four forms lose what's typed at a reload, without asking.**
+   - Input: on a desktop, change the year in a profile, paste addresses into "Invite employees", type a
+     name in "Invite to the office", or edit one in Rename. Then reload.
+   - Right: the browser asks first, as NOTES.md says, and as it does for a message.
+   - Seen: it doesn't ask for any of the four, and what was typed is gone.
+
+### For the owner to decide
+
+I saw each of these.
+
+- **Should the browser's history show that someone asked?** After Ann signed out, it had /questions/new
+  followed by /questions/2. So whoever uses that browser next can tell that she asked something, and the
+  desk shows each question's day. README.md doesn't warn of this.
+- **Should a shared band say which month it's for?** Ann shared "Under 1 year" in March, and answered a
+  check in May. The desk's list then read "Under 1 year; At least 1 year, as of May 2027", and the card
+  about the asker had no date for the band either. Asking for the band again is refused, so an adviser
+  could go by one that's out of date.
+- **Should "Don't share" stop a Share that hasn't been sent?** Offline, Ann pressed Share, saw no change
+  for three seconds, and pressed "Don't share". When the network came back, Leeds was released, and she
+  was told "There's no open request for your site on this question".
+- **Should one administrator be able to make up a crowd alone?** README.md names this gap, and it takes
+  no second mailbox where mail to admin+1@ reaches admin@. With one such adviser and four such employees,
+  the only person in Legal went from blocked to a crowd of 5, shared it, and the made-up adviser read it.
+- **Should an administrator be told that an invitation failed?** The relay refused 30 of 90 addresses for
+  good, but all 90 were reported as sent. Only the log said otherwise, and it didn't say which. An
+  invitation that has expired also still reads "Invited".
+- **Should a click beside a dialog throw away what's in it?** One click outside lost an adviser's typed
+  reason, and an administrator's pasted addresses, without asking.
+- **Should names that look the same be one name?** "Customer Care" was listed three times: with one
+  space, with two, and with a no-break space. Each would be a separate crowd, and they can't be joined.
