@@ -32,6 +32,8 @@ Each account has one role, and no role includes another.
 - An adviser can't tell a detail that was blocked from one that the asker chose not to share.
 - The desk is shown the day on which something was written, and never the time.
 - The server's log doesn't say who asked or wrote anything, and no mail is sent about a question.
+- The app leaves none of an employee's words or profile on their device. Nor does it leave an
+  adviser's replies, reasons or desk notes on theirs.
 
 ### Details
 A check is a yes-or-no question about a department, a site or a length of service. Its answer, once

@@ -90,6 +90,8 @@ That only an administrator sets someone else's name is checked at run time.
 
 When a sign-in ends, and that it can then call nothing, are only tested. src/sessions.tests compares the first with a plain model, and tries every export for the second.
 
+That nothing typed is left on the device is only tested. test/device.mjs searches Chromium's profile folder, and src/device.tests checks that each field tells a browser not to save it. No other browser has been tried.
+
 src/offers.tests compares the counts, answers and releases with a plain model, as people move, leave and change band, and names are swapped. src/lists.tests does the same for adding, removing and renaming. The search for a request that breaks a rule may never get a password set or an invitation withdrawn, and then reports those as not tested. Scenes cover both.
 
 ## What it can't hide
@@ -99,6 +101,7 @@ src/offers.tests compares the counts, answers and releases with a plain model, a
 - **Anything from whoever runs the server.** Its data folder and backups link people to their questions, and its log has sign-ins and, when it's overloaded, the busiest accounts. Whoever controls a mailbox can also reset that account's password. So keep the server and the mail out of the personnel office's hands.
 - **An administrator who invites made-up people.** With those accounts they could read the desk or pad a crowd. Just one is enough to work out a profile, by watching the counts while its owner enrolls or is disabled. Every administrator sees every account and can demote or disable the others, so have more than one.
 - **What the office knows already.** A crowd is those who fit at the moment of release, and the office may know that some have only just joined or moved. An administrator also sees who hasn't accepted an invitation, so if only five have, a question shows that they've all enrolled. They could also disable someone while an adviser watches whether a conversation stops.
+- **That someone asked, from whoever can see their browser.** Nothing that's typed or chosen in a question, a conversation, a note or a profile is left on the device. But the browser's history and saved sign-ins still show that they asked something, and when. So advise employees to use a private window.
 - **A browser that's left signed in.** It shows its owner's questions until 30 minutes after its last use, or 12 hours after signing in. An open screen may take half a minute more to hide, or if it can't reach the server, until 30 minutes after its last click. A tab in the background only finds out once it's shown, so it can be glimpsed. A screen that has hidden itself is still in the tab's memory, where a browser's developer tools can find it. Signing out clears it.
 - **An untrue profile.** Nobody checks what employees record.
 

@@ -39,6 +39,7 @@ view AskForm(enrolled: Int) {
   <AskBeforeLosing form_id="new-question"/>
   <form
     id="new-question"
+    autocomplete="off"
     edits={edit @draft}
     key={1}
     on.submit={
@@ -55,7 +56,7 @@ view AskForm(enrolled: Int) {
         </select>
       </label>
     </div>
-    <Field label="Subject" value={edit @draft.subject} required autocomplete="off"/>
+    <Field label="Subject" value={edit @draft.subject} required/>
     <div>
       <label>
         "Your question" <textarea class="tall" value={edit @draft.message} required></textarea>

@@ -11,6 +11,7 @@ pub view CheckDialog(id: Str, kind: DetailKind, on.close) {
     <AskBeforeLosing form_id="new-check"/>
     <form
       id="new-check"
+      autocomplete="off"
       on.submit={
         // allow(unchecked-edit): This form only adds, and shows nothing that's saved.
         await Server.desk.request_check(id, form)

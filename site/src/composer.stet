@@ -25,6 +25,7 @@ pub view Composer(
   // If someone else closes the question while they're typing, their words stay.
   <form
     id="new-message"
+    autocomplete="off"
     hidden={is_closed and not @has_unsent}
     edits={edit @draft}
     key={1}

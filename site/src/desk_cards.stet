@@ -75,6 +75,7 @@ view RequestDialog(id: Str, kind: DetailKind, on.close) {
     <AskBeforeLosing form_id="new-request"/>
     <form
       id="new-request"
+      autocomplete="off"
       on.submit={
         await Server.desk.request_detail(id, kind, form)
         on.close()
@@ -112,6 +113,7 @@ pub view NotesCard(id: Str, notes: [Note]) {
     <AskBeforeLosing form_id="new-note"/>
     <form
       id="new-note"
+      autocomplete="off"
       on.submit={
         await Server.desk.add_note(id, form)
         form.reset()

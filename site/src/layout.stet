@@ -33,7 +33,8 @@ pub view Layout(children: view()) {
   <title>"Ask Without Standing Out"</title>
   if @has_ended { <SignInAgain/> }
 
-  // People use this on their employer's computers, so what they type isn't stored there.
+  // People use this on their employer's computers, so the page doesn't store what they type. To
+  // keep the browser from saving it too, a private form says `autocomplete="off"`.
   <div
     class.signed-out={@has_ended}
     data-never-store=""

@@ -48,6 +48,7 @@ view ProfileForm(saved: Answers?, choices: Choices) {
 
   <form
     class="card"
+    autocomplete="off"
     edits={edit @draft}
     key={1}
     on.submit={
