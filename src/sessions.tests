@@ -1,7 +1,7 @@
 // When a sign-in ends, and what's left in the browser once it has.
 import cores
 import test_tabs { BrowserTab, css }
-import server/scenarios { TestClient, consistently, kill, served_routes, start, wait }
+import server/scenarios { TestClient, becomes_true, consistently, kill, served_routes, start, wait }
 import ./account { sign_in_by_form, signed_in }
 import ./asking { ask_about, events_of }
 import ./desk { adviser, id_of }
@@ -250,5 +250,30 @@ test "a refusal is hidden with its screen, though the sign-in still shows its ow
     expect shows_only_sign_in(tab) and not tab.screen().contains("20 times in a row")
     sign_in_by_form(tab, "ann", "a-wrong-one")
     expect tab.is_visible("Those details don't match an account.")
+  })
+}
+
+// ## What others do meanwhile
+
+test "a reply appears on an untouched screen, and only the asker's own message keeps that open" {
+  set_time_limit(2m)
+  cores.at_most(1)
+  play_with_colleagues(() => {
+    (ann, pat) = (enrolled("ann"), adviser("pat"))
+    tab = ann.open_tab("/questions/{ask_about(ann, "Overtime")}")
+    wait(25m)
+    pat.send(Server.desk.reply(id_of(pat, "Overtime"), "It's paid monthly."))
+    expect becomes_true(5s, () => tab.is_visible("It's paid monthly."))
+    wait(1m)
+    tab.type("Add a message", "Thank you.")
+    if each(false, true) {
+      tab.click("Send")
+      wait(24m)
+      expect tab.is_visible("It's paid monthly.")
+    } else {
+      wait(5m)
+      expect shows_only_sign_in(tab)
+      expect ann.post_call(Server.asking.one(1)).status() == 401
+    }
   })
 }
