@@ -1,4 +1,5 @@
 // When a sign-in ends, and what's left in the browser once it has.
+import calls { Seen }
 import cores
 import test_tabs { BrowserTab, css }
 import server/scenarios { TestClient, becomes_true, consistently, kill, served_routes, start, wait }
@@ -6,10 +7,10 @@ import ./account { sign_in_by_form, signed_in }
 import ./asking { ask_about, events_of }
 import ./desk { adviser, id_of }
 import ./main { play }
-import ./people { invited }
+import ./people { account_id, invited }
 import ./profile { enrolled, play_with_colleagues }
 import ./roles { Role }
-import ./organization
+import ./organization { rename_to }
 
 with scenarios, test_tabs
 
@@ -275,5 +276,87 @@ test "a reply appears on an untouched screen, and only the asker's own message k
       expect shows_only_sign_in(tab)
       expect ann.post_call(Server.asking.one(1)).status() == 401
     }
+  })
+}
+
+// Does each kind of thing that can change a screen, to Ann's question and all round it.
+fn keep_busy(id: Str) {
+  (admin, raj, zoe) = (signed_in("admin"), adviser("raj"), signed_in("zoe"))
+  for call in [
+    Server.desk.reply(id, "It's paid monthly."),
+    Server.desk.request_detail(id, :site, "It varies."),
+    Server.desk.request_check(id, :department(["Sales"]), "It varies."),
+    Server.desk.add_note(id, "Ask payroll."),
+    Server.desk.set_closed(id, Seen.of(4), true),
+    Server.desk.set_closed(id, Seen.of(5), false),
+    Server.desk.request_detail(id, :service, "It varies."),
+  ] {
+    raj.send(call)
+    wait(5s)
+  }
+
+  _ = ask_about(zoe, "Bonus")
+  wait(5s)
+  zoe.send(Server.profile.erase())
+  wait(5s)
+  _ = enrolled("bo")
+  wait(5s)
+  rename_to(:departments, "Sales", "Trade")
+  wait(5s)
+  for site in ["Leeds", "York"] { admin.send(Server.organization.remove(:sites, site)) }
+  wait(5s)
+  admin.send(Server.organization.add(:sites, "Hull"))
+}
+
+// What an administrator, or whoever runs the server, does last.
+type Upheaval = nothing | new_role | role_and_back | restart
+
+test "whatever others do, each screen that's left open hides itself on time" {
+  set_time_limit(5m)
+  cores.at_most(1)
+  play_with_colleagues(() => {
+    _ = (ask_about(enrolled("ann"), "Overtime"), invited("ada", :admin))
+    id = id_of(adviser("pat"), "Overtime")
+    (name, role, address) = each(
+      ("ann", Role.employee, "/questions"),
+      ("ann", Role.employee, "/questions/new"),
+      ("ann", Role.employee, "/questions/1"),
+      ("ann", Role.employee, "/profile"),
+      ("ann", Role.employee, "/account"),
+      ("pat", Role.adviser, "/desk"),
+      ("pat", Role.adviser, "/desk/ID"),
+      ("ada", Role.admin, "/people"),
+      ("ada", Role.admin, "/organization"),
+    )
+
+    owner = signed_in(name)
+    tab = owner.open_tab(address.replace("ID", id))
+    deadline = Clock.now() + 31m
+    wait(25m)
+    keep_busy(id)
+    expect tab.is_visible(css("main"))
+    (admin, upheaval) = (signed_in("admin"), each(Upheaval.all))
+    if upheaval is :new_role | :role_and_back {
+      admin.send(
+        Server.people.set_role(
+          account_id(admin, name),
+          if role is :adviser { :employee } else { :adviser },
+        )
+      )
+      wait(5s)
+    }
+
+    if upheaval is :role_and_back {
+      admin.send(Server.people.set_role(account_id(admin, name), role))
+    }
+
+    if upheaval is :restart {
+      kill()
+      wait(1m)
+      start([])
+    }
+
+    wait(deadline - Clock.now())
+    expect shows_only_sign_in(tab) and owner.post_call(Server.account.me()).status() == 401
   })
 }
