@@ -22,6 +22,7 @@ Each account has one role, and no role includes another.
 - An adviser's or an administrator's account can't enroll or ask.
 - For every role, a sign-in ends 30 minutes after its last use, or 12 hours after it began.
 - A sign-in that has ended can read and change nothing.
+- Nothing that someone else does makes a sign-in last longer.
 - No invitation to the office that was waiting when an administrator lost that post can be used
   afterwards.
 
@@ -118,8 +119,10 @@ shared, is a released detail, so these rules cover it too.
 - An employee's name is made from their email address, as in Maria Lopez for maria.lopez@.
 - What someone is typing isn't stored on their device, so leaving or reloading the screen loses it.
   The browser asks first, though a phone may not at a reload.
-- Loading a screen or saving something is use of a sign-in, and so is an open question's marking a
-  reply as read. Typing isn't, and nor is a screen's keeping itself up to date.
+- Loading a screen or saving something is use of a sign-in. Typing or clicking on a screen isn't, and
+  nor is a screen's keeping itself up to date.
+- Opening a question marks its replies as read. One that arrives while it's open appears at once, but
+  stays marked as new until the asker saves something there, reloads it or goes to another screen.
 - Changing a password begins a new sign-in in that browser.
 - When a sign-in ends, an open screen hides itself and offers to sign in. If the same person signs in
   there, their unsent words are still in the form. Anyone else gets a fresh page.

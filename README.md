@@ -88,7 +88,7 @@ The compiler also checks that:
 
 That only an administrator sets someone else's name is checked at run time.
 
-When a sign-in ends, and that it can then call nothing, are only tested. src/sessions.tests compares the first with a plain model, and tries every export for the second.
+When a sign-in ends, and that it can then call nothing, are only tested. src/sessions.tests compares the first with a plain model, and tries every export for the second. It also leaves each screen open while others act, to test that they can't make a sign-in last longer.
 
 That nothing typed is left on the device is only tested. test/device.mjs searches Chromium's profile folder, and src/device.tests checks that each field tells a browser not to save it. No other browser has been tried.
 

@@ -2,7 +2,7 @@
 import calls { Seen }
 import test_tabs { BrowserTab, css }
 import server/scenarios { becomes_true, wait }
-import ./account { signed_in }
+import ./account { sign_in_by_form, signed_in }
 import ./asking { ask_about, events_of }
 import ./desk { adviser, id_of }
 import ./disclosure { open_office }
@@ -140,6 +140,63 @@ test "the list has open and unread questions first, and marks each until it's re
     tab.back()
     expect tab.texts(css("li strong")) == ["Overtime", "Stress", "Pension"]
     expect tab.count(css(".news")) == 1
+  })
+}
+
+test "a reply that came while she was signed out is new until she opens it" {
+  play_with_colleagues(() => {
+    (ann, pat) = (enrolled("ann"), adviser("pat"))
+    _ = ask_about(ann, "Overtime")
+    tab = ann.open_tab("/questions/1")
+    for step in ["Your account", "Sign out"] { tab.click(step) }
+    pat.send(Server.desk.reply(id_of(pat, "Overtime"), "It's paid monthly."))
+    sign_in_by_form(tab, "ann", "a-password")
+    expect tab.texts(css("li .badge")) == ["New", "Answered"]
+    tab.click(css("li strong"))
+    expect not signed_in("ann").send(Server.asking.one(1)).has_news
+    tab.back()
+    expect tab.texts(css("li .badge")) == ["Answered"]
+  })
+}
+
+test "what arrives on an open question is new until she next loads a screen or saves something" {
+  play_with_lists(() => {
+    office = open_office()
+    tab = office.ann.open_tab("/questions")
+    tab.click(css("li strong"))
+    office.request([:site])
+    wait(5s)
+    step = each(
+      "Send",
+      "Close question",
+      "Share “Leeds”",
+      "Don't share my site",
+      "Your questions",
+      "Profile",
+      "back",
+      "reload",
+    )
+    if step == "Send" { tab.type("Add a message", "Why?") }
+    expect office.ann.send(Server.asking.one(1)).has_news
+    match step {
+      "back" => tab.back()
+      "reload" => tab.reload()
+      else => tab.click(step)
+    }
+
+    expect not office.ann.send(Server.asking.one(1)).has_news and not tab.is_visible("New")
+  })
+}
+
+test "a reply that comes after she has left is new, until she returns by Back" {
+  play_with_lists(() => {
+    office = open_office()
+    tab = office.ann.open_tab("/questions/1")
+    tab.click("Your questions")
+    office.request([:site])
+    expect becomes_true(15s, () => tab.is_visible("New"))
+    tab.back()
+    expect becomes_true(15s, () => not office.ann.send(Server.asking.one(1)).has_news)
   })
 }
 

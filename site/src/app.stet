@@ -14,6 +14,7 @@ import ./questions_screen
 import ./queue_screen
 import ./reset_screens
 import ./sign_in { Welcome }
+import ./unread
 import ../../src/account
 
 const config = site.Config {}
@@ -36,6 +37,8 @@ view Start() at "/" in Shell {
 // This takes a screen's place if there's no such address, or if a query that the screen awaits is
 // refused.
 view ErrorPage(error: CallError) at else in Layout {
+  task note_refusal { unread.note_refused() }
+
   // If a session has just ended, the layout is already offering a sign-in.
   if error.kind is :signed_out and not Server.session_ended {
     <Welcome/>

@@ -10,6 +10,7 @@ import ./layout { BackLink, Shell }
 import ./questions_screen { StatusBadge }
 import ./request_card { RequestCard }
 import ./transcript { KnownDetails, Transcript }
+import ./unread
 
 view QuestionScreen(number: Int) at "/questions/{number}" in Shell {
   live question = await Server.asking.one(number)
@@ -19,14 +20,13 @@ view QuestionScreen(number: Int) at "/questions/{number}" in Shell {
   // allow(unchecked-edit): A conversation is meant to grow as they watch.
   live seen = calls.Seen.of(Int(@line_count))
 
-  task mark_read {
+  task note_news {
     restart on @line_count
 
-    // If this is lost, the question just stays marked as new.
-    if @question.has_news {
-      await Server.asking.mark_read(number, @line_count) catch _ {}
-    }
+    if @question.has_news { unread.note_shown(number, @line_count) }
   }
+
+  task mark_read { unread.mark_on_opening() }
 
   <main class="flow">
     <header>
@@ -46,8 +46,14 @@ view QuestionScreen(number: Int) at "/questions/{number}" in Shell {
         <Composer
           label="Add a message"
           is_closed={@conversation.status is :closed}
-          on.send={await Server.asking.write(number, value)}
-          on.set_closed={await Server.asking.set_closed(number, @seen, value)}
+          on.send={
+            await Server.asking.write(number, value)
+            unread.mark_read()
+          }
+          on.set_closed={
+            await Server.asking.set_closed(number, @seen, value)
+            unread.mark_read()
+          }
         >
           view warning(typed) {
             <GiveawayWarning typed={typed} released={@conversation.released}/>

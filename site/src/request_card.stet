@@ -6,6 +6,7 @@ import ../../src/asking { OpenRequest }
 import ../../src/disclosure { Offer }
 import ./crowd_picture { CrowdPicture, describe, people }
 import ./transcript { yes_or_no }
+import ./unread
 
 pub view RequestCard(number: Int, request: OpenRequest, crowd_so_far: Int) {
   <div id="request-{request.kind.name}" class="card stack request">
@@ -76,7 +77,13 @@ view Decision(number: Int, offer: Offer, crowd_so_far: Int) {
   }
   <div class="row">
     if @block is none {
-      <button class="primary" on.click={await Server.disclosure.share(number, @decision.seen)}>
+      <button
+        class="primary"
+        on.click={
+          await Server.disclosure.share(number, @decision.seen)
+          unread.mark_read()
+        }
+      >
         <Icon name={icons.eye}/>"Share “{is_yes.map(yes_or_no) else offer.detail.text()}”"
       </button>
     }
@@ -101,7 +108,10 @@ view DeclineButton(number: Int, kind: DetailKind, is_check: Bool) {
         "Don't share my {kind.noun}"
       }
     }
-    on.click={await Server.disclosure.decline(number, kind)}
+    on.click={
+      await Server.disclosure.decline(number, kind)
+      unread.mark_read()
+    }
   >
     <Icon name={icons.eye_off}/>"Don't share"
   </button>
