@@ -1,0 +1,63 @@
+// The warning for an employee who types something that could point to them.
+import test_tabs { BrowserTab, css }
+import server/scenarios { TestClient, anonymous, checkpoint }
+import ./account { mailed_code, signed_in }
+import ./asking { ask_about, events_of }
+import ./organization { ChoiceName }
+import ./profile { play_with_colleagues, set_profile }
+import ./people
+import ./reset
+
+with scenarios, test_tabs
+
+// Their name is made from their address.
+fn newcomer(mailbox: Str, department: ChoiceName) -> TestClient {
+  (admin, since) = (signed_in("admin"), checkpoint())
+  admin.send(Server.organization.add(:departments, department))
+  _ = admin.send(Server.people.invite_employees(["{mailbox}@example.com"]))
+  anonymous().send(Server.reset.set_password(mailed_code(mailbox, since), "a-password"))
+  employee = signed_in(mailbox)
+  set_profile(employee, department, "York", 2020)
+  employee
+}
+
+// Returns what the warning quotes, or "" if there's none.
+fn warning_for(tab: BrowserTab, field: Str, typed: Str) -> Text {
+  tab.type(field, typed)
+  alert = tab.texts(css(".alert")).join("")
+  alert.replace("You've written ", "").cut(',').0
+}
+
+test "people are warned of their own name, address, department and site, and can still send" {
+  play_with_colleagues(() => {
+    person: (Str, ChoiceName, List<(Str, Str)>) = each(
+      (
+        "tom.lee",
+        "IT",
+        [
+          ("Is it the custom leeway?", ""),
+          ("thanks, tom lee", "“Tom Lee”"),
+          ("TOM LEE", "“Tom Lee”"),
+          ("Tom Lee", "“Tom Lee”"),
+          ("Ask for Lee", "“Lee”"),
+          ("write to Tom.Lee@example.com", "“tom.lee@example.com” and “Tom Lee”"),
+          ("I'm in IT", "“IT”"),
+        ],
+      ),
+      ("ann", "Legal", [("Is it annual?", ""), ("write to ann@example.com", "“ann@example.com”")]),
+      ("ken", "営業部", [("Is Yorkshire covered?", ""), ("私は営業部で働いています", "“営業部”")]),
+    )
+
+    (mailbox, department, cases) = person
+    employee = newcomer(mailbox, department)
+    tab = employee.open_tab("/questions/new")
+    tab.type("Topic", "Leave and hours")
+    tab.type("Subject", "Overtime")
+    for (field, button) in [("Your question", "Send without my name"), ("Add a message", "Send")] {
+      for (typed, quoted) in cases { expect warning_for(tab, field, typed) == quoted }
+      last = tab.value(field)
+      tab.click(button)
+      expect events_of(employee).last() is some(:wrote(sent)) and sent == last
+    }
+  })
+}
