@@ -1,5 +1,6 @@
 // The warning for an employee who types something that could point to them.
 import test_tabs { BrowserTab, css }
+import unicode
 import server/scenarios { TestClient, anonymous, checkpoint }
 import ./account { mailed_code, signed_in }
 import ./asking { ask_about, events_of }
@@ -58,6 +59,63 @@ test "people are warned of their own name, address, department and site, and can
       last = tab.value(field)
       tab.click(button)
       expect events_of(employee).last() is some(:wrote(sent)) and sent == last
+    }
+  })
+}
+
+table Person  | mailbox: Str | full_name: Str | department: ChoiceName {
+  short       | "j.o"        | "J O"          | "IT"
+  three_words | "mai.van.le" | "Mai Van Le"   | "Customer Care"
+  japanese    | "aya.ito"    | "Aya Ito"      | "営業部"
+  katakana    | "ken.abe"    | "Ken Abe"      | "コールセンター"
+  chinese     | "li.na"      | "Li Na"        | "人力资源部"
+}
+
+// What comes on each side of a giveaway.
+table Setting | before: Str      | after: Str {
+  alone       | ""               | ""
+  english     | "Is it so? Ask " | ", thanks."
+  brackets    | "("              | ")\n"
+  hiragana    | "私は"           | "で働いています"
+  kanji       | "現在"           | "勤務"
+  katakana    | "マネージャー"   | "チーム"
+  chinese     | "我在"           | "工作。"
+}
+
+type Secret = full_name | address | department | site
+
+// Each bit of `capitals` is for one character.
+data Slip { secret: Secret, setting: Setting, capitals: u32 }
+type Slips = List<Slip> where it.size <= 6
+
+fn recased(text: Str, capitals: u32) -> Text {
+  var typed = "", bits = capitals
+  for c in text.chars {
+    typed.push_char(if bits % 2 == 1 { unicode.upper_char(c) } else { unicode.lower_char(c) })
+    bits /= 2
+  }
+
+  typed
+}
+
+test "each giveaway is found in any capitals and any setting, and a setting alone isn't one" (
+  person: Person,
+  slips: Slips,
+) {
+  play_with_colleagues(() => {
+    tab = newcomer(person.mailbox, person.department).open_tab("/questions/new")
+    for slip in slips {
+      secret: Text = match slip.secret {
+        :full_name => person.full_name
+        :address => "{person.mailbox}@example.com"
+        :department => person.department
+        :site => "York"
+      }
+
+      typed = if secret == "IT" { copy secret } else { recased(secret, slip.capitals) }
+      (before, after) = (slip.setting.before, slip.setting.after)
+      expect warning_for(tab, "Your question", before + typed + after).contains("“{secret}”")
+      expect warning_for(tab, "Your question", before + after) == ""
     }
   })
 }
