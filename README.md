@@ -96,7 +96,7 @@ src/offers.tests compares the counts, answers and releases with a plain model, a
 
 ## What it can't hide
 
-- **What people type.** The page warns an employee who types their own name, department or site, but a story, a way of writing or a name from before a rename can still give them away.
+- **What people type.** The page warns an employee who types their own email address, name, department or site, whatever the capitals, and inside Chinese or Japanese text too. A lone word of up to three letters is only noticed with its own capitals, since "it" isn't IT. The warning stops nobody from sending, and a story, a way of writing or a name from before a rename can still give them away.
 - **When they write.** The desk shows only days, but an adviser who is watching sees messages arrive.
 - **Anything from whoever runs the server.** Its data folder and backups link people to their questions, and its log has sign-ins and, when it's overloaded, the busiest accounts. Whoever controls a mailbox can also reset that account's password. So keep the server and the mail out of the personnel office's hands.
 - **An administrator who invites made-up people.** With those accounts they could read the desk or pad a crowd. Just one is enough to work out a profile, by watching the counts while its owner enrolls or is disabled. Every administrator sees every account and can demote or disable the others, so have more than one.
