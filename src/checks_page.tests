@@ -6,6 +6,7 @@ import ./checks { asked_by, in_legal, move_to, perth_or_oban, play_with_firm, tw
 import ./disclosure { agree, offered }
 import ./profile
 import ./organization
+import ./asking
 
 with scenarios, test_tabs
 
@@ -194,6 +195,33 @@ test "an adviser picks names from a list that has no counts, and may ask more af
     expect offered(ann.ann, :department).detail.text() == "Department: Sales"
     tab.click("Close question")
     expect tab.texts(css("dd")) == ["Not shared", "not Perth or Oban", "Not shared"]
+  })
+}
+
+const site_field = "Is their site one of these?"
+
+test "a check isn't sent while a name is typed but not picked, and its form stays as it is" {
+  play_with_firm(() => {
+    ann = asked_by("ann")
+    tab = ann.pat.open_tab("/desk/{ann.id}")
+    tab.click("Check their site")
+    for (name, key) in [("Leeds", "enter"), ("York", "tab")] {
+      tab.type(site_field, name)
+      tab.press(key)
+    }
+
+    send_check(tab)
+    expect ann.ann.send(Server.asking.one(1)).requests.is_empty()
+    expect tab.texts(css("fieldset .field-error"))
+      == ["“York” hasn't been picked. Pick a name from the list, or clear what you've typed."]
+    expect tab.is_visible("Remove Leeds") and tab.value(site_field) == "York"
+    expect tab.value("Why would it help?") == "It varies."
+
+    is_picked = each(true, false)
+    if is_picked { pick(tab, "site", "York") } else { tab.type(site_field, "") }
+    tab.click("Send check")
+    expect ann.ann.open_tab("/questions/1").texts(css(".request h2"))
+      == [if is_picked { "Is your site Leeds or York?" } else { "Is your site Leeds?" }]
   })
 }
 
