@@ -3,8 +3,9 @@ import test_tabs { BrowserTab, css }
 import server/scenarios { becomes_true }
 import ./account { signed_in }
 import ./checks { asked_by, in_legal, move_to, perth_or_oban, play_with_firm, two_years }
+import ./desk { adviser }
 import ./disclosure { agree, offered }
-import ./profile
+import ./profile { enrolled, play_with_colleagues }
 import ./organization
 import ./asking
 
@@ -200,6 +201,10 @@ test "an adviser picks names from a list that has no counts, and may ask more af
 
 const site_field = "Is their site one of these?"
 
+fn picked_names(tab: BrowserTab) -> List<Text> {
+  tab.texts(css(".chip")).map(chip => chip.replace(" ×", ""))
+}
+
 test "a check isn't sent while a name is typed but not picked, and its form stays as it is" {
   play_with_firm(() => {
     ann = asked_by("ann")
@@ -214,7 +219,7 @@ test "a check isn't sent while a name is typed but not picked, and its form stay
     expect ann.ann.send(Server.asking.one(1)).requests.is_empty()
     expect tab.texts(css("fieldset .field-error"))
       == ["“York” hasn't been picked. Pick a name from the list, or clear what you've typed."]
-    expect tab.is_visible("Remove Leeds") and tab.value(site_field) == "York"
+    expect picked_names(tab) == ["Leeds"] and tab.value(site_field) == "York"
     expect tab.value("Why would it help?") == "It varies."
 
     is_picked = each(true, false)
@@ -222,6 +227,55 @@ test "a check isn't sent while a name is typed but not picked, and its form stay
     tab.click("Send check")
     expect ann.ann.open_tab("/questions/1").texts(css(".request h2"))
       == [if is_picked { "Is your site Leeds or York?" } else { "Is your site Leeds?" }]
+  })
+}
+
+table Words | text: Str {
+  leeds     | "Leeds"
+  york      | "York"
+  lower     | "york"
+  partial   | "Yo"
+  both      | "Leeds, York"
+  unlisted  | "Hull"
+  space     | " "
+  nothing   | ""
+}
+
+type Key = enter | tab | down | backspace
+type Entry = type_in(Words) | paste(Words) | press(Key) | click_option
+type Entries = List<Entry> where it.size <= 10
+
+test "however its names are entered, a check has just those that its form shows, or isn't sent" (
+  entries: Entries,
+) {
+  play_with_colleagues(() => {
+    _ = (enrolled("ann"), adviser("pat"))
+    ann = asked_by("ann")
+    tab = ann.pat.open_tab("/desk/{ann.id}")
+    tab.click("Check their site")
+    tab.type(site_field, "Leeds")
+    tab.press("enter")
+    for entry in entries {
+      match entry {
+        :type_in(words) => tab.type(site_field, words.text)
+        :paste(words) => tab.paste(site_field, words.text)
+        :press(key) => tab.press_in(site_field, key.name)
+        :click_option => if tab.texts(css("[role=option]")).first() is some(name) {
+          tab.click(css("[role=option]", text: name))
+        }
+      }
+    }
+
+    tab.type("Why would it help?", "It varies.")
+    (picked, typed) = (picked_names(tab), tab.value(site_field))
+    tab.click("Send check")
+    sent = ann.ann.send(Server.asking.one(1)).requests.first()?.check
+    if picked.is_empty() or not typed.is_blank() {
+      expect sent is none and tab.is_visible(css("fieldset .field-error"))
+      expect (picked_names(tab), tab.value(site_field)) == (picked, typed)
+    } else {
+      expect sent is some(:site(names)) and names == picked
+    }
   })
 }
 
