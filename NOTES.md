@@ -52,6 +52,7 @@ shared, is a released detail, so these rules cover it too.
   their profile. A check releases only its answer, and never the exact detail.
 - Nothing is released if the detail, a count or what's already released isn't what the asker saw.
 - A question has at most one open request about each of the three details, whether exact or a check.
+- A check is never sent with fewer names than its form shows.
 - A request ends when the asker answers it, or the question is closed.
 - A length of service is released as a band or a check's answer, for the month of release. It stays
   tied to that month, and whoever hadn't started by then fits no band and neither answer.
@@ -107,6 +108,8 @@ shared, is a released detail, so these rules cover it too.
 - A check names one or more departments or sites, spelled as they're listed at that moment, or gives
   1 to 24 months or 1 to 40 years. It keeps them in the adviser's order, each once, whatever is later
   removed from a list, and follows each through a rename.
+- While a check's field for names holds anything but spaces that hasn't been picked, the form says so,
+  sends nothing and stays as it is.
 - A check on a department or a site is refused once the exact one is released. A yes to a single name
   isn't the exact one. A check on service may follow a band, and an exact request may follow checks.
 - A blocked asker is told which rule blocks them. If both do, they're told that fewer than five would

@@ -59,6 +59,14 @@ view NamesField(kind: DetailKind) {
       on.search={@search = value}
       on.change={@chosen = value}
     />
+    // The form reads only the names that have been picked, so this stops it while there's another.
+    if not @search.is_blank() {
+      <input
+        type="hidden"
+        name="check.{kind.name}"
+        form-problem="“{@search.trim()}” hasn't been picked. Pick a name from the list, or clear what you've typed."
+      />
+    }
   </fieldset>
 }
 
