@@ -3,10 +3,10 @@ import calls { Edit, Seen }
 import tasks
 import server/scenarios { TestClient, kill, start }
 import ./account { signed_in }
-import ./checks { asked_by }
+import ./checks { asked_by, move_to, play_with_firm }
 import ./desk { adviser }
 import ./disclosure { agree, offered }
-import ./organization { ChoiceName, Choices, Listing, opened_on, rename_to }
+import ./organization { ChoiceList, ChoiceName, Choices, Listing, opened_on, rename_to }
 import ./people { invited }
 import ./profile { Answers, enrolled, play_with_lists, set_profile }
 
@@ -169,8 +169,8 @@ test "a department and a site of the same name are renamed separately" {
     add_department("York")
     _ = enrolled("new", "York", "York")
     (list, place) = each(
-      (organization.ChoiceList.sites, "York (1), Selby (6)"),
-      (organization.ChoiceList.departments, "Selby (1), York (6)"),
+      (ChoiceList.sites, "York (1), Selby (6)"),
+      (ChoiceList.departments, "Selby (1), York (6)"),
     )
     rename_to(list, "York", "Selby")
     expect place_of("new") == place
@@ -229,6 +229,34 @@ test "taking the name of a removed department doesn't join the two" {
     add_department("Finance")
     _ = enrolled("new", "Finance")
     expect place_of("fay") == "Finance (5), York (5)"
+  })
+}
+
+test "no name can be added or given that ends in the mark of a removed one" {
+  play_with_firm(() => {
+    remove_department("Legal")
+    rename_to(:departments, "Finance", "Legal")
+    admin = signed_in("admin")
+    before = ChoiceList.all.map(list => admin.send(Server.organization.listings(list)))
+    for call in [
+      Server.organization.add(:departments, "Legal (former)"),
+      Server.organization.add(:sites, "Hull (FORMER) "),
+      Server.organization.add(:sites, "(Former)\u{a0}"),
+      Server.organization.rename(
+        :departments,
+        opened_on(admin, :departments, "Sales"),
+        "Legal (former)",
+      ),
+      Server.organization.rename(:sites, opened_on(admin, :sites, "York"), "York(Former) "),
+    ] {
+      expect admin.send(call) fails e and e.kind is :invalid and e.message.contains("“(former)”")
+    }
+
+    expect ChoiceList.all.map(list => admin.send(Server.organization.listings(list))) == before
+    for name in ["Former Staff Liaison", "Legal (former) staff"] { add_department(name) }
+    expect place_of("lee") == "Legal (former) (2), York (5)"
+    move_to(signed_in("lee"), "Leeds")
+    expect place_of("lee") == "Legal (former) (2), Leeds (10)"
   })
 }
 
