@@ -113,6 +113,9 @@ fn check_free(db: State, list: ChoiceList, name: ChoiceName) {
 }
 
 fn list_as(edit db: State, list: ChoiceList, id: Str, name: ChoiceName) {
+  // Nobody in another crowd is shown this name, or they'd answer no to a check that names it.
+  claim every other: Text { other == id or naming.shown_name(db, list, other) != name }
+
   var spelling = naming.spelling_of(db, list, name)
   if spelling.ids.last() != id { spelling.ids.push(id) }
   spelling.listings += 1
