@@ -73,6 +73,8 @@ shared, is a released detail, so these rules cover it too.
 ### Departments and sites
 - Only an administrator changes the lists of departments and sites, or renames one.
 - People who had the same department or site before a rename still do afterwards.
+- No department or site is added with, or renamed to, a name that ends in "(former)", whatever its
+  capitals.
 - A refused rename changes nothing.
 
 ## Other rules that a user would notice
@@ -97,6 +99,8 @@ shared, is a released detail, so these rules cover it too.
   several were removed under that name, the last of them comes back.
 - A rename may take the name of one that was removed, but never joins the two. The removed one is
   shown as "Legal (former)" for as long as the other has its name.
+- A name ending in "(former)" that an earlier release listed can still be chosen, checked, renamed or
+  removed. Once it's gone from its list, it can't be listed again.
 - A rename is refused if the name was removed or renamed after the form was opened, even if it has
   since come back, and even if nothing was typed. Remove acts on whichever has that name when it's
   confirmed.

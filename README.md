@@ -29,7 +29,7 @@ Under **Departments and sites**, an administrator presses **Rename** beside any 
 
 It stays the same department or site, with the same people, so no count changes. Profiles, lists, open checks and details that were already shared all go by the new name, and the old one can't be picked. It can be renamed again or back, and the old name can be listed afresh, with nobody in it.
 
-Renaming never joins two crowds. If it takes the name of one that was removed, those who kept that one stay in a crowd of their own, which is shown as "Legal (former)".
+Renaming never joins two crowds. If it takes the name of one that was removed, those who kept that one stay in a crowd of their own, which is shown as "Legal (former)". So a name that ends in "(former)", in any capitals, can't be added or given by a rename. One that's already saved stays usable.
 
 ## Its limits
 
@@ -38,6 +38,7 @@ Renaming never joins two crowds. If it takes the name of one that was removed, t
 - Employees see exact counts, even under five. By changing their own profile, one can learn how many people have any set of details, and whose they are if they know who has just enrolled.
 - Advisers' and administrators' accounts can't ask.
 - A department or a site that's removed and listed again with another spelling is a separate crowd. To keep its people together, rename it instead.
+- Two crowds can still be shown by one name, if both were removed as Legal and a third has that name now, or if an earlier release listed a "Legal (former)". They're counted apart, so someone in one answers no to a check that names the other. Renaming the listed one clears the second case.
 - An employee can ask ten questions a day, and take twenty steps in a row on each before an adviser answers.
 - Sharing sends back all that's been released on the question, which has to fit in one request of about 2 MB. That's some thirty answers that each have a thousand long names.
 - A sign-in ends 30 minutes after a screen was last loaded or something was saved, or 12 hours after it began.
@@ -72,7 +73,7 @@ A new query or mutation needs a proof of its own. The tests of secrets, which pl
 |-|-|
 | A detail that's offered on the asker's screen can be shared unless its counts block it, and never if they do. This assumes that the question is open, and the asker's start month has come. Nothing is released unless the details and the counts after sharing match those that the asker's page sends back. | It's only tested that each request comes with an offer, that the count so far is right, and that a block is given the right reason. So is that any other valid call works. |
 | A check is blocked for everyone in the crowd so far who has an answer to it, or for none of them. | This doesn't hold for an exact request, or for an asker who no longer fits what they've shared, so silence there can still point to a few people. It's only tested that a check is saved as the adviser sent it, names only what's listed, and is refused after the exact department or site. So is the wording of each answer. |
-| A rename leaves everyone in the same department and site, and changes no count. A refused rename, or one to the same name, changes nothing. After any other, the new name is listed for the same department or site, the old one isn't listed, and no other is renamed. | What was already shared is shown by the new name, and a removed one that had that name gains "(former)". Two crowds can end up shown by the same name. It's only tested which renames are accepted, that the other names stay listed, that an old name starts empty when it's listed afresh, and that profiles, checks and the desk use the new name. |
+| A rename leaves everyone in the same department and site, and changes no count. A refused rename, or one to the same name, changes nothing. After any other, the new name is listed for the same department or site, the old one isn't listed, and no other is renamed. When a name is added or given by a rename, no other crowd is shown by it. | What was already shared is shown by the new name, and a removed one that had that name gains "(former)". Two crowds can still end up shown by the same name, as the limits above say. It's only tested which names and renames are accepted, that the other names stay listed, that an old name starts empty when it's listed afresh, and that profiles, checks and the desk use the new name. |
 | Disabling an account, or giving it a role in the office, erases its profile. The compiler rules out any other way to do either, or to remove an account that isn't an invitation. | That only active employees are left with profiles is checked at run time, after each change by an administrator. That someone who has enrolled can't be withdrawn as an invitation is only tested. |
 | Disabling an active administrator, or giving them another role, has the accounts library withdraw every unaccepted invitation to the office in that change. No other invitation is withdrawn, except by hand. | That the links then fail, that the entries leave the list, and that a refused change withdraws nothing are only tested. src/invitations.tests compares those with a plain model. |
 | Apart from what's been shared, the desk's screens are the same whoever asked each question, and whatever is in the profiles. So is the effect or refusal of anything that an adviser does, including a check. | That each role is refused the others' screens is only tested. |

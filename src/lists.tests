@@ -13,6 +13,7 @@ table Name | text: ChoiceName {
   shouted  | "SALES"
   finance  | "Finance"
   trade    | "Trade"
+  marked   | "Finance (former)"
 }
 
 type Person = ann | bo | cy
@@ -84,6 +85,8 @@ fn play_steps(steps: [Step]) {
 fn take_step(edit model: Model, step: Step, named_at: Int) {
   listed = model.listed()
   match step {
+    :add(:marked) =>
+      expect add_department(Name.marked.text) fails e and e.message.contains("can't end in")
     :add(name) if model.is_taken(name.text) =>
       expect add_department(name.text) fails e and e.message.contains("already listed")
     :add(name) => {
@@ -103,7 +106,10 @@ fn take_step(edit model: Model, step: Step, named_at: Int) {
     :rename(pick, name) => {
       position = listed[Int(pick) % listed.size]
       old_name = model.departments[position].name
-      if model.is_taken(name.text, except: position) {
+      if name is :marked {
+        expect rename_to(:departments, old_name, name.text) fails e
+          and e.message.contains("can't end in")
+      } else if model.is_taken(name.text, except: position) {
         expect rename_to(:departments, old_name, name.text) fails e
           and e.message.contains("already listed")
       } else {

@@ -4,6 +4,7 @@
 import calls
 import unicode
 import server/backend { Staff }
+import ../share/details { former_mark }
 import ./naming { key_of }
 import ./state { State }
 
@@ -27,6 +28,7 @@ export query listings(_: Staff, db: State, list: ChoiceList) -> List<Listing> {
 // This brings back one that was removed under the same name, but not one that was renamed from it.
 export mutation add(_: Staff, edit db: State, list: ChoiceList, name: ChoiceName) {
   new_name = trimmed(name)
+  check_unmarked(new_name)
   check_free(db, list, new_name)
   spelling = naming.spelling_of(db, list, new_name)
 
@@ -74,6 +76,7 @@ export mutation rename(
   if opened != listing_of(db, list, opened.name) { fail out_of_date(opened) }
   new_name = trimmed(name)
   if new_name == opened.name { return }
+  check_unmarked(new_name)
   if key_of(list, new_name) != key_of(list, opened.name) { check_free(db, list, new_name) }
 
   var old_spelling = naming.spelling_of(db, list, opened.name)
@@ -106,6 +109,15 @@ fn trimmed(name: ChoiceName) -> ChoiceName {
   ChoiceName.of(unicode.trim(name)) else fail calls.invalid("Enter a name.", field: "name")
 }
 
+fn check_unmarked(name: ChoiceName) {
+  if name.lower_ascii().ends_with("(former)") {
+    fail calls.invalid(
+      "A name can't end in “(former)”, since that's how a removed department or site is marked.",
+      field: "name",
+    )
+  }
+}
+
 fn check_free(db: State, list: ChoiceList, name: ChoiceName) {
   if db.choices.get(key_of(list, name)) is some(existing) {
     fail calls.invalid("{existing} is already listed.", field: "name")
@@ -113,6 +125,8 @@ fn check_free(db: State, list: ChoiceList, name: ChoiceName) {
 }
 
 fn list_as(edit db: State, list: ChoiceList, id: Str, name: ChoiceName) {
+  proved require not name.ends_with(former_mark)
+
   // Nobody in another crowd is shown this name, or they'd answer no to a check that names it.
   claim every other: Text { other == id or naming.shown_name(db, list, other) != name }
 
