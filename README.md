@@ -77,7 +77,7 @@ A new query or mutation needs a proof of its own. The tests of secrets, which pl
 | Disabling an account, or giving it a role in the office, erases its profile. The compiler rules out any other way to do either, or to remove an account that isn't an invitation. | That only active employees are left with profiles is checked at run time, after each change by an administrator. That someone who has enrolled can't be withdrawn as an invitation is only tested. |
 | Disabling an active administrator, or giving them another role, has the accounts library withdraw every unaccepted invitation to the office in that change. No other invitation is withdrawn, except by hand. | That the links then fail, that the entries leave the list, and that a refused change withdraws nothing are only tested. src/invitations.tests compares those with a plain model. |
 | Apart from what's been shared, the desk's screens are the same whoever asked each question, and whatever is in the profiles. So is the effect or refusal of anything that an adviser does, including a check. | That each role is refused the others' screens is only tested. |
-| If two employees ask, write, decline, close or reopen alike, or share the same detail, what's saved for the office is the same, whatever the time of day. Declining works the same whatever the answer is, and whether or not sharing is blocked. Saving or erasing a profile, and reading a reply, save nothing for the office. | A new question's id differs. It's proved to come from a function that's given only the other questions, and can't read the clock. That ids don't show the order of asking is only tested. The proof about sharing leaves out two people in different departments or sites that are shown by the same name. |
+| If two employees ask, write, decline, close or reopen alike, or share the same detail, what's saved for the office is the same, whatever the time of day. Declining works the same whatever the answer is, and whether or not sharing is blocked. Saving or erasing a profile, and reading a reply, save nothing for the office. | A new question's id differs. It's proved to come from a function that's given only the other questions, and can't read the clock. That ids don't show the order of asking is only tested. If two people's departments or sites differ but are shown by the same name, the proof leaves out their sharing that exact department or site. It covers their other shares. |
 | An administrator's lists don't depend on profiles, questions or notes. Nor does the effect or refusal of changing a role, disabling or enabling an account, or changing a department or a site. | For inviting and withdrawing, it's proved that only the accounts library refuses to save the change. The rest is only tested. |
 | Every subject, message, request and released detail in an employee's list or conversation comes from their own question. What they see there is the same whatever is in the desk notes. | It's only tested that nothing is left out, that each line has the right speaker, and that requests and lines use today's names of departments and sites. So is that nothing else, such as an order or a refusal, gives away a colleague's question or a note. |
 

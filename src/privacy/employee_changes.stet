@@ -4,7 +4,7 @@ part of privacy
 import calls { Edit, Seen }
 import server/backend { Tx }
 import ../../share/conversations { Message }
-import ../../share/details { DetailKind }
+import ../../share/details { Detail, DetailKind }
 import ../access
 import ../asking { NewQuestion }
 import ../disclosure { Offer }
@@ -58,7 +58,7 @@ pub fn follow_ups_hide_the_asker(
   his = access.own_question(other_db, bo.user, bo.number) catch _ { return proof_only(true) }
   if hers.id != his.id or not is_same_day(zone, ann_tx, bo_tx) { return proof_only(true) }
 
-  if step is :share and are_in_namesakes(db, ann.user, other_db, bo.user) {
+  if step is :share and is_of_namesakes(ann.offer.value.detail, db, ann.user, other_db, bo.user) {
     return proof_only(true)
   }
 
@@ -85,15 +85,18 @@ fn follow_up(asker: Asker, edit db: State, edit tx: Tx, zone: ServerZone, step: 
   }
 }
 
-// Two removed departments or sites can be shown alike, and sharing them isn't sharing the same
+// Two departments or sites can be shown alike, and sharing them exactly isn't sharing the same
 // detail.
-fn are_in_namesakes(db: State, ann: User, other_db: State, bo: User) -> Bool {
+fn is_of_namesakes(shared: Detail, db: State, ann: User, other_db: State, bo: User) -> Bool {
   (hers, his) = (access.enrolled_profile(db, ann), access.enrolled_profile(other_db, bo)) catch _ {
     return false
   }
 
-  are_namesakes(db, :departments, hers.department, his.department)
-    or are_namesakes(db, :sites, hers.site, his.site)
+  match shared {
+    :department(_) => are_namesakes(db, :departments, hers.department, his.department)
+    :site(_) => are_namesakes(db, :sites, hers.site, his.site)
+    else => false
+  }
 }
 
 fn are_namesakes(db: State, list: naming.ChoiceList, id: Str, other_id: Str) -> Bool {
