@@ -1,9 +1,7 @@
 # Notes
 
 ## Open questions for the owner
-- Should a detail that was shared before a rename keep its old name on the desk? Today it's shown by
-  the new one, in the conversation too, since the old name may be listed afresh for other people. So an
-  administrator who gives a department a misleading name also changes how old answers read.
+None.
 
 ## Rules that must always hold
 
@@ -30,7 +28,8 @@ Each account has one role, and no role includes another.
 - No adviser or administrator sees who asked a question, or which questions share an author.
 - No new question reaches the desk unless at least five employees are enrolled at that moment.
 - Nobody sees an employee's profile but that employee.
-- An adviser can't tell a detail that was blocked from one that the asker chose not to share.
+- A detail that was blocked looks the same on the desk as one that the asker chose not to share.
+  Declining an exact request can still point to the few who are blocked.
 - The desk is shown the day on which something was written, and never the time.
 - The server's log doesn't say who asked or wrote anything, and no mail is sent about a question.
 - The app leaves none of an employee's words or profile on their device. Nor does it leave an
@@ -42,7 +41,8 @@ shared, is a released detail, so these rules cover it too.
 
 - A detail is released only if at least five enrolled employees match it together with every detail
   already released on that question.
-- The five include the asker, both for asking and for a release.
+- The asker counts among the five, both for asking and for a release. But one who has moved since an
+  earlier release on that question may no longer fit it, and then isn't among them.
 - An answer isn't released if one to four of those who fit what's already released would give the
   other answer.
 - Among those who fit what's been released and have an answer, a check is blocked for all or for none.
@@ -57,7 +57,7 @@ shared, is a released detail, so these rules cover it too.
 - A length of service is released as a band or a check's answer, for the month of release. It stays
   tied to that month, and whoever hadn't started by then fits no band and neither answer.
 - A released detail is never changed or taken back. A rename changes only what its department or site
-  is called, and never who fits it.
+  is called, and never who fits it. What was shared before a rename goes by the new name.
 - Only an employee whose account is active is enrolled, and only they can write their profile.
 
 ### Conversations
@@ -94,6 +94,8 @@ shared, is a released detail, so these rules cover it too.
 - A crowd is whoever is enrolled and fits at the moment of release, including those who joined or
   moved after the asking. If it shrinks later, the asker is warned.
 - Employees see exact counts, even under five.
+- A Share can't be called back once it's pressed, even offline. It may still be released when the
+  network returns, though "Don't share" was pressed after it.
 - Removing a department or a site from its list leaves it in the profiles that have it. Listing its
   last name again brings it back, and any other spelling, even in its capitals, is a separate crowd. If
   several were removed under that name, the last of them comes back.
@@ -125,13 +127,16 @@ shared, is a released detail, so these rules cover it too.
 - Days follow the server's time zone.
 - An employee's name is made from their email address, as in Maria Lopez for maria.lopez@.
 - What someone is typing isn't stored on their device, so leaving or reloading the screen loses it.
-  The browser asks first, though a phone may not at a reload.
+  The browser asks first for a question, a message, a request, a check or a desk note, though a phone
+  may not at a reload. The profile, invitation and Rename forms don't ask.
+- Escape, or a click outside, can lose what's in a dialog without asking.
 - Loading a screen or saving something is use of a sign-in. Typing or clicking on a screen isn't, and
   nor is a screen's keeping itself up to date.
 - Opening a question marks its replies as read. One that arrives while it's open appears at once, but
   stays marked as new until the asker saves something there, reloads it or goes to another screen.
 - Changing a password begins a new sign-in in that browser.
 - When a sign-in ends, an open screen hides itself and offers to sign in. If the same person signs in
-  there, their unsent words are still in the form. Anyone else gets a fresh page.
+  there, their unsent words are still in the form, unless it was in a dialog that Escape has closed
+  meanwhile. Anyone else gets a fresh page.
 - A screen that can't reach the server hides itself 30 minutes after it was opened or last clicked. It
   comes back by itself if the server then says that the sign-in hasn't ended.

@@ -14,7 +14,7 @@ These need Node 22.15 or later. Sign in as the administrator, list the departmen
 
 ## Yes-or-no checks
 
-An adviser seldom needs the exact detail. With **Check**, they ask whether the asker's department or site is one of some listed names, or whether they've served at least 1 to 24 months or 1 to 40 years. The answer comes from the profile, and the asker shares it or declines. First they see the crowd so far, and how many of it would give each answer. Sharing is blocked if:
+An adviser seldom needs the exact detail. With **Check**, they ask whether the asker's department or site is one of some listed names, or whether they've served at least 1 to 24 months or 1 to 40 years. The form isn't sent while it holds a name that's typed but not picked. The answer comes from the profile, and the asker shares it or declines. First they see the crowd so far, and how many of it would give each answer. Sharing is blocked if:
 
 - fewer than five would give their answer, or
 - one to four would give the other. If Legal had two people and everyone else could answer "Are you in Legal?", silence would point to those two.
@@ -33,7 +33,9 @@ Renaming never joins two crowds. If it takes the name of one that was removed, t
 
 ## Its limits
 
-- Asking takes five enrolled employees, and sharing a detail takes five who fit. Both include the asker.
+- Asking takes five enrolled employees, and sharing a detail takes five who fit. Both count the asker, but an asker who has moved since an earlier share on that question may not be among the five.
+- Declining an exact request can point to the few who are blocked. If everyone could share their department but the two in Legal, an adviser may guess that whoever declines is one of them. A check is blocked for the whole crowd or for none of it, so prefer a check.
+- A Share can't be called back once it's pressed, even offline. It may still be released when the network returns, though "Don't share" was pressed after it.
 - A crowd is whoever is enrolled and fits at the moment of release, including those who joined or moved after the asking.
 - Employees see exact counts, even under five. By changing their own profile, one can learn how many people have any set of details, and whose they are if they know who has just enrolled.
 - Advisers' and administrators' accounts can't ask.
@@ -41,7 +43,8 @@ Renaming never joins two crowds. If it takes the name of one that was removed, t
 - Two crowds can still be shown by one name, if both were removed as Legal and a third has that name now, or if an earlier release listed a "Legal (former)". They're counted apart, so someone in one answers no to a check that names the other. Renaming the listed one clears the second case.
 - An employee can ask ten questions a day, and take twenty steps in a row on each before an adviser answers.
 - Sharing sends back all that's been released on the question, which has to fit in one request of about 2 MB. That's some thirty answers that each have a thousand long names.
-- A sign-in ends 30 minutes after a screen was last loaded or something was saved, or 12 hours after it began.
+- A sign-in ends 30 minutes after a screen was last loaded or something was saved, or 12 hours after it began. Nothing that someone else does lengthens it. So a reply that arrives on an open question appears at once, but stays marked as new until the asker next loads a screen or saves something.
+- The profile, invitation and Rename forms don't ask before a reload loses what's in them. Escape, or a click outside, can lose what's in a dialog.
 - Disabling an active administrator, or giving them another role, withdraws every unaccepted invitation to be an adviser or an administrator. Employees' invitations stay, and so does any account that was accepted in time, so look through the list afterwards.
 
 ## What's proved, and what's only tested
@@ -79,6 +82,7 @@ A new query or mutation needs a proof of its own. The tests of secrets, which pl
 | Apart from what's been shared, the desk's screens are the same whoever asked each question, and whatever is in the profiles. So is the effect or refusal of anything that an adviser does, including a check. | That each role is refused the others' screens is only tested. |
 | If two employees ask, write, decline, close or reopen alike, or share the same detail, what's saved for the office is the same, whatever the time of day. Declining works the same whatever the answer is, and whether or not sharing is blocked. Saving or erasing a profile, and reading a reply, save nothing for the office. | A new question's id differs. It's proved to come from a function that's given only the other questions, and can't read the clock. That ids don't show the order of asking is only tested. If two people's departments or sites differ but are shown by the same name, the proof leaves out their sharing that exact department or site. It covers their other shares. |
 | An administrator's lists don't depend on profiles, questions or notes. Nor does the effect or refusal of changing a role, disabling or enabling an account, or changing a department or a site. | For inviting and withdrawing, it's proved that only the accounts library refuses to save the change. The rest is only tested. |
+| The email address that's sent to someone's page, for the warning about giveaways, is that of their own account. | What the warning finds is only tested. |
 | Every subject, message, request and released detail in an employee's list or conversation comes from their own question. What they see there is the same whatever is in the desk notes. | It's only tested that nothing is left out, that each line has the right speaker, and that requests and lines use today's names of departments and sites. So is that nothing else, such as an order or a refusal, gives away a colleague's question or a note. |
 
 The compiler also checks that:
@@ -102,7 +106,7 @@ src/offers.tests compares the counts, answers and releases with a plain model, a
 - **Anything from whoever runs the server.** Its data folder and backups link people to their questions, and its log has sign-ins and, when it's overloaded, the busiest accounts. Whoever controls a mailbox can also reset that account's password. So keep the server and the mail out of the personnel office's hands.
 - **An administrator who invites made-up people.** With those accounts they could read the desk or pad a crowd. Just one is enough to work out a profile, by watching the counts while its owner enrolls or is disabled. Every administrator sees every account and can demote or disable the others, so have more than one.
 - **What the office knows already.** A crowd is those who fit at the moment of release, and the office may know that some have only just joined or moved. An administrator also sees who hasn't accepted an invitation, so if only five have, a question shows that they've all enrolled. They could also disable someone while an adviser watches whether a conversation stops.
-- **That someone asked, from whoever can see their browser.** Nothing that's typed or chosen in a question, a conversation, a note or a profile is left on the device. But the browser's history and saved sign-ins still show that they asked something, and when. So advise employees to use a private window.
+- **That someone asked, from whoever can see their browser.** Nothing that's typed or chosen in a question, a conversation, a note or a profile is left on the device. But the browser's history and saved sign-ins still show that someone asked, and who. So employees should use a private window.
 - **A browser that's left signed in.** It shows its owner's questions until 30 minutes after its last use, or 12 hours after signing in. An open screen may take half a minute more to hide, or if it can't reach the server, until 30 minutes after its last click. A tab in the background only finds out once it's shown, so it can be glimpsed. A screen that has hidden itself is still in the tab's memory, where a browser's developer tools can find it. Signing out clears it.
 - **An untrue profile.** Nobody checks what employees record.
 
