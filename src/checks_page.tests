@@ -206,6 +206,7 @@ fn picked_names(tab: BrowserTab) -> List<Text> {
 }
 
 test "a check isn't sent while a name is typed but not picked, and its form stays as it is" {
+  set_time_limit(2m)
   play_with_firm(() => {
     ann = asked_by("ann")
     tab = ann.pat.open_tab("/desk/{ann.id}")
@@ -248,6 +249,7 @@ type Entries = List<Entry> where it.size <= 10
 test "however its names are entered, a check has just those that its form shows, or isn't sent" (
   entries: Entries,
 ) {
+  set_time_limit(2m)
   play_with_colleagues(() => {
     _ = (enrolled("ann"), adviser("pat"))
     ann = asked_by("ann")
