@@ -94,12 +94,15 @@ async function openBrowser(name) {
   await send("Page.enable");
 
   const run = async expression => (await send("Runtime.evaluate", { expression, returnByValue: true }))?.result.value;
+
+  // #first-draw is there until the page's script has taken over, which may drop what's been typed.
   const focus = label => until(label, () => run(`{
+    const isReady = document.readyState === "complete" && !document.getElementById("first-draw");
     const control = [...document.querySelectorAll("a, button, input, select, textarea")].find(it =>
       it.checkVisibility() &&
       (it.ariaLabel ?? it.labels?.[0]?.firstChild.textContent ?? it.textContent).trim() === ${JSON.stringify(label)});
     control?.focus();
-    control === document.activeElement;
+    isReady && control === document.activeElement;
   }`));
 
   async function press(key) {
