@@ -4,13 +4,15 @@ import server/request_search
 import server/scenarios { TestClient, anonymous }
 import server/two_worlds
 import ../share/details { DetailKind }
-import ./account { signed_in }
-import ./asking { ask_about }
-import ./desk { adviser, id_of }
-import ./disclosure { Office, agree, offered, open_office, try_to_answer }
-import ./organization { ChoiceName, rename_to, try_to_rename }
-import ./people { account_id, invited }
-import ./profile { enrolled, play_with_lists, set_profile }
+import ./asking
+import ./desk
+import ./disclosure
+import ./helpers {
+  Office, account_id, adviser, agree, ask_about, enrolled, id_of, invited, offered, open_office,
+  play_with_lists, rename_to, set_profile, signed_in, try_to_answer, try_to_rename,
+}
+import ./organization { ChoiceName }
+import ./people
 import ./roles { Role }
 
 // This finds each export by itself, and fails if an employee can see or change what's another's, or

@@ -1,22 +1,16 @@
 import tasks
 import extra/data_table { Query }
-import server/scenarios { TestClient, wait }
-import ./account { signed_in }
-import ./desk { adviser, id_of }
-import ./disclosure { agree, offered, open_office }
-import ./people { invited }
-import ./profile { enrolled, play_with_colleagues, play_with_lists, set_profile }
+import server/scenarios { wait }
+import ./desk
+import ./disclosure
+import ./helpers {
+  adviser, agree, ask_about, enrolled, events_of, id_of, invited, offered, open_office,
+  play_with_colleagues, play_with_lists, set_profile, signed_in,
+}
+import ./profile
 import ./queue
 
 with scenarios
-
-pub fn ask_about(employee: TestClient, subject: Subject, topic: Topic = :pay) -> Int {
-  employee.send(Server.asking.ask(NewQuestion { topic, subject, message: "How does it work?" }))
-}
-
-pub fn events_of(employee: TestClient, number: Int = 1) -> List<Event> {
-  employee.send(Server.asking.one(number)).conversation.lines.map(line => line.event)
-}
 
 test "an employee has to enroll to ask, but keeps their questions if they erase their profile" {
   play_with_colleagues(() => {

@@ -2,12 +2,13 @@
 import calls { Seen }
 import test_tabs { BrowserTab, css }
 import server/scenarios { becomes_true, wait }
-import ./account { sign_in_by_form, signed_in }
-import ./asking { ask_about, events_of }
-import ./desk { adviser, id_of }
-import ./disclosure { open_office }
-import ./people { invited }
-import ./profile { Departure, depart, enrolled, play_with_colleagues, play_with_lists }
+import ./asking
+import ./desk
+import ./helpers {
+  Departure, adviser, ask_about, depart, enrolled, events_of, id_of, invited, open_office,
+  play_with_colleagues, play_with_lists, sign_in_by_form, signed_in,
+}
+import ./profile
 
 with scenarios, test_tabs
 

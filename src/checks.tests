@@ -1,69 +1,20 @@
 // Yes-or-no checks, from the adviser's request to the asker's answer.
-import calls { Edit, Seen }
+import calls { Seen }
 import json
 import tasks
-import server/scenarios { TestClient, kill, move_clock, start }
+import server/scenarios { kill, move_clock, start }
 import ../share/details { Check, DetailKind }
-import ./account { signed_in }
-import ./asking { ask_about }
-import ./desk { adviser, id_of }
-import ./disclosure { Offer, Office, agree, offered }
-import ./people { invited }
-import ./profile { Answers, play_with_lists }
+import ./asking
+import ./desk
+import ./disclosure { Offer }
+import ./helpers {
+  Office, agree, asked_by, enrolled, in_legal, move_to, offered, open_office, perth_or_oban,
+  play_with_firm, play_with_lists, signed_in, two_years,
+}
+import ./profile
 import ./organization
 
 with scenarios
-
-pub const perth_or_oban = Check.site(["Perth", "Oban"])
-pub const in_legal = Check.department(["Legal"])
-pub const two_years = Check.service(:years(2))
-
-// Each row has the people who share a profile.
-const firm: List<(Text, Answers)> = [
-  ("ann al amy", Answers { department: "Sales", site: "Leeds", start_month: 1, start_year: 2020 }),
-  ("yan yo yui", Answers { department: "Sales", site: "York", start_month: 1, start_year: 2020 }),
-  ("ben bo bea", Answers { department: "Sales", site: "Perth", start_month: 3, start_year: 2025 }),
-  ("oli oz", Answers { department: "Sales", site: "Oban", start_month: 3, start_year: 2025 }),
-  (
-    "fay flo fin fi fox fern",
-    Answers { department: "Finance", site: "Leeds", start_month: 4, start_year: 2025 },
-  ),
-  ("lee liv", Answers { department: "Legal", site: "York", start_month: 1, start_year: 2020 }),
-]
-
-// Plays a scene with those nineteen enrolled, and Pat at the desk.
-pub fn play_with_firm(scene: fn()) {
-  play_with_lists(() => {
-    admin = signed_in("admin")
-    admin.send(Server.organization.add(:departments, "Legal"))
-    for name in ["Perth", "Oban"] { admin.send(Server.organization.add(:sites, name)) }
-    for (names, answers) in firm {
-      for name in names.split(' ') { save_profile(invited(name).0, answers) }
-    }
-
-    _ = adviser("pat")
-    scene()
-  })
-}
-
-fn save_profile(employee: TestClient, answers: Answers) {
-  saved = employee.send(Server.profile.mine()).answers
-  _ = employee.send(Server.profile.save(Edit.of(saved, some(answers))))
-}
-
-pub fn move_to(employee: TestClient, site: Str) {
-  saved = employee.send(Server.profile.mine()).answers else panic("not enrolled")
-  save_profile(employee, Answers { ..saved, site })
-}
-
-// Has them ask their first question. The Office's `ann` is whoever asked.
-pub fn asked_by(name: Str) -> Office {
-  (asker, pat) = (signed_in(name), signed_in("pat"))
-  _ = ask_about(asker, "Overtime")
-  Office { ann: asker, id: id_of(pat, "Overtime"), pat }
-}
-
-fn Office.crowd(self) -> Int { @ann.send(Server.asking.one(1)).crowd }
 
 // The answer, how many would give it, and how many would give the other.
 fn Offer.summary(self) -> Text {
@@ -153,7 +104,7 @@ test "an answer on service is for the month in which it's shared, and stays so" 
     fay = Office { ..in_march, ann: signed_in("fay"), pat: signed_in("pat") }
     if is_shared {
       expect fay.crowd() == 6
-      _ = profile.enrolled("new", "Finance", year: 2027)
+      _ = enrolled("new", "Finance", year: 2027)
       expect fay.known() == ["Under 2 years, as of March 2027"] and fay.crowd() == 6
     } else {
       expect agree(fay.ann, offer) fails e and e.code == "changed_elsewhere"
@@ -192,7 +143,7 @@ test "nothing is released if the answer, a count or what's released isn't what t
     change = each("others fall to four", "others grow", "crowd falls", "she moves", "she shares")
     match change {
       "others fall to four" => signed_in("oli").send(Server.profile.erase())
-      "others grow" => _ = profile.enrolled("new", site: "Oban")
+      "others grow" => _ = enrolled("new", site: "Oban")
       "crowd falls" => signed_in("yan").send(Server.profile.erase())
       "she moves" => move_to(ann.ann, "Perth")
       else => agree(ann.ann, ann.checked(:service(:months(1))))
@@ -257,7 +208,7 @@ fn Office.post_check(self, check: Str, reason: Str = "Why") -> Int {
 
 test "a check needs listed names or a length in range, and a reason" {
   play_with_lists(() => {
-    office = disclosure.open_office()
+    office = open_office()
     before = office.pat.send(Server.desk.one(office.id))
     for check in [
       `{"site": []}`,
@@ -292,7 +243,7 @@ test "a check needs listed names or a length in range, and a reason" {
 
 test "each detail has one open request at most, and closing ends the checks" {
   play_with_lists(() => {
-    (office, in_leeds) = (disclosure.open_office(), Check.site(["Leeds"]))
+    (office, in_leeds) = (open_office(), Check.site(["Leeds"]))
     if each(true, false) { office.check(in_leeds) } else { office.request([:site]) }
     expect office.check(:site(["York"])) fails e and e.message.contains("already been asked")
     expect office.request([:site]) fails e and e.message.contains("already been asked")
@@ -309,7 +260,7 @@ test "each detail has one open request at most, and closing ends the checks" {
 test "a clock that's set back to before the asker started leaves them neither answer" {
   play_with_firm(() => {
     move_clock(24h * 31)
-    _ = profile.enrolled("new", year: 2027)
+    _ = enrolled("new", year: 2027)
     asked_by("new").check(:service(:months(24)))
 
     // Six people are under 24 months in March, and thirteen aren't.
@@ -324,7 +275,7 @@ test "a clock that's set back to before the asker started leaves them neither an
 
 test "of the requests about one detail that are sent at once, one is saved" {
   play_with_lists(() => {
-    office = disclosure.open_office()
+    office = open_office()
     requests = [
       Server.desk.request_check(office.id, :site(["Leeds"]), "Why"),
       Server.desk.request_check(office.id, :site(["York"]), "Why"),

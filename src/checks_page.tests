@@ -1,11 +1,12 @@
 // Yes-or-no checks on both sides' screens, against the real server.
 import test_tabs { BrowserTab, css }
 import server/scenarios { becomes_true }
-import ./account { signed_in }
-import ./checks { asked_by, in_legal, move_to, perth_or_oban, play_with_firm, two_years }
-import ./desk { adviser }
-import ./disclosure { agree, offered }
-import ./profile { enrolled, play_with_colleagues }
+import ./disclosure
+import ./helpers {
+  adviser, agree, asked_by, enrolled, in_legal, move_to, offered, perth_or_oban,
+  play_with_colleagues, play_with_firm, signed_in, two_years,
+}
+import ./profile
 import ./organization
 import ./asking
 

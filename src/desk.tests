@@ -2,20 +2,11 @@ import tasks
 import extra/data_table { Query }
 import server/scenarios { TestClient }
 import ../share/conversations { Status }
-import ./account { signed_in }
-import ./asking { ask_about, events_of }
-import ./people { invited }
-import ./profile { enrolled, play_with_colleagues, play_with_lists }
+import ./asking
+import ./helpers { adviser, ask_about, enrolled, events_of, id_of, play_with_colleagues, signed_in }
 import ./queue
 
 with scenarios
-
-pub fn adviser(name: Str) -> TestClient { invited(name, :adviser).0 }
-
-// The id of a question that's waiting for the desk.
-pub fn id_of(reader: TestClient, subject: Str) -> Text {
-  reader.send(Server.queue.list(:with_desk, Query { search: subject })).page.rows[0].id
-}
 
 fn status_of(reader: TestClient, id: Str) -> Status {
   reader.send(Server.desk.one(id)).conversation.status

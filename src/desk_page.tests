@@ -2,11 +2,12 @@
 import calls { Seen }
 import test_tabs { BrowserTab, css }
 import server/scenarios { becomes_true, wait }
-import ./account { signed_in }
-import ./asking { ask_about }
-import ./desk { Handler, adviser, id_of }
-import ./disclosure { Office, agree, offered, open_office }
-import ./profile { enrolled, play_with_colleagues, play_with_lists }
+import ./desk { Handler }
+import ./disclosure
+import ./helpers {
+  Office, adviser, agree, ask_about, enrolled, id_of, offered, open_office, play_with_colleagues,
+  play_with_lists, signed_in,
+}
 
 with scenarios, test_tabs
 

@@ -2,9 +2,7 @@
 // test/device.mjs looks in Chromium's.
 import test_tabs { css }
 import server/scenarios
-import ./account { signed_in }
-import ./disclosure { open_office }
-import ./profile { play_with_lists }
+import ./helpers { open_office, play_with_lists, signed_in }
 
 with scenarios, test_tabs
 

@@ -1,67 +1,13 @@
 import tasks
-import server/scenarios { TestClient, kill, move_clock, start, wait }
-import ./account { signed_in }
-import ./asking { ask_about }
-import ./desk { adviser, id_of }
-import ./profile { enrolled, play_with_lists, set_profile }
+import server/scenarios { kill, move_clock, start, wait }
+import ./desk
+import ./helpers {
+  Office, adviser, agree, ask_about, enrolled, id_of, offered, open_office, play_with_lists,
+  set_profile, signed_in,
+}
+import ./profile
 
 with scenarios
-
-pub data Office { ann: TestClient, pat: TestClient, id: Text }
-
-// Ann, who is in Sales in Leeds, has asked a question. Of the eight people enrolled, five are in
-// Sales and six are in Leeds, but only four are in both. All but Hal have served for 3–5 years.
-pub fn open_office() -> Office {
-  (ann, pat) = (enrolled("ann"), adviser("pat"))
-  for name in ["bo", "cy", "di"] { _ = enrolled(name) }
-  _ = (enrolled("ed", site: "York"), enrolled("flo", "Finance"), enrolled("gus", "Finance"))
-  _ = enrolled("hal", "Finance", "York", 2010)
-  _ = ask_about(ann, "Overtime")
-  Office { id: id_of(pat, "Overtime"), ann, pat }
-}
-
-pub fn Office.request(self, kinds: [DetailKind]) {
-  for kind in kinds {
-    @pat.send(Server.desk.request_detail(@id, kind, "The rules differ."))
-  }
-}
-
-pub fn Office.check(self, check: Check) {
-  @pat.send(Server.desk.request_check(@id, check, "The rules differ."))
-}
-
-pub fn Office.checked(self, check: Check) -> Offer {
-  @check(check)
-  offered(@ann, check.kind())
-}
-
-pub fn Office.share_exact(self, kind: DetailKind) {
-  @request([kind])
-  agree(@ann, offered(@ann, kind))
-}
-
-pub fn offered(asker: TestClient, kind: DetailKind, number: Int = 1) -> Offer {
-  requests = asker.send(Server.asking.one(number)).requests
-  requests.first_where(it => it.kind == kind)?.offer else panic("not offered")
-}
-
-pub fn agree(asker: TestClient, seen: Offer, number: Int = 1) {
-  asker.send(Server.disclosure.share(number, Seen.of(seen)))
-}
-
-// Tries to share and to decline, as someone who has no request to answer.
-pub fn try_to_answer(outsider: TestClient, refusal: Int) {
-  for call in [
-    Server.disclosure.share(1, Seen.of(Offer { detail: :site("Leeds"), released: [], crowd: 5 })),
-    Server.disclosure.decline(1, :site),
-  ] {
-    expect outsider.post_call(call).status() == refusal
-  }
-}
-
-pub fn Office.known(self) -> List<Text> {
-  @pat.send(Server.desk.one(@id)).conversation.released.map(detail => detail.text())
-}
 
 test "five people are enough, and four aren't, counting all that's been released" {
   play_with_lists(() => {

@@ -2,10 +2,8 @@
 import test_tabs { BrowserTab, css }
 import unicode
 import server/scenarios { TestClient, anonymous, checkpoint }
-import ./account { mailed_code, signed_in }
-import ./asking { ask_about, events_of }
+import ./helpers { events_of, mailed_code, play_with_colleagues, set_profile, signed_in }
 import ./organization { ChoiceName }
-import ./profile { play_with_colleagues, set_profile }
 import ./people
 import ./reset
 

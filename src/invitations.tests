@@ -1,9 +1,9 @@
 // Plays an administrator's generated changes on the server, and on a plain model of which
 // invitations are left.
 import server/scenarios { TestClient }
-import ./account { signed_in }
+import ./helpers { accept, account_id, invited, send_invitation, signed_in }
 import ./main { play }
-import ./people { accept, account_id, invited, send_invitation }
+import ./people
 import ./roles { Role }
 
 with scenarios

@@ -3,13 +3,15 @@
 import calls { Seen }
 import server/scenarios { TestClient, kill, move_clock, start }
 import ../share/details { Check, DetailKind }
-import ./account { signed_in }
-import ./asking { ask_about }
-import ./desk { adviser, id_of }
-import ./disclosure { Office, agree, offered }
-import ./organization { ChoiceList, rename_to }
-import ./people { invited }
-import ./profile { StartYear, enrolled, play_with_lists, set_profile }
+import ./asking
+import ./disclosure
+import ./helpers {
+  Office, adviser, agree, ask_about, enrolled, id_of, invited, offered, play_with_lists, rename_to,
+  set_profile, signed_in,
+}
+import ./organization { ChoiceList }
+import ./people
+import ./profile { StartYear }
 
 with scenarios
 

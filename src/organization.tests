@@ -1,28 +1,10 @@
 import test_tabs { css }
-import server/scenarios { TestClient, anonymous }
-import ./account { signed_in }
+import server/scenarios { anonymous }
+import ./helpers { invited, signed_in }
 import ./main { play }
-import ./people { invited }
 import ./roles { Role }
 
 with scenarios
-
-pub fn opened_on(admin: TestClient, list: ChoiceList, name: Str) -> Listing {
-  admin.send(Server.organization.listings(list)).first_where(it => it.name == name)
-    else panic("not listed")
-}
-
-pub fn rename_to(list: ChoiceList, old_name: Str, name: ChoiceName) {
-  admin = signed_in("admin")
-  admin.send(Server.organization.rename(list, opened_on(admin, list, old_name), name))
-}
-
-// A test of secrets can't make up a rename by itself.
-pub fn try_to_rename(outsider: TestClient) {
-  _ = outsider.post_call(
-    Server.organization.rename(:sites, Listing { name: "York", number: 1 }, "Selby")
-  )
-}
 
 test "a new server has no departments or sites, and a visitor can't ask for them" {
   play(() => {

@@ -1,24 +1,11 @@
 import tasks
 import test_tabs { css }
 import server/scenarios { TestClient, anonymous, checkpoint }
-import ./account { mailed_code, signed_in }
+import ./helpers { accept, account_id, invited, mailed_code, send_invitation, signed_in }
 import ./main { play }
 import ./people
 import ./reset
 import ./roles { Role }
-
-// Returns someone whom the admin has invited, and their account's id.
-pub fn invited(name: Str, role: Role = :employee) -> (TestClient, Text) {
-  (admin, since) = (signed_in("admin"), checkpoint())
-  admin.send(Server.people.invite(name, "{name}@example.com", role))
-  anonymous().send(Server.reset.set_password(mailed_code(name, since), "a-password"))
-  (signed_in(name), account_id(admin, name))
-}
-
-pub fn account_id(staff: TestClient, name: Str) -> Text {
-  everyone = staff.send(Server.people.list())
-  copy (everyone.first_where(it => it.email == "{name}@example.com") else panic("not listed")).id
-}
 
 test "an admin invites someone as an administrator, demotes them, and disables them"
     with scenarios, test_tabs {
@@ -98,20 +85,6 @@ test "an admin can disable another, even the first, but not themselves" with sce
 }
 
 // ## An administrator who loses that post
-
-// Returns the code in their link.
-pub fn send_invitation(sender: TestClient, name: Str, role: Role) -> Text {
-  since = checkpoint()
-  sender.send(Server.people.invite(name, "{name}@example.com", role))
-  mailed_code(name, since)
-}
-
-// Returns whether the link worked.
-pub fn accept(code: Str) -> Bool {
-  status = anonymous().post_call(Server.reset.set_password(code, "a-password")).status()
-  expect status < 500
-  status == 200
-}
 
 // Returns the codes of spare@, eve@, max@ and pat@.
 fn invite_four(al: TestClient, bo: TestClient) -> List<Text> {

@@ -4,13 +4,16 @@ import calls { Edit, Seen }
 import server/scenarios { Call, Reply, TestClient, anonymous, checkpoint }
 import server/two_worlds
 import ../share/conversations { Subject }
-import ./account { signed_in }
-import ./asking { NewQuestion, ask_about }
-import ./desk { Handler, adviser, id_of }
-import ./disclosure { agree, offered, open_office, try_to_answer }
-import ./organization { opened_on, try_to_rename }
-import ./people { invited }
-import ./profile { Answers, enrolled, play_with_colleagues, play_with_lists, set_profile }
+import ./asking { NewQuestion }
+import ./desk { Handler }
+import ./disclosure
+import ./helpers {
+  Office, adviser, agree, ask_about, enrolled, id_of, invited, offered, open_office, opened_on,
+  play_with_colleagues, play_with_lists, set_profile, signed_in, try_to_answer, try_to_rename,
+}
+import ./organization
+import ./people
+import ./profile { Answers }
 
 with scenarios
 
@@ -54,7 +57,7 @@ test "the office can't tell who asked a question, or whether two share an author
 // Takes a new question through all that an asker can do, and returns the last reply.
 fn converse(asker: TestClient, replier: TestClient, subject: Subject) -> Reply {
   (number, id) = (ask_about(asker, subject), id_of(replier, subject))
-  office = disclosure.Office { ann: asker, pat: replier, id }
+  office = Office { ann: asker, pat: replier, id }
   office.check(:site(["Leeds", "York"]))
   agree(asker, offered(asker, :site, number), number)
   office.request([:site, :service, :department])

@@ -1,48 +1,12 @@
 import tasks
 import test_tabs { css }
 import server/scenarios { TestClient, wait }
-import ./account { signed_in }
+import ./helpers { Departure, depart, enrolled, invited, play_with_lists, set_profile, signed_in }
 import ./main { play }
-import ./people { account_id, invited }
+import ./people
 import ./roles { Role }
 
 with scenarios
-
-// Plays a scene on a server that has two departments and two sites.
-pub fn play_with_lists(scene: fn()) {
-  play(() => {
-    admin = signed_in("admin")
-    for name in ["Finance", "Sales"] { admin.send(Server.organization.add(:departments, name)) }
-    for name in ["Leeds", "York"] { admin.send(Server.organization.add(:sites, name)) }
-    scene()
-  })
-}
-
-// The same, with four employees enrolled already, so that whoever enrolls next makes five.
-pub fn play_with_colleagues(scene: fn()) {
-  play_with_lists(() => {
-    for name in ["val", "wes", "yan", "zoe"] { _ = enrolled(name, "Finance", "York") }
-    scene()
-  })
-}
-
-// Scenes start in March 2027, and these people all started in an April.
-pub fn enrolled(
-  name: Str,
-  department: Str = "Sales",
-  site: Str = "Leeds",
-  year: StartYear = 2023,
-) -> TestClient {
-  (employee, _) = invited(name)
-  set_profile(employee, department, site, year)
-  employee
-}
-
-pub fn set_profile(employee: TestClient, department: Str, site: Str, year: StartYear) {
-  answers = Answers { department, site, start_month: 4, start_year: year }
-  saved = employee.send(Server.profile.mine()).answers
-  _ = employee.send(Server.profile.save(Edit.of(saved, some(answers))))
-}
 
 fn crowd_sizes(employee: TestClient) -> List<Int> {
   employee.send(Server.profile.crowds()).map(it => it.size)
@@ -87,17 +51,6 @@ test "length of service moves on by itself" {
     wait(24h * 31)
     expect crowd_sizes(signed_in("ann")) == [2, 2, 2, 2, 2, 2, 2]
   })
-}
-
-pub type Departure = erased | disabled | promoted(Role)
-
-pub fn depart(name: Str, departure: Departure) {
-  admin = signed_in("admin")
-  match departure {
-    :erased => signed_in(name).send(Server.profile.erase())
-    :disabled => admin.send(Server.people.set_disabled(account_id(admin, name), true))
-    :promoted(role) => admin.send(Server.people.set_role(account_id(admin, name), role))
-  }
 }
 
 test "someone stops counting once they erase their profile, leave, or join the personnel office" {

@@ -1,43 +1,18 @@
 // Renaming a department or a site, as the lists, the profiles and the counts show it.
 import calls { Edit, Seen }
 import tasks
-import server/scenarios { TestClient, kill, start }
-import ./account { signed_in }
-import ./checks { asked_by, move_to, play_with_firm }
-import ./desk { adviser }
-import ./disclosure { agree, offered }
-import ./organization { ChoiceList, ChoiceName, Choices, Listing, opened_on, rename_to }
-import ./people { invited }
-import ./profile { Answers, enrolled, play_with_lists, set_profile }
+import server/scenarios { kill, start }
+import ./desk
+import ./disclosure
+import ./helpers {
+  add_department, agree, asked_by, enrolled, invited, move_to, offered, opened_on, place_of,
+  play_with_firm, play_with_lists, play_with_teams, remove_department, rename_to, set_profile,
+  signed_in,
+}
+import ./organization { ChoiceList, ChoiceName, Listing }
+import ./profile { Answers }
 
 with scenarios
-
-// Six are in Sales at Leeds, including Ann, and five are in Finance at York, including Fay.
-pub fn play_with_teams(scene: fn()) {
-  play_with_lists(() => {
-    for (names, department, site) in [
-      ("ann al amy abe ada art", "Sales", "Leeds"),
-      ("fay flo fin fi fox", "Finance", "York"),
-    ] {
-      answers = Answers { department, site, start_month: 1, start_year: 2020 }
-      for name in names.split(' ') {
-        _ = invited(name).0.send(Server.profile.save(Edit.of(none, some(answers))))
-      }
-    }
-
-    _ = adviser("pat")
-    scene()
-  })
-}
-
-// Their department and their site, each with how many fit it.
-pub fn place_of(name: Str) -> Text {
-  employee = signed_in(name)
-  answers = employee.send(Server.profile.mine()).answers else panic("not enrolled")
-  crowds = employee.send(Server.profile.crowds())
-  expect crowds[3].details == [:department(answers.department), :site(answers.site)]
-  "{answers.department} ({crowds[0].size}), {answers.site} ({crowds[1].size})"
-}
 
 // Every role has to be given the same lists.
 fn departments() -> List<ChoiceName> {
@@ -45,14 +20,6 @@ fn departments() -> List<ChoiceName> {
   expect signed_in("pat").send(Server.desk.choices()) == choices
   expect signed_in("ann").send(Server.profile.mine()).choices == choices
   choices.departments
-}
-
-pub fn add_department(name: ChoiceName) {
-  signed_in("admin").send(Server.organization.add(:departments, name))
-}
-
-pub fn remove_department(name: ChoiceName) {
-  signed_in("admin").send(Server.organization.remove(:departments, name))
 }
 
 test "a renamed department keeps its people, and newcomers join them by its new name" {

@@ -1,13 +1,10 @@
 // Renaming on the administrator's screen, and what everyone else's screens then show.
 import test_tabs { BrowserTab, css }
 import server/scenarios { becomes_true }
-import ./account { signed_in }
-import ./checks { asked_by }
-import ./disclosure { agree, offered }
-import ./organization { rename_to }
-import ./people { invited }
-import ./profile { enrolled, play_with_lists }
-import ./renaming { add_department, place_of, play_with_teams, remove_department }
+import ./helpers {
+  add_department, agree, asked_by, enrolled, invited, offered, place_of, play_with_lists,
+  play_with_teams, remove_department, rename_to, signed_in,
+}
 
 with scenarios, test_tabs
 

@@ -3,14 +3,18 @@ import calls { Seen }
 import cores
 import test_tabs { BrowserTab, css }
 import server/scenarios { TestClient, becomes_true, consistently, kill, served_routes, start, wait }
-import ./account { sign_in_by_form, signed_in }
-import ./asking { ask_about, events_of }
-import ./desk { adviser, id_of }
+import ./account
+import ./asking
+import ./desk
+import ./helpers {
+  account_id, adviser, ask_about, enrolled, events_of, id_of, invited, play_with_colleagues,
+  rename_to, sign_in_by_form, signed_in,
+}
 import ./main { play }
-import ./people { account_id, invited }
-import ./profile { enrolled, play_with_colleagues }
+import ./people
+import ./profile
 import ./roles { Role }
-import ./organization { rename_to }
+import ./organization
 
 with scenarios, test_tabs
 
