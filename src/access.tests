@@ -8,8 +8,9 @@ import ./asking
 import ./desk
 import ./disclosure
 import ./helpers {
-  Office, account_id, adviser, agree, ask_about, enrolled, id_of, invited, offered, open_office,
-  play_with_lists, rename_to, set_profile, signed_in, try_to_answer, try_to_rename,
+  Cast, Office, Team, account_id, adviser, agree, ask_about, enrolled, id_of, invited, offered,
+  open_office, play_with, play_with_lists, rename_to, set_profile, signed_in, try_to_answer,
+  try_to_rename,
 }
 import ./organization { ChoiceName }
 import ./people
@@ -19,7 +20,7 @@ import ./roles { Role }
 // if anyone can use what's meant for another role.
 test "each route keeps users apart" with scenarios {
   set_time_limit(5m)
-  access_test.run(play_with_crowd, set_up_users, [
+  access_test.run(scene => play_with(four_in_sales, scene), set_up_users, [
     :shared("/_calls/reset/*"),
 
     // These count the caller's colleagues.
@@ -30,7 +31,7 @@ test "each route keeps users apart" with scenarios {
 test "no request breaks a rule or makes the server fail" (seed: request_search.Seed)
     with scenarios {
   set_time_limit(5m)
-  request_search.run(play_with_crowd, seed, set_up_with_twin)
+  request_search.run(scene => play_with(four_in_sales, scene), seed, set_up_with_twin)
 }
 
 test "someone who joins the office can't reach their questions until they leave it" with scenarios {
@@ -60,33 +61,31 @@ test "someone who joins the office can't reach their questions until they leave 
 
 test "only an administrator can tell what someone's email address is" with scenarios {
   set_time_limit(5m)
-  two_worlds.run(play_with_crowd, worlds => {
-    (admin, bo, raj) = (signed_in("admin"), signed_in("bo"), signed_in("raj"))
-    _ = enrolled("flo")
-    _ = worlds.secretly_either(
-      owner: admin,
-      outsiders: [copy bo, anonymous()],
-      () => admin.post_call(Server.people.invite("Ann", "ann@example.com", :employee)),
-      () => admin.post_call(Server.people.invite("Ann", "amy@example.com", :employee)),
-    )
-    set_profile(bo, "Sales", "Leeds", 2023)
-    hold_conversation("Overtime", bo, raj)
-    try_to_answer(anonymous(), 401)
-    for outsider in [copy bo, anonymous()] { try_to_rename(outsider) }
-  })
+  two_worlds.run(
+    scene => play_with(four_in_sales, scene),
+    worlds => {
+      (admin, bo, raj) = (signed_in("admin"), signed_in("bo"), signed_in("raj"))
+      _ = enrolled("flo")
+      _ = worlds.secretly_either(
+        owner: admin,
+        outsiders: [copy bo, anonymous()],
+        () => admin.post_call(Server.people.invite("Ann", "ann@example.com", :employee)),
+        () => admin.post_call(Server.people.invite("Ann", "amy@example.com", :employee)),
+      )
+      set_profile(bo, "Sales", "Leeds", 2023)
+      hold_conversation("Overtime", bo, raj)
+      try_to_answer(anonymous(), 401)
+      for outsider in [copy bo, anonymous()] { try_to_rename(outsider) }
+    },
+  )
 }
+
+// Whoever joins them in Sales at Leeds makes five, and can share that.
+const four_in_sales = Cast { teams: [Team { names: "bo cy di ed" }], advisers: ["raj"] }
 
 const only_for_admins = "/_calls/people/* /_calls/organization/*"
 const only_for_advisers = "/_calls/desk/* /_calls/queue/*"
 const for_everyone = "/_calls/account/* /_calls/reset/* /_calls/session /_calls/sign_out"
-
-fn play_with_crowd(scene: fn()) {
-  play_with_lists(() => {
-    for name in ["bo", "cy", "di", "ed"] { _ = enrolled(name) }
-    _ = adviser("raj")
-    scene()
-  })
-}
 
 // This is called for each of two employees, on one server.
 fn set_up_users(name: Str) -> Customer {

@@ -4,8 +4,8 @@ import server/scenarios { wait }
 import ./desk
 import ./disclosure
 import ./helpers {
-  adviser, agree, ask_about, enrolled, events_of, id_of, invited, offered, open_office,
-  play_with_colleagues, play_with_lists, set_profile, signed_in,
+  adviser, agree, ask_about, enrolled, events_of, four_colleagues, id_of, invited, offered,
+  open_office, play_with, play_with_lists, set_profile, signed_in,
 }
 import ./profile
 import ./queue
@@ -13,7 +13,7 @@ import ./queue
 with scenarios
 
 test "an employee has to enroll to ask, but keeps their questions if they erase their profile" {
-  play_with_colleagues(() => {
+  play_with(four_colleagues, () => {
     expect ask_about(invited("bo").0, "Overtime") fails e and e.message.contains("profile first")
     ann = enrolled("ann")
     number = ask_about(ann, "Overtime")
@@ -38,7 +38,7 @@ test "asking opens when a fifth employee enrolls, and a refused question leaves 
 }
 
 test "a question that's sent as the fifth employee leaves is saved whole, or refused" {
-  play_with_colleagues(() => {
+  play_with(four_colleagues, () => {
     (ann, zoe, pat) = (enrolled("ann"), signed_in("zoe"), adviser("pat"))
     call = Server.asking.ask(NewQuestion { topic: :pay, subject: "Overtime", message: "When?" })
     simulate(only: [], () => {
@@ -51,7 +51,7 @@ test "a question that's sent as the fifth employee leaves is saved whole, or ref
 }
 
 test "a number only ever leads to the caller's own question" {
-  play_with_colleagues(() => {
+  play_with(four_colleagues, () => {
     (ann, bo) = (enrolled("ann"), enrolled("bo"))
     expect (ask_about(ann, "Overtime"), ask_about(ann, "Pension"), ask_about(bo, "Bonus"))
       == (1, 2, 1)
@@ -65,7 +65,7 @@ test "a number only ever leads to the caller's own question" {
 
 // Random ids come out in either order once in a billion billion runs.
 test "the desk's ids don't show the order in which questions were asked" {
-  play_with_colleagues(() => {
+  play_with(four_colleagues, () => {
     (askers, pat) = ([enrolled("ann"), enrolled("bo")], adviser("pat"))
     ids = List.filled_by(20, i => {
       subject = Subject.of("Question{i.zero_pad(2)}") else panic("not a subject")
@@ -78,7 +78,7 @@ test "the desk's ids don't show the order in which questions were asked" {
 }
 
 test "a closed question takes no messages until it's reopened" {
-  play_with_colleagues(() => {
+  play_with(four_colleagues, () => {
     ann = enrolled("ann")
     number = ask_about(ann, "Overtime")
     expect ann.send(Server.asking.set_closed(number, Seen.of(1), false)) fails e
@@ -92,7 +92,7 @@ test "a closed question takes no messages until it's reopened" {
 }
 
 test "each employee can ask ten questions a day" {
-  play_with_colleagues(() => {
+  play_with(four_colleagues, () => {
     ann = enrolled("ann")
     for _ in 0..10 { _ = ask_about(ann, "Overtime") }
     expect ask_about(ann, "Overtime") fails e and e.message.contains("10 questions today")
@@ -106,7 +106,7 @@ test "each employee can ask ten questions a day" {
 }
 
 test "after twenty messages in a row, the asker has to wait for an adviser" {
-  play_with_colleagues(() => {
+  play_with(four_colleagues, () => {
     var ann = enrolled("ann")
     number = ask_about(ann, "Overtime")
     longest = Message.of("😀".repeat(5_000)) else panic("too long")
@@ -138,7 +138,7 @@ test "an asker who has to wait can still share and decline" {
 }
 
 test "closing and reopening count as steps, and stop with the question on the desk" {
-  play_with_colleagues(() => {
+  play_with(four_colleagues, () => {
     ann = enrolled("ann")
     number = ask_about(ann, "Overtime")
     for seen in 1..=20 {
@@ -152,7 +152,7 @@ test "closing and reopening count as steps, and stop with the question on the de
 }
 
 test "a question is saved once, even if the server crashes or its disk fails" {
-  play_with_colleagues(() => {
+  play_with(four_colleagues, () => {
     ann = enrolled("ann")
     same_call = ann.with_header("idempotency-key", "first-question")
     call =

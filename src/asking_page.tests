@@ -5,8 +5,8 @@ import server/scenarios { becomes_true, wait }
 import ./asking
 import ./desk
 import ./helpers {
-  Departure, adviser, ask_about, depart, enrolled, events_of, id_of, invited, open_office,
-  play_with_colleagues, play_with_lists, sign_in_by_form, signed_in,
+  Departure, adviser, ask_about, depart, enrolled, events_of, four_colleagues, id_of, invited,
+  open_office, play_with, play_with_lists, sign_in_by_form, signed_in,
 }
 import ./profile
 
@@ -29,7 +29,7 @@ test "a newcomer is sent to enroll before they can ask" {
 }
 
 test "an employee asks, sees the reply arrive, follows up, closes and reopens" {
-  play_with_colleagues(() => {
+  play_with(four_colleagues, () => {
     (tab, pat) = (enrolled("ann").open_tab("/"), adviser("pat"))
     expect tab.is_visible("You haven't asked anything yet")
     fill_in_question(tab)
@@ -76,12 +76,12 @@ test "the form says how many have enrolled, until asking opens at five" {
 }
 
 test "if the count falls to four, a new question's words stay, and an earlier question goes on" {
-  play_with_colleagues(() => {
+  play_with(four_colleagues, () => {
     (ann, pat) = (enrolled("ann"), adviser("pat"))
     (_, id) = (ask_about(ann, "Overtime"), id_of(pat, "Overtime"))
     tab = ann.open_tab("/questions")
     fill_in_question(tab)
-    depart("zoe", each(Departure.erased, :disabled, :promoted(:adviser)))
+    depart("zoe", each(Departure.erased, :disabled, :made_adviser))
     expect becomes_true(15s, () => tab.is_disabled("Send without my name"))
     expect tab.value("Subject") == "Sabbaticals" and tab.value("Your question") == "Can I take one?"
 
@@ -96,7 +96,7 @@ test "if the count falls to four, a new question's words stay, and an earlier qu
 }
 
 test "if a colleague leaves while a question is on its way, it's refused and its words stay" {
-  play_with_colleagues(() => {
+  play_with(four_colleagues, () => {
     (tab, zoe) = (enrolled("ann").open_tab("/questions"), signed_in("zoe"))
     fill_in_question(tab)
     tab.set_network(:late_request(2s))
@@ -109,7 +109,7 @@ test "if a colleague leaves while a question is on its way, it's refused and its
 }
 
 test "a question is sent once, whatever the network does" {
-  play_with_colleagues(() => {
+  play_with(four_colleagues, () => {
     ann = enrolled("ann")
     tab = ann.open_tab("/")
     fill_in_question(tab)
@@ -121,7 +121,7 @@ test "a question is sent once, whatever the network does" {
 }
 
 test "the list has open and unread questions first, and marks each until it's read" {
-  play_with_colleagues(() => {
+  play_with(four_colleagues, () => {
     ann = enrolled("ann")
     _ = (ask_about(ann, "Overtime"), ask_about(ann, "Pension"), ask_about(ann, "Stress", :health))
     _ = ask_about(enrolled("bo"), "Bonus")
@@ -145,7 +145,7 @@ test "the list has open and unread questions first, and marks each until it's re
 }
 
 test "a reply that came while she was signed out is new until she opens it" {
-  play_with_colleagues(() => {
+  play_with(four_colleagues, () => {
     (ann, pat) = (enrolled("ann"), adviser("pat"))
     _ = ask_about(ann, "Overtime")
     tab = ann.open_tab("/questions/1")
@@ -202,7 +202,7 @@ test "a reply that comes after she has left is new, until she returns by Back" {
 }
 
 test "a message that's being typed isn't lost when the adviser closes the question" {
-  play_with_colleagues(() => {
+  play_with(four_colleagues, () => {
     (ann, pat) = (enrolled("ann"), adviser("pat"))
     tab = ann.open_tab("/questions/{ask_about(ann, "Overtime")}")
     tab.type("Add a message", "One more thing.")
@@ -225,7 +225,7 @@ test "a question that's being typed isn't kept on the device" {
 }
 
 test "the browser asks before a reload loses what an employee has typed" {
-  play_with_colleagues(() => {
+  play_with(four_colleagues, () => {
     ann = enrolled("ann")
     _ = ask_about(ann, "Overtime")
     (tab, send) = (ann.open_tab("/questions"), each("Send without my name", "Send"))

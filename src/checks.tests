@@ -8,8 +8,8 @@ import ./asking
 import ./desk
 import ./disclosure { Offer }
 import ./helpers {
-  Office, agree, asked_by, enrolled, in_legal, move_to, offered, open_office, perth_or_oban,
-  play_with_firm, play_with_lists, signed_in, two_years,
+  Office, agree, asked_by, enrolled, firm, in_legal, move_to, offered, open_office, perth_or_oban,
+  play_with, play_with_lists, signed_in, two_years,
 }
 import ./profile
 import ./organization
@@ -27,7 +27,7 @@ fn expect_blocked(office: Office, offer: Offer, why: Str) {
 }
 
 test "a check can be shared where the exact site is blocked, whichever the answer is" {
-  play_with_firm(() => {
+  play_with(firm, () => {
     ann = asked_by("ann")
     ann.share_exact(:department)
     ann.request([:site])
@@ -38,7 +38,7 @@ test "a check can be shared where the exact site is blocked, whichever the answe
     agree(ann.ann, no)
     expect ann.known() == ["Sales", "Site: not Perth or Oban"] and ann.crowd() == 6
 
-    ben = asked_by("ben")
+    ben = asked_by("ben", "Pension")
     ben.share_exact(:department)
     yes = ben.checked(perth_or_oban)
     expect yes.summary() == "Site: Perth or Oban (5 to 6)"
@@ -48,7 +48,7 @@ test "a check can be shared where the exact site is blocked, whichever the answe
 }
 
 test "a check that would point to two people is blocked for both answers" {
-  play_with_firm(() => {
+  play_with(firm, () => {
     (name, summary, why) = each(
       ("lee", "Department: Legal (2 to 17)", "fewer than five people would fit"),
       ("ann", "Department: not Legal (17 to 2)", "would give the other answer"),
@@ -64,7 +64,7 @@ test "a check that would point to two people is blocked for both answers" {
 }
 
 test "the exact site may follow a check, but no check follows the exact site or department" {
-  play_with_firm(() => {
+  play_with(firm, () => {
     fay = asked_by("fay")
     fay.share_exact(:department)
     offer = fay.checked(:site(["Leeds", "York"]))
@@ -79,7 +79,7 @@ test "the exact site may follow a check, but no check follows the exact site or 
 }
 
 test "a check on service may follow a band, in years or in months" {
-  play_with_firm(() => {
+  play_with(firm, () => {
     ben = asked_by("ben")
     ben.share_exact(:service)
     expect ben.known() == ["1–2 years"] and ben.crowd() == 11
@@ -93,7 +93,7 @@ test "a check on service may follow a band, in years or in months" {
 }
 
 test "an answer on service is for the month in which it's shared, and stays so" {
-  play_with_firm(() => {
+  play_with(firm, () => {
     in_march = asked_by("fay")
     offer = in_march.checked(two_years)
     expect offer.summary() == "Under 2 years, as of March 2027 (6 to 13)"
@@ -114,7 +114,7 @@ test "an answer on service is for the month in which it's shared, and stays so" 
 }
 
 test "each answer narrows every later count, for exact details too" {
-  play_with_firm(() => {
+  play_with(firm, () => {
     ann = asked_by("ann")
     for (check, summary) in [
       (perth_or_oban, "Site: not Perth or Oban (14 to 5)"),
@@ -136,7 +136,7 @@ test "each answer narrows every later count, for exact details too" {
 }
 
 test "nothing is released if the answer, a count or what's released isn't what the asker saw" {
-  play_with_firm(() => {
+  play_with(firm, () => {
     ann = asked_by("ann")
     ann.share_exact(:department)
     seen = ann.checked(perth_or_oban)
@@ -158,7 +158,7 @@ test "nothing is released if the answer, a count or what's released isn't what t
 }
 
 test "an asker can't choose the answer, or give anything but what's requested" {
-  play_with_firm(() => {
+  play_with(firm, () => {
     ann = asked_by("ann")
     ann.request([:site])
     exact = offered(ann.ann, :site)
@@ -180,7 +180,7 @@ test "an asker can't choose the answer, or give anything but what's requested" {
 }
 
 test "a check keeps a name that's removed from the list, and outlasts a restart" {
-  play_with_firm(() => {
+  play_with(firm, () => {
     ben = asked_by("ben")
     ben.check(:site(["Perth", "Oban", "Perth"]))
     signed_in("admin").send(Server.organization.remove(:sites, "Oban"))
@@ -258,7 +258,7 @@ test "each detail has one open request at most, and closing ends the checks" {
 }
 
 test "a clock that's set back to before the asker started leaves them neither answer" {
-  play_with_firm(() => {
+  play_with(firm, () => {
     move_clock(24h * 31)
     _ = enrolled("new", year: 2027)
     asked_by("new").check(:service(:months(24)))
@@ -292,7 +292,7 @@ test "of the requests about one detail that are sent at once, one is saved" {
 }
 
 test "of two answers that are only safe apart, and are sent at once, one is released" {
-  play_with_firm(() => {
+  play_with(firm, () => {
     ann = asked_by("ann")
     offers = [ann.checked(:site(["Leeds"])), ann.checked(two_years)]
     simulate(only: [], () => {
@@ -308,7 +308,7 @@ test "of two answers that are only safe apart, and are sent at once, one is rele
 }
 
 test "an answer that's sent as a colleague leaves is released whole, or refused" {
-  play_with_firm(() => {
+  play_with(firm, () => {
     (ann, oli) = (asked_by("ann"), signed_in("oli"))
     call = Server.disclosure.share(1, Seen.of(ann.checked(perth_or_oban)))
     simulate(only: [], () => {

@@ -3,8 +3,8 @@ import test_tabs { BrowserTab, css }
 import server/scenarios { becomes_true }
 import ./disclosure
 import ./helpers {
-  adviser, agree, asked_by, enrolled, in_legal, move_to, offered, perth_or_oban,
-  play_with_colleagues, play_with_firm, signed_in, two_years,
+  adviser, agree, asked_by, enrolled, firm, four_colleagues, in_legal, move_to, offered,
+  perth_or_oban, play_with, signed_in, two_years,
 }
 import ./profile
 import ./organization
@@ -17,7 +17,7 @@ fn counts(tab: BrowserTab) -> List<Text> { tab.texts(css(".request .caption stro
 // ## The asker
 
 test "the asker sees the check, their answer and three crowds, and shares it" {
-  play_with_firm(() => {
+  play_with(firm, () => {
     ann = asked_by("ann")
     ann.share_exact(:department)
     ann.check(perth_or_oban)
@@ -49,7 +49,7 @@ test "the asker sees the check, their answer and three crowds, and shares it" {
 }
 
 test "a blocked asker is told which rule blocks them, and can only decline" {
-  play_with_firm(() => {
+  play_with(firm, () => {
     (name, shown, why) = each(
       (
         "lee",
@@ -79,7 +79,7 @@ test "a blocked asker is told which rule blocks them, and can only decline" {
 }
 
 test "an answer that nobody would give isn't drawn as too small a crowd" {
-  play_with_firm(() => {
+  play_with(firm, () => {
     fay = asked_by("fay")
     fay.check(:service(:months(1)))
     tab = fay.ann.open_tab("/questions/1")
@@ -92,7 +92,7 @@ test "an answer that nobody would give isn't drawn as too small a crowd" {
 }
 
 test "if a colleague leaves while an answer is on its way, the screen shows it blocked" {
-  play_with_firm(() => {
+  play_with(firm, () => {
     (ann, oli) = (asked_by("ann"), signed_in("oli"))
     ann.share_exact(:department)
     ann.check(perth_or_oban)
@@ -108,7 +108,7 @@ test "if a colleague leaves while an answer is on its way, the screen shows it b
 }
 
 test "if the asker's answer changes on the screen, it's only released once they agree to that" {
-  play_with_firm(() => {
+  play_with(firm, () => {
     ann = asked_by("ann")
     ann.share_exact(:department)
     ann.check(perth_or_oban)
@@ -124,7 +124,7 @@ test "if the asker's answer changes on the screen, it's only released once they 
 }
 
 test "someone who has erased their profile still sees the check, and can only decline" {
-  play_with_firm(() => {
+  play_with(firm, () => {
     ann = asked_by("ann")
     ann.check(two_years)
     ann.ann.send(Server.profile.erase())
@@ -137,13 +137,13 @@ test "someone who has erased their profile still sees the check, and can only de
 // ## The desk
 
 test "every answer shows on both sides, and the desk's list and search have them" {
-  play_with_firm(() => {
+  play_with(firm, () => {
     ann = asked_by("ann")
     for check in [perth_or_oban, :service(:months(6)), :site(["Leeds"]), perth_or_oban] {
       agree(ann.ann, ann.checked(check))
     }
 
-    _ = asked_by("ben")
+    _ = asked_by("ben", "Pension")
     known: List<Text> = [
       "not Perth or Oban",
       "Leeds",
@@ -174,7 +174,7 @@ fn send_check(tab: BrowserTab) {
 }
 
 test "an adviser picks names from a list that has no counts, and may ask more afterwards" {
-  play_with_firm(() => {
+  play_with(firm, () => {
     ann = asked_by("ann")
     tab = ann.pat.open_tab("/desk/{ann.id}")
     tab.click("Check their site")
@@ -208,7 +208,7 @@ fn picked_names(tab: BrowserTab) -> List<Text> {
 
 test "a check isn't sent while a name is typed but not picked, and its form stays as it is" {
   set_time_limit(2m)
-  play_with_firm(() => {
+  play_with(firm, () => {
     ann = asked_by("ann")
     tab = ann.pat.open_tab("/desk/{ann.id}")
     tab.click("Check their site")
@@ -251,7 +251,7 @@ test "however its names are entered, a check has just those that its form shows,
   entries: Entries,
 ) {
   set_time_limit(2m)
-  play_with_colleagues(() => {
+  play_with(four_colleagues, () => {
     _ = (enrolled("ann"), adviser("pat"))
     ann = asked_by("ann")
     tab = ann.pat.open_tab("/desk/{ann.id}")
@@ -283,7 +283,7 @@ test "however its names are entered, a check has just those that its form shows,
 }
 
 test "if a name is removed while the adviser is choosing, the check is refused and its words stay" {
-  play_with_firm(() => {
+  play_with(firm, () => {
     ann = asked_by("ann")
     tab = ann.pat.open_tab("/desk/{ann.id}")
     tab.click("Check their site")
@@ -296,7 +296,7 @@ test "if a name is removed while the adviser is choosing, the check is refused a
 }
 
 test "after a band, an adviser checks a length of service in months or in years" {
-  play_with_firm(() => {
+  play_with(firm, () => {
     ben = asked_by("ben")
     ben.share_exact(:service)
     tab = ben.pat.open_tab("/desk/{ben.id}")

@@ -3,7 +3,9 @@ import extra/data_table { Query }
 import server/scenarios { TestClient }
 import ../share/conversations { Status }
 import ./asking
-import ./helpers { adviser, ask_about, enrolled, events_of, id_of, play_with_colleagues, signed_in }
+import ./helpers {
+  adviser, ask_about, enrolled, events_of, four_colleagues, id_of, play_with, signed_in,
+}
 import ./queue
 
 with scenarios
@@ -13,7 +15,7 @@ fn status_of(reader: TestClient, id: Str) -> Status {
 }
 
 test "a question passes between the desk and the asker, and the first to reply takes it" {
-  play_with_colleagues(() => {
+  play_with(four_colleagues, () => {
     (ann, pat, raj) = (enrolled("ann"), adviser("pat"), adviser("raj"))
     (number, id) = (ask_about(ann, "Overtime"), id_of(pat, "Overtime"))
     pat.send(Server.desk.reply(id, "It's paid monthly."))
@@ -29,7 +31,7 @@ test "a question passes between the desk and the asker, and the first to reply t
 }
 
 test "a question isn't closed over a message that the adviser hasn't seen" {
-  play_with_colleagues(() => {
+  play_with(four_colleagues, () => {
     (ann, pat) = (enrolled("ann"), adviser("pat"))
     (number, id) = (ask_about(ann, "Overtime"), id_of(pat, "Overtime"))
     ann.send(Server.asking.write(number, "It's urgent."))
@@ -42,7 +44,7 @@ test "a question isn't closed over a message that the adviser hasn't seen" {
 }
 
 test "of three advisers who take a question at once, one gets it" {
-  play_with_colleagues(() => {
+  play_with(four_colleagues, () => {
     _ = ask_about(enrolled("ann"), "Overtime")
     advisers = ["pat", "raj", "sue"].map(name => adviser(name))
     taking = Server.desk.set_taken(id_of(advisers[0], "Overtime"), Seen.of(Handler.nobody), true)
@@ -54,7 +56,7 @@ test "of three advisers who take a question at once, one gets it" {
 }
 
 test "advisers share each question's desk notes, even once it's closed" {
-  play_with_colleagues(() => {
+  play_with(four_colleagues, () => {
     (ann, pat, raj) = (enrolled("ann"), adviser("pat"), adviser("raj"))
     _ = (ask_about(ann, "Overtime"), ask_about(ann, "Pension"))
     id = id_of(pat, "Overtime")
@@ -68,7 +70,7 @@ test "advisers share each question's desk notes, even once it's closed" {
 }
 
 test "neither an administrator nor the asker can use the desk" {
-  play_with_colleagues(() => {
+  play_with(four_colleagues, () => {
     _ = ask_about(enrolled("ann"), "Overtime")
     (id, caller) = (id_of(adviser("pat"), "Overtime"), signed_in(each("ann", "admin")))
     expect caller.send(Server.queue.list(:with_desk, Query {})) fails e and e.kind is :forbidden
@@ -88,7 +90,7 @@ test "neither an administrator nor the asker can use the desk" {
 }
 
 test "a check takes a question that nobody has taken, and puts it with the asker" {
-  play_with_colleagues(() => {
+  play_with(four_colleagues, () => {
     (_, pat) = (ask_about(enrolled("ann"), "Overtime"), adviser("pat"))
     id = id_of(pat, "Overtime")
     pat.send(Server.desk.request_check(id, :site(["Leeds"]), "It varies."))

@@ -5,8 +5,8 @@ import server/scenarios { becomes_true, wait }
 import ./desk { Handler }
 import ./disclosure
 import ./helpers {
-  Office, adviser, agree, ask_about, enrolled, id_of, offered, open_office, play_with_colleagues,
-  play_with_lists, signed_in,
+  Office, adviser, agree, ask_about, enrolled, four_colleagues, id_of, offered, open_office,
+  play_with, play_with_lists, signed_in,
 }
 
 with scenarios, test_tabs
@@ -104,7 +104,7 @@ test "an adviser asks for details, keeps a note, replies and closes" {
 }
 
 test "the browser asks before a reload loses what an adviser has typed" {
-  play_with_colleagues(() => {
+  play_with(four_colleagues, () => {
     (_, pat) = (ask_about(enrolled("ann"), "Overtime"), adviser("pat"))
     tab = pat.open_tab("/desk/{id_of(pat, "Overtime")}")
     (field, send) = each(

@@ -1,11 +1,12 @@
 // The warning for an employee who types something that could point to them.
 import test_tabs { BrowserTab, css }
 import unicode
-import server/scenarios { TestClient, anonymous, checkpoint }
-import ./helpers { events_of, mailed_code, play_with_colleagues, set_profile, signed_in }
+import server/scenarios { TestClient, checkpoint }
+import ./helpers {
+  accept, events_of, four_colleagues, mailed_code, play_with, set_profile, signed_in,
+}
 import ./organization { ChoiceName }
 import ./people
-import ./reset
 
 with scenarios, test_tabs
 
@@ -14,7 +15,7 @@ fn newcomer(mailbox: Str, department: ChoiceName) -> TestClient {
   (admin, since) = (signed_in("admin"), checkpoint())
   admin.send(Server.organization.add(:departments, department))
   _ = admin.send(Server.people.invite_employees(["{mailbox}@example.com"]))
-  anonymous().send(Server.reset.set_password(mailed_code(mailbox, since), "a-password"))
+  expect accept(mailed_code(mailbox, since))
   employee = signed_in(mailbox)
   set_profile(employee, department, "York", 2020)
   employee
@@ -28,7 +29,7 @@ fn warning_for(tab: BrowserTab, field: Str, typed: Str) -> Text {
 }
 
 test "people are warned of their own name, address, department and site, and can still send" {
-  play_with_colleagues(() => {
+  play_with(four_colleagues, () => {
     person: (Str, ChoiceName, List<(Str, Str)>) = each(
       (
         "tom.lee",
@@ -100,7 +101,7 @@ test "each giveaway is found in any capitals and any setting, and a setting alon
   person: Person,
   slips: Slips,
 ) {
-  play_with_colleagues(() => {
+  play_with(four_colleagues, () => {
     tab = newcomer(person.mailbox, person.department).open_tab("/questions/new")
     for slip in slips {
       secret: Text = match slip.secret {

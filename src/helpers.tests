@@ -1,5 +1,5 @@
 // What scenes share. A test file takes its helpers from here, and not from another feature's tests.
-import calls { Edit, Seen }
+import calls { Edit, ExportCall, Seen }
 import test_tabs { BrowserTab }
 import extra/data_table { Query }
 import server/scenarios {
@@ -14,80 +14,75 @@ import ./disclosure { Offer }
 import ./main { play }
 import ./organization { ChoiceList, ChoiceName, Listing }
 import ./people
-import ./profile { Answers, StartYear }
+import ./profile { Answers, StartMonth, StartYear }
 import ./queue
 import ./reset
 import ./roles { Role }
 
 // ## Starting a scene
 
-// Plays a scene on a server that has two departments and two sites.
-pub fn play_with_lists(scene: fn()) {
+// People who share a profile. Scenes start in March 2027, so by default they've served 3–5 years.
+pub data Team {
+  names: Text,
+  department: ChoiceName = "Sales",
+  site: ChoiceName = "Leeds",
+  year: StartYear = 2023,
+  month: StartMonth = 4,
+}
+
+// Who is there when a scene begins.
+pub data Cast { teams: List<Team> = [], advisers: List<Text> = [] }
+
+// Whoever enrolls next makes five.
+pub const four_colleagues = Cast {
+  teams: [Team { names: "val wes yan zoe", department: "Finance", site: "York" }],
+}
+
+// Six are in Sales at Leeds, and five are in Finance at York.
+pub const two_teams = Cast {
+  teams: [
+    Team { names: "ann al amy abe ada art", year: 2020, month: 1 },
+    Team { names: "fay flo fin fi fox", department: "Finance", site: "York", year: 2020, month: 1 },
+  ],
+  advisers: ["pat"],
+}
+
+// Nineteen people, in three departments and at four sites.
+pub const firm = Cast {
+  teams: [
+    Team { names: "ann al amy", year: 2020, month: 1 },
+    Team { names: "yan yo yui", site: "York", year: 2020, month: 1 },
+    Team { names: "ben bo bea", site: "Perth", year: 2025, month: 3 },
+    Team { names: "oli oz", site: "Oban", year: 2025, month: 3 },
+    Team { names: "fay flo fin fi fox fern", department: "Finance", year: 2025, month: 4 },
+    Team { names: "lee liv", department: "Legal", site: "York", year: 2020, month: 1 },
+  ],
+  advisers: ["pat"],
+}
+
+// Finance, Sales, Leeds and York are listed, and so is any other name that a team has.
+pub fn play_with(cast: Cast, scene: fn()) {
+  departments = Set<ChoiceName>.of(["Finance", "Sales"] + cast.teams.map(it => it.department))
+  sites = Set<ChoiceName>.of(["Leeds", "York"] + cast.teams.map(it => it.site))
   play(() => {
     admin = signed_in("admin")
-    for name in ["Finance", "Sales"] { admin.send(Server.organization.add(:departments, name)) }
-    for name in ["Leeds", "York"] { admin.send(Server.organization.add(:sites, name)) }
-    scene()
-  })
-}
-
-// The same, with four employees enrolled already, so that whoever enrolls next makes five.
-pub fn play_with_colleagues(scene: fn()) {
-  play_with_lists(() => {
-    for name in ["val", "wes", "yan", "zoe"] { _ = enrolled(name, "Finance", "York") }
-    scene()
-  })
-}
-
-// Each row has the people who share a profile.
-const firm: List<(Text, Answers)> = [
-  ("ann al amy", Answers { department: "Sales", site: "Leeds", start_month: 1, start_year: 2020 }),
-  ("yan yo yui", Answers { department: "Sales", site: "York", start_month: 1, start_year: 2020 }),
-  ("ben bo bea", Answers { department: "Sales", site: "Perth", start_month: 3, start_year: 2025 }),
-  ("oli oz", Answers { department: "Sales", site: "Oban", start_month: 3, start_year: 2025 }),
-  (
-    "fay flo fin fi fox fern",
-    Answers { department: "Finance", site: "Leeds", start_month: 4, start_year: 2025 },
-  ),
-  ("lee liv", Answers { department: "Legal", site: "York", start_month: 1, start_year: 2020 }),
-]
-
-// Plays a scene with those nineteen enrolled, and Pat at the desk.
-pub fn play_with_firm(scene: fn()) {
-  play_with_lists(() => {
-    admin = signed_in("admin")
-    admin.send(Server.organization.add(:departments, "Legal"))
-    for name in ["Perth", "Oban"] { admin.send(Server.organization.add(:sites, name)) }
-    for (names, answers) in firm {
-      for name in names.split(' ') { save_profile(invited(name).0, answers) }
+    for name in departments { admin.send(Server.organization.add(:departments, name)) }
+    for name in sites { admin.send(Server.organization.add(:sites, name)) }
+    for Team { names, department, site, year, month } in cast.teams {
+      for name in names.split(' ') { _ = enrolled(name, department, site, year, month) }
     }
 
-    _ = adviser("pat")
+    for name in cast.advisers { _ = adviser(name) }
     scene()
   })
 }
 
-// Six are in Sales at Leeds, including Ann, and five are in Finance at York, including Fay.
-pub fn play_with_teams(scene: fn()) {
-  play_with_lists(() => {
-    for (names, department, site) in [
-      ("ann al amy abe ada art", "Sales", "Leeds"),
-      ("fay flo fin fi fox", "Finance", "York"),
-    ] {
-      answers = Answers { department, site, start_month: 1, start_year: 2020 }
-      for name in names.split(' ') {
-        _ = invited(name).0.send(Server.profile.save(Edit.of(none, some(answers))))
-      }
-    }
-
-    _ = adviser("pat")
-    scene()
-  })
-}
+// Nobody is there yet but the administrator.
+pub fn play_with_lists(scene: fn()) { play_with(Cast {}, scene) }
 
 // ## Accounts
 
-// The settings in `play` add an admin, who is `signed_in("admin")`.
+// The settings in main.tests add an admin, who is `signed_in("admin")`.
 pub fn signed_in(name: Str) -> TestClient {
   signing_in = Server.account.sign_in("{name}@example.com", "a-password")
   as_user(name).with_login(anonymous().post_call(signing_in))
@@ -123,9 +118,8 @@ pub fn accept(code: Str) -> Bool {
 
 // Returns someone whom the admin has invited, and their account's id.
 pub fn invited(name: Str, role: Role = :employee) -> (TestClient, Text) {
-  (admin, since) = (signed_in("admin"), checkpoint())
-  admin.send(Server.people.invite(name, "{name}@example.com", role))
-  anonymous().send(Server.reset.set_password(mailed_code(name, since), "a-password"))
+  admin = signed_in("admin")
+  expect accept(send_invitation(admin, name, role))
   (signed_in(name), account_id(admin, name))
 }
 
@@ -138,32 +132,45 @@ pub fn account_id(staff: TestClient, name: Str) -> Text {
 
 // ## Profiles
 
-// Scenes start in March 2027, and these people all started in an April.
+// The defaults are the same as a Team's.
 pub fn enrolled(
   name: Str,
   department: Str = "Sales",
   site: Str = "Leeds",
   year: StartYear = 2023,
+  month: StartMonth = 4,
 ) -> TestClient {
   (employee, _) = invited(name)
-  set_profile(employee, department, site, year)
+  set_profile(employee, department, site, year, month)
   employee
 }
 
-pub fn set_profile(employee: TestClient, department: Str, site: Str, year: StartYear) {
-  answers = Answers { department, site, start_month: 4, start_year: year }
-  saved = employee.send(Server.profile.mine()).answers
-  _ = employee.send(Server.profile.save(Edit.of(saved, some(answers))))
+pub fn set_profile(
+  employee: TestClient,
+  department: Str,
+  site: Str,
+  year: StartYear,
+  month: StartMonth = 4,
+) {
+  _ = employee.send(profile_change(employee, department, site, year, month))
 }
 
-fn save_profile(employee: TestClient, answers: Answers) {
+// The call that `set_profile` sends, for a test that needs the whole reply or sends it later.
+pub fn profile_change(
+  employee: TestClient,
+  department: Str,
+  site: Str,
+  year: StartYear,
+  month: StartMonth = 4,
+) -> ExportCall<Answers?> {
   saved = employee.send(Server.profile.mine()).answers
-  _ = employee.send(Server.profile.save(Edit.of(saved, some(answers))))
+  answers = Answers { department, site, start_month: month, start_year: year }
+  Server.profile.save(Edit.of(saved, some(answers)))
 }
 
 pub fn move_to(employee: TestClient, site: Str) {
   saved = employee.send(Server.profile.mine()).answers else panic("not enrolled")
-  save_profile(employee, Answers { ..saved, site })
+  set_profile(employee, saved.department, site, saved.start_year, saved.start_month)
 }
 
 // Their department and their site, each with how many fit it.
@@ -175,14 +182,28 @@ pub fn place_of(name: Str) -> Text {
   "{answers.department} ({crowds[0].size}), {answers.site} ({crowds[1].size})"
 }
 
-pub type Departure = erased | disabled | promoted(Role)
+// The ways to stop being enrolled.
+pub type Departure = erased | disabled | made_adviser | made_admin
 
 pub fn depart(name: Str, departure: Departure) {
   admin = signed_in("admin")
+  id = account_id(admin, name)
   match departure {
     :erased => signed_in(name).send(Server.profile.erase())
-    :disabled => admin.send(Server.people.set_disabled(account_id(admin, name), true))
-    :promoted(role) => admin.send(Server.people.set_role(account_id(admin, name), role))
+    :disabled => admin.send(Server.people.set_disabled(id, true))
+    :made_adviser => admin.send(Server.people.set_role(id, :adviser))
+    :made_admin => admin.send(Server.people.set_role(id, :admin))
+  }
+}
+
+// They can then sign in as an employee again, but have no profile.
+pub fn come_back(name: Str, departure: Departure) {
+  admin = signed_in("admin")
+  id = account_id(admin, name)
+  match departure {
+    :erased => {}
+    :disabled => admin.send(Server.people.set_disabled(id, false))
+    :made_adviser | :made_admin => admin.send(Server.people.set_role(id, :employee))
   }
 }
 
@@ -223,18 +244,21 @@ pub fn events_of(employee: TestClient, number: Int = 1) -> List<Event> {
   employee.send(Server.asking.one(number)).conversation.lines.map(line => line.event)
 }
 
-// The id of a question that's waiting for the desk.
+// The id of a question that's waiting for the desk. Ids are random, so if two had this subject,
+// either might come first.
 pub fn id_of(reader: TestClient, subject: Str) -> Text {
-  reader.send(Server.queue.list(:with_desk, Query { search: subject })).page.rows[0].id
+  rows = reader.send(Server.queue.list(:with_desk, Query { search: subject })).page.rows
+  expect rows.size == 1
+  rows[0].id
 }
 
 pub data Office { ann: TestClient, pat: TestClient, id: Text }
 
 // Has them ask their first question. The Office's `ann` is whoever asked.
-pub fn asked_by(name: Str) -> Office {
+pub fn asked_by(name: Str, subject: Subject = "Overtime") -> Office {
   (asker, pat) = (signed_in(name), signed_in("pat"))
-  _ = ask_about(asker, "Overtime")
-  Office { ann: asker, id: id_of(pat, "Overtime"), pat }
+  _ = ask_about(asker, subject)
+  Office { ann: asker, id: id_of(pat, subject), pat }
 }
 
 // Ann, who is in Sales in Leeds, has asked a question. Of the eight people enrolled, five are in

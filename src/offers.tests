@@ -6,18 +6,16 @@ import ../share/details { Check, DetailKind }
 import ./asking
 import ./disclosure
 import ./helpers {
-  Office, adviser, agree, ask_about, enrolled, id_of, invited, offered, play_with_lists, rename_to,
-  set_profile, signed_in,
+  Departure, Office, adviser, agree, ask_about, come_back, depart, enrolled, id_of, invited,
+  offered, play_with_lists, rename_to, set_profile, signed_in,
 }
 import ./organization { ChoiceList }
-import ./people
 import ./profile { StartYear }
 
 with scenarios
 
 // Ann is the asker.
 type Person = ann | bo | cy | di | ed | flo
-type Departure = erased | disabled | promoted
 
 type YesOrNo = in_sales | in_york | at_either_site | three_years | four_years
 
@@ -154,7 +152,7 @@ test "the model agrees as those with the other answer go from none to five" {
 test "the model agrees as a crowd falls to four and comes back to five" {
   play_steps([
     :change(:bo, :service),
-    :leave(:cy, each(Departure.erased, :disabled, :promoted)),
+    :leave(:cy, each(Departure.all)),
     :share(:service),
     :next_month,
     :share(:service),
@@ -182,7 +180,7 @@ test "the model agrees as names are swapped between releases" {
 // The strangers are five more, who begin with nothing in common with Ann.
 fn play_steps(steps: [Step], has_strangers: Bool = false) {
   play_with_lists(() => {
-    ids = Person.all.map(person => invited(person.name).1)
+    for person in Person.all { _ = invited(person.name) }
     var model = Model { employees: Person.all.map(_ => Employee {}) }
     for person in Person.all { enroll(edit model, person) }
     if has_strangers {
@@ -207,7 +205,8 @@ fn play_steps(steps: [Step], has_strangers: Bool = false) {
           enroll(edit model, person)
         }
         :leave(person, departure) => {
-          leave_and_return(person, ids[Int(person)], departure)
+          depart(person.name, departure)
+          come_back(person.name, departure)
           model.employees[Int(person)].is_enrolled = false
         }
         :close_and_reopen => close_and_reopen(office.ann)
@@ -296,21 +295,6 @@ fn answer_check(office: Office, edit model: Model, check: YesOrNo, is_willing: B
   }
 
   expect office.known() == model.released.map(it => model.reworded(it.answer))
-}
-
-// They can then sign in as an employee again, but have no profile.
-fn leave_and_return(person: Person, id: Str, departure: Departure) {
-  admin = signed_in("admin")
-  match departure {
-    :erased => signed_in(person.name).send(Server.profile.erase())
-    :disabled => for is_disabled in [true, false] {
-      admin.send(Server.people.set_disabled(id, is_disabled))
-    }
-    :promoted => {
-      admin.send(Server.people.set_role(id, :adviser))
-      admin.send(Server.people.set_role(id, :employee))
-    }
-  }
 }
 
 fn close_and_reopen(asker: TestClient) {

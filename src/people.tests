@@ -1,10 +1,9 @@
 import tasks
 import test_tabs { css }
-import server/scenarios { TestClient, anonymous, checkpoint }
+import server/scenarios { TestClient, checkpoint }
 import ./helpers { accept, account_id, invited, mailed_code, send_invitation, signed_in }
 import ./main { play }
 import ./people
-import ./reset
 import ./roles { Role }
 
 test "an admin invites someone as an administrator, demotes them, and disables them"
@@ -16,7 +15,7 @@ test "an admin invites someone as an administrator, demotes them, and disables t
     office.type("Their email", "ann@example.com")
     office.type("Their role", "Administrator")
     office.click("Invite")
-    anonymous().send(Server.reset.set_password(mailed_code("ann", since), "a-password"))
+    expect accept(mailed_code("ann", since))
 
     ann = signed_in("ann")
     expect ann.send(Server.people.list()).size == 2 and office.count(css(".alert")) == 2

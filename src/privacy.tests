@@ -1,6 +1,6 @@
 // Most of these play a scene twice, changing only a secret. They fail if any route, including one
 // that's added later, then sends an outsider something different.
-import calls { Edit, Seen }
+import calls { Seen }
 import server/scenarios { Call, Reply, TestClient, anonymous, checkpoint }
 import server/two_worlds
 import ../share/conversations { Subject }
@@ -8,25 +8,15 @@ import ./asking { NewQuestion }
 import ./desk { Handler }
 import ./disclosure
 import ./helpers {
-  Office, adviser, agree, ask_about, enrolled, id_of, invited, offered, open_office, opened_on,
-  play_with_colleagues, play_with_lists, set_profile, signed_in, try_to_answer, try_to_rename,
+  Office, adviser, agree, ask_about, enrolled, four_colleagues, id_of, invited, offered,
+  open_office, opened_on, play_with, play_with_lists, profile_change, set_profile, signed_in,
+  try_to_answer, try_to_rename,
 }
 import ./organization
 import ./people
-import ./profile { Answers }
+import ./profile
 
 with scenarios
-
-fn post_profile(
-  employee: TestClient,
-  department: Str,
-  site: Str,
-  start_year: profile.StartYear,
-) -> Reply {
-  saved = employee.send(Server.profile.mine()).answers
-  answers = Answers { department, site, start_month: 1, start_year }
-  employee.post_call(Server.profile.save(Edit.of(saved, some(answers))))
-}
 
 // The test can't make up calls whose arguments have to agree with what's saved.
 fn take_and_close(pat: TestClient, id: Str) {
@@ -37,21 +27,24 @@ fn take_and_close(pat: TestClient, id: Str) {
 
 test "the office can't tell who asked a question, or whether two share an author" {
   set_time_limit(5m)
-  two_worlds.run(play_with_colleagues, worlds => {
-    (ann, bo, pat) = (enrolled("ann"), enrolled("bo", "Finance", "York", 2010), adviser("pat"))
-    _ = ask_about(ann, "Overtime")
-    call = Server.asking.ask(NewQuestion { topic: :pay, subject: "Pension", message: "When?" })
-    _ = worlds.secretly_either(
-      owner: ann,
-      outsiders: [copy pat, signed_in("admin"), anonymous()],
-      () => ann.post_call(call),
-      () => bo.post_call(call),
-    )
-    take_and_close(pat, id_of(pat, "Pension"))
-    try_to_answer(pat, 403)
-    try_to_answer(signed_in("admin"), 403)
-    try_to_answer(anonymous(), 401)
-  })
+  two_worlds.run(
+    scene => play_with(four_colleagues, scene),
+    worlds => {
+      (ann, bo, pat) = (enrolled("ann"), enrolled("bo", "Finance", "York", 2010), adviser("pat"))
+      _ = ask_about(ann, "Overtime")
+      call = Server.asking.ask(NewQuestion { topic: :pay, subject: "Pension", message: "When?" })
+      _ = worlds.secretly_either(
+        owner: ann,
+        outsiders: [copy pat, signed_in("admin"), anonymous()],
+        () => ann.post_call(call),
+        () => bo.post_call(call),
+      )
+      take_and_close(pat, id_of(pat, "Pension"))
+      try_to_answer(pat, 403)
+      try_to_answer(signed_in("admin"), 403)
+      try_to_answer(anonymous(), 401)
+    },
+  )
 }
 
 // Takes a new question through all that an asker can do, and returns the last reply.
@@ -94,8 +87,8 @@ test "the office can't tell what's in a profile, or a blocked detail from one th
     _ = worlds.secretly_either(
       owner: office.ann,
       outsiders: [copy office.pat, signed_in("admin")],
-      () => post_profile(office.ann, "Sales", "Leeds", 2023),
-      () => post_profile(office.ann, "Finance", "Leeds", 2026),
+      () => office.ann.post_call(profile_change(office.ann, "Sales", "Leeds", 2023, month: 1)),
+      () => office.ann.post_call(profile_change(office.ann, "Finance", "Leeds", 2026, month: 1)),
     )
 
     // Her length of service fits six people in the first world, and only her in the second.
@@ -119,8 +112,8 @@ test "the office can't tell a check's answer, or whether it's blocked, unless it
     _ = worlds.secretly_either(
       owner: mover,
       outsiders: [copy office.pat, signed_in("admin")],
-      () => post_profile(mover, "Sales", "Leeds", 2023),
-      () => post_profile(mover, "Finance", "Leeds", 2023),
+      () => mover.post_call(profile_change(mover, "Sales", "Leeds", 2023, month: 1)),
+      () => mover.post_call(profile_change(mover, "Finance", "Leeds", 2023, month: 1)),
     )
 
     office.check(:department(["Sales"]))
@@ -140,8 +133,8 @@ test "renaming doesn't tell the office who has a name, or whether anyone kept a 
     _ = worlds.secretly_either(
       owner: office.ann,
       outsiders: [copy office.pat, copy admin],
-      () => post_profile(office.ann, "Sales", "Leeds", 2023),
-      () => post_profile(office.ann, "Legal", "Leeds", 2023),
+      () => office.ann.post_call(profile_change(office.ann, "Sales", "Leeds", 2023, month: 1)),
+      () => office.ann.post_call(profile_change(office.ann, "Legal", "Leeds", 2023, month: 1)),
     )
 
     office.check(:department(["Sales", "Legal"]))
@@ -156,42 +149,48 @@ test "renaming doesn't tell the office who has a name, or whether anyone kept a 
 
 test "the office can't tell whether someone has enrolled" {
   set_time_limit(5m)
-  two_worlds.run(play_with_colleagues, worlds => {
-    ((ann, ann_id), admin) = (invited("ann"), signed_in("admin"))
-    outsiders = [adviser("pat"), copy admin]
-    _ = worlds.secretly(
-      owner: ann,
-      outsiders: outsiders,
-      () => post_profile(ann, "Sales", "Leeds", 2023),
-    )
-    _ = admin.post_call(Server.people.withdraw(ann_id))
-    _ = admin.post_call(Server.people.invite("ann", "ann@example.com", :adviser))
-    _ = admin.post_call(Server.people.invite_employees(["ann@example.com"]))
-    for outsider in outsiders {
-      try_to_answer(outsider, 403)
-      _ = outsider.post_call(Server.desk.request_check("0000-0000", :site(["Leeds"]), "Why"))
-    }
-  })
+  two_worlds.run(
+    scene => play_with(four_colleagues, scene),
+    worlds => {
+      ((ann, ann_id), admin) = (invited("ann"), signed_in("admin"))
+      outsiders = [adviser("pat"), copy admin]
+      _ = worlds.secretly(
+        owner: ann,
+        outsiders: outsiders,
+        () => ann.post_call(profile_change(ann, "Sales", "Leeds", 2023, month: 1)),
+      )
+      _ = admin.post_call(Server.people.withdraw(ann_id))
+      _ = admin.post_call(Server.people.invite("ann", "ann@example.com", :adviser))
+      _ = admin.post_call(Server.people.invite_employees(["ann@example.com"]))
+      for outsider in outsiders {
+        try_to_answer(outsider, 403)
+        _ = outsider.post_call(Server.desk.request_check("0000-0000", :site(["Leeds"]), "Why"))
+      }
+    },
+  )
 }
 
 test "the office can't tell whether a reply has been read" {
   set_time_limit(5m)
-  two_worlds.run(play_with_colleagues, worlds => {
-    (ann, pat) = (enrolled("ann"), adviser("pat"))
-    (number, id) = (ask_about(ann, "Overtime"), id_of(pat, "Overtime"))
-    pat.send(Server.desk.reply(id, "It's paid monthly."))
-    for seen in [2, 3] {
-      pat.send(Server.desk.set_closed(id, Seen.of(seen), seen == 2))
-    }
+  two_worlds.run(
+    scene => play_with(four_colleagues, scene),
+    worlds => {
+      (ann, pat) = (enrolled("ann"), adviser("pat"))
+      (number, id) = (ask_about(ann, "Overtime"), id_of(pat, "Overtime"))
+      pat.send(Server.desk.reply(id, "It's paid monthly."))
+      for seen in [2, 3] {
+        pat.send(Server.desk.set_closed(id, Seen.of(seen), seen == 2))
+      }
 
-    _ = worlds.secretly(
-      owner: ann,
-      outsiders: [copy pat],
-      () => ann.post_call(Server.asking.mark_read(number, 4)),
-    )
-    pat.send(Server.desk.set_taken(id, Seen.of(Handler.me), false))
-    try_to_answer(pat, 403)
-  })
+      _ = worlds.secretly(
+        owner: ann,
+        outsiders: [copy pat],
+        () => ann.post_call(Server.asking.mark_read(number, 4)),
+      )
+      pat.send(Server.desk.set_taken(id, Seen.of(Handler.me), false))
+      try_to_answer(pat, 403)
+    },
+  )
 }
 
 test "an employee can't tell that a colleague has asked anything" {

@@ -1,7 +1,9 @@
 import tasks
 import test_tabs { css }
 import server/scenarios { TestClient, wait }
-import ./helpers { Departure, depart, enrolled, invited, play_with_lists, set_profile, signed_in }
+import ./helpers {
+  Departure, depart, enrolled, invited, play_with_lists, profile_change, set_profile, signed_in,
+}
 import ./main { play }
 import ./people
 import ./roles { Role }
@@ -61,7 +63,7 @@ test "someone stops counting once they erase their profile, leave, or join the p
     admin.send(Server.people.set_disabled(bo_id, false))
     expect crowd_sizes(ann)[0] == 2
 
-    depart("bo", each(Departure.erased, :disabled, :promoted(:adviser), :promoted(:admin)))
+    depart("bo", each(Departure.all))
     expect crowd_sizes(ann)[0] == 1
   })
 }
@@ -80,14 +82,11 @@ test "an invitation can't be used to promote or remove someone who has enrolled"
 test "a profile that's saved just as its owner leaves doesn't stay behind" {
   play_with_lists(() => {
     (admin, ann, (bo, bo_id)) = (signed_in("admin"), enrolled("ann"), invited("bo"))
-    answers = Answers { department: "Sales", site: "Leeds", start_month: 4, start_year: 2023 }
+    enrolling = profile_change(bo, "Sales", "Leeds", 2023)
     departure =
       each(Server.people.set_disabled(bo_id, true), Server.people.set_role(bo_id, :adviser))
     simulate(only: [], () => {
-      (saving, _) = tasks.all(
-        () => bo.post_call(Server.profile.save(Edit.of(none, some(answers)))),
-        () => admin.send(departure),
-      )
+      (saving, _) = tasks.all(() => bo.post_call(enrolling), () => admin.send(departure))
       expect saving.status() < 500
     })
 

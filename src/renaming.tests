@@ -1,16 +1,16 @@
 // Renaming a department or a site, as the lists, the profiles and the counts show it.
-import calls { Edit, Seen }
+import calls { Seen }
 import tasks
 import server/scenarios { kill, start }
 import ./desk
 import ./disclosure
 import ./helpers {
-  add_department, agree, asked_by, enrolled, invited, move_to, offered, opened_on, place_of,
-  play_with_firm, play_with_lists, play_with_teams, remove_department, rename_to, set_profile,
-  signed_in,
+  add_department, agree, asked_by, enrolled, firm, invited, move_to, offered, opened_on, place_of,
+  play_with, play_with_lists, profile_change, remove_department, rename_to, set_profile, signed_in,
+  two_teams,
 }
 import ./organization { ChoiceList, ChoiceName, Listing }
-import ./profile { Answers }
+import ./profile
 
 with scenarios
 
@@ -23,7 +23,7 @@ fn departments() -> List<ChoiceName> {
 }
 
 test "a renamed department keeps its people, and newcomers join them by its new name" {
-  play_with_teams(() => {
+  play_with(two_teams, () => {
     rename_to(:departments, "Sales", " Commercial ")
     if each(false, true) {
       kill()
@@ -48,7 +48,7 @@ test "a renamed department keeps its people, and newcomers join them by its new 
 }
 
 test "an open request for the exact site offers its new name, and the desk is shown that" {
-  play_with_teams(() => {
+  play_with(two_teams, () => {
     office = asked_by("ann")
     office.request([:site])
     before = offered(office.ann, :site)
@@ -62,7 +62,7 @@ test "an open request for the exact site offers its new name, and the desk is sh
 }
 
 test "a check has to use the new name" {
-  play_with_teams(() => {
+  play_with(two_teams, () => {
     rename_to(:sites, "York", "Selby")
     office = asked_by("fay")
     expect office.check(:site(["York"])) fails e and e.message == "“York” isn't listed."
@@ -74,7 +74,7 @@ test "a check has to use the new name" {
 }
 
 test "a rename that's refused, or has the same name, changes nothing" {
-  play_with_teams(() => {
+  play_with(two_teams, () => {
     admin = signed_in("admin")
     before = admin.send(Server.organization.listings(:departments))
     sales = opened_on(admin, :departments, "Sales")
@@ -104,7 +104,7 @@ test "a rename that's refused, or has the same name, changes nothing" {
 }
 
 test "a department can be renamed again, to other capitals, or back" {
-  play_with_teams(() => {
+  play_with(two_teams, () => {
     longest = ChoiceName.of("😀".repeat(60)) else panic("too long")
     names: List<ChoiceName> = ["Sales", "Commercial", "Trade", "Sales", "SALES", longest]
     for i in 1..names.size {
@@ -115,7 +115,7 @@ test "a department can be renamed again, to other capitals, or back" {
 }
 
 test "the old name can be listed afresh, with nobody in it" {
-  play_with_teams(() => {
+  play_with(two_teams, () => {
     rename_to(:departments, "Sales", "Commercial")
     add_department("Sales")
     _ = enrolled("new", "Sales", "York")
@@ -132,7 +132,7 @@ test "the old name can be listed afresh, with nobody in it" {
 }
 
 test "a department and a site of the same name are renamed separately" {
-  play_with_teams(() => {
+  play_with(two_teams, () => {
     add_department("York")
     _ = enrolled("new", "York", "York")
     (list, place) = each(
@@ -166,7 +166,7 @@ test "a rename is refused if the name has gone since its form was opened, even i
 }
 
 test "a renamed department that's removed stays with its people, and comes back by its new name" {
-  play_with_teams(() => {
+  play_with(two_teams, () => {
     rename_to(:departments, "Sales", "Commercial")
     remove_department("Commercial")
     set_profile(signed_in("ann"), "Commercial", "York", 2020)
@@ -178,7 +178,7 @@ test "a renamed department that's removed stays with its people, and comes back 
 }
 
 test "taking the name of a removed department doesn't join the two" {
-  play_with_teams(() => {
+  play_with(two_teams, () => {
     remove_department("Finance")
     rename_to(:departments, "Sales", "Finance")
     expect ["ann", "fay"].map(place_of)
@@ -200,7 +200,7 @@ test "taking the name of a removed department doesn't join the two" {
 }
 
 test "no name can be added or given that ends in the mark of a removed one" {
-  play_with_firm(() => {
+  play_with(firm, () => {
     remove_department("Legal")
     rename_to(:departments, "Finance", "Legal")
     admin = signed_in("admin")
@@ -249,11 +249,10 @@ test "of two renames that clash and are sent at once, one is saved" {
 }
 
 test "enrolling or sharing just as a department is renamed goes with it, or is refused" {
-  play_with_teams(() => {
+  play_with(two_teams, () => {
     (admin, office, (newcomer, _)) = (signed_in("admin"), asked_by("ann"), invited("new"))
     office.request([:department])
-    answers = Answers { department: "Sales", site: "Leeds", start_month: 1, start_year: 2020 }
-    enrolling = Server.profile.save(Edit.of(none, some(answers)))
+    enrolling = profile_change(newcomer, "Sales", "Leeds", 2020, month: 1)
     sharing = Server.disclosure.share(1, Seen.of(offered(office.ann, :department)))
     renaming =
       Server.organization.rename(:departments, opened_on(admin, :departments, "Sales"), "Trade")

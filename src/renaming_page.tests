@@ -2,8 +2,8 @@
 import test_tabs { BrowserTab, css }
 import server/scenarios { becomes_true }
 import ./helpers {
-  add_department, agree, asked_by, enrolled, invited, offered, place_of, play_with_lists,
-  play_with_teams, remove_department, rename_to, signed_in,
+  add_department, agree, asked_by, enrolled, invited, offered, place_of, play_with, play_with_lists,
+  remove_department, rename_to, signed_in, two_teams,
 }
 
 with scenarios, test_tabs
@@ -70,7 +70,7 @@ test "the second of two administrators is refused, and keeps what they typed" {
 }
 
 test "a profile that's being edited follows a rename, and doesn't move to the old name's successor" {
-  play_with_teams(() => {
+  play_with(two_teams, () => {
     tab = signed_in("ann").open_tab("/profile")
     tab.type("Site", "York")
     rename_to(:departments, "Sales", "Commercial")
@@ -86,7 +86,7 @@ test "a profile that's being edited follows a rename, and doesn't move to the ol
 }
 
 test "what was asked and shared before a rename goes by the new names, with the same crowds" {
-  play_with_teams(() => {
+  play_with(two_teams, () => {
     office = asked_by("ann")
     office.share_exact(:department)
     agree(office.ann, office.checked(:site(["York"])))
@@ -131,7 +131,7 @@ test "what was asked and shared before a rename goes by the new names, with the 
 }
 
 test "someone whose removed department has lost its name can tell the two apart" {
-  play_with_teams(() => {
+  play_with(two_teams, () => {
     remove_department("Finance")
     rename_to(:departments, "Sales", "Finance")
     tab = signed_in("fay").open_tab("/profile")

@@ -7,7 +7,7 @@ import ./account
 import ./asking
 import ./desk
 import ./helpers {
-  account_id, adviser, ask_about, enrolled, events_of, id_of, invited, play_with_colleagues,
+  account_id, adviser, ask_about, enrolled, events_of, four_colleagues, id_of, invited, play_with,
   rename_to, sign_in_by_form, signed_in,
 }
 import ./main { play }
@@ -124,7 +124,7 @@ fn shows_only_sign_in(tab: BrowserTab) -> Bool {
 test "each screen that's left open hides itself, though it has been keeping up to date" {
   set_time_limit(2m)
   cores.at_most(1)
-  play_with_colleagues(() => {
+  play_with(four_colleagues, () => {
     _ = ask_about(enrolled("ann"), "Overtime")
     id = id_of(adviser("pat"), "Overtime")
     (name, address) = each(
@@ -152,7 +152,7 @@ test "each screen that's left open hides itself, though it has been keeping up t
 test "a reply and unsent words are there for the same person who signs in, and nobody else" {
   set_time_limit(2m)
   cores.at_most(1)
-  play_with_colleagues(() => {
+  play_with(four_colleagues, () => {
     (ann, pat) = (enrolled("ann"), adviser("pat"))
     tab = ann.open_tab("/questions/{ask_about(ann, "Overtime")}")
     tab.type("Add a message", "One more th")
@@ -180,7 +180,7 @@ test "a reply and unsent words are there for the same person who signs in, and n
 test "a screen hides itself even if it can't reach the server, but not before its time" {
   set_time_limit(2m)
   cores.at_most(1)
-  play_with_colleagues(() => {
+  play_with(four_colleagues, () => {
     ann = enrolled("ann")
     tab = ann.open_tab("/questions/{ask_about(ann, "Overtime")}")
     wait(15m)
@@ -208,7 +208,7 @@ type Prod = escape | click | guess | go_back | switch_tabs
 test "a passer-by can't bring back a screen that hid itself while it was offline" {
   set_time_limit(2m)
   cores.at_most(1)
-  play_with_colleagues(() => {
+  play_with(four_colleagues, () => {
     ann = enrolled("ann")
     (_, tab) = (ask_about(ann, "Overtime"), ann.open_tab("/questions"))
     tab.click(css("li strong"))
@@ -242,7 +242,7 @@ test "a passer-by can't bring back a screen that hid itself while it was offline
 test "a refusal is hidden with its screen, though the sign-in still shows its own" {
   set_time_limit(2m)
   cores.at_most(1)
-  play_with_colleagues(() => {
+  play_with(four_colleagues, () => {
     ann = enrolled("ann")
     number = ask_about(ann, "Overtime")
     for _ in 1..20 { ann.send(Server.asking.write(number, "Also…")) }
@@ -263,7 +263,7 @@ test "a refusal is hidden with its screen, though the sign-in still shows its ow
 test "a reply appears on an untouched screen, and only the asker's own message keeps that open" {
   set_time_limit(2m)
   cores.at_most(1)
-  play_with_colleagues(() => {
+  play_with(four_colleagues, () => {
     (ann, pat) = (enrolled("ann"), adviser("pat"))
     tab = ann.open_tab("/questions/{ask_about(ann, "Overtime")}")
     wait(25m)
@@ -318,7 +318,7 @@ type Upheaval = nothing | new_role | role_and_back | restart
 test "whatever others do, each screen that's left open hides itself on time" {
   set_time_limit(5m)
   cores.at_most(1)
-  play_with_colleagues(() => {
+  play_with(four_colleagues, () => {
     _ = (ask_about(enrolled("ann"), "Overtime"), invited("ada", :admin))
     id = id_of(adviser("pat"), "Overtime")
     (name, role, address) = each(
