@@ -8,8 +8,8 @@ import ./asking
 import ./desk
 import ./disclosure
 import ./helpers {
-  Cast, Office, Team, account_id, adviser, agree, ask_about, enrolled, id_of, invited, offered,
-  open_office, play_with, play_with_lists, rename_to, set_profile, signed_in, try_to_answer,
+  Cast, Team, account_id, adviser, agree, ann_asks_among_eight, ask_about, enrolled, id_of, inquire,
+  invited, offered, play_with, play_with_lists, rename_to, set_profile, signed_in, try_to_answer,
   try_to_rename,
 }
 import ./organization { ChoiceName }
@@ -36,10 +36,10 @@ test "no request breaks a rule or makes the server fail" (seed: request_search.S
 
 test "someone who joins the office can't reach their questions until they leave it" with scenarios {
   play_with_lists(() => {
-    (office, admin, (ivy, ivy_id)) = (open_office(), signed_in("admin"), invited("ivy"))
+    (inquiry, admin, (ivy, ivy_id)) = (ann_asks_among_eight(), signed_in("admin"), invited("ivy"))
     set_profile(ivy, "Sales", "Leeds", 2023)
-    (number, id) = (ask_about(ivy, "Pension"), id_of(office.pat, "Pension"))
-    office.pat.send(Server.desk.request_detail(id, :site, "It varies."))
+    (number, id) = (ask_about(ivy, "Pension"), id_of(inquiry.adviser, "Pension"))
+    inquiry.adviser.send(Server.desk.request_detail(id, :site, "It varies."))
     site = offered(ivy, :site)
 
     admin.send(Server.people.set_role(ivy_id, each(Role.adviser, Role.admin)))
@@ -145,9 +145,8 @@ fn hold_conversation(name: Str, employee: TestClient, raj: TestClient) {
 // Sharing and declining only work once. So this adds an employee with the same profile and open
 // requests, for whom the search's replays of those calls will work.
 fn set_up_with_twin(name: Str) -> Customer {
-  (twin, raj) = (enrolled("twin-{name}"), signed_in("raj"))
-  _ = ask_about(twin, name)
-  Office { ann: twin, pat: raj, id: id_of(raj, name) }.request(DetailKind.all)
+  twin = enrolled("twin-{name}")
+  inquire(twin, signed_in("raj"), name).request(DetailKind.all)
   var customer = set_up_users(name)
   customer.people.push(twin)
   customer

@@ -2,10 +2,9 @@ import tasks
 import extra/data_table { Query }
 import server/scenarios { wait }
 import ./desk
-import ./disclosure
 import ./helpers {
-  adviser, agree, ask_about, enrolled, events_of, four_colleagues, id_of, invited, offered,
-  open_office, play_with, play_with_lists, set_profile, signed_in,
+  adviser, ann_asks_among_eight, ask_about, enrolled, events_of, four_colleagues, id_of, invited,
+  play_with, play_with_lists, set_profile, signed_in,
 }
 import ./profile
 import ./queue
@@ -125,15 +124,15 @@ test "after twenty messages in a row, the asker has to wait for an adviser" {
 
 test "an asker who has to wait can still share and decline" {
   play_with_lists(() => {
-    office = open_office()
-    office.request([:site, :department])
-    replies = tasks.map_index(25, _ => office.ann.post_call(Server.asking.write(1, "Also…")))
+    inquiry = ann_asks_among_eight()
+    inquiry.request([:site, :department])
+    replies = tasks.map_index(25, _ => inquiry.asker.post_call(Server.asking.write(1, "Also…")))
     expect replies.count(reply => reply.status() == 200) == 20
     expect replies.count(reply => reply.status() == 400) == 5
 
-    agree(office.ann, offered(office.ann, :site))
-    office.ann.send(Server.disclosure.decline(1, :department))
-    expect events_of(office.ann)[23..] == [:released(:site("Leeds")), :declined(:department)]
+    inquiry.share(:site)
+    inquiry.decline(:department)
+    expect events_of(inquiry.asker)[23..] == [:released(:site("Leeds")), :declined(:department)]
   })
 }
 

@@ -5,8 +5,8 @@ import server/scenarios { becomes_true, wait }
 import ./asking
 import ./desk
 import ./helpers {
-  Departure, adviser, ask_about, depart, enrolled, events_of, four_colleagues, id_of, invited,
-  open_office, play_with, play_with_lists, sign_in_by_form, signed_in,
+  Departure, adviser, ann_asks_among_eight, ask_about, depart, enrolled, events_of, four_colleagues,
+  id_of, invited, play_with, play_with_lists, sign_in_by_form, signed_in,
 }
 import ./profile
 
@@ -162,10 +162,10 @@ test "a reply that came while she was signed out is new until she opens it" {
 
 test "what arrives on an open question is new until she next loads a screen or saves something" {
   play_with_lists(() => {
-    office = open_office()
-    tab = office.ann.open_tab("/questions")
+    inquiry = ann_asks_among_eight()
+    tab = inquiry.asker.open_tab("/questions")
     tab.click(css("li strong"))
-    office.request([:site])
+    inquiry.request([:site])
     wait(5s)
     step = each(
       "Send",
@@ -178,26 +178,26 @@ test "what arrives on an open question is new until she next loads a screen or s
       "reload",
     )
     if step == "Send" { tab.type("Add a message", "Why?") }
-    expect office.ann.send(Server.asking.one(1)).has_news
+    expect inquiry.asker.send(Server.asking.one(1)).has_news
     match step {
       "back" => tab.back()
       "reload" => tab.reload()
       else => tab.click(step)
     }
 
-    expect not office.ann.send(Server.asking.one(1)).has_news and not tab.is_visible("New")
+    expect not inquiry.asker.send(Server.asking.one(1)).has_news and not tab.is_visible("New")
   })
 }
 
 test "a reply that comes after she has left is new, until she returns by Back" {
   play_with_lists(() => {
-    office = open_office()
-    tab = office.ann.open_tab("/questions/1")
+    inquiry = ann_asks_among_eight()
+    tab = inquiry.asker.open_tab("/questions/1")
     tab.click("Your questions")
-    office.request([:site])
+    inquiry.request([:site])
     expect becomes_true(15s, () => tab.is_visible("New"))
     tab.back()
-    expect becomes_true(15s, () => not office.ann.send(Server.asking.one(1)).has_news)
+    expect becomes_true(15s, () => not inquiry.asker.send(Server.asking.one(1)).has_news)
   })
 }
 
@@ -246,9 +246,9 @@ test "the browser asks before a reload loses what an employee has typed" {
 
 test "an employee is warned if they type their name, or a detail that they haven't shared" {
   play_with_lists(() => {
-    office = open_office()
-    office.request([:site])
-    tab = office.ann.open_tab("/questions/new")
+    inquiry = ann_asks_among_eight()
+    inquiry.request([:site])
+    tab = inquiry.asker.open_tab("/questions/new")
     tab.type("Subject", "Parking in leeds")
     expect tab.has_text(css(".alert"), "You've written “Leeds”, which could point to you.")
     tab.type("Subject", "")
@@ -265,9 +265,9 @@ test "an employee is warned if they type their name, or a detail that they haven
 
 test "an employee sees each crowd before agreeing, and a share that's too narrow is blocked" {
   play_with_lists(() => {
-    office = open_office()
-    office.request([:department, :site])
-    tab = office.ann.open_tab("/questions/1")
+    inquiry = ann_asks_among_eight()
+    inquiry.request([:department, :site])
+    tab = inquiry.asker.open_tab("/questions/1")
     expect tab.texts(css("#request-department .caption"))
       == ["Everyone enrolled 8 people", "Sales 5 people"]
     expect tab.texts(css("#request-site .caption"))
@@ -284,7 +284,7 @@ test "an employee sees each crowd before agreeing, and a share that's too narrow
     expect tab.texts(css(".said"))[3..]
       == ["You shared your department: Sales", "You didn't share your site"]
     expect tab.texts(css("aside dd")) == ["Sales", "Not shared", "Not shared"]
-    expect tab.texts(css("aside .caption")) == ["Sales 5 people"] and office.known() == ["Sales"]
+    expect tab.texts(css("aside .caption")) == ["Sales 5 people"] and inquiry.known() == ["Sales"]
 
     signed_in("bo").send(Server.profile.erase())
     expect becomes_true(15s, () => tab.texts(css("aside .caption")) == ["Sales 4 people"])
@@ -294,9 +294,9 @@ test "an employee sees each crowd before agreeing, and a share that's too narrow
 
 test "if a colleague leaves while the answer is on its way, nothing is shared" {
   play_with_lists(() => {
-    (office, bo) = (open_office(), signed_in("bo"))
-    office.request([:department])
-    tab = office.ann.open_tab("/questions/1")
+    (inquiry, bo) = (ann_asks_among_eight(), signed_in("bo"))
+    inquiry.request([:department])
+    tab = inquiry.asker.open_tab("/questions/1")
     tab.set_network(:late_request(2s))
     tab.click("Share “Sales”")
     bo.send(Server.profile.erase())
@@ -304,32 +304,32 @@ test "if a colleague leaves while the answer is on its way, nothing is shared" {
       15s,
       () => tab.is_visible("That wasn't shared, since fewer than five people would fit."),
     )
-    expect office.known().is_empty()
+    expect inquiry.known().is_empty()
   })
 }
 
 test "if the crowd changes on the screen, the employee has to press again" {
   play_with_lists(() => {
-    office = open_office()
-    office.request([:site])
-    tab = office.ann.open_tab("/questions/1")
+    inquiry = ann_asks_among_eight()
+    inquiry.request([:site])
+    tab = inquiry.asker.open_tab("/questions/1")
     signed_in("bo").send(Server.profile.erase())
     expect becomes_true(15s, () => tab.texts(css(".caption")).has("Leeds 5 people"))
     tab.click("Share “Leeds”")
-    expect office.known().is_empty()
+    expect inquiry.known().is_empty()
     tab.click("Share “Leeds”")
-    expect office.known() == ["Leeds"]
+    expect inquiry.known() == ["Leeds"]
   })
 }
 
 test "someone who has erased their profile can only decline" {
   play_with_lists(() => {
-    office = open_office()
-    office.request([:site])
-    office.ann.send(Server.profile.erase())
-    tab = office.ann.open_tab("/questions/1")
+    inquiry = ann_asks_among_eight()
+    inquiry.request([:site])
+    inquiry.asker.send(Server.profile.erase())
+    tab = inquiry.asker.open_tab("/questions/1")
     expect tab.texts(css(".request button")) == ["Don't share"]
     tab.click("Don't share my site")
-    expect events_of(office.ann).last() is some(:declined(:site))
+    expect events_of(inquiry.asker).last() is some(:declined(:site))
   })
 }

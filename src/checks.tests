@@ -8,8 +8,8 @@ import ./asking
 import ./desk
 import ./disclosure { Offer }
 import ./helpers {
-  Office, agree, asked_by, enrolled, firm, in_legal, move_to, offered, open_office, perth_or_oban,
-  play_with, play_with_lists, signed_in, two_years,
+  Inquiry, agree, ann_asks_among_eight, asked_by, enrolled, firm, in_legal, move_to, offered,
+  perth_or_oban, play_with, play_with_lists, signed_in, two_years,
 }
 import ./profile
 import ./organization
@@ -21,29 +21,29 @@ fn Offer.summary(self) -> Text {
   "{@detail.text()} ({@crowd} to {@others else panic("not a check")})"
 }
 
-fn expect_blocked(office: Office, offer: Offer, why: Str) {
-  expect agree(office.ann, offer) fails e and e.kind is :forbidden and e.message.contains(why)
-  office.ann.send(Server.disclosure.decline(1, offer.detail.kind()))
+fn expect_blocked(inquiry: Inquiry, offer: Offer, why: Str) {
+  expect agree(inquiry.asker, offer) fails e and e.kind is :forbidden and e.message.contains(why)
+  inquiry.decline(offer.detail.kind())
 }
 
 test "a check can be shared where the exact site is blocked, whichever the answer is" {
   play_with(firm, () => {
-    ann = asked_by("ann")
-    ann.share_exact(:department)
-    ann.request([:site])
-    expect ann.crowd() == 11 and offered(ann.ann, :site).crowd == 3
-    expect_blocked(ann, offered(ann.ann, :site), "fewer than five")
-    no = ann.checked(perth_or_oban)
+    anns = asked_by("ann")
+    anns.share_exact(:department)
+    anns.request([:site])
+    expect anns.crowd() == 11 and offered(anns.asker, :site).crowd == 3
+    expect_blocked(anns, offered(anns.asker, :site), "fewer than five")
+    no = anns.checked(perth_or_oban)
     expect no.summary() == "Site: not Perth or Oban (6 to 5)"
-    agree(ann.ann, no)
-    expect ann.known() == ["Sales", "Site: not Perth or Oban"] and ann.crowd() == 6
+    agree(anns.asker, no)
+    expect anns.known() == ["Sales", "Site: not Perth or Oban"] and anns.crowd() == 6
 
-    ben = asked_by("ben", "Pension")
-    ben.share_exact(:department)
-    yes = ben.checked(perth_or_oban)
+    bens = asked_by("ben", "Pension")
+    bens.share_exact(:department)
+    yes = bens.checked(perth_or_oban)
     expect yes.summary() == "Site: Perth or Oban (5 to 6)"
-    agree(ben.ann, yes)
-    expect ben.known() == ["Sales", "Site: Perth or Oban"]
+    agree(bens.asker, yes)
+    expect bens.known() == ["Sales", "Site: Perth or Oban"]
   })
 }
 
@@ -53,42 +53,42 @@ test "a check that would point to two people is blocked for both answers" {
       ("lee", "Department: Legal (2 to 17)", "fewer than five people would fit"),
       ("ann", "Department: not Legal (17 to 2)", "would give the other answer"),
     )
-    office = asked_by(name)
-    offer = office.checked(in_legal)
+    inquiry = asked_by(name)
+    offer = inquiry.checked(in_legal)
     expect offer.summary() == summary
-    expect agree(office.ann, Offer { ..offer, crowd: 14, others: 5 }) fails e
+    expect agree(inquiry.asker, Offer { ..offer, crowd: 14, others: 5 }) fails e
       and e.message.contains(why)
-    expect_blocked(office, offer, why)
-    expect office.known().is_empty()
+    expect_blocked(inquiry, offer, why)
+    expect inquiry.known().is_empty()
   })
 }
 
 test "the exact site may follow a check, but no check follows the exact site or department" {
   play_with(firm, () => {
-    fay = asked_by("fay")
-    fay.share_exact(:department)
-    offer = fay.checked(:site(["Leeds", "York"]))
+    inquiry = asked_by("fay")
+    inquiry.share_exact(:department)
+    offer = inquiry.checked(:site(["Leeds", "York"]))
     expect offer.summary() == "Site: Leeds or York (6 to 0)"
-    agree(fay.ann, offer)
-    fay.share_exact(:site)
-    expect fay.known() == ["Finance", "Site: Leeds or York", "Leeds"] and fay.crowd() == 6
+    agree(inquiry.asker, offer)
+    inquiry.share_exact(:site)
+    expect inquiry.known() == ["Finance", "Site: Leeds or York", "Leeds"] and inquiry.crowd() == 6
     for check in [perth_or_oban, in_legal] {
-      expect fay.check(check) fails e and e.message.contains("already shared")
+      expect inquiry.check(check) fails e and e.message.contains("already shared")
     }
   })
 }
 
 test "a check on service may follow a band, in years or in months" {
   play_with(firm, () => {
-    ben = asked_by("ben")
-    ben.share_exact(:service)
-    expect ben.known() == ["1–2 years"] and ben.crowd() == 11
+    inquiry = asked_by("ben")
+    inquiry.share_exact(:service)
+    expect inquiry.known() == ["1–2 years"] and inquiry.crowd() == 11
     (check, text) = each((two_years, "2 years"), (Check.service(:months(24)), "24 months"))
-    offer = ben.checked(check)
+    offer = inquiry.checked(check)
     expect offer.summary() == "At least {text}, as of March 2027 (5 to 6)"
-    agree(ben.ann, offer)
-    expect ben.crowd() == 5
-    expect ben.request([:service]) fails e and e.message.contains("already shared")
+    agree(inquiry.asker, offer)
+    expect inquiry.crowd() == 5
+    expect inquiry.request([:service]) fails e and e.message.contains("already shared")
   })
 }
 
@@ -98,118 +98,119 @@ test "an answer on service is for the month in which it's shared, and stays so" 
     offer = in_march.checked(two_years)
     expect offer.summary() == "Under 2 years, as of March 2027 (6 to 13)"
     is_shared = each(true, false)
-    if is_shared { agree(in_march.ann, offer) }
+    if is_shared { agree(in_march.asker, offer) }
 
     move_clock(24h * 31)
-    fay = Office { ..in_march, ann: signed_in("fay"), pat: signed_in("pat") }
+    inquiry = Inquiry { ..in_march, asker: signed_in("fay"), adviser: signed_in("pat") }
     if is_shared {
-      expect fay.crowd() == 6
+      expect inquiry.crowd() == 6
       _ = enrolled("new", "Finance", year: 2027)
-      expect fay.known() == ["Under 2 years, as of March 2027"] and fay.crowd() == 6
+      expect inquiry.known() == ["Under 2 years, as of March 2027"] and inquiry.crowd() == 6
     } else {
-      expect agree(fay.ann, offer) fails e and e.code == "changed_elsewhere"
-      expect offered(fay.ann, :service).summary() == "At least 2 years, as of April 2027 (19 to 0)"
+      expect agree(inquiry.asker, offer) fails e and e.code == "changed_elsewhere"
+      expect offered(inquiry.asker, :service).summary()
+        == "At least 2 years, as of April 2027 (19 to 0)"
     }
   })
 }
 
 test "each answer narrows every later count, for exact details too" {
   play_with(firm, () => {
-    ann = asked_by("ann")
+    inquiry = asked_by("ann")
     for (check, summary) in [
       (perth_or_oban, "Site: not Perth or Oban (14 to 5)"),
       (Check.site(["Leeds"]), "Site: Leeds (9 to 5)"),
     ] {
-      offer = ann.checked(check)
+      offer = inquiry.checked(check)
       expect offer.summary() == summary
-      agree(ann.ann, offer)
+      agree(inquiry.asker, offer)
     }
 
-    ann.request([:department])
-    expect offered(ann.ann, :department).crowd == 3
-    expect_blocked(ann, offered(ann.ann, :department), "fewer than five")
-    narrow = ann.checked(:department(["Sales", "Legal"]))
+    inquiry.request([:department])
+    expect offered(inquiry.asker, :department).crowd == 3
+    expect_blocked(inquiry, offered(inquiry.asker, :department), "fewer than five")
+    narrow = inquiry.checked(:department(["Sales", "Legal"]))
     expect narrow.summary() == "Department: Sales or Legal (3 to 6)"
-    expect_blocked(ann, narrow, "fewer than five")
-    expect ann.known() == ["Site: not Perth or Oban", "Site: Leeds"]
+    expect_blocked(inquiry, narrow, "fewer than five")
+    expect inquiry.known() == ["Site: not Perth or Oban", "Site: Leeds"]
   })
 }
 
 test "nothing is released if the answer, a count or what's released isn't what the asker saw" {
   play_with(firm, () => {
-    ann = asked_by("ann")
-    ann.share_exact(:department)
-    seen = ann.checked(perth_or_oban)
+    inquiry = asked_by("ann")
+    inquiry.share_exact(:department)
+    seen = inquiry.checked(perth_or_oban)
     change = each("others fall to four", "others grow", "crowd falls", "she moves", "she shares")
     match change {
       "others fall to four" => signed_in("oli").send(Server.profile.erase())
       "others grow" => _ = enrolled("new", site: "Oban")
       "crowd falls" => signed_in("yan").send(Server.profile.erase())
-      "she moves" => move_to(ann.ann, "Perth")
-      else => agree(ann.ann, ann.checked(:service(:months(1))))
+      "she moves" => move_to(inquiry.asker, "Perth")
+      else => agree(inquiry.asker, inquiry.checked(:service(:months(1))))
     }
 
-    on_desk = ann.pat.send(Server.desk.one(ann.id))
-    expect agree(ann.ann, seen) fails e
+    on_desk = inquiry.adviser.send(Server.desk.one(inquiry.id))
+    expect agree(inquiry.asker, seen) fails e
       and (e.code == "changed_elsewhere"
         or change == "others fall to four" and e.kind is :forbidden)
-    expect ann.pat.send(Server.desk.one(ann.id)) == on_desk
+    expect inquiry.adviser.send(Server.desk.one(inquiry.id)) == on_desk
   })
 }
 
 test "an asker can't choose the answer, or give anything but what's requested" {
   play_with(firm, () => {
-    ann = asked_by("ann")
-    ann.request([:site])
-    exact = offered(ann.ann, :site)
-    ann.ann.send(Server.disclosure.decline(1, :site))
-    earlier = ann.checked(:site(["Leeds"]))
-    ann.ann.send(Server.disclosure.decline(1, :site))
-    no = ann.checked(perth_or_oban)
+    inquiry = asked_by("ann")
+    inquiry.request([:site])
+    exact = offered(inquiry.asker, :site)
+    inquiry.decline(:site)
+    earlier = inquiry.checked(:site(["Leeds"]))
+    inquiry.decline(:site)
+    no = inquiry.checked(perth_or_oban)
     yes = Offer { ..no, detail: :site_in(["Perth", "Oban"], true), crowd: 5, others: 14 }
-    expect agree(ann.ann, yes) fails e and e.code == "changed_elsewhere"
+    expect agree(inquiry.asker, yes) fails e and e.code == "changed_elsewhere"
     for stale in [exact, earlier] {
-      expect agree(ann.ann, stale) fails e and e.message.contains("for something else")
+      expect agree(inquiry.asker, stale) fails e and e.message.contains("for something else")
     }
 
-    ann.ann.send(Server.disclosure.decline(1, :site))
-    ann.request([:site])
-    expect agree(ann.ann, no) fails e and e.message.contains("for something else")
-    expect ann.known().is_empty()
+    inquiry.decline(:site)
+    inquiry.request([:site])
+    expect agree(inquiry.asker, no) fails e and e.message.contains("for something else")
+    expect inquiry.known().is_empty()
   })
 }
 
 test "a check keeps a name that's removed from the list, and outlasts a restart" {
   play_with(firm, () => {
-    ben = asked_by("ben")
-    ben.check(:site(["Perth", "Oban", "Perth"]))
+    inquiry = asked_by("ben")
+    inquiry.check(:site(["Perth", "Oban", "Perth"]))
     signed_in("admin").send(Server.organization.remove(:sites, "Oban"))
     kill()
     start([])
-    offer = offered(ben.ann, :site)
+    offer = offered(inquiry.asker, :site)
     expect offer.summary() == "Site: Perth or Oban (5 to 14)"
-    agree(ben.ann, offer)
+    agree(inquiry.asker, offer)
     kill()
     start([])
-    expect ben.known() == ["Site: Perth or Oban"] and ben.crowd() == 5
-    expect ben.check(perth_or_oban) fails e and e.message == "“Oban” isn't listed."
-    expect ben.pat.send(Server.desk.choices()).sites == ["Leeds", "Perth", "York"]
+    expect inquiry.known() == ["Site: Perth or Oban"] and inquiry.crowd() == 5
+    expect inquiry.check(perth_or_oban) fails e and e.message == "“Oban” isn't listed."
+    expect inquiry.adviser.send(Server.desk.choices()).sites == ["Leeds", "Perth", "York"]
   })
 }
 
 // ## Refusals
 
 // This can send what the types rule out.
-fn Office.post_check(self, check: Str, reason: Str = "Why") -> Int {
-  var call = @pat.new_call(Server.desk.request_check(@id, two_years, "Why"))
+fn Inquiry.post_check(self, check: Str, reason: Str = "Why") -> Int {
+  var call = @adviser.new_call(Server.desk.request_check(@id, two_years, "Why"))
   call.body = json.fill(`{"id": ?, "reason": ?, "check": null}`, @id, reason).replace("null", check)
   call.send().status()
 }
 
 test "a check needs listed names or a length in range, and a reason" {
   play_with_lists(() => {
-    office = open_office()
-    before = office.pat.send(Server.desk.one(office.id))
+    inquiry = ann_asks_among_eight()
+    before = inquiry.adviser.send(Server.desk.one(inquiry.id))
     for check in [
       `{"site": []}`,
       `{"department": []}`,
@@ -223,11 +224,11 @@ test "a check needs listed names or a length in range, and a reason" {
       `{"service": {"years": 41}}`,
       `{"service": {"years": 1.5}}`,
     ] {
-      expect (check, office.post_check(check)) == (check, 400)
+      expect (check, inquiry.post_check(check)) == (check, 400)
     }
 
-    expect office.post_check(`{"site": ["Leeds"]}`, " ") == 400
-    expect office.pat.send(Server.desk.one(office.id)) == before
+    expect inquiry.post_check(`{"site": ["Leeds"]}`, " ") == 400
+    expect inquiry.adviser.send(Server.desk.one(inquiry.id)) == before
     for (check, kind) in [
       (`{"site": ["Leeds"]}`, DetailKind.site),
       (`{"department": ["Sales"]}`, DetailKind.department),
@@ -235,25 +236,25 @@ test "a check needs listed names or a length in range, and a reason" {
       (`{"service": {"months": 24}}`, DetailKind.service),
       (`{"service": {"years": 40}}`, DetailKind.service),
     ] {
-      expect (check, office.post_check(check)) == (check, 200)
-      office.ann.send(Server.disclosure.decline(1, kind))
+      expect (check, inquiry.post_check(check)) == (check, 200)
+      inquiry.decline(kind)
     }
   })
 }
 
 test "each detail has one open request at most, and closing ends the checks" {
   play_with_lists(() => {
-    (office, in_leeds) = (open_office(), Check.site(["Leeds"]))
-    if each(true, false) { office.check(in_leeds) } else { office.request([:site]) }
-    expect office.check(:site(["York"])) fails e and e.message.contains("already been asked")
-    expect office.request([:site]) fails e and e.message.contains("already been asked")
-    offer = office.checked(two_years)
+    (inquiry, in_leeds) = (ann_asks_among_eight(), Check.site(["Leeds"]))
+    if each(true, false) { inquiry.check(in_leeds) } else { inquiry.request([:site]) }
+    expect inquiry.check(:site(["York"])) fails e and e.message.contains("already been asked")
+    expect inquiry.request([:site]) fails e and e.message.contains("already been asked")
+    offer = inquiry.checked(two_years)
 
-    office.pat.send(Server.desk.set_closed(office.id, Seen.of(3), true))
-    expect office.check(in_leeds) fails e and e.message.contains("closed")
-    office.pat.send(Server.desk.set_closed(office.id, Seen.of(4), false))
-    expect office.ann.send(Server.asking.one(1)).requests.is_empty()
-    expect agree(office.ann, offer) fails e and e.message.contains("no open request")
+    inquiry.adviser.send(Server.desk.set_closed(inquiry.id, Seen.of(3), true))
+    expect inquiry.check(in_leeds) fails e and e.message.contains("closed")
+    inquiry.adviser.send(Server.desk.set_closed(inquiry.id, Seen.of(4), false))
+    expect inquiry.asker.send(Server.asking.one(1)).requests.is_empty()
+    expect agree(inquiry.asker, offer) fails e and e.message.contains("no open request")
   })
 }
 
@@ -275,46 +276,48 @@ test "a clock that's set back to before the asker started leaves them neither an
 
 test "of the requests about one detail that are sent at once, one is saved" {
   play_with_lists(() => {
-    office = open_office()
+    inquiry = ann_asks_among_eight()
     requests = [
-      Server.desk.request_check(office.id, :site(["Leeds"]), "Why"),
-      Server.desk.request_check(office.id, :site(["York"]), "Why"),
-      Server.desk.request_detail(office.id, :site, "Why"),
+      Server.desk.request_check(inquiry.id, :site(["Leeds"]), "Why"),
+      Server.desk.request_check(inquiry.id, :site(["York"]), "Why"),
+      Server.desk.request_detail(inquiry.id, :site, "Why"),
     ]
 
     simulate(only: [], () => {
-      statuses = tasks.map_index(3, i => office.pat.post_call(requests[i]).status())
+      statuses = tasks.map_index(3, i => inquiry.adviser.post_call(requests[i]).status())
       expect statuses.sorted() == [200, 400, 400]
     })
 
-    expect office.ann.send(Server.asking.one(1)).requests.size == 1
+    expect inquiry.asker.send(Server.asking.one(1)).requests.size == 1
   })
 }
 
 test "of two answers that are only safe apart, and are sent at once, one is released" {
   play_with(firm, () => {
-    ann = asked_by("ann")
-    offers = [ann.checked(:site(["Leeds"])), ann.checked(two_years)]
+    inquiry = asked_by("ann")
+    offers = [inquiry.checked(:site(["Leeds"])), inquiry.checked(two_years)]
     simulate(only: [], () => {
       statuses = tasks.map_index(
         2,
-        i => ann.ann.post_call(Server.disclosure.share(1, Seen.of(offers[i]))).status(),
+        i => inquiry.asker.post_call(Server.disclosure.share(1, Seen.of(offers[i]))).status(),
       )
       expect statuses.sorted() == [200, 403]
     })
 
-    expect ann.known().size == 1
+    expect inquiry.known().size == 1
   })
 }
 
 test "an answer that's sent as a colleague leaves is released whole, or refused" {
   play_with(firm, () => {
-    (ann, oli) = (asked_by("ann"), signed_in("oli"))
-    call = Server.disclosure.share(1, Seen.of(ann.checked(perth_or_oban)))
+    (inquiry, oli) = (asked_by("ann"), signed_in("oli"))
+    call = Server.disclosure.share(1, Seen.of(inquiry.checked(perth_or_oban)))
     simulate(only: [], () => {
-      (reply, _) = tasks.all(() => ann.ann.post_call(call), () => oli.send(Server.profile.erase()))
-      on_desk = ann.pat.send(Server.desk.one(ann.id))
-      expect (reply.status(), ann.known().size, on_desk.requested.size) is (200, 1, 0) | (403, 0, 1)
+      (reply, _) =
+        tasks.all(() => inquiry.asker.post_call(call), () => oli.send(Server.profile.erase()))
+      on_desk = inquiry.adviser.send(Server.desk.one(inquiry.id))
+      expect (reply.status(), inquiry.known().size, on_desk.requested.size) is (200, 1, 0)
+        | (403, 0, 1)
     })
   })
 }

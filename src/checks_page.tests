@@ -1,9 +1,8 @@
 // Yes-or-no checks on both sides' screens, against the real server.
 import test_tabs { BrowserTab, css }
 import server/scenarios { becomes_true }
-import ./disclosure
 import ./helpers {
-  adviser, agree, asked_by, enrolled, firm, four_colleagues, in_legal, move_to, offered,
+  adviser, agree, asked_by, enrolled, firm, four_colleagues, in_legal, inquire, move_to, offered,
   perth_or_oban, play_with, signed_in, two_years,
 }
 import ./profile
@@ -18,10 +17,10 @@ fn counts(tab: BrowserTab) -> List<Text> { tab.texts(css(".request .caption stro
 
 test "the asker sees the check, their answer and three crowds, and shares it" {
   play_with(firm, () => {
-    ann = asked_by("ann")
-    ann.share_exact(:department)
-    ann.check(perth_or_oban)
-    tab = ann.ann.open_tab("/questions/1")
+    inquiry = asked_by("ann")
+    inquiry.share_exact(:department)
+    inquiry.check(perth_or_oban)
+    tab = inquiry.asker.open_tab("/questions/1")
     expect tab.texts(css(".request hgroup > *"))
       == ["Is your site Perth or Oban?", "The adviser says: “The rules differ.”"]
     expect tab.texts(css(".answer")) == ["Going by your profile, your answer is no."]
@@ -58,18 +57,18 @@ test "a blocked asker is told which rule blocks them, and can only decline" {
       ),
       ("ann", ["19 people", "17 people", "2 people"], "only 2 people would give the other answer."),
     )
-    office = asked_by(name)
-    office.check(in_legal)
-    tab = office.ann.open_tab("/questions/1")
+    inquiry = asked_by(name)
+    inquiry.check(in_legal)
+    tab = inquiry.asker.open_tab("/questions/1")
     expect counts(tab).join(" ") == shown.join(" ")
     expect tab.has_text(css(".alert"), "Sharing is blocked, because {why}")
     expect tab.texts(css(".request button")) == ["Don't share"]
     tab.click("Don't share my answer about my department")
 
-    office.request([:department])
+    inquiry.request([:department])
     expect becomes_true(15s, () => tab.is_visible("Share your department?"))
-    office.ann.send(Server.disclosure.decline(1, :department))
-    expect office.pat.open_tab("/desk/{office.id}").texts(css(".said"))[1..] == [
+    inquiry.decline(:department)
+    expect inquiry.adviser.open_tab("/desk/{inquiry.id}").texts(css(".said"))[1..] == [
       "pat asked “Is your department Legal?”, saying: “The rules differ.”",
       "The asker didn't answer the check on their department",
       "pat asked for their department: “The rules differ.”",
@@ -80,55 +79,55 @@ test "a blocked asker is told which rule blocks them, and can only decline" {
 
 test "an answer that nobody would give isn't drawn as too small a crowd" {
   play_with(firm, () => {
-    fay = asked_by("fay")
-    fay.check(:service(:months(1)))
-    tab = fay.ann.open_tab("/questions/1")
+    inquiry = asked_by("fay")
+    inquiry.check(:service(:months(1)))
+    tab = inquiry.asker.open_tab("/questions/1")
     expect tab.is_visible("Have you served at least 1 month?")
     expect counts(tab) == ["19 people", "19 people", "0 people"]
     expect tab.count(css(".vacancy, .too-small, .alert")) == 0
     tab.click("Share “yes”")
-    expect fay.known() == ["At least 1 month, as of March 2027"]
+    expect inquiry.known() == ["At least 1 month, as of March 2027"]
   })
 }
 
 test "if a colleague leaves while an answer is on its way, the screen shows it blocked" {
   play_with(firm, () => {
-    (ann, oli) = (asked_by("ann"), signed_in("oli"))
-    ann.share_exact(:department)
-    ann.check(perth_or_oban)
-    tab = ann.ann.open_tab("/questions/1")
+    (inquiry, oli) = (asked_by("ann"), signed_in("oli"))
+    inquiry.share_exact(:department)
+    inquiry.check(perth_or_oban)
+    tab = inquiry.asker.open_tab("/questions/1")
     tab.set_network(:late_request(2s))
     tab.click("Share “no”")
     oli.send(Server.profile.erase())
     refusal = "That wasn't shared, since only one to four people would give the other answer."
     expect becomes_true(15s, () => tab.is_visible(refusal))
     expect becomes_true(15s, () => counts(tab) == ["10 people", "6 people", "4 people"])
-    expect tab.has_text(css(".request .alert"), "blocked") and ann.known() == ["Sales"]
+    expect tab.has_text(css(".request .alert"), "blocked") and inquiry.known() == ["Sales"]
   })
 }
 
 test "if the asker's answer changes on the screen, it's only released once they agree to that" {
   play_with(firm, () => {
-    ann = asked_by("ann")
-    ann.share_exact(:department)
-    ann.check(perth_or_oban)
-    tab = ann.ann.open_tab("/questions/1")
+    inquiry = asked_by("ann")
+    inquiry.share_exact(:department)
+    inquiry.check(perth_or_oban)
+    tab = inquiry.asker.open_tab("/questions/1")
     move_to(signed_in("ann"), "Perth")
     expect becomes_true(15s, () => tab.has_text(css(".answer"), "is yes."))
     expect counts(tab) == ["11 people", "6 people", "5 people"]
     tab.click("Share “yes”")
-    expect ann.known() == ["Sales"]
+    expect inquiry.known() == ["Sales"]
     tab.click("Share “yes”")
-    expect ann.known() == ["Sales", "Site: Perth or Oban"]
+    expect inquiry.known() == ["Sales", "Site: Perth or Oban"]
   })
 }
 
 test "someone who has erased their profile still sees the check, and can only decline" {
   play_with(firm, () => {
-    ann = asked_by("ann")
-    ann.check(two_years)
-    ann.ann.send(Server.profile.erase())
-    tab = ann.ann.open_tab("/questions/1")
+    inquiry = asked_by("ann")
+    inquiry.check(two_years)
+    inquiry.asker.send(Server.profile.erase())
+    tab = inquiry.asker.open_tab("/questions/1")
     expect tab.is_visible("Have you served at least 2 years?")
     expect tab.texts(css(".request button")) == ["Don't share"]
   })
@@ -138,9 +137,9 @@ test "someone who has erased their profile still sees the check, and can only de
 
 test "every answer shows on both sides, and the desk's list and search have them" {
   play_with(firm, () => {
-    ann = asked_by("ann")
+    inquiry = asked_by("ann")
     for check in [perth_or_oban, :service(:months(6)), :site(["Leeds"]), perth_or_oban] {
-      agree(ann.ann, ann.checked(check))
+      agree(inquiry.asker, inquiry.checked(check))
     }
 
     _ = asked_by("ben", "Pension")
@@ -150,8 +149,8 @@ test "every answer shows on both sides, and the desk's list and search have them
       "not Perth or Oban",
       "At least 6 months, as of March 2027",
     ]
-    expect ann.ann.open_tab("/questions/1").texts(css("dd strong")) == known
-    tab = ann.pat.open_tab("/desk/{ann.id}")
+    expect inquiry.asker.open_tab("/questions/1").texts(css("dd strong")) == known
+    tab = inquiry.adviser.open_tab("/desk/{inquiry.id}")
     expect tab.texts(css("dd strong")) == known
     for search in ["not+oban", "6+months+march"] {
       tab.visit("/desk?search=" + search)
@@ -175,8 +174,8 @@ fn send_check(tab: BrowserTab) {
 
 test "an adviser picks names from a list that has no counts, and may ask more afterwards" {
   play_with(firm, () => {
-    ann = asked_by("ann")
-    tab = ann.pat.open_tab("/desk/{ann.id}")
+    inquiry = asked_by("ann")
+    tab = inquiry.adviser.open_tab("/desk/{inquiry.id}")
     tab.click("Check their site")
     send_check(tab)
     expect tab.is_visible("Choose at least one name.")
@@ -186,7 +185,7 @@ test "an adviser picks names from a list that has no counts, and may ask more af
     send_check(tab)
     expect tab.texts(css("dd")) == ["Check Ask", "Requested", "Check Ask"]
 
-    agree(ann.ann, offered(ann.ann, :site))
+    inquiry.share(:site)
     expect becomes_true(
       15s,
       () => tab.texts(css("dd")) == ["Check Ask", "not Perth or Oban", "Check Ask", "Check Ask"],
@@ -194,7 +193,7 @@ test "an adviser picks names from a list that has no counts, and may ask more af
     tab.click("Check their department")
     pick(tab, "department", "Sales")
     send_check(tab)
-    expect offered(ann.ann, :department).detail.text() == "Department: Sales"
+    expect offered(inquiry.asker, :department).detail.text() == "Department: Sales"
     tab.click("Close question")
     expect tab.texts(css("dd")) == ["Not shared", "not Perth or Oban", "Not shared"]
   })
@@ -209,8 +208,8 @@ fn picked_names(tab: BrowserTab) -> List<Text> {
 test "a check isn't sent while a name is typed but not picked, and its form stays as it is" {
   set_time_limit(2m)
   play_with(firm, () => {
-    ann = asked_by("ann")
-    tab = ann.pat.open_tab("/desk/{ann.id}")
+    inquiry = asked_by("ann")
+    tab = inquiry.adviser.open_tab("/desk/{inquiry.id}")
     tab.click("Check their site")
     for (name, key) in [("Leeds", "enter"), ("York", "tab")] {
       tab.type(site_field, name)
@@ -218,7 +217,7 @@ test "a check isn't sent while a name is typed but not picked, and its form stay
     }
 
     send_check(tab)
-    expect ann.ann.send(Server.asking.one(1)).requests.is_empty()
+    expect inquiry.asker.send(Server.asking.one(1)).requests.is_empty()
     expect tab.texts(css("fieldset .field-error"))
       == ["“York” hasn't been picked. Pick a name from the list, or clear what you've typed."]
     expect picked_names(tab) == ["Leeds"] and tab.value(site_field) == "York"
@@ -227,7 +226,7 @@ test "a check isn't sent while a name is typed but not picked, and its form stay
     is_picked = each(true, false)
     if is_picked { pick(tab, "site", "York") } else { tab.type(site_field, "") }
     tab.click("Send check")
-    expect ann.ann.open_tab("/questions/1").texts(css(".request h2"))
+    expect inquiry.asker.open_tab("/questions/1").texts(css(".request h2"))
       == [if is_picked { "Is your site Leeds or York?" } else { "Is your site Leeds?" }]
   })
 }
@@ -252,9 +251,8 @@ test "however its names are entered, a check has just those that its form shows,
 ) {
   set_time_limit(2m)
   play_with(four_colleagues, () => {
-    _ = (enrolled("ann"), adviser("pat"))
-    ann = asked_by("ann")
-    tab = ann.pat.open_tab("/desk/{ann.id}")
+    inquiry = inquire(enrolled("ann"), adviser("pat"))
+    tab = inquiry.adviser.open_tab("/desk/{inquiry.id}")
     tab.click("Check their site")
     tab.type(site_field, "Leeds")
     tab.press("enter")
@@ -272,7 +270,7 @@ test "however its names are entered, a check has just those that its form shows,
     tab.type("Why would it help?", "It varies.")
     (picked, typed) = (picked_names(tab), tab.value(site_field))
     tab.click("Send check")
-    sent = ann.ann.send(Server.asking.one(1)).requests.first()?.check
+    sent = inquiry.asker.send(Server.asking.one(1)).requests.first()?.check
     if picked.is_empty() or not typed.is_blank() {
       expect sent is none and tab.is_visible(css("fieldset .field-error"))
       expect (picked_names(tab), tab.value(site_field)) == (picked, typed)
@@ -284,8 +282,8 @@ test "however its names are entered, a check has just those that its form shows,
 
 test "if a name is removed while the adviser is choosing, the check is refused and its words stay" {
   play_with(firm, () => {
-    ann = asked_by("ann")
-    tab = ann.pat.open_tab("/desk/{ann.id}")
+    inquiry = asked_by("ann")
+    tab = inquiry.adviser.open_tab("/desk/{inquiry.id}")
     tab.click("Check their site")
     pick(tab, "site", "Oban")
     signed_in("admin").send(Server.organization.remove(:sites, "Oban"))
@@ -297,9 +295,9 @@ test "if a name is removed while the adviser is choosing, the check is refused a
 
 test "after a band, an adviser checks a length of service in months or in years" {
   play_with(firm, () => {
-    ben = asked_by("ben")
-    ben.share_exact(:service)
-    tab = ben.pat.open_tab("/desk/{ben.id}")
+    inquiry = asked_by("ben")
+    inquiry.share_exact(:service)
+    tab = inquiry.adviser.open_tab("/desk/{inquiry.id}")
     expect tab.texts(css("dd"))[2..] == ["1–2 years", "Check"]
     (unit, most) = each(("months", 24), ("years", 40))
     tab.click("Check their length of service")

@@ -3,10 +3,9 @@ import calls { Seen }
 import test_tabs { BrowserTab, css }
 import server/scenarios { becomes_true, wait }
 import ./desk { Handler }
-import ./disclosure
 import ./helpers {
-  Office, adviser, agree, ask_about, enrolled, four_colleagues, id_of, offered, open_office,
-  play_with, play_with_lists, signed_in,
+  Inquiry, adviser, ann_asks_among_eight, ask_about, enrolled, four_colleagues, id_of, play_with,
+  play_with_lists, signed_in,
 }
 
 with scenarios, test_tabs
@@ -21,20 +20,21 @@ test "an empty desk says so" {
 
 test "the desk counts, sorts, filters, searches and pages its questions" {
   play_with_lists(() => {
-    id = open_office().id
+    id = ann_asks_among_eight().id
     for subject in ["Stress", "Bonus", "Pension", "Tax", "Car"] {
       wait(24h)
       _ = ask_about(signed_in("bo"), subject, if subject == "Stress" { :health } else { :pay })
     }
 
-    (office, raj) = (Office { ann: signed_in("ann"), pat: signed_in("pat"), id }, adviser("raj"))
-    office.request([:site])
-    agree(office.ann, offered(office.ann, :site))
+    (inquiry, raj) =
+      (Inquiry { asker: signed_in("ann"), adviser: signed_in("pat"), id }, adviser("raj"))
+    inquiry.request([:site])
+    inquiry.share(:site)
     raj.send(Server.desk.set_taken(id_of(raj, "Bonus"), Seen.of(Handler.nobody), true))
     for subject in ["Pension", "Car"] { raj.send(Server.desk.reply(id_of(raj, subject), "Yes.")) }
     raj.send(Server.desk.set_closed(id_of(raj, "Tax"), Seen.of(1), true))
 
-    tab = office.pat.open_tab("/desk")
+    tab = inquiry.adviser.open_tab("/desk")
     expect tab.texts(css("[role=tab]")) == ["To answer 3", "With the asker 2", "Closed 1"]
     expect tab.texts(css("tbody tr:first-child > *"))
       == ["Overtime", "Pay and benefits", "Leeds", "pat", "Mar 1, 2027", "Mar 6, 2027"]
@@ -69,15 +69,15 @@ fn ask_for(tab: BrowserTab, noun: Str) {
 
 test "an adviser asks for details, keeps a note, replies and closes" {
   play_with_lists(() => {
-    office = open_office()
-    tab = office.pat.open_tab("/")
+    inquiry = ann_asks_among_eight()
+    tab = inquiry.adviser.open_tab("/")
     tab.click("Overtime")
     ask_for(tab, "site")
     ask_for(tab, "department")
     expect tab.texts(css("dd")) == ["Requested", "Requested", "Check Ask"]
 
-    agree(office.ann, offered(office.ann, :site))
-    office.ann.send(Server.disclosure.decline(1, :department))
+    inquiry.share(:site)
+    inquiry.decline(:department)
     expect becomes_true(15s, () => tab.texts(css("dd")) == ["Check Ask", "Leeds", "Check Ask"])
     tab.type("New note", "Ask payroll.")
     tab.click("Add note")
@@ -130,9 +130,11 @@ test "the browser asks before a reload loses what an adviser has typed" {
 
 test "two advisers see each other take a question and hand it back" {
   play_with_lists(() => {
-    office = open_office()
-    (pat, raj) =
-      (office.pat.open_tab("/desk/{office.id}"), adviser("raj").open_tab("/desk/{office.id}"))
+    inquiry = ann_asks_among_eight()
+    (pat, raj) = (
+      inquiry.adviser.open_tab("/desk/{inquiry.id}"),
+      adviser("raj").open_tab("/desk/{inquiry.id}"),
+    )
     pat.click("Take it")
     expect becomes_true(15s, () => raj.is_visible("pat has taken this"))
 

@@ -2,7 +2,7 @@
 // test/device.mjs looks in Chromium's.
 import test_tabs { css }
 import server/scenarios
-import ./helpers { open_office, play_with_lists, signed_in }
+import ./helpers { ann_asks_among_eight, play_with_lists, signed_in }
 
 with scenarios, test_tabs
 
@@ -10,7 +10,7 @@ const fields = ":is(input, select, textarea)"
 
 test "no field on an employee's screens, or beside a question on the desk, may be saved" {
   play_with_lists(() => {
-    office = open_office()
+    inquiry = ann_asks_among_eight()
     (name, address, button) = each(
       ("ann", "/questions/new", ""),
       ("ann", "/questions/1", ""),
@@ -21,7 +21,7 @@ test "no field on an employee's screens, or beside a question on the desk, may b
       ("pat", "/desk/ID", "Check their length of service"),
     )
 
-    tab = signed_in(name).open_tab(address.replace("ID", office.id))
+    tab = signed_in(name).open_tab(address.replace("ID", inquiry.id))
     if button != "" { tab.click(button) }
 
     // A field goes by its form, unless it has the attribute itself.

@@ -252,24 +252,28 @@ pub fn id_of(reader: TestClient, subject: Str) -> Text {
   rows[0].id
 }
 
-pub data Office { ann: TestClient, pat: TestClient, id: Text }
+// A question, with the person on each side of it and the desk's id for it.
+pub data Inquiry { asker: TestClient, adviser: TestClient, id: Text }
 
-// Has them ask their first question. The Office's `ann` is whoever asked.
-pub fn asked_by(name: Str, subject: Subject = "Overtime") -> Office {
-  (asker, pat) = (signed_in(name), signed_in("pat"))
+// Has the asker ask it. An Inquiry only shares and counts on its asker's first question.
+pub fn inquire(asker: TestClient, reader: TestClient, subject: Subject = "Overtime") -> Inquiry {
   _ = ask_about(asker, subject)
-  Office { ann: asker, id: id_of(pat, subject), pat }
+  Inquiry { asker, adviser: reader, id: id_of(reader, subject) }
 }
 
-// Ann, who is in Sales in Leeds, has asked a question. Of the eight people enrolled, five are in
-// Sales and six are in Leeds, but only four are in both. All but Hal have served for 3–5 years.
-pub fn open_office() -> Office {
+// For a scene that has this person enrolled, and Pat at the desk.
+pub fn asked_by(name: Str, subject: Subject = "Overtime") -> Inquiry {
+  inquire(signed_in(name), signed_in("pat"), subject)
+}
+
+// Enrolls eight people, and has Ann ask Pat a question. She's in Sales at Leeds. Five are in Sales
+// and six are at Leeds, but only four are in both. All but Hal have served for 3–5 years.
+pub fn ann_asks_among_eight() -> Inquiry {
   (ann, pat) = (enrolled("ann"), adviser("pat"))
   for name in ["bo", "cy", "di"] { _ = enrolled(name) }
   _ = (enrolled("ed", site: "York"), enrolled("flo", "Finance"), enrolled("gus", "Finance"))
   _ = enrolled("hal", "Finance", "York", 2010)
-  _ = ask_about(ann, "Overtime")
-  Office { id: id_of(pat, "Overtime"), ann, pat }
+  inquire(ann, pat)
 }
 
 // ## Requests, and their answers
@@ -278,31 +282,36 @@ pub const perth_or_oban = Check.site(["Perth", "Oban"])
 pub const in_legal = Check.department(["Legal"])
 pub const two_years = Check.service(:years(2))
 
-pub fn Office.request(self, kinds: [DetailKind]) {
+pub fn Inquiry.request(self, kinds: [DetailKind]) {
   for kind in kinds {
-    @pat.send(Server.desk.request_detail(@id, kind, "The rules differ."))
+    @adviser.send(Server.desk.request_detail(@id, kind, "The rules differ."))
   }
 }
 
-pub fn Office.check(self, check: Check) {
-  @pat.send(Server.desk.request_check(@id, check, "The rules differ."))
+pub fn Inquiry.check(self, check: Check) {
+  @adviser.send(Server.desk.request_check(@id, check, "The rules differ."))
 }
 
-pub fn Office.checked(self, check: Check) -> Offer {
+pub fn Inquiry.checked(self, check: Check) -> Offer {
   @check(check)
-  offered(@ann, check.kind())
+  offered(@asker, check.kind())
 }
 
-pub fn Office.share_exact(self, kind: DetailKind) {
+// The asker agrees to what they're offered for the open request about this detail.
+pub fn Inquiry.share(self, kind: DetailKind) { agree(@asker, offered(@asker, kind)) }
+
+pub fn Inquiry.share_exact(self, kind: DetailKind) {
   @request([kind])
-  agree(@ann, offered(@ann, kind))
+  @share(kind)
 }
 
-pub fn Office.known(self) -> List<Text> {
-  @pat.send(Server.desk.one(@id)).conversation.released.map(detail => detail.text())
+pub fn Inquiry.decline(self, kind: DetailKind) { @asker.send(Server.disclosure.decline(1, kind)) }
+
+pub fn Inquiry.known(self) -> List<Text> {
+  @adviser.send(Server.desk.one(@id)).conversation.released.map(detail => detail.text())
 }
 
-pub fn Office.crowd(self) -> Int { @ann.send(Server.asking.one(1)).crowd }
+pub fn Inquiry.crowd(self) -> Int { @asker.send(Server.asking.one(1)).crowd }
 
 pub fn offered(asker: TestClient, kind: DetailKind, number: Int = 1) -> Offer {
   requests = asker.send(Server.asking.one(number)).requests

@@ -4,10 +4,9 @@ import calls { Seen }
 import server/scenarios { TestClient, kill, move_clock, start }
 import ../share/details { Check, DetailKind }
 import ./asking
-import ./disclosure
 import ./helpers {
-  Departure, Office, adviser, agree, ask_about, come_back, depart, enrolled, id_of, invited,
-  offered, play_with_lists, rename_to, set_profile, signed_in,
+  Departure, Inquiry, adviser, agree, come_back, depart, enrolled, inquire, invited, offered,
+  play_with_lists, rename_to, set_profile, signed_in,
 }
 import ./organization { ChoiceList }
 import ./profile { StartYear }
@@ -190,16 +189,15 @@ fn play_steps(steps: [Step], has_strangers: Bool = false) {
       }
     }
 
-    _ = ask_about(signed_in("ann"), "Overtime")
-    id = id_of(adviser("pat"), "Overtime")
+    id = inquire(signed_in("ann"), adviser("pat")).id
 
     for step in steps + DetailKind.all.map(kind => Step.share(kind)) {
       // Sign-ins end as time passes, or when an account is disabled.
-      office = Office { ann: signed_in("ann"), pat: signed_in("pat"), id }
+      inquiry = Inquiry { asker: signed_in("ann"), adviser: signed_in("pat"), id }
       match step {
-        :share(kind) => answer_request(office, edit model, kind, is_willing: true)
-        :decline(kind) => answer_request(office, edit model, kind, is_willing: false)
-        :check(check, is_willing) => answer_check(office, edit model, check, is_willing)
+        :share(kind) => answer_request(inquiry, edit model, kind, is_willing: true)
+        :decline(kind) => answer_request(inquiry, edit model, kind, is_willing: false)
+        :check(check, is_willing) => answer_check(inquiry, edit model, check, is_willing)
         :change(person, kind) => {
           model.employees[Int(person)].change(kind)
           enroll(edit model, person)
@@ -209,7 +207,7 @@ fn play_steps(steps: [Step], has_strangers: Bool = false) {
           come_back(person.name, departure)
           model.employees[Int(person)].is_enrolled = false
         }
-        :close_and_reopen => close_and_reopen(office.ann)
+        :close_and_reopen => close_and_reopen(inquiry.asker)
         :swap_names => {
           for (list, first, second) in pairs {
             rename_to(list, first, "Spare")
@@ -238,38 +236,38 @@ fn enroll(edit model: Model, person: Person) {
   model.employees[Int(person)].is_enrolled = true
 }
 
-fn answer_request(office: Office, edit model: Model, kind: DetailKind, is_willing: Bool) {
+fn answer_request(inquiry: Inquiry, edit model: Model, kind: DetailKind, is_willing: Bool) {
   if model.released.any(it => it.kind == kind and it.check is none) { return }
-  office.request([kind])
+  inquiry.request([kind])
   if not model.employees[Int(Person.ann)].is_enrolled {
-    expect office.ann.send(Server.asking.one(1)).requests[0].offer is none
+    expect inquiry.asker.send(Server.asking.one(1)).requests[0].offer is none
     enroll(edit model, :ann)
   }
 
   answer = model.employees[Int(Person.ann)].answer(kind, model.month)
   revealed = model.released + [Release { kind, month: model.month, answer }]
-  offer = offered(office.ann, kind)
-  expect office.ann.send(Server.asking.one(1)).crowd == model.crowd(model.released)
+  offer = offered(inquiry.asker, kind)
+  expect inquiry.asker.send(Server.asking.one(1)).crowd == model.crowd(model.released)
   expect offer.detail.text() == model.reworded(answer) and offer.crowd == model.crowd(revealed)
 
   if is_willing and model.crowd(revealed) >= 5 {
-    agree(office.ann, offer)
+    agree(inquiry.asker, offer)
     model.released = revealed
   } else {
     if is_willing {
-      expect agree(office.ann, offer) fails e and e.message.contains("fewer than five")
+      expect agree(inquiry.asker, offer) fails e and e.message.contains("fewer than five")
     }
 
-    office.ann.send(Server.disclosure.decline(1, kind))
+    inquiry.decline(kind)
   }
 
-  expect office.known() == model.released.map(it => model.reworded(it.answer))
+  expect inquiry.known() == model.released.map(it => model.reworded(it.answer))
 }
 
-fn answer_check(office: Office, edit model: Model, check: YesOrNo, is_willing: Bool) {
+fn answer_check(inquiry: Inquiry, edit model: Model, check: YesOrNo, is_willing: Bool) {
   kind = check.sent(model).kind()
   if kind is not :service and model.released.any(it => it.kind == kind and it.check is none) {
-    expect office.check(check.sent(model)) fails e and e.message.contains("already shared")
+    expect inquiry.check(check.sent(model)) fails e and e.message.contains("already shared")
     return
   }
 
@@ -278,23 +276,23 @@ fn answer_check(office: Office, edit model: Model, check: YesOrNo, is_willing: B
   revealed = model.released + [Release { kind, check, month: model.month, answer }]
   alike = model.crowd(revealed)
   others = model.crowd(model.released) - alike
-  offer = office.checked(check.sent(model))
+  offer = inquiry.checked(check.sent(model))
   expect (offer.detail.text(), offer.crowd, offer.others)
     == (model.reworded(answer), alike, some(others))
 
   if is_willing and alike >= 5 and not 1 <= others <= 4 {
-    agree(office.ann, offer)
+    agree(inquiry.asker, offer)
     model.released = revealed
   } else {
     if is_willing {
       why = if alike < 5 { "fewer than five" } else { "the other answer" }
-      expect agree(office.ann, offer) fails e and e.message.contains(why)
+      expect agree(inquiry.asker, offer) fails e and e.message.contains(why)
     }
 
-    office.ann.send(Server.disclosure.decline(1, kind))
+    inquiry.decline(kind)
   }
 
-  expect office.known() == model.released.map(it => model.reworded(it.answer))
+  expect inquiry.known() == model.released.map(it => model.reworded(it.answer))
 }
 
 fn close_and_reopen(asker: TestClient) {

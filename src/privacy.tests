@@ -8,8 +8,8 @@ import ./asking { NewQuestion }
 import ./desk { Handler }
 import ./disclosure
 import ./helpers {
-  Office, adviser, agree, ask_about, enrolled, four_colleagues, id_of, invited, offered,
-  open_office, opened_on, play_with, play_with_lists, profile_change, set_profile, signed_in,
+  Inquiry, adviser, agree, ann_asks_among_eight, ask_about, enrolled, four_colleagues, id_of,
+  invited, offered, opened_on, play_with, play_with_lists, profile_change, set_profile, signed_in,
   try_to_answer, try_to_rename,
 }
 import ./organization
@@ -50,10 +50,10 @@ test "the office can't tell who asked a question, or whether two share an author
 // Takes a new question through all that an asker can do, and returns the last reply.
 fn converse(asker: TestClient, replier: TestClient, subject: Subject) -> Reply {
   (number, id) = (ask_about(asker, subject), id_of(replier, subject))
-  office = Office { ann: asker, pat: replier, id }
-  office.check(:site(["Leeds", "York"]))
+  inquiry = Inquiry { asker: asker, adviser: replier, id }
+  inquiry.check(:site(["Leeds", "York"]))
   agree(asker, offered(asker, :site, number), number)
-  office.request([:site, :service, :department])
+  inquiry.request([:site, :service, :department])
   asker.send(Server.asking.mark_read(number, 6))
   agree(asker, offered(asker, :site, number), number)
   agree(asker, offered(asker, :service, number), number)
@@ -69,34 +69,39 @@ test "the office can't tell who shared, declined, followed up, closed or reopene
   set_time_limit(5m)
   two_worlds.run(play_with_lists, worlds => {
     // Ivy has Ann's site and band, but another department and start, and no earlier question.
-    (office, ivy, raj) = (open_office(), enrolled("ivy", "Finance", year: 2022), adviser("raj"))
+    (inquiry, ivy, raj) =
+      (ann_asks_among_eight(), enrolled("ivy", "Finance", year: 2022), adviser("raj"))
     _ = worlds.secretly_either(
-      owner: office.ann,
-      outsiders: [copy office.pat, signed_in("admin")],
-      () => converse(office.ann, raj, "Pension"),
+      owner: inquiry.asker,
+      outsiders: [copy inquiry.adviser, signed_in("admin")],
+      () => converse(inquiry.asker, raj, "Pension"),
       () => converse(ivy, raj, "Pension"),
     )
-    take_and_close(office.pat, id_of(office.pat, "Pension"))
+    take_and_close(inquiry.adviser, id_of(inquiry.adviser, "Pension"))
   })
 }
 
 test "the office can't tell what's in a profile, or a blocked detail from one that's declined" {
   set_time_limit(5m)
   two_worlds.run(play_with_lists, worlds => {
-    office = open_office()
+    inquiry = ann_asks_among_eight()
     _ = worlds.secretly_either(
-      owner: office.ann,
-      outsiders: [copy office.pat, signed_in("admin")],
-      () => office.ann.post_call(profile_change(office.ann, "Sales", "Leeds", 2023, month: 1)),
-      () => office.ann.post_call(profile_change(office.ann, "Finance", "Leeds", 2026, month: 1)),
+      owner: inquiry.asker,
+      outsiders: [copy inquiry.adviser, signed_in("admin")],
+      () => inquiry.asker.post_call(
+        profile_change(inquiry.asker, "Sales", "Leeds", 2023, month: 1)
+      ),
+      () => inquiry.asker.post_call(
+        profile_change(inquiry.asker, "Finance", "Leeds", 2026, month: 1)
+      ),
     )
 
     // Her length of service fits six people in the first world, and only her in the second.
-    office.request([:site, :service])
-    agree(office.ann, offered(office.ann, :site))
-    office.ann.send(Server.disclosure.decline(1, :service))
-    take_and_close(office.pat, office.id)
-    for outsider in [copy office.pat, signed_in("admin")] { try_to_rename(outsider) }
+    inquiry.request([:site, :service])
+    inquiry.share(:site)
+    inquiry.decline(:service)
+    take_and_close(inquiry.adviser, inquiry.id)
+    for outsider in [copy inquiry.adviser, signed_in("admin")] { try_to_rename(outsider) }
   })
 }
 
@@ -104,46 +109,50 @@ test "the office can't tell a check's answer, or whether it's blocked, unless it
   set_time_limit(5m)
   secret = each("her answer", "the other crowd")
   two_worlds.run(play_with_lists, worlds => {
-    (office, ivy) = (open_office(), enrolled("ivy"))
+    (inquiry, ivy) = (ann_asks_among_eight(), enrolled("ivy"))
     _ = enrolled("jo", "Finance", "York")
 
     // Six are in Sales and four aren't, which blocks Ann. If she or Ivy moves, it's five and five.
-    mover = if secret == "her answer" { copy office.ann } else { ivy }
+    mover = if secret == "her answer" { copy inquiry.asker } else { ivy }
     _ = worlds.secretly_either(
       owner: mover,
-      outsiders: [copy office.pat, signed_in("admin")],
+      outsiders: [copy inquiry.adviser, signed_in("admin")],
       () => mover.post_call(profile_change(mover, "Sales", "Leeds", 2023, month: 1)),
       () => mover.post_call(profile_change(mover, "Finance", "Leeds", 2023, month: 1)),
     )
 
-    office.check(:department(["Sales"]))
-    office.ann.send(Server.disclosure.decline(1, :department))
-    office.check(:department(["Sales"]))
-    agree(office.ann, office.checked(:site(["Leeds", "York"])))
-    take_and_close(office.pat, office.id)
-    for outsider in [copy office.pat, signed_in("admin")] { try_to_rename(outsider) }
+    inquiry.check(:department(["Sales"]))
+    inquiry.decline(:department)
+    inquiry.check(:department(["Sales"]))
+    agree(inquiry.asker, inquiry.checked(:site(["Leeds", "York"])))
+    take_and_close(inquiry.adviser, inquiry.id)
+    for outsider in [copy inquiry.adviser, signed_in("admin")] { try_to_rename(outsider) }
   })
 }
 
 test "renaming doesn't tell the office who has a name, or whether anyone kept a removed one" {
   set_time_limit(5m)
   two_worlds.run(play_with_lists, worlds => {
-    (office, admin) = (open_office(), signed_in("admin"))
+    (inquiry, admin) = (ann_asks_among_eight(), signed_in("admin"))
     admin.send(Server.organization.add(:departments, "Legal"))
     _ = worlds.secretly_either(
-      owner: office.ann,
-      outsiders: [copy office.pat, copy admin],
-      () => office.ann.post_call(profile_change(office.ann, "Sales", "Leeds", 2023, month: 1)),
-      () => office.ann.post_call(profile_change(office.ann, "Legal", "Leeds", 2023, month: 1)),
+      owner: inquiry.asker,
+      outsiders: [copy inquiry.adviser, copy admin],
+      () => inquiry.asker.post_call(
+        profile_change(inquiry.asker, "Sales", "Leeds", 2023, month: 1)
+      ),
+      () => inquiry.asker.post_call(
+        profile_change(inquiry.asker, "Legal", "Leeds", 2023, month: 1)
+      ),
     )
 
-    office.check(:department(["Sales", "Legal"]))
+    inquiry.check(:department(["Sales", "Legal"]))
     admin.send(Server.organization.remove(:departments, "Legal"))
     sales = opened_on(admin, :departments, "Sales")
     admin.send(Server.organization.rename(:departments, sales, "Legal"))
-    office.share_exact(:site)
-    take_and_close(office.pat, office.id)
-    for outsider in [copy office.pat, copy admin] { try_to_answer(outsider, 403) }
+    inquiry.share_exact(:site)
+    take_and_close(inquiry.adviser, inquiry.id)
+    for outsider in [copy inquiry.adviser, copy admin] { try_to_answer(outsider, 403) }
   })
 }
 
@@ -196,43 +205,43 @@ test "the office can't tell whether a reply has been read" {
 test "an employee can't tell that a colleague has asked anything" {
   set_time_limit(5m)
   two_worlds.run(play_with_lists, worlds => {
-    (office, bo) = (open_office(), signed_in("bo"))
+    (inquiry, bo) = (ann_asks_among_eight(), signed_in("bo"))
     _ = worlds.secretly(
       owner: bo,
-      outsiders: [copy office.ann],
-      () => converse(bo, office.pat, "Bonus"),
+      outsiders: [copy inquiry.asker],
+      () => converse(bo, inquiry.adviser, "Bonus"),
     )
-    _ = converse(office.ann, office.pat, "Pension")
-    set_profile(office.ann, "Sales", "York", 2023)
+    _ = converse(inquiry.asker, inquiry.adviser, "Pension")
+    set_profile(inquiry.asker, "Sales", "York", 2023)
   })
 }
 
 test "only advisers can tell that there's a desk note" {
   set_time_limit(5m)
   two_worlds.run(play_with_lists, worlds => {
-    office = open_office()
+    inquiry = ann_asks_among_eight()
     _ = worlds.secretly(
-      owner: office.pat,
-      outsiders: [copy office.ann, signed_in("admin")],
-      () => office.pat.post_call(Server.desk.add_note(office.id, "Ask payroll.")),
+      owner: inquiry.adviser,
+      outsiders: [copy inquiry.asker, signed_in("admin")],
+      () => inquiry.adviser.post_call(Server.desk.add_note(inquiry.id, "Ask payroll.")),
     )
-    office.request([:site])
-    agree(office.ann, offered(office.ann, :site))
-    office.ann.send(Server.asking.set_closed(1, Seen.of(3), true))
-    for outsider in [copy office.ann, signed_in("admin")] {
-      expect outsider.post_call(Server.desk.set_taken(office.id, Seen.of(Handler.me), false))
+    inquiry.request([:site])
+    inquiry.share(:site)
+    inquiry.asker.send(Server.asking.set_closed(1, Seen.of(3), true))
+    for outsider in [copy inquiry.asker, signed_in("admin")] {
+      expect outsider.post_call(Server.desk.set_taken(inquiry.id, Seen.of(Handler.me), false))
           .status()
         == 403
     }
 
-    set_profile(office.ann, "Sales", "York", 2023)
-    for outsider in [copy office.ann, signed_in("admin")] { try_to_rename(outsider) }
+    set_profile(inquiry.asker, "Sales", "York", 2023)
+    for outsider in [copy inquiry.asker, signed_in("admin")] { try_to_rename(outsider) }
   })
 }
 
 test "an employee's questions leave nothing in the log, and nobody is mailed about them" {
   play_with_lists(() => {
-    (office, joining) = (open_office(), checkpoint())
+    (inquiry, joining) = (ann_asks_among_eight(), checkpoint())
     (ivy, ivy_id) = invited("ivy")
     scenarios.wait(5m)
 
@@ -242,25 +251,25 @@ test "an employee's questions leave nothing in the log, and nobody is mailed abo
 
     since = checkpoint()
     set_profile(ivy, "Finance", "Leeds", 2023)
-    _ = converse(ivy, office.pat, "Pension")
-    id = id_of(office.pat, "Pension")
-    office.pat.send(Server.desk.reply(id, "It vests in June."))
-    office.pat.send(Server.desk.add_note(id, "Ask payroll."))
+    _ = converse(ivy, inquiry.adviser, "Pension")
+    id = id_of(inquiry.adviser, "Pension")
+    inquiry.adviser.send(Server.desk.reply(id, "It vests in June."))
+    inquiry.adviser.send(Server.desk.add_note(id, "Ask payroll."))
     expect ivy.send(Server.asking.mine())[0].has_news
     ivy.send(Server.asking.mark_read(1, ivy.send(Server.asking.one(1)).conversation.lines.size))
 
     // A call that fails is the likeliest to be logged.
-    office.pat.send(Server.desk.request_detail(id, :department, "It varies."))
+    inquiry.adviser.send(Server.desk.request_detail(id, :department, "It varies."))
     expect agree(ivy, offered(ivy, :department)) fails e and e.message.contains("fewer than five")
     ivy.send(Server.disclosure.decline(1, :department))
-    office.pat.send(Server.desk.request_check(id, :department(["Finance"]), "It varies."))
+    inquiry.adviser.send(Server.desk.request_check(id, :department(["Finance"]), "It varies."))
     expect agree(ivy, offered(ivy, :department)) fails e and e.message.contains("fewer than five")
     expect ivy.post("/_calls/asking/write", `{"number":1,"message":" "}`).status() == 400
     scenarios.set_disk_fault(:full)
     expect ivy.post_call(Server.asking.write(1, "I'd rather not say.")).status() == 507
     scenarios.set_disk_fault(:ok)
     scenarios.wait(1m)
-    take_and_close(office.pat, id)
+    take_and_close(inquiry.adviser, id)
     expect ivy.send(Server.asking.write(1, "I'd rather not say.")) fails e and e.kind is :invalid
     ivy.send(Server.profile.erase())
     scenarios.wait(5m)

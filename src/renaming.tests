@@ -49,27 +49,27 @@ test "a renamed department keeps its people, and newcomers join them by its new 
 
 test "an open request for the exact site offers its new name, and the desk is shown that" {
   play_with(two_teams, () => {
-    office = asked_by("ann")
-    office.request([:site])
-    before = offered(office.ann, :site)
+    inquiry = asked_by("ann")
+    inquiry.request([:site])
+    before = offered(inquiry.asker, :site)
     rename_to(:sites, "Leeds", "Leeds Central")
-    expect agree(office.ann, before) fails e and e.code == "changed_elsewhere"
-    offer = offered(office.ann, :site)
+    expect agree(inquiry.asker, before) fails e and e.code == "changed_elsewhere"
+    offer = offered(inquiry.asker, :site)
     expect (offer.detail.text(), offer.crowd) == ("Leeds Central", 6)
-    agree(office.ann, offer)
-    expect office.known() == ["Leeds Central"]
+    agree(inquiry.asker, offer)
+    expect inquiry.known() == ["Leeds Central"]
   })
 }
 
 test "a check has to use the new name" {
   play_with(two_teams, () => {
     rename_to(:sites, "York", "Selby")
-    office = asked_by("fay")
-    expect office.check(:site(["York"])) fails e and e.message == "“York” isn't listed."
-    offer = office.checked(:site(["Selby"]))
+    inquiry = asked_by("fay")
+    expect inquiry.check(:site(["York"])) fails e and e.message == "“York” isn't listed."
+    offer = inquiry.checked(:site(["Selby"]))
     expect (offer.detail, offer.crowd, offer.others) == (:site_in(["Selby"], true), 5, some(6))
-    agree(office.ann, offer)
-    expect office.known() == ["Site: Selby"]
+    agree(inquiry.asker, offer)
+    expect inquiry.known() == ["Site: Selby"]
   })
 }
 
@@ -250,21 +250,22 @@ test "of two renames that clash and are sent at once, one is saved" {
 
 test "enrolling or sharing just as a department is renamed goes with it, or is refused" {
   play_with(two_teams, () => {
-    (admin, office, (newcomer, _)) = (signed_in("admin"), asked_by("ann"), invited("new"))
-    office.request([:department])
+    (admin, inquiry, (newcomer, _)) = (signed_in("admin"), asked_by("ann"), invited("new"))
+    inquiry.request([:department])
     enrolling = profile_change(newcomer, "Sales", "Leeds", 2020, month: 1)
-    sharing = Server.disclosure.share(1, Seen.of(offered(office.ann, :department)))
+    sharing = Server.disclosure.share(1, Seen.of(offered(inquiry.asker, :department)))
     renaming =
       Server.organization.rename(:departments, opened_on(admin, :departments, "Sales"), "Trade")
     simulate(only: [], () => {
       statuses = tasks.map_index(3, i => match i {
         0 => newcomer.post_call(enrolling).status()
-        1 => office.ann.post_call(sharing).status()
+        1 => inquiry.asker.post_call(sharing).status()
         else => admin.post_call(renaming).status()
       })
 
-      expect (statuses[0], office.ann.send(Server.profile.crowds())[0].size) is (200, 7) | (400, 6)
-      expect (statuses[1], office.known().join("")) is (200, "Trade") | (400, "")
+      expect (statuses[0], inquiry.asker.send(Server.profile.crowds())[0].size) is (200, 7)
+        | (400, 6)
+      expect (statuses[1], inquiry.known().join("")) is (200, "Trade") | (400, "")
       expect statuses[2] == 200
     })
   })

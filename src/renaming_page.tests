@@ -87,11 +87,11 @@ test "a profile that's being edited follows a rename, and doesn't move to the ol
 
 test "what was asked and shared before a rename goes by the new names, with the same crowds" {
   play_with(two_teams, () => {
-    office = asked_by("ann")
-    office.share_exact(:department)
-    agree(office.ann, office.checked(:site(["York"])))
-    office.check(:site(["York", "Leeds"]))
-    stale = offered(office.ann, :site)
+    inquiry = asked_by("ann")
+    inquiry.share_exact(:department)
+    agree(inquiry.asker, inquiry.checked(:site(["York"])))
+    inquiry.check(:site(["York", "Leeds"]))
+    stale = offered(inquiry.asker, :site)
 
     // The sites swap names, and someone else is now in Sales.
     rename_to(:departments, "Sales", "Commercial")
@@ -99,9 +99,9 @@ test "what was asked and shared before a rename goes by the new names, with the 
     rename_to(:sites, "York", "Selby")
     rename_to(:sites, "Leeds", "York")
     _ = enrolled("new", "Sales", "York")
-    expect agree(office.ann, stale) fails e and e.message.contains("a name in it has changed")
+    expect agree(inquiry.asker, stale) fails e and e.message.contains("a name in it has changed")
 
-    tab = office.ann.open_tab("/questions/1")
+    tab = inquiry.asker.open_tab("/questions/1")
     expect tab.texts(css(".request h2")) == ["Is your site Selby or York?"]
     expect tab.texts(css(".request .caption")) == [
       "Commercial + Site: not Selby 6 people",
@@ -112,10 +112,10 @@ test "what was asked and shared before a rename goes by the new names, with the 
     tab.click("Share “yes”")
     tab.type("Add a message", "I'm in Commercial, at York.")
     expect tab.has_text(css(".alert"), "You've written “York”, which")
-    expect office.ann.open_tab("/questions")
+    expect inquiry.asker.open_tab("/questions")
       .has_text(css("li small"), "Shared Commercial + Site: not Selby + Site: Selby or York")
 
-    desk = office.pat.open_tab("/desk/{office.id}")
+    desk = inquiry.adviser.open_tab("/desk/{inquiry.id}")
     expect desk.texts(css("dd strong")) == ["Commercial", "not Selby", "Selby or York"]
     expect desk.texts(css(".said"))[2..] == [
       "The asker shared their department: Commercial",
