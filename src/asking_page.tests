@@ -1,12 +1,13 @@
 // An employee's screens, against the real server.
 import calls { Seen }
 import test_tabs { BrowserTab, css }
-import server/scenarios { becomes_true, wait }
+import server/scenarios { TestClient, becomes_true, wait }
 import ./asking
 import ./desk
 import ./helpers {
-  Departure, adviser, ann_asks_among_eight, ask_about, depart, enrolled, events_of, four_colleagues,
-  id_of, invited, play_with, play_with_lists, sign_in_by_form, signed_in,
+  Departure, Inquiry, adviser, ann_asks_among_eight, ann_asks_three, ask_about, come_back, depart,
+  enrolled, events_of, four_colleagues, id_of, invited, play_with, play_with_lists, sign_in_by_form,
+  signed_in, two_teams,
 }
 import ./profile
 
@@ -198,6 +199,58 @@ test "a reply that comes after she has left is new, until she returns by Back" {
     expect becomes_true(15s, () => tab.is_visible("New"))
     tab.back()
     expect becomes_true(15s, () => not inquiry.asker.send(Server.asking.one(1)).has_news)
+  })
+}
+
+fn subjects_with_news(asker: TestClient) -> List<Text> {
+  asker.send(Server.asking.mine()).filter(it => it.has_news).map(it => it.subject).sorted()
+}
+
+test "a screen that comes back by itself with her role marks nothing as read" {
+  play_with(two_teams, () => {
+    Inquiry { asker: ann, adviser: pat, id } = ann_asks_three()
+    pat.send(Server.desk.reply(id_of(pat, "Stress"), "Take some leave."))
+    tab = ann.open_tab("/questions/1")
+    pat.send(Server.desk.reply(id, "It's paid monthly."))
+    expect becomes_true(15s, () => tab.is_visible("It's paid monthly."))
+
+    depart("ann", :made_adviser)
+    expect becomes_true(15s, () => tab.has_text(css("h1"), "only for employees"))
+    if each(false, true) { tab.reload() }
+    come_back("ann", :made_adviser)
+    expect becomes_true(15s, () => tab.is_visible("It's paid monthly."))
+    expect subjects_with_news(ann) == ["Overtime", "Stress"]
+
+    tab.click("Your questions")
+    expect subjects_with_news(ann) == ["Stress"] and tab.texts(css(".news strong")) == ["Stress"]
+  })
+}
+
+test "a save that's refused marks nothing as read" {
+  play_with_lists(() => {
+    (inquiry, bo) = (ann_asks_among_eight(), signed_in("bo"))
+    tab = inquiry.asker.open_tab("/questions/1")
+    inquiry.request([:department])
+    wait(5s)
+    tab.set_network(:late_request(2s))
+    tab.click("Share “Sales”")
+    bo.send(Server.profile.erase())
+    wait(15s)
+    expect tab.screen().contains("That wasn't shared")
+    expect subjects_with_news(inquiry.asker) == ["Overtime"]
+  })
+}
+
+test "a question that isn't hers leads back to her list, where opening one marks it as read" {
+  play_with(two_teams, () => {
+    Inquiry { asker: ann, adviser: pat, id } = ann_asks_three()
+    pat.send(Server.desk.reply(id, "It's paid monthly."))
+    tab = ann.open_tab("/questions/9")
+    expect tab.is_visible("You have no such question.")
+    tab.click("Back to the start")
+    expect tab.address() == "/questions" and tab.count(css("li strong")) == 3
+    tab.click(css("li strong", text: "Overtime"))
+    expect subjects_with_news(ann).is_empty()
   })
 }
 

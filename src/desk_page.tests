@@ -2,10 +2,12 @@
 import calls { Seen }
 import test_tabs { BrowserTab, css }
 import server/scenarios { becomes_true, wait }
+import ../share/details { DetailKind }
+import ./asking
 import ./desk { Handler }
 import ./helpers {
-  Inquiry, adviser, ann_asks_among_eight, ask_about, enrolled, four_colleagues, id_of, play_with,
-  play_with_lists, signed_in,
+  Inquiry, adviser, agree, ann_asks_among_eight, ann_asks_three, ask_about, enrolled,
+  four_colleagues, id_of, play_with, play_with_lists, signed_in, two_teams, two_years,
 }
 
 with scenarios, test_tabs
@@ -57,6 +59,72 @@ test "the desk counts, sorts, filters, searches and pages its questions" {
     ] {
       tab.visit("/desk?" + query)
       expect (query, subjects(tab).join(" ")) == (query, expected)
+    }
+  })
+}
+
+test "sorted by topic, the desk's list goes by the topics' labels" {
+  play_with(two_teams, () => {
+    tab = ann_asks_three().adviser.open_tab("/desk")
+    tab.click(css("th button", text: "Topic"))
+    expect subjects(tab) == ["Promotion", "Stress", "Overtime"]
+    tab.click(css("th button", text: "Topic"))
+    expect subjects(tab) == ["Overtime", "Stress", "Promotion"]
+  })
+}
+
+test "the desk's list separates what's shared by commas, or by semicolons once there's an answer" {
+  play_with(two_teams, () => {
+    overtime = ann_asks_three()
+    for kind in [DetailKind.site, :department] { overtime.share_exact(kind) }
+    tab = overtime.adviser.open_tab("/desk")
+    expect tab.is_visible("Leeds, Sales")
+
+    agree(overtime.asker, overtime.checked(two_years))
+    tab.reload()
+    expect tab.is_visible("Leeds; Sales; At least 2 years, as of March 2027")
+  })
+}
+
+test "a desk note leaves a question to be answered, untaken, and with no news for its asker" {
+  play_with(two_teams, () => {
+    overtime = ann_asks_three()
+    tab = overtime.adviser.open_tab("/desk")
+    tab.click("Stress")
+    tab.type("New note", "Ask payroll.")
+    tab.click("Add note")
+    expect tab.is_visible("Ask payroll.") and tab.is_visible("Nobody has taken this")
+    tab.click("All questions")
+    expect tab.is_visible("To answer 3") and subjects(tab).has("Stress")
+    expect overtime.asker.open_tab("/questions").texts(css("li .badge"))
+      == List.filled(3, "Waiting for an adviser")
+  })
+}
+
+test "the form for a request or a check refuses a long reason, and Cancel requests nothing" {
+  play_with(two_teams, () => {
+    overtime = ann_asks_three()
+    (button, focused, send) = each(
+      ("Ask for their site", "Why would it help?", "Send request"),
+      ("Check their length of service", "Served at least", "Send check"),
+    )
+
+    tab = overtime.adviser.open_tab("/desk/{overtime.id}")
+    for length in [301, 300] {
+      tab.click(button)
+      expect tab.is_focused(focused)
+      if send == "Send check" { tab.type("Served at least", "2") }
+      tab.type("Why would it help?", "a".repeat(length))
+      tab.click(send)
+      if length == 301 {
+        expect tab.is_visible("Say why it would help, in up to 300 characters.")
+        expect tab.value("Why would it help?") == "a".repeat(301)
+        tab.click("Cancel")
+      }
+
+      expect tab.count(css("dialog")) == 0 and tab.browser_messages().is_empty()
+      requests = overtime.asker.send(Server.asking.one(1)).requests
+      expect requests.map(it => it.reason) == if length == 301 { [] } else { ["a".repeat(300)] }
     }
   })
 }

@@ -41,8 +41,8 @@ pub const four_colleagues = Cast {
 // Six are in Sales at Leeds, and five are in Finance at York.
 pub const two_teams = Cast {
   teams: [
-    Team { names: "ann al amy abe ada art", year: 2020, month: 1 },
-    Team { names: "fay flo fin fi fox", department: "Finance", site: "York", year: 2020, month: 1 },
+    Team { names: "ann al amy abe ada art", year: 2000, month: 1 },
+    Team { names: "fay flo fin fi fox", department: "Finance", site: "York", year: 2000, month: 1 },
   ],
   advisers: ["pat"],
 }
@@ -264,6 +264,13 @@ pub fn inquire(asker: TestClient, reader: TestClient, subject: Subject = "Overti
 // For a scene that has this person enrolled, and Pat at the desk.
 pub fn asked_by(name: Str, subject: Subject = "Overtime") -> Inquiry {
   inquire(signed_in(name), signed_in("pat"), subject)
+}
+
+// Has Ann ask about Overtime, Stress and Promotion, and returns the first.
+pub fn ann_asks_three() -> Inquiry {
+  overtime = asked_by("ann")
+  _ = (ask_about(overtime.asker, "Stress", :health), ask_about(overtime.asker, "Promotion", :career))
+  overtime
 }
 
 // Enrolls eight people, and has Ann ask Pat a question. She's in Sales at Leeds. Five are in Sales

@@ -1,9 +1,14 @@
 import tasks
 import test_tabs { css }
 import server/scenarios { TestClient, checkpoint }
-import ./helpers { accept, account_id, invited, mailed_code, send_invitation, signed_in }
+import ./account { Me }
+import ./helpers {
+  accept, account_id, depart, invited, mailed_code, play_with, send_invitation, signed_in,
+  two_teams,
+}
 import ./main { play }
 import ./people
+import ./profile
 import ./roles { Role }
 
 test "an admin invites someone as an administrator, demotes them, and disables them"
@@ -47,6 +52,25 @@ test "an admin pastes in many addresses, and each newcomer is invited once"
       "Maria Lopez", "maria.lopez@example.com", "Employee", "Invited",
       "pat", "pat@example.com", "Adviser", "Active",
     ]
+  })
+}
+
+test "an admin invites an adviser again, and enables someone's account" with scenarios, test_tabs {
+  play_with(two_teams, () => {
+    (admin, first) = (signed_in("admin"), checkpoint())
+    admin.send(Server.people.invite("Raj Rao", "raj@example.com", :adviser))
+    first_code = mailed_code("raj", first)
+    depart("fay", :disabled)
+
+    (tab, second) = (admin.open_tab("/people"), checkpoint())
+    for step in ["Manage raj@example.com", "Invite again"] { tab.click(step) }
+    expect tab.is_visible("A new link is on its way.")
+    second_code = mailed_code("raj", second)
+    expect not accept(first_code) and accept(second_code)
+    expect signed_in("raj").send(Server.account.me()) == Me { name: "Raj Rao", role: :adviser }
+
+    for step in ["Manage fay@example.com", "Enable account"] { tab.click(step) }
+    expect signed_in("fay").send(Server.profile.mine()).answers is none
   })
 }
 

@@ -199,6 +199,29 @@ test "taking the name of a removed department doesn't join the two" {
   })
 }
 
+test "a removal, two renames and a fresh listing outlast a restart, and the mark can go again" {
+  play_with(two_teams, () => {
+    add_department("Legal")
+    for name in ["lee", "liv"] { _ = enrolled(name, "Legal") }
+    remove_department("Legal")
+    rename_to(:departments, "Finance", "Legal")
+    rename_to(:departments, "Sales", "Commercial")
+    add_department("Sales")
+    _ = enrolled("new", "Sales")
+    kill()
+    start([])
+    expect ["ann", "fay", "lee", "new"].map(place_of) == [
+      "Commercial (6), Leeds (9)",
+      "Legal (5), York (5)",
+      "Legal (former) (2), Leeds (9)",
+      "Sales (1), Leeds (9)",
+    ]
+
+    rename_to(:departments, "Legal", "Finance")
+    expect ["fay", "lee"].map(place_of) == ["Finance (5), York (5)", "Legal (2), Leeds (9)"]
+  })
+}
+
 test "no name can be added or given that ends in the mark of a removed one" {
   play_with(firm, () => {
     remove_department("Legal")
