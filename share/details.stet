@@ -18,9 +18,6 @@ pub table Band  | label: Str {
   ten_or_more   | "10 years or more"
 }
 
-// This follows the name of a removed department or site, if another has been renamed to it.
-pub const former_mark = " (former)"
-
 pub type Names = List<Text> where not it.is_empty(), "Choose at least one name."
 pub type Months = Int where 1 <= it <= 24, "Enter 1 to 24 whole months."
 pub type Years = Int where 1 <= it <= 40, "Enter 1 to 40 whole years."

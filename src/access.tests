@@ -7,7 +7,11 @@ import ../share/details { DetailKind }
 import ./asking
 import ./desk
 import ./disclosure
-import ./helpers { Cast, Team, account_id, adviser, agree, ann_asks_among_eight, ask_about, enrolled, id_of, inquire, invited, offered, play_with, play_with_lists, rename_to, set_profile, signed_in, try_to_answer, try_to_rename }
+import ./helpers {
+  Cast, Team, account_id, adviser, agree, ann_asks_among_eight, ask_about, enrolled, id_of, inquire,
+  invited, offered, play_with, play_with_lists, rename_to, set_profile, signed_in, try_to_answer,
+  try_to_rename,
+}
 import ./organization { ChoiceName }
 import ./people
 import ./roles { Role }

@@ -2,7 +2,10 @@ import tasks
 import extra/data_table { Query }
 import server/scenarios { wait }
 import ./desk
-import ./helpers { adviser, ann_asks_among_eight, ask_about, enrolled, events_of, four_colleagues, id_of, invited, play_with, play_with_lists, set_profile, signed_in }
+import ./helpers {
+  adviser, ann_asks_among_eight, ask_about, enrolled, events_of, four_colleagues, id_of, invited,
+  play_with, play_with_lists, set_profile, signed_in,
+}
 import ./profile
 import ./queue
 

@@ -7,7 +7,10 @@ import ../share/details { Check, DetailKind }
 import ./asking
 import ./desk
 import ./disclosure { Offer }
-import ./helpers { Inquiry, agree, ann_asks_among_eight, asked_by, enrolled, firm, in_legal, move_to, offered, perth_or_oban, play_with, play_with_lists, signed_in, two_years }
+import ./helpers {
+  Inquiry, agree, ann_asks_among_eight, asked_by, enrolled, firm, in_legal, move_to, offered,
+  perth_or_oban, play_with, play_with_lists, signed_in, two_years,
+}
 import ./profile
 import ./organization
 

@@ -1,7 +1,10 @@
 // Yes-or-no checks on both sides' screens, against the real server.
 import test_tabs { BrowserTab, css }
 import server/scenarios { becomes_true }
-import ./helpers { adviser, agree, asked_by, enrolled, firm, four_colleagues, in_legal, inquire, move_to, offered, perth_or_oban, play_with, signed_in, two_years }
+import ./helpers {
+  adviser, agree, asked_by, enrolled, firm, four_colleagues, in_legal, inquire, move_to, offered,
+  perth_or_oban, play_with, signed_in, two_years,
+}
 import ./profile
 import ./organization
 import ./asking

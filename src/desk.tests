@@ -3,7 +3,9 @@ import extra/data_table { Query }
 import server/scenarios { TestClient }
 import ../share/conversations { Status }
 import ./asking
-import ./helpers { adviser, ask_about, enrolled, events_of, four_colleagues, id_of, play_with, signed_in }
+import ./helpers {
+  adviser, ask_about, enrolled, events_of, four_colleagues, id_of, play_with, signed_in,
+}
 import ./queue
 
 with scenarios

@@ -1,7 +1,10 @@
 import tasks
 import server/scenarios { kill, move_clock, start, wait }
 import ./desk
-import ./helpers { Inquiry, adviser, agree, ann_asks_among_eight, ask_about, enrolled, id_of, inquire, offered, play_with_lists, set_profile, signed_in }
+import ./helpers {
+  Inquiry, adviser, agree, ann_asks_among_eight, ask_about, enrolled, id_of, inquire, offered,
+  play_with_lists, set_profile, signed_in,
+}
 import ./profile
 
 with scenarios

@@ -2,7 +2,9 @@
 import test_tabs { BrowserTab, css }
 import unicode
 import server/scenarios { TestClient, checkpoint }
-import ./helpers { accept, events_of, four_colleagues, mailed_code, play_with, set_profile, signed_in }
+import ./helpers {
+  accept, events_of, four_colleagues, mailed_code, play_with, set_profile, signed_in,
+}
 import ./organization { ChoiceName }
 import ./people
 

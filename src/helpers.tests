@@ -269,7 +269,10 @@ pub fn asked_by(name: Str, subject: Subject = "Overtime") -> Inquiry {
 // Has Ann ask about Overtime, Stress and Promotion, and returns the first.
 pub fn ann_asks_three() -> Inquiry {
   overtime = asked_by("ann")
-  _ = (ask_about(overtime.asker, "Stress", :health), ask_about(overtime.asker, "Promotion", :career))
+  _ = (
+    ask_about(overtime.asker, "Stress", :health),
+    ask_about(overtime.asker, "Promotion", :career),
+  )
   overtime
 }
 

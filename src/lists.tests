@@ -1,7 +1,10 @@
 // Plays generated changes to the list of departments on the server, and on a plain model in which a
 // department is a position in a list.
 import server/scenarios
-import ./helpers { add_department, enrolled, place_of, play_with_lists, remove_department, rename_to, set_profile, signed_in }
+import ./helpers {
+  add_department, enrolled, place_of, play_with_lists, remove_department, rename_to, set_profile,
+  signed_in,
+}
 import ./organization { ChoiceName }
 
 with scenarios

@@ -1,28 +1,56 @@
-// What each department and site is called. Profiles, checks and released details are saved with
-// ids, so a rename touches none of them. The page deals only in names, so a query puts what it
-// sends through one of the `shown_` functions, and a mutation looks up each name that it's sent.
+// What each department and site is called. Each is a *choice*, with an id that never changes and a
+// name that may. Profiles, checks and released details are saved with ids, so a rename touches none
+// of them. The page deals only in names, so a query puts what it sends through one of the `shown_`
+// functions, and a mutation looks up each name that it's sent.
 //
-// An id is the name that it was first listed under, unless another already had that id.
+// Three tables keep this, and only this file changes them. Each key begins with the list's name.
+// - `choices` has the names that are *listed*, which are those that can be picked now.
+// - `choice_names` leads from an id to its name, which a choice keeps when it's removed.
+// - `spellings` leads from a name to the ids that have it. The last is the name's *holder*. Any
+//   before it were removed, and are shown as "Legal (former)".
+//
+// Here is what they hold after each of four steps, which naming.tests follows. Ids are in quotes.
+//
+//     Step                  choices   choice_names            spellings
+//     Add Legal and Sales   Legal     "Legal" is Legal        Legal has "Legal"
+//                           Sales     "Sales" is Sales        Sales has "Sales"
+//     Remove Legal          Sales     (the same)              (the same)
+//     Rename Sales Legal    Legal     "Legal" is Legal        Legal has "Legal", "Sales"
+//                                     "Sales" is Legal        Sales has none
+//     Add Sales afresh      Legal     "Legal" is Legal        Legal has "Legal", "Sales"
+//                           Sales     "Sales" is Legal        Sales has " 1 Sales"
+//                                     " 1 Sales" is Sales
+//
+// A release from before renaming saved only `choices`. So where the other two have no row, a name
+// is its own id.
 import unicode
 import ../share/conversations { Event, Request }
-import ../share/details { Check, Detail, Names, former_mark }
+import ../share/details { Check, Detail, Names }
+import ../share/former { former_mark }
 import ./state { ChoiceName, Spelling, State }
 
 pub type ChoiceList = departments | sites
 
-// Two names in a list can't differ only in their capitals.
-pub fn key_of(list: ChoiceList, name: Str) -> (Text, Text) { (list.name, unicode.name_key(name)) }
+// ## Looking up
 
-// A name with no row may have been listed by a release from before renaming, and is then its own
-// id.
-pub fn spelling_of(db: State, list: ChoiceList, name: Str) -> Spelling {
-  db.spellings.get((list.name, name)) else Spelling { ids: [name] }
+pub fn listed_names(db: State, list: ChoiceList) -> List<ChoiceName> {
+  db.choices.all().under(list.name).values()
+}
+
+// The listed name that this one is, or differs from only in its capitals.
+pub fn listed_like(db: State, list: ChoiceList, name: Str) -> ChoiceName? {
+  db.choices.get(key_of(list, name))
 }
 
 // This is none unless the name is listed, and spelled as it is there.
 pub fn listed_id(db: State, list: ChoiceList, name: Str) -> Text? {
-  if try db.choices.get(key_of(list, name)) != name { return none }
-  spelling_of(db, list, name).ids.last()
+  if try listed_like(db, list, name) != name { return none }
+  holder_of(db, list, name)
+}
+
+// How often this name has been added to the list, or given by a rename.
+pub fn times_listed(db: State, list: ChoiceList, name: Str) -> Int {
+  spelling_of(db, list, name).listings
 }
 
 pub fn name_of(db: State, list: ChoiceList, id: Str) -> Text {
@@ -30,12 +58,78 @@ pub fn name_of(db: State, list: ChoiceList, id: Str) -> Text {
   name
 }
 
+// This is none if every choice that had the name has been renamed.
+fn holder_of(db: State, list: ChoiceList, name: Str) -> Text? {
+  spelling_of(db, list, name).ids.last()
+}
+
+fn spelling_of(db: State, list: ChoiceList, name: Str) -> Spelling {
+  db.spellings.get((list.name, name)) else Spelling { ids: [name] }
+}
+
+// The key in `choices`, so that two listed names can't differ only in their capitals.
+fn key_of(list: ChoiceList, name: Str) -> (Text, Text) { (list.name, unicode.name_key(name)) }
+
+// ## Changing a list
+// The caller has checked that no other listed name is like the new one.
+
+// This brings back a choice that was removed under this name, but not one that was renamed from it.
+pub fn add(edit db: State, list: ChoiceList, name: ChoiceName) {
+  proved require not name.ends_with(former_mark)
+
+  id = holder_of(db, list, name) else unused_id(db, list, name)
+  give_name(edit db, list, id, name)
+}
+
+// The choice keeps its name, for those who chose it and in case it's added again.
+pub fn remove(edit db: State, list: ChoiceList, name: Str) { db.choices.remove(key_of(list, name)) }
+
+pub fn rename(edit db: State, list: ChoiceList, old_name: Str, name: ChoiceName) {
+  proved require listed_id(db, list, old_name) is not none and not name.ends_with(former_mark)
+
+  remove(edit db, list, old_name)
+  id = take_name_from_holder(edit db, list, old_name)
+  give_name(edit db, list, id, name)
+}
+
+// For a name that's listed afresh, since a renamed choice has the name itself as its id. The count
+// sets this apart from the name's earlier ids. The space sets it apart from any id that's a name,
+// since names are trimmed.
+fn unused_id(db: State, list: ChoiceList, name: Str) -> Text {
+  " {times_listed(db, list, name)} {name}"
+}
+
+// Returns the holder's id. If a removed choice has the name too, that one is its holder again.
+fn take_name_from_holder(edit db: State, list: ChoiceList, name: Str) -> Text {
+  var spelling = spelling_of(db, list, name)
+  holder = spelling.ids.pop() else panic("a listed name has a holder")
+  db.spellings.put((list.name, name), spelling)
+  holder
+}
+
+// Makes this choice the name's holder, and lists it.
+fn give_name(edit db: State, list: ChoiceList, id: Str, name: ChoiceName) {
+  proved require not name.ends_with(former_mark)
+
+  // Nobody in another crowd is shown this name, or they'd answer no to a check that names it.
+  claim every other: Text { other == id or shown_name(db, list, other) != name }
+
+  var spelling = spelling_of(db, list, name)
+  if spelling.ids.last() != id { spelling.ids.push(id) }
+  spelling.listings += 1
+  db.spellings.put((list.name, name), spelling)
+  db.choice_names.put((list.name, id), name)
+  db.choices.insert(key_of(list, name), name)
+}
+
+// ## Showing
+
 // One that was removed is marked while another has its name, since they're separate crowds.
 pub fn shown_name(db: State, list: ChoiceList, id: Str) -> Text {
   claim is_called(db, list, id, result)
 
   name = name_of(db, list, id)
-  if spelling_of(db, list, name).ids.last() == id { name } else { name + former_mark }
+  if holder_of(db, list, name) == id { name } else { name + former_mark }
 }
 
 fn shown_names(db: State, list: ChoiceList, ids: Names) -> Names {

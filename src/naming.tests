@@ -1,3 +1,45 @@
+// The departments' rows in `choices`, `choice_names` and `spellings`.
+fn rows_of(db: State) -> (Text, Text, Text) {
+  names = db.choice_names.all().to_list().map(((key, name)) => "'{key.1}' is {name}")
+  spellings = db.spellings.all().to_list().map(((key, spelling)) => {
+    "{key.1} has [{spelling.ids.map(id => "'{id}'").join(", ")}]"
+  })
+
+  (listed_names(db, :departments).join(", "), names.join(", "), spellings.join(", "))
+}
+
+// Earlier releases saved just these rows, so a change to them needs an upgrade.
+test "the three tables go through a removal, a rename and a fresh listing as naming.stet shows" {
+  var db = State {}
+  add(edit db, :departments, "Legal")
+  add(edit db, :departments, "Sales")
+  added = rows_of(db)
+  expect added
+    == (
+      "Legal, Sales",
+      "'Legal' is Legal, 'Sales' is Sales",
+      "Legal has ['Legal'], Sales has ['Sales']",
+    )
+
+  remove(edit db, :departments, "Legal")
+  expect rows_of(db) == ("Sales", added.1, added.2)
+
+  rename(edit db, :departments, "Sales", "Legal")
+  expect rows_of(db)
+    == ("Legal", "'Legal' is Legal, 'Sales' is Legal", "Legal has ['Legal', 'Sales'], Sales has []")
+
+  add(edit db, :departments, "Sales")
+  expect rows_of(db)
+    == (
+      "Legal, Sales",
+      "' 1 Sales' is Sales, 'Legal' is Legal, 'Sales' is Legal",
+      "Legal has ['Legal', 'Sales'], Sales has [' 1 Sales']",
+    )
+
+  expect shown_names(db, :departments, ["Legal", "Sales", " 1 Sales"])
+    == ["Legal (former)", "Legal", "Sales"]
+}
+
 test "a name from before renaming is its own id, if it's spelled as it's listed" {
   var db = State {}
   db.choices.put(("sites", "leeds"), "Leeds")

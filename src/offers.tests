@@ -4,7 +4,10 @@ import calls { Seen }
 import server/scenarios { TestClient, kill, move_clock, start }
 import ../share/details { Check, DetailKind }
 import ./asking
-import ./helpers { Departure, Inquiry, adviser, agree, come_back, depart, enrolled, inquire, invited, offered, play_with_lists, rename_to, set_profile, signed_in }
+import ./helpers {
+  Departure, Inquiry, adviser, agree, come_back, depart, enrolled, inquire, invited, offered,
+  play_with_lists, rename_to, set_profile, signed_in,
+}
 import ./organization { ChoiceList }
 import ./profile { StartYear }
 

@@ -1,40 +1,36 @@
 // The departments and sites. Employees choose from these lists, so that they spell each one alike.
 // One that's renamed keeps its people. One that's removed and listed again with another spelling is
-// a new crowd.
+// a new crowd. This file says what's refused, and naming.stet keeps the names.
 import calls
 import unicode
 import server/backend { Staff }
-import ../share/details { former_mark }
-import ./naming { key_of }
+import ../share/former { bare_former_mark, looks_former }
+import ./naming { listed_names }
 import ./state { State }
 
 pub type ChoiceName = state.ChoiceName
 pub type ChoiceList = naming.ChoiceList
 pub data Choices { departments: List<ChoiceName>, sites: List<ChoiceName> }
 
-// `number` is different each time that the name comes back to its list.
+// A listed name, as the Rename form is opened on it. `number` is different each time that the name
+// comes back to its list.
 pub data Listing { key name: ChoiceName, number: Int }
 
 export query choices(_: Staff, db: State) -> Choices { all_choices(db) }
 
 pub fn all_choices(db: State) -> Choices {
-  Choices { departments: listed(db, :departments), sites: listed(db, :sites) }
+  Choices { departments: listed_names(db, :departments), sites: listed_names(db, :sites) }
 }
 
 export query listings(_: Staff, db: State, list: ChoiceList) -> List<Listing> {
-  listed(db, list).map(name => listing_of(db, list, name))
+  listed_names(db, list).map(name => listing_of(db, list, name))
 }
 
-// This brings back one that was removed under the same name, but not one that was renamed from it.
 export mutation add(_: Staff, edit db: State, list: ChoiceList, name: ChoiceName) {
   new_name = trimmed(name)
   check_unmarked(new_name)
-  check_free(db, list, new_name)
-  spelling = naming.spelling_of(db, list, new_name)
-
-  // No name begins with a space, so this can't be an id that an earlier release saved.
-  id = spelling.ids.last() else " {spelling.listings} {new_name}"
-  list_as(edit db, list, id, new_name)
+  if naming.listed_like(db, list, new_name) is some(taken) { fail already_listed(taken) }
+  naming.add(edit db, list, new_name)
 }
 
 // `opened` is what the form was opened on.
@@ -72,31 +68,30 @@ export mutation rename(
     }
   }
 
-  id = naming.listed_id(db, list, opened.name) else fail out_of_date(opened)
-  if opened != listing_of(db, list, opened.name) { fail out_of_date(opened) }
+  if naming.listed_id(db, list, opened.name) is none
+      or opened != listing_of(db, list, opened.name) {
+    fail out_of_date(opened)
+  }
+
   new_name = trimmed(name)
   if new_name == opened.name { return }
   check_unmarked(new_name)
-  if key_of(list, new_name) != key_of(list, opened.name) { check_free(db, list, new_name) }
 
-  var old_spelling = naming.spelling_of(db, list, opened.name)
-  _ = old_spelling.ids.pop()
-  db.spellings.put((list.name, opened.name), old_spelling)
-  db.choices.remove(key_of(list, opened.name))
-  list_as(edit db, list, id, new_name)
+  // It may keep its own name, in other capitals.
+  if naming.listed_like(db, list, new_name) is some(taken) and taken != opened.name {
+    fail already_listed(taken)
+  }
+
+  naming.rename(edit db, list, opened.name, new_name)
 }
 
 // Profiles keep what they chose. A refusal would tell the administrator that someone had chosen it.
 export mutation remove(_: Staff, edit db: State, list: ChoiceList, name: ChoiceName) {
-  db.choices.remove(key_of(list, name))
-}
-
-fn listed(db: State, list: ChoiceList) -> List<ChoiceName> {
-  db.choices.all().under(list.name).values()
+  naming.remove(edit db, list, name)
 }
 
 fn listing_of(db: State, list: ChoiceList, name: ChoiceName) -> Listing {
-  Listing { name, number: naming.spelling_of(db, list, name).listings }
+  Listing { name, number: naming.times_listed(db, list, name) }
 }
 
 fn out_of_date(opened: Listing) -> calls.CallError {
@@ -105,35 +100,19 @@ fn out_of_date(opened: Listing) -> calls.CallError {
   )
 }
 
+fn already_listed(taken: ChoiceName) -> calls.CallError {
+  calls.invalid("{taken} is already listed.", field: "name")
+}
+
 fn trimmed(name: ChoiceName) -> ChoiceName {
   ChoiceName.of(unicode.trim(name)) else fail calls.invalid("Enter a name.", field: "name")
 }
 
 fn check_unmarked(name: ChoiceName) {
-  if name.lower_ascii().ends_with("(former)") {
+  if looks_former(name) {
     fail calls.invalid(
-      "A name can't end in “(former)”, since that's how a removed department or site is marked.",
+      "A name can't end in “{bare_former_mark}”, since that's how a removed department or site is marked.",
       field: "name",
     )
   }
-}
-
-fn check_free(db: State, list: ChoiceList, name: ChoiceName) {
-  if db.choices.get(key_of(list, name)) is some(existing) {
-    fail calls.invalid("{existing} is already listed.", field: "name")
-  }
-}
-
-fn list_as(edit db: State, list: ChoiceList, id: Str, name: ChoiceName) {
-  proved require not name.ends_with(former_mark)
-
-  // Nobody in another crowd is shown this name, or they'd answer no to a check that names it.
-  claim every other: Text { other == id or naming.shown_name(db, list, other) != name }
-
-  var spelling = naming.spelling_of(db, list, name)
-  if spelling.ids.last() != id { spelling.ids.push(id) }
-  spelling.listings += 1
-  db.spellings.put((list.name, name), spelling)
-  db.choice_names.put((list.name, id), name)
-  db.choices.insert(key_of(list, name), name)
 }

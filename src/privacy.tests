@@ -7,7 +7,11 @@ import ../share/conversations { Subject }
 import ./asking { NewQuestion }
 import ./desk { Handler }
 import ./disclosure
-import ./helpers { Inquiry, adviser, agree, ann_asks_among_eight, ask_about, enrolled, four_colleagues, id_of, invited, offered, opened_on, play_with, play_with_lists, profile_change, set_profile, signed_in, try_to_answer, try_to_rename }
+import ./helpers {
+  Inquiry, adviser, agree, ann_asks_among_eight, ask_about, enrolled, four_colleagues, id_of,
+  invited, offered, opened_on, play_with, play_with_lists, profile_change, set_profile, signed_in,
+  try_to_answer, try_to_rename,
+}
 import ./organization
 import ./people
 import ./profile

@@ -1,7 +1,9 @@
 import tasks
 import test_tabs { css }
 import server/scenarios { TestClient, wait }
-import ./helpers { Departure, depart, enrolled, invited, play_with_lists, profile_change, set_profile, signed_in }
+import ./helpers {
+  Departure, depart, enrolled, invited, play_with_lists, profile_change, set_profile, signed_in,
+}
 import ./main { play }
 import ./people
 import ./roles { Role }

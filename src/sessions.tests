@@ -6,7 +6,10 @@ import server/scenarios { TestClient, becomes_true, consistently, kill, served_r
 import ./account
 import ./asking
 import ./desk
-import ./helpers { account_id, adviser, ask_about, enrolled, events_of, four_colleagues, id_of, invited, play_with, rename_to, sign_in_by_form, signed_in }
+import ./helpers {
+  account_id, adviser, ask_about, enrolled, events_of, four_colleagues, id_of, invited, play_with,
+  rename_to, sign_in_by_form, signed_in,
+}
 import ./main { play }
 import ./people
 import ./profile

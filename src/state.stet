@@ -19,9 +19,8 @@ pub type UserName = Text
 pub type ChoiceName = Text
   where not it.is_blank() and it.char_count() <= 60, "Enter a name of up to 60 characters."
 
-// The departments or sites that have one name. Only the last of `ids` can be listed, and any others
-// were removed. `listings` counts the times that the name was added to its list, or given by a
-// rename.
+// The departments or sites that have one name, whose holder is last. `listings` counts the times
+// that the name has been listed.
 pub data Spelling { ids: List<Text>, listings: Int = 0 }
 
 // Neither a question nor its entries say who asked it. `adviser_id` is whoever has taken it, and
@@ -59,10 +58,8 @@ pub data Asked { ids: List<Text> = [], entries_read: Map<Text, Int> = Map() }
 pub type State {
   pub names: store.Table<Text, UserName> = store.Table(),  // by account id
 
-  // What a profile can choose from. The key is the list's name, and the choice's in lower case.
+  // The departments and sites. naming.stet keeps these three in step, and shows what they hold.
   pub choices: store.Table<(Text, Text), ChoiceName> = store.Table(),
-
-  // These lead from a name to its ids, and back. Each key begins with the list's name.
   pub spellings: store.Table<(Text, Text), Spelling> = store.Table(),
   pub choice_names: store.Table<(Text, Text), ChoiceName> = store.Table(),
 

@@ -2,7 +2,8 @@
 // them. So the page warns an employee who is about to. It doesn't stop them.
 import text_search
 import unicode
-import ../../share/details { Detail, former_mark }
+import ../../share/details { Detail }
+import ../../share/former { without_former_mark }
 import ../../src/account
 import ../../src/profile
 
@@ -30,12 +31,13 @@ fn names_in(typed: Str, name: Str) -> List<Text> {
   giveaways(typed, words.filter(word => word.char_count() > 1))
 }
 
+// Their department and site, unless they've shared them. Someone whose profile shows "Legal
+// (former)" would type just "Legal", so the mark comes off.
 fn unshared(answers: profile.Answers?, released: [Detail]) -> List<Text> {
   own = answers else return []
   var names = List<Text>()
   for detail in [Detail.department(own.department), Detail.site(own.site)] {
-    shown = detail.text()
-    if not released.has(detail) { names.push(shown.strip_suffix(former_mark) else shown) }
+    if not released.has(detail) { names.push(without_former_mark(detail.text())) }
   }
 
   names
