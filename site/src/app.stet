@@ -37,7 +37,7 @@ view Start() at "/" in Shell {
 // This takes a screen's place if there's no such address, or if a query that the screen awaits is
 // refused.
 view ErrorPage(error: CallError) at else in Layout {
-  task note_refusal { unread.note_refused() }
+  <unread.WatchRefusal/>
 
   // If a session has just ended, the layout is already offering a sign-in.
   if error.kind is :signed_out and not Server.session_ended {

@@ -20,14 +20,7 @@ view QuestionScreen(number: Int) at "/questions/{number}" in Shell {
   // allow(unchecked-edit): A conversation is meant to grow as they watch.
   live seen = calls.Seen.of(Int(@line_count))
 
-  task note_news {
-    restart on @line_count
-
-    if @question.has_news { unread.note_shown(number, @line_count) }
-  }
-
-  task mark_read { unread.mark_on_opening() }
-
+  <unread.WatchQuestion number={number} line_count={@line_count} has_news={@question.has_news}/>
   <main class="flow">
     <header>
       <hgroup>
@@ -46,14 +39,8 @@ view QuestionScreen(number: Int) at "/questions/{number}" in Shell {
         <Composer
           label="Add a message"
           is_closed={@conversation.status is :closed}
-          on.send={
-            await Server.asking.write(number, value)
-            unread.mark_read()
-          }
-          on.set_closed={
-            await Server.asking.set_closed(number, @seen, value)
-            unread.mark_read()
-          }
+          on.send={await unread.save(number, :write(value))}
+          on.set_closed={await unread.save(number, :set_closed(@seen, value))}
         >
           view warning(typed) {
             <GiveawayWarning typed={typed} released={@conversation.released}/>

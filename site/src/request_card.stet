@@ -77,13 +77,7 @@ view Decision(number: Int, offer: Offer, crowd_so_far: Int) {
   }
   <div class="row">
     if @block is none {
-      <button
-        class="primary"
-        on.click={
-          await Server.disclosure.share(number, @decision.seen)
-          unread.mark_read()
-        }
-      >
+      <button class="primary" on.click={await unread.save(number, :share(@decision.seen))}>
         <Icon name={icons.eye}/>"Share “{is_yes.map(yes_or_no) else offer.detail.text()}”"
       </button>
     }
@@ -108,10 +102,7 @@ view DeclineButton(number: Int, kind: DetailKind, is_check: Bool) {
         "Don't share my {kind.noun}"
       }
     }
-    on.click={
-      await Server.disclosure.decline(number, kind)
-      unread.mark_read()
-    }
+    on.click={await unread.save(number, :decline(kind))}
   >
     <Icon name={icons.eye_off}/>"Don't share"
   </button>

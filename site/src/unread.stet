@@ -1,34 +1,91 @@
-// Marking a reply as read is use of a sign-in, as any save is. If a reply's arrival did that, an
-// adviser could keep an unattended screen open. So it waits until the asker loads a screen or saves
-// something, which is use anyway.
+// When a reply is marked as read. Marking is use of a sign-in, as any save is, so it only follows
+// something that the asker did, which is use anyway. Otherwise someone else could keep an
+// unattended screen open. `hear` has every case.
+import calls { Seen }
 import router
+import ../../share/conversations { Message }
+import ../../share/details { DetailKind }
 import ../../src/asking
+import ../../src/disclosure { Offer }
 
-// The question's number, and how many of its lines have been shown.
-var unmarked: (Int, Int)? = none
+type Happening =
+  | showed_news(number: Int, line_count: Int)
+  | drew_question
+  | drew_refusal
+  | changed_address
+  | saved
 
-// A screen that was refused comes back by itself if an administrator restores the person's role.
-var was_refused = false
+// This outlasts a question's screen, since leaving that marks what it showed.
+data Reading { unmarked: (Int, Int)? = none, is_refused_here: Bool = false }
 
-pub fn note_shown(number: Int, line_count: Int) { @unmarked = (number, line_count) }
-pub fn note_refused() { @was_refused = true }
+var reading = Reading {}
 
-pub fn mark_on_opening() {
-  if not @was_refused { mark_read() }
+fn hear(happening: Happening) {
+  match happening {
+    // These can be an adviser's or an administrator's doing, so they mustn't mark anything.
+    :showed_news(number, line_count) => @reading.unmarked = (number, line_count)
+    :drew_refusal => @reading.is_refused_here = true
+
+    // The asker opened it, unless it was refused here and has come back with their role.
+    :drew_question => if not @reading.is_refused_here { mark_read() }
+
+    // Only the asker does these.
+    :saved => mark_read()
+    :changed_address => {
+      @reading.is_refused_here = false
+      mark_read()
+    }
+  }
 }
 
-task mark_on_leaving {
-  restart on router.url
-
-  @was_refused = false
-  mark_read()
-}
-
-pub action mark_read() {
+action mark_read() {
   queue if running
 
-  (number, line_count) = @unmarked.take() else return
+  (number, line_count) = @reading.unmarked.take() else return
 
   // If this is lost, the question just stays marked as new.
   await Server.asking.mark_read(number, line_count) catch _ {}
+}
+
+// ## Where it hears of each
+
+task watch_address {
+  restart on router.url
+
+  hear(:changed_address)
+}
+
+// A question's screen draws this, which shows nothing.
+pub view WatchQuestion(number: Int, line_count: Int, has_news: Bool) {
+  task watch_lines {
+    restart on line_count
+
+    if has_news { hear(:showed_news(number, line_count)) }
+  }
+
+  task watch_opening { hear(:drew_question) }
+}
+
+// So does the screen that takes the place of one that's refused.
+pub view WatchRefusal() {
+  task watch_opening { hear(:drew_refusal) }
+}
+
+// All that an asker can save on a question's screen.
+pub type FollowUp =
+  | write(Message)
+  | share(Seen<Offer>)
+  | decline(DetailKind)
+  | set_closed(Seen<Int>, Bool)
+
+// One that's refused marks nothing.
+pub fn save(number: Int, follow_up: FollowUp) {
+  match follow_up {
+    :write(message) => await Server.asking.write(number, message)
+    :share(seen) => await Server.disclosure.share(number, seen)
+    :decline(kind) => await Server.disclosure.decline(number, kind)
+    :set_closed(seen, is_closed) => await Server.asking.set_closed(number, seen, is_closed)
+  }
+
+  hear(:saved)
 }
