@@ -5,8 +5,8 @@ import locale
 import widgets/dialog
 import ../../share/details { DetailKind, may_ask_exactly, may_check }
 import ../../src/desk { DeskQuestion, Handler, Note }
-import ./check_dialog { CheckDialog }
 import ./layout { AskBeforeLosing }
+import ./request_dialog { Manner, RequestDialog }
 import ./transcript { KnownDetails }
 
 pub view TakenBy(id: Str, handler: Handler) {
@@ -27,8 +27,7 @@ pub view TakenBy(id: Str, handler: Handler) {
 }
 
 pub view AskerCard(id: Str, question: DeskQuestion) {
-  var asking_for: DetailKind? = none
-  var checking: DetailKind? = none
+  var requesting: (DetailKind, Manner)? = none
   live released = question.conversation.released
   live is_closed = question.conversation.status is :closed
   live unsettled = DetailKind.all.filter(kind => not @is_closed and may_check(@released, kind))
@@ -42,7 +41,7 @@ pub view AskerCard(id: Str, question: DeskQuestion) {
         } else if @is_closed {
           "Not shared"
         } else {
-          <button class="small" aria-label="Check their {kind.noun}" on.click={@checking = kind}>
+          <button class="small" aria-label="Check their {kind.noun}" on.click={@requesting = (kind, :check)}>
             "Check"
           </button>
           if may_ask_exactly(@released, kind) {
@@ -50,7 +49,7 @@ pub view AskerCard(id: Str, question: DeskQuestion) {
             <button
               class="small"
               aria-label="Ask for their {kind.noun}"
-              on.click={@asking_for = kind}
+              on.click={@requesting = (kind, :exact)}
             >
               "Ask"
             </button>
@@ -62,40 +61,9 @@ pub view AskerCard(id: Str, question: DeskQuestion) {
       "Ask only for what changes your answer. A yes-or-no check usually says less than the exact detail. Each detail makes the next less likely to be allowed."
     </small>
   </aside>
-  if @asking_for is some(kind) {
-    <RequestDialog id={id} kind={kind} on.close={@asking_for = none}/>
+  if @requesting is some((kind, manner)) {
+    <RequestDialog id={id} kind={kind} manner={manner} on.close={@requesting = none}/>
   }
-  if @checking is some(kind) {
-    <CheckDialog id={id} kind={kind} on.close={@checking = none}/>
-  }
-}
-
-view RequestDialog(id: Str, kind: DetailKind, on.close) {
-  <dialog.Dialog aria-label="Ask for a detail" on.close={on.close()}>
-    <AskBeforeLosing form_id="new-request"/>
-    <form
-      id="new-request"
-      autocomplete="off"
-      on.submit={
-        await Server.desk.request_detail(id, kind, form)
-        on.close()
-      }
-    >
-      <hgroup>
-        <h2>"Ask for their {kind.noun}"</h2>
-        <p>
-          "They may say no, or it may be blocked because too few people fit. You won't be told which."
-        </p>
-      </hgroup>
-      <div>
-        <label>"Why would it help?" <textarea name="reason" required autofocus></textarea></label>
-      </div>
-      <footer>
-        <button type="button" on.click={on.close()}>"Cancel"</button>
-        <button class="primary">"Send request"</button>
-      </footer>
-    </form>
-  </dialog.Dialog>
 }
 
 pub view NotesCard(id: Str, notes: [Note]) {

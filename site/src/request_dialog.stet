@@ -1,4 +1,4 @@
-// Where an adviser asks a yes-or-no question about one detail.
+// Where an adviser asks for one detail, either exactly or by a yes-or-no check.
 import text_search
 import widgets/combobox
 import widgets/dialog
@@ -6,30 +6,49 @@ import ../../share/details { DetailKind }
 import ../../src/desk
 import ./layout { AskBeforeLosing, Field }
 
-pub view CheckDialog(id: Str, kind: DetailKind, on.close) {
-  <dialog.Dialog aria-label="Request a check" on.close={on.close()}>
-    <AskBeforeLosing form_id="new-check"/>
+pub table Manner | verb: Str | title: Str         | send: Str      | form_id: Literal {
+  exact          | "Ask for" | "Ask for a detail" | "Send request" | "new-request"
+  check          | "Check"   | "Request a check"  | "Send check"   | "new-check"
+}
+
+table Manner.explanation(self) -> Str {
+  :exact => "They may say no, or it may be blocked because too few people fit. You won't be told which."
+  :check => "The yes or no comes from their profile. They may decline, or it may be blocked because too few people would give either answer. You won't be told which."
+}
+
+pub view RequestDialog(id: Str, kind: DetailKind, manner: Manner, on.close) {
+  <dialog.Dialog aria-label={manner.title} on.close={on.close()}>
+    <AskBeforeLosing form_id={manner.form_id}/>
     <form
-      id="new-check"
+      id={manner.form_id}
       autocomplete="off"
       on.submit={
-        // allow(unchecked-edit): This form only adds, and shows nothing that's saved.
-        await Server.desk.request_check(id, form)
+        match manner {
+          :exact => await Server.desk.request_detail(id, kind, form)
+          // allow(unchecked-edit): This form only adds, and shows nothing that's saved.
+          :check => await Server.desk.request_check(id, form)
+        }
+
         on.close()
       }
     >
       <hgroup>
-        <h2>"Check their {kind.noun}"</h2>
-        <p>
-          "The yes or no comes from their profile. They may decline, or it may be blocked because too few people would give either answer. You won't be told which."
-        </p>
+        <h2>"{manner.verb} their {kind.noun}"</h2>
+        <p>{manner.explanation()}</p>
       </hgroup>
-      <input type="hidden" name="check" value={kind.name}/>
-      if kind is :service { <LengthFields/> } else { <NamesField kind={kind}/> }
-      <div><label>"Why would it help?" <textarea name="reason" required></textarea></label></div>
+      if manner is :check {
+        <input type="hidden" name="check" value={kind.name}/>
+        if kind is :service { <LengthFields/> } else { <NamesField kind={kind}/> }
+      }
+      <div>
+        <label>
+          "Why would it help?"
+          <textarea name="reason" required autofocus={manner is :exact}></textarea>
+        </label>
+      </div>
       <footer>
         <button type="button" on.click={on.close()}>"Cancel"</button>
-        <button class="primary">"Send check"</button>
+        <button class="primary">{manner.send}</button>
       </footer>
     </form>
   </dialog.Dialog>
