@@ -71,7 +71,7 @@ export query one(user: User, db: State, now: Now, zone: ServerZone, number: Int)
     reason: request.reason,
     check: naming.shown_request(db, request).check,
     offer: profile.map(
-      asker => disclosure.open_offer(db, question, asker, request.kind, month).shown(db)
+      asker => disclosure.offer(db, question, asker, request.kind, month).shown(db)
     ),
   })
 

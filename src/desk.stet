@@ -52,7 +52,6 @@ export mutation reply(
   conversation.record(edit db, question, by_adviser(zone, tx, :wrote(message)))
 }
 
-// This works even if the detail would be blocked. A refusal would show that the asker stands out.
 export mutation request_detail(
   user: User,
   edit db: State,
@@ -62,13 +61,9 @@ export mutation request_detail(
   kind: DetailKind,
   reason: Reason,
 ) {
-  question = access.desk_question(db, user, id)
-  if not may_ask_exactly(question.released, kind) { fail already_shared(kind) }
-  check_not_requested(question, kind)
-  conversation.record(edit db, question, by_adviser(zone, tx, :requested(Request { kind, reason })))
+  send_request(user, edit db, tx, zone, id, Request { kind, reason })
 }
 
-// This too works whatever the answer is, and even if it would be blocked.
 export mutation request_check(
   user: User,
   edit db: State,
@@ -78,26 +73,40 @@ export mutation request_check(
   check: Check,
   reason: Reason,
 ) {
-  (question, kind) = (access.desk_question(db, user, id), check.kind())
-  if not may_check(question.released, kind) { fail already_shared(kind) }
-  check_not_requested(question, kind)
-  tidied: Check = match check {
-    :department(names) => :department(picked_from(db, :departments, names))
-    :site(names) => :site(picked_from(db, :sites, names))
-    :service(length) => :service(length)
+  send_request(user, edit db, tx, zone, id, Request { kind: check.kind(), reason, check })
+}
+
+// This works whatever the answer is, and even if sharing it would be blocked. A refusal would show
+// that the asker stands out.
+fn send_request(user: User, edit db: State, tx: Tx, zone: ServerZone, id: Str, request: Request) {
+  question = access.desk_question(db, user, id)
+  check_may_request(question, request)
+  saved = Request { ..request, check: request.check.map(check => with_ids(db, check)) }
+  conversation.record(edit db, question, by_adviser(zone, tx, :requested(saved)))
+}
+
+fn check_may_request(question: Question, request: Request) {
+  kind = request.kind
+  is_unsettled = if request.check is none {
+    may_ask_exactly(question.released, kind)
+  } else {
+    may_check(question.released, kind)
   }
 
-  request = Request { kind, reason, check: tidied }
-  conversation.record(edit db, question, by_adviser(zone, tx, :requested(request)))
-}
+  if not is_unsettled {
+    fail calls.invalid("They've already shared their {kind.noun}.")
+  }
 
-fn already_shared(kind: DetailKind) -> calls.CallError {
-  calls.invalid("They've already shared their {kind.noun}.")
-}
-
-fn check_not_requested(question: Question, kind: DetailKind) {
   if question.is_requested(kind) {
     fail calls.invalid("They've already been asked for their {kind.noun}.")
+  }
+}
+
+fn with_ids(db: State, check: Check) -> Check {
+  match check {
+    :department(names) => :department(picked_from(db, :departments, names))
+    :site(names) => :site(picked_from(db, :sites, names))
+    :service(_) => check
   }
 }
 
@@ -105,11 +114,12 @@ fn check_not_requested(question: Question, kind: DetailKind) {
 fn picked_from(db: State, list: ChoiceList, names: Names) -> Names {
   claim succeeds == every name in names { naming.listed_id(db, list, name) is not none }
 
-  if names.first_where(name => naming.listed_id(db, list, name) is none) is some(name) {
-    fail calls.invalid("“{name}” isn't listed.")
+  found = names.map(name => naming.listed_id(db, list, name))
+  if found.find_where(id => id is none) is some(at) {
+    fail calls.invalid("“{names[at]}” isn't listed.")
   }
 
-  without_repeats(names.filter_map(name => naming.listed_id(db, list, name)))
+  without_repeats(found.filter_map(id => id))
 }
 
 fn without_repeats(ids: [Text]) -> Names {

@@ -2,7 +2,7 @@
 import calls { Seen }
 import time { YearMonth }
 import server/backend { ServerZone, Tx, User }
-import ../share/details { Check, Detail, DetailKind, block_for }
+import ../share/details { Detail, DetailKind, block_for }
 import ./access
 import ./asking { by_asker }
 import ./conversation { today }
@@ -14,16 +14,16 @@ import ./state { Question, State }
 // For a check, `others` is how many fit those and would give the other answer.
 pub data Offer { detail: Detail, released: List<Detail>, crowd: Int, others: Int? = none }
 
+// The offer for the question's open request about this detail, whether that's exact or a check.
 pub fn offer(
   db: State,
   question: Question,
   asker: Profile,
   kind: DetailKind,
-  check: Check?,
   month: YearMonth,
 ) -> Offer {
-  detail = match check {
-    some(asked) => asker.answer(asked, month)
+  detail = match question.requests.first_where(it => it.kind == kind)?.check {
+    some(check) => asker.answer(check, month)
     none => asker.detail(kind, month)
   }
 
@@ -33,18 +33,6 @@ pub fn offer(
     crowd: crowd_with(db, question, detail),
     others: detail.opposite().map(opposite => crowd_with(db, question, opposite)),
   }
-}
-
-// The offer for the question's open request about this detail.
-pub fn open_offer(
-  db: State,
-  question: Question,
-  asker: Profile,
-  kind: DetailKind,
-  month: YearMonth,
-) -> Offer {
-  check = question.requests.first_where(it => it.kind == kind)?.check
-  offer(db, question, asker, kind, check, month)
 }
 
 // As the asker sees it, with names in place of ids.
@@ -92,7 +80,7 @@ export mutation share(
   (question, asker) = (access.own_question(db, user, number), access.enrolled_profile(db, user))
   kind = seen.value.detail.kind()
   check_requested(question, kind)
-  current = open_offer(db, question, asker, kind, today(zone, tx.now).year_month())
+  current = offer(db, question, asker, kind, today(zone, tx.now).year_month())
   shown = current.shown(db)
   if shown.detail.check() != seen.value.detail.check() {
     fail calls.invalid(
@@ -184,7 +172,7 @@ pub fn checks_block_all_or_none(
   question: Question,
   ann: User,
   bo: User,
-  check: Check,
+  kind: DetailKind,
   month: YearMonth,
 ) -> Bool fails nothing {
   claim result
@@ -193,11 +181,12 @@ pub fn checks_block_all_or_none(
     return true
   }
 
+  check = question.requests.first_where(it => it.kind == kind)?.check else return true
   if not (hers.fits_all(question.released) and his.fits_all(question.released)) { return true }
   if check is :service(_) and (hers.started > month or his.started > month) { return true }
 
-  her_offer = offer(db, question, hers, check.kind(), check, month)
-  his_offer = offer(db, question, his, check.kind(), check, month)
+  her_offer = offer(db, question, hers, kind, month)
+  his_offer = offer(db, question, his, kind, month)
   (block_for(her_offer.crowd, her_offer.others) is none)
     == (block_for(his_offer.crowd, his_offer.others) is none)
 }
