@@ -9,11 +9,11 @@ import server/store
 import ../share/conversations { Conversation, Event, Message, Status, Subject, Topic }
 import ../share/details { Check, Detail, DetailKind, min_crowd }
 import ./access
-import ./conversation { today }
+import ./conversation { by_asker, today }
 import ./crowd
 import ./disclosure { Offer }
 import ./naming
-import ./state { Entry, Question, State }
+import ./state { Question, State }
 
 const max_questions_a_day = 10
 
@@ -175,8 +175,4 @@ export mutation mark_read(user: User, edit db: State, number: Int, line_count: I
   read_before = asked.entries_read.get(question.id) else 0
   asked.entries_read[question.id] = max(read_before, min(line_count, question.entry_count))
   db.asked.put(user.id, Private(user.id, asked))
-}
-
-pub fn by_asker(zone: ServerZone, tx: Tx, take event: Event) -> Entry {
-  Entry { day: today(zone, tx.now), adviser_id: none, event }
 }

@@ -2,7 +2,7 @@
 // caller has already got the question from access.stet.
 import calls
 import time { Date }
-import server/backend { ServerZone }
+import server/backend { ServerZone, Tx }
 import ../share/conversations { Conversation, Event, Line }
 import ../share/details { DetailKind }
 import ./account
@@ -33,6 +33,14 @@ pub fn shown(db: State, question: Question) -> Conversation {
 // Only the day is saved. The time could show who was at their computer, or that two questions were
 // written together.
 pub fn today(zone: ServerZone, now: Moment) -> Date { zone.to_local(now).date }
+
+pub fn by_asker(zone: ServerZone, tx: Tx, take event: Event) -> Entry {
+  Entry { day: today(zone, tx.now), adviser_id: none, event }
+}
+
+pub fn by_adviser(zone: ServerZone, tx: Tx, take event: Event) -> Entry {
+  Entry { day: today(zone, tx.now), adviser_id: tx.user_id, event }
+}
 
 // Adds to the conversation, and saves the question as that leaves it.
 pub fn record(edit db: State, take question: Question, entry: Entry) {

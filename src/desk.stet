@@ -6,10 +6,10 @@ import ../share/conversations { Conversation, Event, Message, Reason, Request }
 import ../share/details { Check, DetailKind, Names, may_ask_exactly, may_check }
 import ./access
 import ./account
-import ./conversation { today }
+import ./conversation { by_adviser, today }
 import ./naming { ChoiceList }
 import ./organization { Choices }
-import ./state { DeskNote, Entry, Question, State }
+import ./state { DeskNote, Question, State }
 
 // Who has taken a question.
 pub type Handler = nobody | me | colleague(name: Text)
@@ -175,8 +175,4 @@ export mutation set_taken(
 fn handler_of(db: State, user: User, question: Question) -> Handler {
   adviser_id = question.adviser_id else return :nobody
   if adviser_id == user.id { :me } else { :colleague(account.name_of(db, adviser_id)) }
-}
-
-fn by_adviser(zone: ServerZone, tx: Tx, take event: Event) -> Entry {
-  Entry { day: today(zone, tx.now), adviser_id: tx.user_id, event }
 }

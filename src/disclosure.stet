@@ -4,8 +4,8 @@ import time { YearMonth }
 import server/backend { ServerZone, Tx, User }
 import ../share/details { Detail, DetailKind, block_for }
 import ./access
-import ./asking { by_asker }
-import ./conversation { today }
+import ./asking
+import ./conversation { by_asker, today }
 import ./crowd { Profile }
 import ./naming
 import ./state { Question, State }

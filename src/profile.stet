@@ -5,6 +5,7 @@ import server/backend { Now, ServerZone, Tx, User }
 import server/private_rows { Private }
 import ../share/details { Detail, DetailKind }
 import ./access
+import ./conversation { today }
 import ./crowd { Profile }
 import ./naming { ChoiceList }
 import ./organization { Choices }
@@ -42,7 +43,7 @@ export query mine(user: User, db: State) -> Enrollment {
 // This reads every profile, so it's kept apart from `mine`, which most screens call.
 export query crowds(user: User, db: State, now: Now, zone: ServerZone) -> List<Crowd> {
   profile = access.own_profile(db, user) else return []
-  month = zone.to_local(now).date.year_month()
+  month = today(zone, now).year_month()
   combinations.map(kinds => {
     revealed = kinds.map(kind => profile.detail(kind, month))
     Crowd { details: naming.shown_details(db, revealed), size: crowd.size(db.profiles, revealed) }
@@ -68,7 +69,7 @@ export mutation save(
     started: YearMonth { year: answers.start_year, month: answers.start_month },
   }
 
-  if profile.started > zone.to_local(tx.now).date.year_month() {
+  if profile.started > today(zone, tx.now).year_month() {
     fail calls.invalid("That month hasn't come yet.", field: "start_year")
   }
 

@@ -1,17 +1,13 @@
 // An employee's profile, beside how many people share each part of it.
 import editing { Draft }
 import icons { Icon }
+import time
 import widgets/dialog
 import widgets/toasts
 import ../../src/organization { ChoiceName, Choices }
 import ../../src/profile { Answers, Crowd }
 import ./crowd_picture { CrowdPicture, describe }
 import ./layout { Field, Shell }
-
-const months: List<Text> = [
-  "January", "February", "March", "April", "May", "June", "July", "August", "September", "October",
-  "November", "December",
-]
 
 view ProfileScreen() at "/profile" in Shell {
   live enrollment = await Server.profile.mine()
@@ -79,7 +75,7 @@ view ProfileForm(saved: Answers?, choices: Choices) {
           "Month you started"
           <select value={edit @draft.start_month} required>
             <option value="">"Choose…"</option>
-            for i, month in months key i { <option value="{i + 1}">{month}</option> }
+            for i, month in time.month_names key i { <option value="{i + 1}">{month}</option> }
           </select>
         </label>
       </div>

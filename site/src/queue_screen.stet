@@ -32,21 +32,10 @@ view QueueScreen(
   edit page: Int = 1,
   edit page_size: Int = 25,
 ) at "/desk" in Shell {
-  live queue = await Server.queue.list(@status, Query {
-    search: @search,
-    filter: @filter,
-    sort: @sort,
-    page: @page,
-    page_size: @page_size,
-  })
-
-  live query = Query {
-    search: @search,
-    filter: @filter,
-    sort: @sort,
-    page: @page,
-    page_size: @page_size,
-  }
+  // An awaited call can only use the screen's parameters, so it can't be given `@query`.
+  live queue =
+    await Server.queue.list(@status, query_of(@search, @filter, @sort, @page, @page_size))
+  live query = query_of(@search, @filter, @sort, @page, @page_size)
 
   live table = data_table.table(
     @queue.page.rows,
@@ -86,6 +75,10 @@ view QueueScreen(
       </data_table.DataTable>
     </tabs.Panel>
   </main>
+}
+
+fn query_of(search: Str, filter: Str, sort: Str, page: Int, page_size: Int) -> Query {
+  Query { search, filter, sort, page, page_size }
 }
 
 fn columns() -> List<data_table.Column> {
