@@ -2,7 +2,6 @@
 import calls
 import icons { Icon }
 import locale
-import widgets/dialog
 import ../../share/details { DetailKind, may_ask_exactly, may_check }
 import ../../src/desk { DeskQuestion, Handler, Note }
 import ./layout { AskBeforeLosing }
@@ -41,7 +40,11 @@ pub view AskerCard(id: Str, question: DeskQuestion) {
         } else if @is_closed {
           "Not shared"
         } else {
-          <button class="small" aria-label="Check their {kind.noun}" on.click={@requesting = (kind, :check)}>
+          <button
+            class="small"
+            aria-label="Check their {kind.noun}"
+            on.click={@requesting = (kind, :check)}
+          >
             "Check"
           </button>
           if may_ask_exactly(@released, kind) {

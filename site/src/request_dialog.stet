@@ -23,9 +23,9 @@ pub view RequestDialog(id: Str, kind: DetailKind, manner: Manner, on.close) {
       id={manner.form_id}
       autocomplete="off"
       on.submit={
+        // allow(unchecked-edit): This form only adds, and shows nothing that's saved.
         match manner {
           :exact => await Server.desk.request_detail(id, kind, form)
-          // allow(unchecked-edit): This form only adds, and shows nothing that's saved.
           :check => await Server.desk.request_check(id, form)
         }
 
