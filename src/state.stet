@@ -105,183 +105,58 @@ pub State is saved_state.Stored {
   keeps_jobs = true
   staff_role = Role.admin.rank()  // The lowest rank for an export that takes `Staff`.
 
-  // These run after every change, which isn't saved if one is broken. Each `proved require` also
-  // has the prover show that no mutation can break that rule.
+  // These run after every change, which isn't saved if one is broken. rules.stet spells them out.
   fn rules(before: State, after: State, edit tx: saved_state.Tx) {
+    // A new table won't compile until it's listed here, as a reminder to give it rules.
     State {
-      names,
-      choices,
-      spellings,
-      choice_names,
-      profiles,
+      names: _,
+      choices: _,
+      spellings: _,
+      choice_names: _,
+      profiles: _,
       asked: _,
       questions: _,
-      entries,
-      notes,
+      entries: _,
+      notes: _,
     } = after
 
-    (is_adviser, is_admin) = (tx.role == Role.adviser.rank(), tx.role >= Role.admin.rank())
-    is_employee = tx.role == Role.employee.rank()
+    // A function only hands its helpers' `proved require` lines on to its callers if it has one of
+    // its own. So this one is what has each mutation prove the rules below.
     caller = private_rows.read_as(tx.user_id)
+    proved require caller.owner == tx.user_id
 
-    // ## Accounts and profiles
+    // Accounts, lists and profiles
+    rules.only_admins_name_others(before, after, edit tx)
+    rules.only_admins_change_choices(before, after, edit tx)
+    rules.profiles_are_their_owners(before, after, edit tx)
+    rules.only_employees_enroll(before, after, edit tx)
+    rules.only_employees_stay_enrolled(after, edit tx)
 
-    only_own_name = names.all_changes(before.names, (id, _, _) => id == tx.user_id or is_admin)
-    tx.guard_rule("only an administrator can set someone else's name", only_own_name)
+    // Conversations
+    rules.authors_are_fixed(before, after, edit tx, caller)
+    rules.speakers_are_genuine(before, after, edit tx, caller)
+    rules.entries_are_final(before, after, edit tx)
+    rules.closed_questions_are_quiet(before, after, edit tx)
+    rules.askers_wait_their_turn(before, after, edit tx)
+    rules.days_are_today(before, after, edit tx)
 
-    only_admin = choices.all_changes(before.choices, (_, _, _) => is_admin)
-      and spellings.all_changes(before.spellings, (_, _, _) => is_admin)
-      and choice_names.all_changes(before.choice_names, (_, _, _) => is_admin)
-    kept_choices =
-      tx.keeps_rule("only an administrator changes the departments and sites", only_admin)
-    proved require kept_choices
+    // Details
+    rules.releases_leave_a_crowd(before, after, edit tx)
+    rules.releases_are_final(before, after, edit tx)
+    rules.releases_are_the_askers(before, after, edit tx, caller)
+    rules.service_is_current(before, after, edit tx)
+    rules.answers_expose_nobody_else(before, after, edit tx)
+    rules.releases_are_all_listed(before, after, edit tx)
+    rules.requests_are_the_advisers(before, after, edit tx)
+    rules.requests_end(before, after, edit tx)
+    rules.requests_are_single(before, after, edit tx)
 
-    only_own_profile = profiles.all_changes(before.profiles, (id, _, stored) => match stored {
-      some(row) => id == tx.user_id and row.owner == id
-      none => id == tx.user_id or is_admin
-    })
-
-    kept_profiles = tx.keeps_rule("nobody writes someone else's profile", only_own_profile)
-    proved require kept_profiles
-
-    only_employees = profiles.all_changes(before.profiles, (id, _, stored) => {
-      stored is none or is_active_employee(tx, id)
-    })
-
-    kept_enrollment = tx.keeps_rule("only an active employee enrolls", only_employees)
-    proved require kept_enrollment
-
-    // A rule isn't told whom a change has disabled, so this looks at every account. Only an
-    // administrator changes them.
-    tx.guard_rule(
-      "only an active employee stays enrolled",
-      not is_admin
-        or tx.members.list().items
-          .all(it => is_active_employee(tx, it.id) or not profiles.has(it.id)),
-    )
-
-    // ## Conversations
-
-    kept_authors = tx.keeps_rule(
-      "nobody makes someone else's question their own",
-      rules.authors_are_fixed(before, after, caller),
-    )
-    proved require kept_authors
-
-    kept_speakers = tx.keeps_rule(
-      "only the asker and the advisers write, each as themselves",
-      rules.speakers_are_genuine(before, after, caller, is_adviser),
-    )
-    proved require kept_speakers
-
-    kept_entries = tx.keeps_rule(
-      "what has been said is never changed",
-      entries.all_old_rows(before.entries, _ => false),
-    )
-    proved require kept_entries
-
-    kept_closed = tx.keeps_rule(
-      "nothing is said on a closed question",
-      rules.closed_questions_are_quiet(before, after),
-    )
-    proved require kept_closed
-
-    kept_turns = tx.keeps_rule(
-      "an asker adds only so much before an adviser answers",
-      rules.askers_wait_their_turn(before, after),
-    )
-    proved require kept_turns
-
-    tx.guard_rule("what's new is dated today", rules.days_are_today(before, after, tx.now))
-
-    // ## Details
-
-    kept_crowds = tx.keeps_rule(
-      "a release leaves a crowd of at least five",
-      rules.releases_leave_a_crowd(before, after),
-    )
-    proved require kept_crowds
-
-    kept_releases =
-      tx.keeps_rule("a released detail is never changed", rules.releases_are_final(before, after))
-    proved require kept_releases
-
-    kept_consent = tx.keeps_rule(
-      "only the asker releases a detail, on request and from their profile",
-      rules.releases_are_the_askers(before, after, caller),
-    )
-    proved require kept_consent
-
-    kept_months = tx.keeps_rule(
-      "a length of service is for the month of its release",
-      rules.service_is_current(before, after),
-    )
-    proved require kept_months
-
-    kept_others = tx.keeps_rule(
-      "an answer leaves nobody, or at least five, with the other answer",
-      rules.answers_expose_nobody_else(before, after),
-    )
-    proved require kept_others
-
-    kept_listing = tx.keeps_rule(
-      "a conversation shows only the details that were released",
-      rules.releases_are_all_listed(before, after),
-    )
-    proved require kept_listing
-
-    kept_requests = tx.keeps_rule(
-      "only an adviser asks for a detail, and only the asker answers",
-      rules.requests_are_the_advisers(before, after, is_adviser),
-    )
-    proved require kept_requests
-
-    kept_answers = tx.keeps_rule(
-      "a request ends when it's answered or the question is closed",
-      rules.requests_end(before, after),
-    )
-    proved require kept_answers
-
-    kept_single = tx.keeps_rule(
-      "a question has at most one open request about each detail",
-      rules.requests_are_single(before, after),
-    )
-    proved require kept_single
-
-    // ## Questions
-
-    kept_cover = tx.keeps_rule(
-      "a new question could be from any of at least five",
-      rules.new_questions_have_a_crowd(before, after),
-    )
-    proved require kept_cover
-
-    kept_questions = tx.keeps_rule(
-      "a question is never reworded or removed",
-      rules.questions_are_kept(before, after),
-    )
-    proved require kept_questions
-
-    kept_parties = tx.keeps_rule(
-      "only the asker and the advisers change a question",
-      is_adviser or rules.only_own_questions_change(before, after, caller, is_employee),
-    )
-    proved require kept_parties
-
-    kept_takers = tx.keeps_rule(
-      "a question only ever names an adviser who took it",
-      rules.takers_are_advisers(before, after, caller, is_adviser),
-    )
-    proved require kept_takers
-
-    // ## Desk notes
-
-    only_added = notes.all_changes(before.notes, (_, old_note, note) => {
-      old_note is none and is_adviser and note?.adviser_id == tx.user_id
-    })
-
-    kept_notes = tx.keeps_rule("advisers add desk notes, and nobody changes one", only_added)
-    proved require kept_notes
+    // Questions and desk notes
+    rules.new_questions_have_a_crowd(before, after, edit tx)
+    rules.questions_are_kept(before, after, edit tx)
+    rules.only_its_parties_change_a_question(before, after, edit tx, caller)
+    rules.takers_are_advisers(before, after, edit tx)
+    rules.notes_are_only_added(before, after, edit tx)
   }
 }
 
