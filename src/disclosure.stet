@@ -4,7 +4,6 @@ import time { YearMonth }
 import server/backend { ServerZone, Tx, User }
 import ../share/details { Detail, DetailKind, block_for }
 import ./access
-import ./asking
 import ./conversation { by_asker, today }
 import ./crowd { Profile }
 import ./naming
@@ -133,60 +132,4 @@ fn check_crowd(proposed: Offer) {
     )
     none => {}
   }
-}
-
-// Nothing calls this. It proves that an offer on the asker's screen can be shared just when it says
-// that five or more people fit, and doesn't say that one to four would give the other answer.
-pub fn offers_are_kept(
-  edit db: State,
-  edit tx: Tx,
-  user: User,
-  zone: ServerZone,
-  number: Int,
-  seen: Seen<Offer>,
-) -> Bool fails nothing {
-  claim result
-
-  (question, asker, screen) = (
-    access.own_question(db, user, number),
-    access.enrolled_profile(db, user),
-    asking.one(user, db, tx.now, zone, number),
-  ) catch _ {
-    return true
-  }
-
-  shown = seen.value
-  has_started = asker.started <= zone.to_local(tx.now).date.year_month()
-  is_offered = screen.requests.any(request => request.offer == shown)
-  if question.status is :closed or not has_started or not is_offered { return true }
-
-  is_blocked = shown.crowd < 5 or shown.others is some(1..=4)
-  share(user, edit db, edit tx, zone, number, seen) catch _ { return is_blocked }
-  not is_blocked
-}
-
-// Nothing calls this either. If a check were blocked for some of a crowd and not for the rest,
-// silence would say which the asker is among. So it's blocked for any two of them, or for neither.
-pub fn checks_block_all_or_none(
-  db: State,
-  question: Question,
-  ann: User,
-  bo: User,
-  kind: DetailKind,
-  month: YearMonth,
-) -> Bool fails nothing {
-  claim result
-
-  (hers, his) = (access.enrolled_profile(db, ann), access.enrolled_profile(db, bo)) catch _ {
-    return true
-  }
-
-  check = question.requests.first_where(it => it.kind == kind)?.check else return true
-  if not (hers.fits_all(question.released) and his.fits_all(question.released)) { return true }
-  if check is :service(_) and (hers.started > month or his.started > month) { return true }
-
-  her_offer = offer(db, question, hers, kind, month)
-  his_offer = offer(db, question, his, kind, month)
-  (block_for(her_offer.crowd, her_offer.others) is none)
-    == (block_for(his_offer.crowd, his_offer.others) is none)
 }

@@ -3,6 +3,7 @@
 // refusals, are proved to be identical.
 part privacy/colleagues
 part privacy/employee_changes
+part privacy/offers
 part privacy/office_changes
 
 import extra/data_table { Query }
