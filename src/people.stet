@@ -157,17 +157,10 @@ export mutation set_role(staff: Staff, edit db: State, edit tx: Tx, id: Text, ro
 
   claim if succeeds and role is not :employee { not db.profiles.has(id) }
 
-  spec waiting = (old tx).members.list().items
   spec is_dismissal = holds_admin_post(old tx, id) and role is not :admin
-  claim every member in waiting {
-    if succeeds and is_dismissal and is_invited_to_office(member) {
-      members.withdraw_invitation(id: member.id) returned _
-    }
-  }
-
+  claim if succeeds and is_dismissal { withdrew_office_invitations(old tx) }
   claim before members.withdraw_invitation(_, withdrawn_id, _, _) {
-    is_dismissal
-      and any member in waiting { member.id == withdrawn_id and is_invited_to_office(member) }
+    is_dismissal and was_invited_to_office(old tx, withdrawn_id)
   }
 
   invitees = invitees_lost_with(tx, id)
@@ -187,17 +180,10 @@ export mutation set_disabled(
   claim before members.disable(_, disabled_id, _, _) { disabled_id == id and is_disabled }
   claim if succeeds and is_disabled { not db.profiles.has(id) }
 
-  spec waiting = (old tx).members.list().items
   spec is_dismissal = holds_admin_post(old tx, id) and is_disabled
-  claim every member in waiting {
-    if succeeds and is_dismissal and is_invited_to_office(member) {
-      members.withdraw_invitation(id: member.id) returned _
-    }
-  }
-
+  claim if succeeds and is_dismissal { withdrew_office_invitations(old tx) }
   claim before members.withdraw_invitation(_, withdrawn_id, _, _) {
-    is_dismissal
-      and any member in waiting { member.id == withdrawn_id and is_invited_to_office(member) }
+    is_dismissal and was_invited_to_office(old tx, withdrawn_id)
   }
 
   if is_disabled {
@@ -228,6 +214,20 @@ fn withdraw_all(
     members.withdraw_invitation(edit tx, invitee.id, members.as_staff(staff), database)
     names.remove(invitee.id)
   }
+}
+
+// ## What's claimed about a dismissal
+// `was` is the transaction as it began.
+
+// Every invitation to the office that was waiting has been withdrawn.
+spec fn withdrew_office_invitations(was: Tx) -> Bool {
+  every member in was.members.list().items {
+    if is_invited_to_office(member) { members.withdraw_invitation(id: member.id) returned _ }
+  }
+}
+
+spec fn was_invited_to_office(was: Tx, id: Str) -> Bool {
+  any member in was.members.list().items { member.id == id and is_invited_to_office(member) }
 }
 
 spec fn holds_admin_post(tx: Tx, id: Str) -> Bool {
