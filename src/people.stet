@@ -199,6 +199,12 @@ export mutation set_disabled(
 // Whose invitations end if this member loses their post. An administrator could have sent any of
 // those to the office, or given it its role, as a way back in.
 fn invitees_lost_with(tx: Tx, id: Str) -> List<members.Member> {
+  claim every member in tx.members.list().items {
+    if holds_admin_post(tx, id) and is_invited_to_office(member) {
+      any invitee in result { invitee.id == member.id }
+    }
+  }
+
   leaver = tx.members.get(id) else return []
   if roles.with_rank(leaver.role) is not :admin or standing_of(leaver) is not :active { return [] }
   tx.members.list().items.filter(it => it.invited and roles.with_rank(it.role) is not :employee)
